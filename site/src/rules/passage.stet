@@ -1,0 +1,120 @@
+// A passage is prose that has been cut into cells, one for each character that a reader sees.
+// White space gets no cell. Everything else in the program names a cell by its index here, which
+// doesn't depend on how the page is laid out.
+import text_search
+import unicode
+
+// This is about three printed pages, and is small enough to search at every keystroke.
+pub const max_cells = 6000
+
+const apostrophes = ["'", "’", "ʼ"]
+const clause_endings = [".", "!", "?", ";", ":", "…", "。", "！", "？"]
+
+// The white space that comes before a cell.
+pub type Lead = nothing | space | paragraph
+
+// `key` is what a search compares, with no case or accents. It's empty for punctuation.
+// Cells have the same `word` if they're letters of one word, and each piece of punctuation has a
+// number to itself. `clause` goes up after each full stop or the like.
+pub data Cell { glyph: Text, key: Text, lead: Lead, word: Int, clause: Int }
+
+pub fn Cell.is_letter(self) -> Bool { not @key.is_empty() }
+
+// Whether it needs more room than a Latin letter, as an ideograph or an emoji does.
+pub fn Cell.is_wide(self) -> Bool { @glyph.size > 2 and unicode.display_width(@glyph) > 1 }
+
+// The cells from `start` up to `end`, which isn't included.
+pub data Span { start: Int, end: Int }
+
+pub fn Span.has(self, cell: Int) -> Bool { @start <= cell < @end }
+
+pub fn Span.cells(self) -> List<Int> { List.filled_by(@end - @start, i => @start + i) }
+
+pub fn read(text: Str) -> List<Cell> {
+  glyphs = split_glyphs(text)
+  var cells = List<Cell>(), word = 0, clause = 0, is_clause_over = false
+  for i, (glyph, lead) in glyphs {
+    var cell = Cell { glyph, key: key_at(glyphs, i), lead, word, clause }
+    if cells.last() is some(previous) and not continues_word(previous, cell) { word += 1 }
+    if lead is :paragraph or (is_clause_over and (lead is :space or cell.is_wide())) {
+      clause += 1
+      is_clause_over = false
+    }
+
+    // A stop that runs straight into a letter, as in 3.14, doesn't end anything.
+    is_clause_over = clause_endings.has(glyph) or (is_clause_over and not cell.is_letter())
+    cells.push(Cell { ..cell, word, clause })
+  }
+
+  cells
+}
+
+// The word that a cell is part of.
+pub fn word_around(cells: [Cell], cell: Int) -> Span {
+  var start = cell, end = cell + 1
+  while not starts_word(cells, start) { start -= 1 }
+  while not ends_word(cells, end - 1) { end += 1 }
+  Span { start, end }
+}
+
+pub fn starts_word(cells: [Cell], cell: Int) -> Bool {
+  cell == 0 or cells[cell - 1].word != cells[cell].word
+}
+
+pub fn ends_word(cells: [Cell], cell: Int) -> Bool {
+  cell == cells.size - 1 or cells[cell + 1].word != cells[cell].word
+}
+
+pub fn spelling(cells: [Cell]) -> Text { cells.map(cell => cell.glyph).join("") }
+
+// A single line break counts as a space, since pasted prose often has one at each line's end.
+fn split_glyphs(text: Str) -> List<(Text, Lead)> {
+  var glyphs = List<(Text, Lead)>(), lead = Lead.nothing, line_breaks = 0
+  for glyph in unicode.graphemes(text) {
+    if unicode.trim(glyph).is_empty() {
+      if glyph.has('\n') { line_breaks += 1 }
+      if not glyphs.is_empty() {
+        lead = if line_breaks > 1 { :paragraph } else { :space }
+      }
+    } else if is_visible(glyph) {
+      glyphs.push((glyph, lead))
+      lead = :nothing
+      line_breaks = 0
+    }
+  }
+
+  glyphs
+}
+
+fn is_visible(glyph: Str) -> Bool {
+  for char in glyph.chars {
+    if unicode.is_printable(char) and not unicode.is_default_ignorable(char) { return true }
+  }
+
+  false
+}
+
+fn is_alphanumeric(glyph: Str) -> Bool {
+  for char in glyph.chars {
+    if unicode.is_letter(char) or unicode.is_digit(char) { return true }
+  }
+
+  false
+}
+
+// An apostrophe counts as a letter inside a word, as in "don't", and is a quotation mark elsewhere.
+fn key_at(glyphs: [(Text, Lead)], i: Int) -> Text {
+  (glyph, lead) = glyphs[i]
+  if not apostrophes.has(glyph) {
+    return if is_alphanumeric(glyph) { text_search.fold(glyph) } else { "" }
+  }
+
+  (after, next_lead) = glyphs.get(i + 1) else return ""
+  is_inside = i > 0 and lead is :nothing and next_lead is :nothing
+  if is_inside and is_alphanumeric(glyphs[i - 1].0) and is_alphanumeric(after) { "'" } else { "" }
+}
+
+// Chinese and Japanese have no spaces, so each wide letter stands as a word.
+fn continues_word(previous: Cell, cell: Cell) -> Bool {
+  cell.lead is :nothing and previous.is_letter() and cell.is_letter() and not cell.is_wide()
+}

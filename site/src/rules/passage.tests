@@ -1,0 +1,42 @@
+fn words_of(text: Str) -> List<Text> {
+  cells = read(text)
+  var words = List<Text>()
+  for i in 0..cells.size {
+    if starts_word(cells, i) { words.push(spelling(cells[i..word_around(cells, i).end])) }
+  }
+
+  words
+}
+
+test "words are split at spaces and punctuation, but not at an apostrophe inside one" {
+  expect words_of("'Don’t go—stay,' she") == ["'", "Don’t", "go", "—", "stay", ",", "'", "she"]
+  expect words_of("月の光") == ["月", "の", "光"]
+}
+
+test "keys ignore case, accents and the shape of an apostrophe" {
+  expect read("É’e\u{301}!").map(cell => cell.key) == ["e", "'", "e", ""]
+}
+
+test "a letter with its accent, or a joined emoji, is one cell" {
+  expect read("e\u{301} 👩‍🚀").map(cell => cell.glyph) == ["e\u{301}", "👩‍🚀"]
+}
+
+test "a blank line starts a paragraph, and any other white space is one space" {
+  leads = read("\n\n ab \t c\r\nd\r\n \r\ne\u{a0}f\n").map(cell => cell.lead)
+  expect leads == [:nothing, :nothing, :space, :space, :paragraph, :space]
+}
+
+test "invisible characters get no cell, and don't split a word" {
+  expect words_of("\u{feff}hy\u{ad}phen\u{0} \u{200b}") == ["hyphen"]
+  expect read(" \n ").is_empty()
+}
+
+test "a clause ends after a stop and its quotation mark, but not inside a number" {
+  expect read("a.” 3.1 b; c").map(cell => cell.clause) == [0, 0, 0, 1, 1, 1, 1, 1, 2]
+}
+
+test "the cells spell the text, in order, without its white space" (picks: List<u8>) {
+  pieces = ["a", "É", "'", ".", " ", "\n", "—", "月", "7"]
+  text = picks.map(pick => pieces[pick % 9]).join("")
+  expect spelling(read(text)) == text.replace(" ", "").replace("\n", "")
+}
