@@ -1,0 +1,98 @@
+// A sheet is a passage with the poet's marks on it. A mark belongs to a cell's index, and the sheet
+// knows nothing of rows or columns, so no change of layout can move one.
+import ./passage { Cell }
+
+pub type Mark = undecided | kept | erased
+
+// What stands between two kept cells in the poem.
+pub table Gap | text: Str {
+  joined      | ""
+  space       | " "
+  line_break  | "\n"
+}
+
+// A gap that the poet has chosen to put before a cell. `from` was the kept cell before it then.
+pub data Seam { from: Int, gap: Gap }
+
+pub type Sheet {
+  pub readonly cells: Frozen<List<Cell>>,
+  pub readonly marks: List<Mark>,
+  pub readonly seams: Map<Int, Seam> = Map(),
+}
+  claim @marks.size == @cells.size
+
+pub fn Sheet.new(take cells: List<Cell>) -> Sheet {
+  claim every mark in result.marks { mark is :undecided }
+
+  Sheet { marks: List.filled(cells.size, Mark.undecided), cells: Frozen.of(cells) }
+}
+
+pub fn Sheet.is_kept(self, cell: Int) -> Bool { @marks.get(cell) == some(Mark.kept) }
+
+pub fn Sheet.cells_marked(self, mark: Mark) -> List<Int> {
+  claim result == range_list(0, @marks.size).filter(cell => @marks[cell] == mark)
+
+  var found = List<Int>()
+  for cell in 0..@marks.size {
+    if @marks[cell] == mark { found.push(cell) }
+  }
+
+  found
+}
+
+pub fn Sheet.paint(edit self, cells: [Int], mark: Mark) {
+  require every cell in cells { 0 <= cell < @marks.size }
+  claim identical(@cells, old @cells)
+  claim every cell in 0..@marks.size {
+    @marks[cell] == if cells.has(cell) { mark } else { (old @marks)[cell] }
+  }
+
+  for cell in cells { @marks[cell] = mark }
+  if mark is not :kept { @drop_loose_seams() }
+}
+
+// Erases all that's undecided.
+pub fn Sheet.black_out(edit self) {
+  claim identical(@cells, old @cells)
+  claim every cell in 0..@marks.size {
+    @marks[cell] == if (old @marks)[cell] is :kept { Mark.kept } else { Mark.erased }
+  }
+
+  for edit mark in @marks {
+    if mark is :undecided { mark = :erased }
+  }
+}
+
+pub fn Sheet.set_gap(edit self, from: Int, to: Int, gap: Gap) {
+  claim identical(@cells, old @cells) and identical(@marks, old @marks)
+
+  @seams[to] = Seam { from, gap }
+}
+
+// The gap between two kept cells that have no other kept cell between them.
+pub fn Sheet.gap_between(self, from: Int, to: Int) -> Gap {
+  usual = @usual_gap(from, to)
+  seam = @seams.get(to) else return usual
+
+  // Once the word before it has changed, a seam still chooses between a space and a new line. It
+  // no longer joins or splits letters, since the poet chose that for another pair.
+  still_applies = seam.from == from or (seam.gap is not :joined and usual is not :joined)
+  if still_applies { seam.gap } else { usual }
+}
+
+// Letters of one word stay together, and so does punctuation with the letter that it touches.
+fn Sheet.usual_gap(self, from: Int, to: Int) -> Gap {
+  (before, after) = (@cells[from], @cells[to])
+  if before.word == after.word or (to == from + 1 and after.lead is :nothing) { return :joined }
+  if before.clause == after.clause { :space } else { :line_break }
+}
+
+// Without this, an old join would come back when its letters were next kept for some other word.
+fn Sheet.drop_loose_seams(edit self) {
+  var seams = Map<Int, Seam>()
+  for to, seam in @seams {
+    if @is_kept(to) and (seam.gap is not :joined or @is_kept(seam.from)) { seams[to] = seam }
+  }
+
+  @seams = seams
+}
