@@ -116,5 +116,6 @@ fn key_at(glyphs: [(Text, Lead)], i: Int) -> Text {
 
 // Chinese and Japanese have no spaces, so each wide letter stands as a word.
 fn continues_word(previous: Cell, cell: Cell) -> Bool {
-  cell.lead is :nothing and previous.is_letter() and cell.is_letter() and not cell.is_wide()
+  are_letters = previous.is_letter() and cell.is_letter()
+  are_letters and cell.lead is :nothing and not previous.is_wide() and not cell.is_wide()
 }

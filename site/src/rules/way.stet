@@ -1,0 +1,84 @@
+// A way is a suggestion: one cell for each letter of a wish. The search proposes ways, and the
+// check here decides whether one may be shown or kept.
+import ./sheet { Mark, Sheet }
+import ./wish { Letter }
+
+pub data Way { letters: List<Letter>, cells: List<Int> }
+
+// What the poet is promised about every suggestion.
+pub spec fn is_fair(way: Way, sheet: Sheet) -> Bool {
+  cells = way.cells
+  if cells.size == 0 or cells.size != way.letters.size { return false }
+
+  is_usable = every cell in cells {
+    0 <= cell < sheet.marks.size and sheet.marks[cell] != Mark.erased
+  }
+
+  if not is_usable { return false }
+
+  spells_wish = every i in 0..cells.size { sheet.cells[cells[i]].key == way.letters[i].key }
+  is_in_order = every i in 1..cells.size { cells[i - 1] < cells[i] }
+
+  // A kept letter that the way jumped over would end up in the middle of the phrase.
+  skips_no_kept_letter = every i in 1..cells.size {
+    every cell in cells[i - 1] + 1..cells[i] {
+      sheet.marks[cell] != Mark.kept or sheet.cells[cell].key == ""
+    }
+  }
+
+  spells_wish and is_in_order and skips_no_kept_letter
+}
+
+pub fn Way.fits(self, sheet: Sheet) -> Bool {
+  claim result == is_fair(self, sheet)
+
+  if @cells.is_empty() or @cells.size != @letters.size { return false }
+  for i, cell in @cells {
+    if cell < 0 or cell >= sheet.marks.size or sheet.marks[cell] is :erased { return false }
+    if sheet.cells[cell].key != @letters[i].key { return false }
+  }
+
+  for i in 1..@cells.size {
+    if @cells[i - 1] >= @cells[i] { return false }
+    for cell in @cells[i - 1] + 1..@cells[i] {
+      if sheet.is_kept(cell) and sheet.cells[cell].is_letter() { return false }
+    }
+  }
+
+  true
+}
+
+pub fn Way.is_already_kept(self, sheet: Sheet) -> Bool { @cells.all(cell => sheet.is_kept(cell)) }
+
+// Returns false if the way doesn't fit, as when the sheet has changed since it was found.
+pub fn keep(edit sheet: Sheet, way: Way) -> Bool {
+  claim result == is_fair(way, old sheet)
+  claim identical(sheet.cells, old sheet.cells)
+  claim if not result { identical(sheet, old sheet) }
+  claim if result {
+    every cell in 0..sheet.marks.size {
+      sheet.marks[cell] == if way.cells.has(cell) { Mark.kept } else { (old sheet.marks)[cell] }
+    }
+  }
+
+  // Whatever way is passed, nothing that the poet has decided is overruled.
+  claim every cell, mark in old sheet.marks { mark == Mark.undecided or sheet.marks[cell] == mark }
+
+  if not way.fits(sheet) { return false }
+  space_as_typed(edit sheet, way)
+  sheet.paint(way.cells, :kept)
+  true
+}
+
+// Letters that were kept already have their gaps left as they are.
+fn space_as_typed(edit sheet: Sheet, way: Way) {
+  claim identical(sheet.cells, old sheet.cells) and identical(sheet.marks, old sheet.marks)
+
+  for i in 1..way.cells.size {
+    (from, to) = (way.cells[i - 1], way.cells[i])
+    if sheet.is_kept(to) { continue }
+    is_attached = way.letters[i].is_attached
+    if is_attached and sheet.cells[from].word == sheet.cells[to].word { continue }
+    sheet.set_gap(from, to, if is_attached { :joined } else { :space })
+  }
+}

@@ -1,0 +1,32 @@
+import ./helpers { marked }
+import ./poem
+import ./wish { Wish }
+
+fn way_of(phrase: Str, cells: [Int]) -> Way { Way { letters: Wish(phrase).letters, cells } }
+
+test "a word that's stitched from two reads as one, and a phrase stays on one line" {
+  var sheet = marked("Long. Never, me")
+  expect keep(edit sheet, way_of("LOVE, me!", [0, 1, 7, 8, 11, 12]))
+  expect poem.text(sheet) == "Love me"
+}
+
+test "a way is refused if it's erased, misspelled, backward or round a kept letter" {
+  sheet = marked("a <b> [c] d a")
+  expect way_of("a c d", [0, 2, 3]).fits(sheet)
+  expect not way_of("a b", [0, 1]).fits(sheet)
+  expect not way_of("a", [3]).fits(sheet)
+  expect not way_of("a d", [4, 3]).fits(sheet)
+  expect not way_of("a d", [0, 3]).fits(sheet)
+  expect not way_of("", []).fits(sheet)
+}
+
+test "a way that was found before one of its letters was erased changes nothing" {
+  var sheet = marked("se<a>")
+  expect not keep(edit sheet, way_of("sea", [0, 1, 2]))
+  expect poem.text(sheet) == ""
+}
+
+test "a wish has the words that were typed, and can be cut short" {
+  expect Wish(" don't, sea-green! ").words == ["don't", "sea", "green"]
+  expect Wish("don't, sea-green").first_words(2) == Wish("don't sea")
+}

@@ -1,0 +1,40 @@
+// A wish is a phrase that the poet hopes to find. Only its letters are looked for.
+import ./passage { Cell }
+
+// `is_attached` says that it was typed straight after another letter.
+pub data Letter { key: Text, starts_word: Bool, ends_word: Bool, is_attached: Bool }
+
+pub data Wish { letters: List<Letter>, words: List<Text> }
+
+pub fn Wish.new(phrase: Str) -> Wish { Wish.of_cells(passage.read(phrase)) }
+
+pub fn Wish.of_cells(cells: [Cell]) -> Wish {
+  var letters = List<Letter>(), words = List<Text>()
+  for i, cell in cells {
+    if not cell.is_letter() { continue }
+    starts_word = passage.starts_word(cells, i)
+    if starts_word {
+      words.push(passage.spelling(cells[i..passage.word_around(cells, i).end]))
+    }
+
+    letters.push(Letter {
+      key: cell.key,
+      starts_word,
+      ends_word: passage.ends_word(cells, i),
+      is_attached: i > 0 and cell.lead is :nothing and cells[i - 1].is_letter(),
+    })
+  }
+
+  Wish { letters, words }
+}
+
+pub fn Wish.first_words(self, count: Int) -> Wish {
+  var letters = List<Letter>(), words_done = 0
+  for letter in @letters {
+    if words_done == count { break }
+    letters.push(letter)
+    if letter.ends_word { words_done += 1 }
+  }
+
+  Wish { letters, words: @words[..count] }
+}
