@@ -65,6 +65,11 @@ pub fn ends_word(cells: [Cell], cell: Int) -> Bool {
   cell == cells.size - 1 or cells[cell + 1].word != cells[cell].word
 }
 
+// Chinese and Japanese have no spaces, so each wide letter stands as a word.
+pub fn can_share_word(first: Cell, second: Cell) -> Bool {
+  first.is_letter() and second.is_letter() and not first.is_wide() and not second.is_wide()
+}
+
 pub fn spelling(cells: [Cell]) -> Text { cells.map(cell => cell.glyph).join("") }
 
 // A single line break counts as a space, since pasted prose often has one at each line's end.
@@ -114,8 +119,6 @@ fn key_at(glyphs: [(Text, Lead)], i: Int) -> Text {
   if is_inside and is_alphanumeric(glyphs[i - 1].0) and is_alphanumeric(after) { "'" } else { "" }
 }
 
-// Chinese and Japanese have no spaces, so each wide letter stands as a word.
 fn continues_word(previous: Cell, cell: Cell) -> Bool {
-  are_letters = previous.is_letter() and cell.is_letter()
-  are_letters and cell.lead is :nothing and not previous.is_wide() and not cell.is_wide()
+  cell.lead is :nothing and can_share_word(previous, cell)
 }
