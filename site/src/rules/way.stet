@@ -1,5 +1,6 @@
 // A way is a suggestion: one cell for each letter of a wish. The search proposes ways, and the
 // check here decides whether one may be shown or kept.
+import ./passage
 import ./sheet { Mark, Sheet }
 import ./wish { Letter }
 
@@ -81,4 +82,38 @@ fn space_as_typed(edit sheet: Sheet, way: Way) {
     if is_attached and sheet.cells[from].word == sheet.cells[to].word { continue }
     sheet.set_gap(from, to, if is_attached { :joined } else { :space })
   }
+}
+
+// How a way gets its words, from the plainest to the most contrived.
+pub type Cut = whole | inside | stitched
+
+pub fn Way.cut(self, sheet: Sheet) -> Cut {
+  var cut = Cut.whole
+  for i, cell in @cells {
+    if sheet.is_kept(cell) { continue }
+    if @is_stitch(sheet, i) { return :stitched }
+    starts_late = @letters[i].starts_word and not passage.starts_word(sheet.cells, cell)
+    ends_early = @letters[i].ends_word and not passage.ends_word(sheet.cells, cell)
+    if starts_late or ends_early { cut = :inside }
+  }
+
+  cut
+}
+
+// The way's letters as the passage has them, with a dot at each stitch, as in "lo·ve me".
+pub fn Way.spelling(self, sheet: Sheet) -> Text {
+  var text = ""
+  for i, cell in @cells {
+    if i > 0 and not @letters[i].is_attached { text.add(" ") }
+    if @is_stitch(sheet, i) { text.add("·") }
+    text.add(sheet.cells[cell].glyph)
+  }
+
+  text
+}
+
+fn Way.is_stitch(self, sheet: Sheet, i: Int) -> Bool {
+  if @letters[i].starts_word { return false }
+  (from, to) = (@cells[i - 1], @cells[i])
+  to > from + 1 or sheet.cells[from].word != sheet.cells[to].word
 }

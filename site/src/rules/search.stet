@@ -1,0 +1,56 @@
+// Turns a wished-for phrase into a few different ways of finding it, the best first.
+import ./remains { Remains }
+import ./route { Route }
+import ./sheet { Sheet }
+import ./way { Way, is_fair }
+import ./wish { Wish }
+
+const most_ways = 6
+const most_rounds = 12
+
+// Each round makes the cells that it used this much dearer, so that later rounds look elsewhere.
+const toll = 3 * route.flaw
+
+// Why a wish has no ways. In `stuck`, its first `words_found` words can be found, by `start`.
+pub type Setback = already_kept | stuck(words_found: Int, start: Way?)
+
+pub fn ways(sheet: Sheet, wish: Wish) -> List<Way> {
+  claim every found in result { is_fair(found, sheet) }
+
+  var found = List<Way>()
+  for proposal in propose(sheet, wish) {
+    candidate = Way { letters: wish.letters, cells: proposal.cells }
+    is_new = not candidate.is_already_kept(sheet)
+    if found.size < most_ways and is_new and candidate.fits(sheet) { found.push(candidate) }
+  }
+
+  found
+}
+
+// Explains a wish for which `ways` found nothing.
+pub fn setback(sheet: Sheet, wish: Wish) -> Setback {
+  claim if result is :stuck(_, some(start)) { is_fair(start, sheet) }
+
+  remains = Remains(sheet)
+  for count in reverse 1..=wish.words.size {
+    letters = wish.first_words(count).letters
+    best = route.cheapest(remains, letters) else continue
+    if count == wish.words.size { return :already_kept }
+    start = Way { letters, cells: best.cells }
+    if start.fits(sheet) { return :stuck(count, start) }
+  }
+
+  :stuck(0, none)
+}
+
+fn propose(sheet: Sheet, wish: Wish) -> List<Route> {
+  remains = Remains(sheet)
+  var routes = List<Route>(), tolls = Map<Int, Int>()
+  for _ in 0..most_rounds {
+    best = route.cheapest(remains, wish.letters, tolls: tolls) else break
+    for cell in best.cells { tolls.get_or_insert(cell, 0) += toll }
+    if not routes.has(best) { routes.push(best) }
+  }
+
+  routes.sorted_by(found => (found.cost, found.cells[0]))
+}
