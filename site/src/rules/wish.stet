@@ -38,3 +38,13 @@ pub fn Wish.first_words(self, count: Int) -> Wish {
 
   Wish { letters, words: @words[..count] }
 }
+
+// A quicker way to the letters of one word that has nothing but a to z.
+pub fn plain_letters(word: Str) -> List<Letter> {
+  List.filled_by(word.size, i => Letter {
+    key: word[i..i + 1],
+    starts_word: i == 0,
+    ends_word: i == word.size - 1,
+    is_attached: i > 0,
+  })
+}

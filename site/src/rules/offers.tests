@@ -1,0 +1,49 @@
+import ./helpers { Sketch, marked, sketched }
+
+fn offered(text: Str, stretch: Int, cut: Cut) -> List<Text> {
+  sheet = marked(text)
+  offers = within(sheet, stretches(sheet)[stretch].span).filter(offer => offer.cut == cut)
+  offers.map(offer => offer.way.spelling(sheet))
+}
+
+test "there's a stretch wherever a letter is left to use" {
+  found = stretches(marked("Oh [the] <old> [s]till, [sea] is [calm] now"))
+  expect found.map(stretch => (stretch.after, stretch.before))
+    == [(none, some("the")), (some("sea"), some("calm")), (some("calm"), none)]
+  expect stretch_near(found, 3) == 1 and stretch_near(found, 99) == 2
+  expect stretches(marked("[all] <gone>")).is_empty() and stretch_near([], 0) is none
+}
+
+test "whole words are listed once each, and only from their own stretch" {
+  text = "Fog [and] The quokka, the g<u>ll's cry [at] dusk"
+  expect offered(text, 1, :whole) == ["The", "quokka", "cry"]
+  expect offered(text, 2, :whole) == ["dusk"]
+}
+
+test "words are found inside others, until one of their letters is erased" {
+  expect offered("hearth", 0, :inside) == ["hear", "heart", "ear", "earth", "art"]
+  expect offered("<h>eart<h>", 0, :inside) == ["ear", "art"]
+}
+
+test "a stitched word is listed only if its jump is short" {
+  expect offered("xlo zzzzzz vex", 0, :stitched) == ["lo·ve"]
+  expect offered("xlo zzzzzzz vex", 0, :stitched).is_empty()
+}
+
+test "the lexicon has only what plain_letters can read" {
+  for word in lexicon.words() { expect wish.plain_letters(word) == Wish(word).letters }
+}
+
+test "keeping an offer adds that one word to the poem" (sketches: List<Sketch>) {
+  sheet = sketched(sketches[..min(sketches.size, 20)])
+  for stretch in stretches(sheet) {
+    for offer in within(sheet, stretch.span) {
+      var kept = copy sheet
+      expect way.keep(edit kept, offer.way)
+      (before, after) = (Wish(poem.text(sheet)).words, Wish(poem.text(kept)).words)
+      added = offer.way.spelling(sheet).replace("·", "")
+      expect Span { start: 0, end: before.size + 1 }.cells()
+        .any(at => { after == before[..at] + [added] + before[at..] })
+    }
+  }
+}
