@@ -1,5 +1,4 @@
 import ./helpers { Sign, Sketch, marked, sketched }
-import ./poem
 import ./sheet { Sheet }
 import ./wish { Wish }
 

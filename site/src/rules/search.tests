@@ -1,5 +1,4 @@
 import ./helpers { Sign, Sketch, marked, sketched }
-import ./passage
 import ./poem
 
 fn listed(text: Str, phrase: Str) -> List<Text> {

@@ -1,0 +1,34 @@
+// Passages from the public domain, for someone who has nothing to paste.
+import ../rules/passage { Span }
+import ../rules/search
+import ../rules/sheet { Sheet }
+import ../rules/way
+import ../rules/wish { Wish }
+
+const moby_dick_text: Str = embed "moby-dick.txt"
+const walden_text: Str = embed "walden.txt"
+const frankenstein_text: Str = embed "frankenstein.txt"
+const origin_text: Str = embed "origin.txt"
+
+pub table Sample | title: Str                 | author: Str           | text: Str {
+  moby_dick      | "Moby-Dick"                | "Herman Melville"     | moby_dick_text
+  walden         | "Walden"                   | "Henry David Thoreau" | walden_text
+  frankenstein   | "Frankenstein"             | "Mary Shelley"        | frankenstein_text
+  origin         | "On the Origin of Species" | "Charles Darwin"      | origin_text
+}
+
+pub fn Sample.source(self) -> Text { "{@author}, {@title}" }
+
+// A first visit opens on a poem that's under way, which shows the idea better than words can.
+pub fn begun() -> Sheet {
+  var sheet = Sheet(passage.read(Sample.moby_dick.text))
+  var end = 0
+  for phrase in ["Call me", "the watery part of", "November"] {
+    best = search.ways(sheet, Wish(phrase))[0]
+    _ = way.keep(edit sheet, best)
+    end = best.cells[best.cells.size - 1]
+  }
+
+  sheet.paint(Span { start: 0, end }.cells().filter(cell => not sheet.is_kept(cell)), :erased)
+  sheet
+}

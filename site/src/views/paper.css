@@ -1,0 +1,47 @@
+/* The paper keeps its own colors in dark mode, as a real page would. */
+.paper {
+  width: 100%;
+  margin: 0 auto;
+  border-radius: 3px;
+  background: var(--paper);
+  box-shadow: 0 1px 2px rgb(40 25 10 / 0.18), 0 14px 40px -12px rgb(40 25 10 / 0.4);
+}
+
+svg {
+  display: block;
+  width: 100%;
+  height: auto;
+  user-select: none;
+  -webkit-user-select: none;
+}
+
+figcaption {
+  margin: -0.5rem 0 0;
+  padding: 0 5.5% 1.5rem;
+  color: #6b6154;
+  font: italic 0.9rem var(--font-heading);
+  text-align: end;
+  overflow-wrap: anywhere;
+}
+
+.ink { fill: var(--ink) }
+.slips rect { fill: var(--keep) }
+
+.thread {
+  fill: none;
+  stroke: var(--thread);
+  stroke-width: 1.8;
+  stroke-linecap: round;
+}
+
+.letters {
+  font-family: var(--font-page);
+  text-anchor: middle;
+  pointer-events: none;
+}
+
+.letters .undecided { fill: #4d453b }
+.letters .kept { fill: var(--ink); font-weight: 700 }
+
+/* Erased letters show faintly through the ink, so that they can be found again. */
+.letters .erased { fill: #3a352f }
