@@ -1,9 +1,12 @@
+import widgets/tooltips
+
+import ./state/commands
 import ./views/paper { Paper }
 import ./views/poem_panel { PoemPanel }
 import ./views/toolbar { Toolbar }
 
 view Page() {
-  <div class="app">
+  <div class="app" on.keydown={commands.hear(event)}>
     <header class="masthead">
       <h1>"Erasure " <span class="struck">"Poem"</span> " Brush"</h1>
     </header>
@@ -12,5 +15,6 @@ view Page() {
       <div class="blotter"><Paper/></div>
     </main>
     <aside class="side poem-side"><PoemPanel/></aside>
+    <tooltips.Tooltips/>
   </div>
 }

@@ -11,6 +11,9 @@ svg {
   display: block;
   width: 100%;
   height: auto;
+  cursor: crosshair;
+  /* A finger paints along a line, and still scrolls the page up and down. */
+  touch-action: pan-y pinch-zoom;
   user-select: none;
   -webkit-user-select: none;
 }
@@ -44,4 +47,11 @@ figcaption {
 .letters .kept { fill: var(--ink); font-weight: 700 }
 
 /* Erased letters show faintly through the ink, so that they can be found again. */
-.letters .erased { fill: #3a352f }
+.letters .erased { fill: #332e29 }
+.brush-undecided .letters .erased { fill: #8d8376 }
+
+.aim rect {
+  fill: rgb(217 85 59 / 0.12);
+  stroke: var(--thread);
+  stroke-width: 1.5;
+}

@@ -1,11 +1,14 @@
 // The page of letters, and the marks on it.
 import ../rules/drawing { Run }
-import ../rules/layout { Layout }
+import ../rules/layout { Layout, Spot }
 import ../rules/sheet { Sheet }
+import ../state/brushing
 import ../state/desk
 
 pub view Paper() {
   live width = drawing.page_width(desk.layout)
+  live kept = drawing.word_runs(desk.layout, brushing.wet_sheet.cells_marked(:kept))
+  live erased = drawing.line_runs(desk.layout, brushing.wet_sheet.cells_marked(:erased))
 
   <figure class="paper" style.max-width="{@width}px">
     <svg
@@ -13,20 +16,32 @@ pub view Paper() {
       viewBox="0 0 {@width} {drawing.page_height(desk.layout)}"
       role="img"
       aria-label="The page"
+      class="brush-{brushing.brush.mark.name}"
+      on.pointerdown={if event.button == 0 { brushing.press(event.id, spot_under(event)) }}
+      on.pointermove={follow(event)}
+      on.pointerup={brushing.release(event.id)}
+      on.pointercancel={brushing.cancel()}
+      on.pointerleave={brushing.hover_over(none)}
     >
-      <Marks sheet={desk.sheet} layout={desk.layout}/>
-      <Letters sheet={desk.sheet} layout={desk.layout}/>
+      <path class="ink" d={drawing.ink(@erased)}/>
+      <g class="slips"><Boxes runs={@kept}/></g>
+      <Letters sheet={brushing.wet_sheet} layout={desk.layout}/>
+      <path class="thread" d={drawing.thread(@kept)}/>
+      <g class="aim"><Boxes runs={drawing.line_runs(desk.layout, brushing.aim)}/></g>
     </svg>
     <figcaption>{desk.source}</figcaption>
   </figure>
 }
 
-view Marks(sheet: Sheet, layout: Layout) {
-  live kept = drawing.word_runs(layout, sheet.cells_marked(:kept))
+fn spot_under(event: PointerEvent) -> Spot {
+  scale = F64(drawing.page_width(desk.layout)) / event.width
+  drawing.spot_at(event.x * scale, event.y * scale)
+}
 
-  <path class="ink" d={drawing.ink(drawing.line_runs(layout, sheet.cells_marked(:erased)))}/>
-  <path class="thread" d={drawing.thread(@kept)}/>
-  <g class="slips"><Boxes runs={@kept}/></g>
+fn follow(event: PointerEvent) {
+  spot = spot_under(event)
+  brushing.drag(event.id, spot)
+  brushing.hover_over(if event.touch { none } else { spot })
 }
 
 view Letters(sheet: Sheet, layout: Layout) {

@@ -15,4 +15,17 @@
   font-weight: 400;
 }
 
-.width input { width: 7rem }
+.width input { flex: 1; min-width: 0 }
+
+.tools { display: flex }
+
+.swatch {
+  width: 0.85rem;
+  height: 0.85rem;
+  border: 1px solid #8d8376;
+  border-radius: 3px;
+}
+
+.swatch.kept { background: var(--keep) }
+.swatch.erased { background: var(--ink) }
+.swatch.undecided { background: var(--paper) }

@@ -1,11 +1,104 @@
 // The controls above the page.
+import icons { Icon }
+import widgets/menus
+
+import ../rules/brush { Reach }
 import ../rules/layout { max_width, min_width }
+import ../rules/sheet { Mark }
+import ../state/brushing
 import ../state/desk
 
 pub view Toolbar() {
   <div class="toolbar">
-    <WidthSlider/>
+    <div class="segmented" role="group" aria-label="Brush">
+      <MarkButton mark={:kept} label="Keep" keys="K"/>
+      <MarkButton mark={:erased} label="Erase" keys="E"/>
+      <MarkButton mark={:undecided} label="Undecide" keys="U"/>
+    </div>
+    <div class="segmented" role="group" aria-label="Brush size">
+      <ReachButton reach={:letter} label="Letter" tip="A letter at a time" keys="1"/>
+      <ReachButton reach={:word} label="Word" tip="A word at a time" keys="2"/>
+      <ReachButton
+        reach={:line}
+        label="Line"
+        tip="A line at a time. It erases round kept letters"
+        keys="3"
+      />
+    </div>
+    <div class="tools">
+      <button
+        class="ghost icon"
+        aria-label="Undo"
+        data-tip="Undo"
+        disabled={not desk.can_undo}
+        on.click={desk.take_back()}
+      >
+        <Icon name={icons.undo_2}/>
+      </button>
+      <button
+        class="ghost icon"
+        aria-label="Redo"
+        data-tip="Redo"
+        disabled={not desk.can_redo}
+        on.click={desk.do_again()}
+      >
+        <Icon name={icons.redo_2}/>
+      </button>
+      <PageMenu/>
+    </div>
   </div>
+}
+
+view MarkButton(mark: Mark, label: Str, keys: Str) {
+  <button
+    aria-pressed={brushing.brush.mark == mark}
+    data-tip="{label} what you brush"
+    data-tip-keys={keys}
+    on.click={brushing.choose_mark(mark)}
+  >
+    <span class="swatch {mark.name}"></span>
+    {label}
+  </button>
+}
+
+view ReachButton(reach: Reach, label: Str, tip: Str, keys: Str) {
+  <button
+    aria-pressed={brushing.brush.reach == reach}
+    data-tip={tip}
+    data-tip-keys={keys}
+    on.click={brushing.choose_reach(reach)}
+  >
+    {label}
+  </button>
+}
+
+view PageMenu() {
+  live marks = desk.sheet.marks
+
+  <menus.Popover class="ghost" popup_label="The whole page">
+    view label() { <Icon name={icons.sliders_horizontal}/> "Page" }
+    <div class="stack">
+      <WidthSlider/>
+      <button
+        disabled={not @marks.has(:undecided)}
+        on.click={
+          desk.black_out()
+          menus.close_popover()
+        }
+      >
+        "Erase all that’s undecided"
+      </button>
+      <button
+        disabled={@marks.all(mark => mark is :undecided)}
+        on.click={
+          desk.clear_marks()
+          menus.close_popover()
+        }
+      >
+        "Clear every mark"
+      </button>
+    </div>
+  </menus.Popover>
 }
 
 view WidthSlider() {

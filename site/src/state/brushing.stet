@@ -1,0 +1,76 @@
+// The brush in the poet's hand. A stroke is only a preview until it ends, so one that's interrupted
+// leaves nothing behind, and one that's finished is a single step to undo.
+import ../rules/brush { Brush, Reach }
+import ../rules/layout { Spot }
+import ../rules/sheet { Mark, Sheet }
+import ./desk
+
+// It counts as a tap until it has spread beyond the cells that it landed on.
+data Stroke { pointer: Int, revision: Int, brush: Brush, tip: Spot, cells: List<Int>, is_tap: Bool }
+
+pub var brush = Brush { mark: :kept, reach: :word }
+
+var latest_stroke: Stroke? = none
+var hover: Spot? = none
+
+// A stroke lapses if the page changes under it, as when Undo is pressed in the middle of one.
+live stroke = if @latest_stroke?.revision == some(desk.revision) { @latest_stroke } else { none }
+
+// The sheet as it would be if the stroke ended now.
+pub live wet_sheet = with_stroke(desk.sheet, @stroke)
+
+// The cells that a press would paint.
+pub live aim = match @hover {
+  some(spot) if @stroke is none => @brush.sweeps(desk.sheet, desk.layout, spot, spot).sorted()
+  else => List<Int>()
+}
+
+pub fn choose_mark(mark: Mark) { @brush.mark = mark }
+
+pub fn choose_reach(reach: Reach) { @brush.reach = reach }
+
+pub fn press(pointer: Int, spot: Spot) {
+  // A second finger means a pinch, and not painting.
+  if @stroke is some(stroke) and stroke.pointer != pointer { return cancel() }
+  cells = @brush.sweeps(desk.sheet, desk.layout, spot, spot)
+  @latest_stroke = Stroke {
+    pointer,
+    revision: desk.revision,
+    brush: @brush,
+    tip: spot,
+    cells,
+    is_tap: true,
+  }
+}
+
+pub fn drag(pointer: Int, spot: Spot) {
+  var moved = copy (@stroke else return)
+  if moved.pointer != pointer or moved.tip == spot { return }
+  covered = Set.of(moved.cells)
+  added = moved.brush.sweeps(desk.sheet, desk.layout, moved.tip, spot)
+    .filter(cell => not covered.has(cell))
+  moved.cells.extend(added)
+  @latest_stroke = Stroke { ..moved, tip: spot, is_tap: moved.is_tap and added.is_empty() }
+}
+
+pub fn release(pointer: Int) {
+  ended = @stroke else return
+  if ended.pointer != pointer { return }
+  mark = if ended.is_tap {
+    ended.brush.mark_for_tap(desk.sheet, ended.cells)
+  } else {
+    ended.brush.mark
+  }
+
+  desk.paint(ended.cells, mark)
+  cancel()
+}
+
+pub fn cancel() { @latest_stroke = none }
+
+pub fn hover_over(spot: Spot?) { @hover = spot }
+
+fn with_stroke(take dry: Sheet, wet: Stroke?) -> Sheet {
+  if wet is some(Stroke { cells, brush: used, .. }) { dry.paint(cells, used.mark) }
+  dry
+}

@@ -1,0 +1,38 @@
+// The things that have a keyboard shortcut.
+import widgets/shortcuts
+
+import ./brushing
+import ./desk
+
+pub table Command | label: Str                 | keys: Str {
+  keep            | "Keep"                     | "k"
+  erase           | "Erase"                    | "e"
+  undecide        | "Undecide"                 | "u"
+  by_letter       | "Brush a letter at a time" | "1"
+  by_word         | "Brush a word at a time"   | "2"
+  by_line         | "Brush a line at a time"   | "3"
+  undo            | "Undo"                     | "mod+z"
+  redo            | "Redo"                     | "mod+shift+z"
+}
+
+pub live all = Command.all.map(id => shortcuts.Command { id, label: id.label, keys: id.keys })
+
+var listener = shortcuts.Listener()
+
+pub fn hear(event: KeyEvent) {
+  if event.key == "Escape" { brushing.cancel() }
+  if @listener.press(event, @all) is some(command) { run(command) }
+}
+
+fn run(command: Command) {
+  match command {
+    :keep => brushing.choose_mark(:kept)
+    :erase => brushing.choose_mark(:erased)
+    :undecide => brushing.choose_mark(:undecided)
+    :by_letter => brushing.choose_reach(:letter)
+    :by_word => brushing.choose_reach(:word)
+    :by_line => brushing.choose_reach(:line)
+    :undo => desk.take_back()
+    :redo => desk.do_again()
+  }
+}

@@ -1,0 +1,117 @@
+import test_tabs { BrowserTab, css, open_tab }
+
+import ../helpers { dab, letters, poem_shown, point, set_width, x_of, y_of }
+
+with test_tabs
+
+// The first two rows are these.
+//   Call me Ishmael. Some years ago—never mind how long
+//   precisely—having little or no money in my purse, and
+fn open_clean_page() -> BrowserTab {
+  tab = open_tab("/")
+  tab.click("Page")
+  tab.click("Clear every mark")
+  set_width(tab, 56)
+  tab
+}
+
+test "a tap keeps a word, and a second tap lets it go" {
+  tab = open_clean_page()
+  dab(tab, 1, 31)
+  dab(tab, 0, 18)
+  expect poem_shown(tab) == "Some money"
+  dab(tab, 0, 20)
+  expect poem_shown(tab) == "money"
+}
+
+test "a drag paints as it goes, and is one step to undo" {
+  tab = open_clean_page()
+  tab.click("Erase")
+  tab.click("Letter")
+  point(tab, 0, 2)
+  tab.pointer_down()
+  point(tab, 0, 6)
+  expect letters(tab, "erased") == "llme"
+  point(tab, 0, 10)
+  tab.pointer_up()
+  expect letters(tab, "erased") == "llmeIsh"
+  tab.click("Undo")
+  expect letters(tab, "erased") == ""
+  tab.press("ctrl+shift+z")
+  expect letters(tab, "erased") == "llmeIsh" and tab.is_disabled("Redo")
+}
+
+test "the line brush erases round a kept word, and Undecide brings letters back" {
+  tab = open_clean_page()
+  dab(tab, 0, 23)
+  tab.press("e")
+  tab.press("3")
+  dab(tab, 0, 54)
+  expect letters(tab, "erased") == "CallmeIshmael.Someago—nevermindhowlong"
+  expect poem_shown(tab) == "years"
+  tab.press("u")
+  tab.press("2")
+  dab(tab, 0, 9)
+  expect letters(tab, "erased") == "Callme.Someago—nevermindhowlong"
+}
+
+test "a stroke that's cut short by Escape or Undo leaves nothing" {
+  key = each("escape", "ctrl+z")
+  tab = open_clean_page()
+  dab(tab, 1, 31)
+  point(tab, 0, 0)
+  tab.pointer_down()
+  point(tab, 0, 10)
+  tab.press(key)
+  point(tab, 0, 20)
+  tab.pointer_up()
+  expect letters(tab, "kept") == if key == "escape" { "money" } else { "" }
+}
+
+test "a finger paints, unless it's interrupted or a second finger joins it" {
+  tab = open_clean_page()
+  page = css("#page")
+  tab.finger_down(page, x_of(0), y_of(0))
+  tab.finger_move(page, x_of(6), y_of(0))
+  tab.cancel_touch()
+  tab.finger_down(page, x_of(0), y_of(0))
+  tab.finger_down(page, x_of(20), y_of(1), finger: 2)
+  tab.finger_up()
+  tab.finger_up(finger: 2)
+  expect letters(tab, "kept") == ""
+  tab.finger_down(page, x_of(0), y_of(0))
+  tab.finger_move(page, x_of(6), y_of(0))
+  tab.finger_up()
+  expect poem_shown(tab) == "Call me"
+}
+
+test "a press in the margin isn't a step to undo" {
+  tab = open_tab("/")
+  dab(tab, 2, -2)
+  expect tab.is_disabled("Undo")
+}
+
+test "a new width moves the letters, and their marks go with them" {
+  tab = open_clean_page()
+  dab(tab, 1, 31)
+  tab.click("Erase")
+  dab(tab, 0, 9)
+  set_width(tab, 20)
+  expect letters(tab, "kept") == "money" and letters(tab, "erased") == "Ishmael"
+
+  // The rows are now "Call me Ishmael.", "Some years ago—never", "mind how long",
+  // "precisely—having" and "little or no money".
+  slip = css(".slips rect")
+  expect ["x", "y", "width"].map(name => tab.attribute(slip, name) else "") == ["195", "154", "62"]
+  expect (tab.attribute(css(".ink"), "d") else "").starts_with("M138 42L")
+  dab(tab, 4, 13)
+  expect letters(tab, "erased") == "Ishmaelmoney"
+}
+
+test "erasing all that's undecided spares the poem" {
+  tab = open_tab("/")
+  tab.click("Page")
+  tab.click("Erase all that’s undecided")
+  expect letters(tab, "undecided") == ""
+  expect poem_shown(tab) == "Call me the watery part of November"
+}
