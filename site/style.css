@@ -20,9 +20,9 @@
 .app {
   display: grid;
   grid-template:
-    "masthead masthead" auto
-    "desk poem" minmax(0, 1fr)
-    / minmax(0, 1fr) 18rem;
+    "masthead masthead masthead" auto
+    "find desk poem" minmax(0, 1fr)
+    / clamp(18rem, 23vw, 24rem) minmax(0, 1fr) clamp(15rem, 20vw, 24rem);
   height: 100dvh;
   background: var(--side);
 }
@@ -70,6 +70,11 @@
   overflow-y: auto;
 }
 
+.find-side {
+  grid-area: find;
+  border-right: 1px solid var(--border);
+}
+
 .poem-side {
   grid-area: poem;
   border-left: 1px solid var(--border);
@@ -96,4 +101,11 @@
   font: 600 0.75rem var(--font-sans);
   letter-spacing: 0.08em;
   text-transform: uppercase;
+}
+
+.hint {
+  margin: 0;
+  color: var(--muted-foreground);
+  font-size: 0.85rem;
+  overflow-wrap: anywhere;
 }

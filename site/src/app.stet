@@ -4,6 +4,7 @@ import ./state/commands
 import ./views/paper { Paper }
 import ./views/poem_panel { PoemPanel }
 import ./views/toolbar { Toolbar }
+import ./views/wish_panel { WishPanel }
 
 view Page() {
   <div class="app" on.keydown={commands.hear(event)}>
@@ -14,6 +15,7 @@ view Page() {
       <Toolbar/>
       <div class="blotter"><Paper/></div>
     </main>
+    <aside class="side find-side"><WishPanel/></aside>
     <aside class="side poem-side"><PoemPanel/></aside>
     <tooltips.Tooltips/>
   </div>

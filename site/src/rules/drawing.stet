@@ -117,6 +117,6 @@ fn thread_between(from: Run, to: Run) -> Text {
 
   (x1, y1) = (start.x + start.width / 2, start.y + start.height)
   (x2, y2) = (end.x + end.width / 2, end.y)
-  slack = max(row_height, (y2 - y1) / 2)
+  slack = (y2 - y1) * 3 / 4
   "M{x1} {y1}C{x1} {y1 + slack} {x2} {y2 - slack} {x2} {y2}"
 }

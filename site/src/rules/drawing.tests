@@ -10,7 +10,7 @@ test "ink carries on over a space, but not over a kept letter or a row's end" {
 test "neighboring words need no thread, and distant ones get one" {
   sheet = marked("[the tide] came in low and [slow]")
   found = word_runs(Layout(sheet.cells, 20), sheet.cells_marked(:kept))
-  expect found.size == 3 and thread(found) == "M112 66C112 94 112 42 112 70"
+  expect found.size == 3 and thread(found) == "M112 66C112 69 112 67 112 70"
 }
 
 test "at any width, runs cover the cells with their mark and no others" (

@@ -11,17 +11,21 @@ const most_rounds = 12
 // Each round makes the cells that it used this much dearer, so that later rounds look elsewhere.
 const toll = 3 * route.flaw
 
+// A way that's this much worse than the best is only clutter.
+const widest_spread = 2 * (route.ragged_edge + route.stitch) + 8 * route.flaw
+
 // Why a wish has no ways. In `stuck`, its first `words_found` words can be found, by `start`.
 pub type Setback = already_kept | stuck(words_found: Int, start: Way?)
 
 pub fn ways(sheet: Sheet, wish: Wish) -> List<Way> {
   claim every found in result { is_fair(found, sheet) }
 
-  var found = List<Way>()
+  var found = List<Way>(), ceiling = Int.max_value()
   for proposal in propose(sheet, wish) {
     candidate = Way { letters: wish.letters, cells: proposal.cells }
-    is_new = not candidate.is_already_kept(sheet)
-    if found.size < most_ways and is_new and candidate.fits(sheet) { found.push(candidate) }
+    if found.size == most_ways or proposal.cost > ceiling { break }
+    ceiling = min(ceiling, proposal.cost + widest_spread)
+    if candidate.fits(sheet) and not candidate.is_already_kept(sheet) { found.push(candidate) }
   }
 
   found

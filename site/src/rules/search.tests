@@ -18,6 +18,11 @@ test "the ways are different, and go from whole words to stitched ones" {
 
 test "no more than six ways are offered" { expect listed("so ".repeat(20), "so").size == 6 }
 
+test "a shredded way is offered only when there's nothing much better" {
+  expect listed("xsx xtx xax xrx", "star") == ["s·t·a·r at 1, stitched"]
+  expect listed("xsx xtx xax xrx, star", "star") == ["star at 13, whole"]
+}
+
 test "a way that adds nothing isn't offered" {
   expect listed("[sea] sea", "sea") == ["sea at 3, whole"]
   expect listed("[sea]", "sea").is_empty()

@@ -10,11 +10,11 @@ const walden_text: Str = embed "walden.txt"
 const frankenstein_text: Str = embed "frankenstein.txt"
 const origin_text: Str = embed "origin.txt"
 
-pub table Sample | title: Str                 | author: Str           | text: Str {
-  moby_dick      | "Moby-Dick"                | "Herman Melville"     | moby_dick_text
-  walden         | "Walden"                   | "Henry David Thoreau" | walden_text
-  frankenstein   | "Frankenstein"             | "Mary Shelley"        | frankenstein_text
-  origin         | "On the Origin of Species" | "Charles Darwin"      | origin_text
+pub table Sample | title: Str                 | author: Str           | text: Str         | wish: Str {
+  moby_dick      | "Moby-Dick"                | "Herman Melville"     | moby_dick_text    | "I quietly cherish the ocean"
+  walden         | "Walden"                   | "Henry David Thoreau" | walden_text       | "I wanted to be sublime"
+  frankenstein   | "Frankenstein"             | "Mary Shelley"        | frankenstein_text | "the rain breathed my care"
+  origin         | "On the Origin of Species" | "Charles Darwin"      | origin_text       | "birds are a simple beginning"
 }
 
 pub fn Sample.source(self) -> Text { "{@author}, {@title}" }
@@ -31,4 +31,11 @@ pub fn begun() -> Sheet {
 
   sheet.paint(Span { start: 0, end }.cells().filter(cell => not sheet.is_kept(cell)), :erased)
   sheet
+}
+
+// A phrase to try, if this is one of the samples and the phrase can still be found in it.
+pub fn example_wish(source: Str, sheet: Sheet) -> Text? {
+  sample = try Sample.all.first_where(other => other.source() == source)
+  best = try search.ways(sheet, Wish(sample.wish)).first()
+  if best.cut(sheet) is :whole { sample.wish } else { none }
 }

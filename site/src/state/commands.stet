@@ -11,6 +11,7 @@ pub table Command | label: Str                 | keys: Str {
   by_letter       | "Brush a letter at a time" | "1"
   by_word         | "Brush a word at a time"   | "2"
   by_line         | "Brush a line at a time"   | "3"
+  find            | "Wish for a phrase"        | "/"
   undo            | "Undo"                     | "mod+z"
   redo            | "Redo"                     | "mod+shift+z"
 }
@@ -32,6 +33,7 @@ fn run(command: Command) {
     :by_letter => brushing.choose_reach(:letter)
     :by_word => brushing.choose_reach(:word)
     :by_line => brushing.choose_reach(:line)
+    :find => Window.focus("wish")
     :undo => desk.take_back()
     :redo => desk.do_again()
   }

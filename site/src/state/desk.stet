@@ -4,6 +4,7 @@ import extra/undo
 import ../rules/layout { Layout, Width, max_width, min_width }
 import ../rules/passage
 import ../rules/sheet { Mark, Sheet }
+import ../rules/way { Way }
 import ../samples/samples
 
 const undo_steps = 300
@@ -28,6 +29,8 @@ pub fn set_width(columns: Int) {
 }
 
 pub fn paint(cells: [Int], mark: Mark) { change(draft => draft.paint(cells, mark)) }
+
+pub fn keep(found: Way) { change(draft => _ = way.keep(edit draft, found)) }
 
 pub fn black_out() { change(draft => draft.black_out()) }
 

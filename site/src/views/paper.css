@@ -55,3 +55,14 @@ figcaption {
   stroke: var(--thread);
   stroke-width: 1.5;
 }
+
+#lit rect {
+  fill: var(--suggest-wash);
+  stroke: var(--suggest);
+  stroke-width: 1.5;
+}
+
+#lit { scroll-margin: 3rem }
+.other-way rect { fill: #e0edea }
+.letters .lit { fill: #0b3544; font-weight: 700 }
+.thread.lit { stroke: var(--suggest); stroke-dasharray: 1 5; stroke-width: 2.2 }

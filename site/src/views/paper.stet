@@ -4,11 +4,21 @@ import ../rules/layout { Layout, Spot }
 import ../rules/sheet { Sheet }
 import ../state/brushing
 import ../state/desk
+import ../state/wishing
 
 pub view Paper() {
   live width = drawing.page_width(desk.layout)
   live kept = drawing.word_runs(desk.layout, brushing.wet_sheet.cells_marked(:kept))
   live erased = drawing.line_runs(desk.layout, brushing.wet_sheet.cells_marked(:erased))
+  live lit = wishing.lit?.cells else []
+  live lit_runs = drawing.word_runs(desk.layout, @lit)
+
+  task bring_into_view {
+    restart on @lit
+
+    await next_draw()
+    if not @lit.is_empty() { Window.scroll_into_view("lit") }
+  }
 
   <figure class="paper" style.max-width="{@width}px">
     <svg
@@ -25,7 +35,10 @@ pub view Paper() {
     >
       <path class="ink" d={drawing.ink(@erased)}/>
       <g class="slips"><Boxes runs={@kept}/></g>
-      <Letters sheet={brushing.wet_sheet} layout={desk.layout}/>
+      <OtherWays/>
+      <g id="lit"><Boxes runs={@lit_runs}/></g>
+      <Letters sheet={brushing.wet_sheet} layout={desk.layout} lit={Set.of(@lit)}/>
+      <path class="thread lit" d={drawing.thread(@lit_runs)}/>
       <path class="thread" d={drawing.thread(@kept)}/>
       <g class="aim"><Boxes runs={drawing.line_runs(desk.layout, brushing.aim)}/></g>
     </svg>
@@ -44,13 +57,22 @@ fn follow(event: PointerEvent) {
   brushing.hover_over(if event.touch { none } else { spot })
 }
 
-view Letters(sheet: Sheet, layout: Layout) {
+view OtherWays() {
+  for i, way in wishing.ways key i {
+    if i != wishing.chosen {
+      <g class="other-way"><Boxes runs={drawing.word_runs(desk.layout, way.cells)}/></g>
+    }
+  }
+}
+
+view Letters(sheet: Sheet, layout: Layout, lit: Set<Int>) {
   <g class="letters" font-size={drawing.font_size} aria-hidden="true">
     for i, cell in sheet.cells key i {
       <text
         x={drawing.letter_x(layout.spots[i])}
         y={drawing.letter_y(layout.spots[i])}
         class={sheet.marks[i].name}
+        class.lit={lit.has(i)}
         font-size={if cell.is_wide() { some(drawing.wide_font_size) } else { none }}
       >
         {cell.glyph}

@@ -1,0 +1,64 @@
+import test_tabs { BrowserTab, css, open_tab }
+
+import ../helpers { dab, letters, poem_shown }
+
+with test_tabs
+
+fn status(tab: BrowserTab) -> Text { tab.texts(css("form .hint")).join("") }
+
+test "the example lights up, and joins the poem when it's kept" {
+  tab = open_tab("/")
+  tab.click("I quietly cherish the ocean")
+  expect letters(tab, "lit") == "Iquietlycherishtheocean"
+  expect tab.count(css("#lit rect")) == 5
+  expect tab.texts(css(".way"))[0] == "I quietly cherish the ocean whole words, lines 17–21"
+  expect poem_shown(tab) == "Call me the watery part of November"
+  tab.click("Keep this way")
+  expect poem_shown(tab) == "Call me the watery part of November I quietly cherish the ocean"
+  expect tab.value("Phrase to find") == "" and letters(tab, "lit") == ""
+  tab.click("Undo")
+  expect poem_shown(tab) == "Call me the watery part of November"
+}
+
+test "the arrows choose another way, and Enter keeps that one just once" {
+  tab = open_tab("/")
+  tab.type("Phrase to find", "this")
+  expect tab.texts(css(".way"))[..2] == ["This whole words, line 15", "this whole words, line 18"]
+  tab.press("down")
+  tab.press("enter")
+  tab.press("enter")
+  expect poem_shown(tab) == "Call me the watery part of November this"
+}
+
+test "a stitched word reads as one word" {
+  tab = open_tab("/")
+  tab.type("Phrase to find", "swordship")
+  expect tab.texts(css(".way"))[0] == "sword·ship stitched, lines 17–18"
+  tab.press("enter")
+  expect poem_shown(tab) == "Call me the watery part of November swordship"
+}
+
+test "erasing a lit word takes its way off the list" {
+  tab = open_tab("/")
+  tab.type("Phrase to find", "quietly")
+  expect status(tab).ends_with("lit on the page.")
+  tab.click("Erase")
+  dab(tab, 16, 50)
+  expect letters(tab, "erased").ends_with("drizzlyquietly")
+  expect not tab.texts(css(".spelling")).has("quietly")
+}
+
+test "a phrase that can't be kept says why" {
+  tab = open_tab("/")
+  tab.type("Phrase to find", "drizzly")
+  expect status(tab) == "“drizzly” can’t be spelled from what’s left."
+  tab.type("Phrase to find", "the ocean breeze")
+  expect status(tab).starts_with("“the ocean” is there, but “breeze” can’t follow it")
+  expect letters(tab, "lit") == "theocean"
+  tab.press("enter")
+  expect poem_shown(tab) == "Call me the watery part of November"
+  tab.type("Phrase to find", "watery part of november")
+  expect status(tab) == "That’s already in your poem."
+  tab.type("Phrase to find", "?!")
+  expect status(tab) == "Only letters and digits are looked for."
+}
