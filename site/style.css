@@ -88,6 +88,8 @@
   padding: 1.1rem 1.25rem;
 }
 
+.panel + .panel { border-top: 1px solid var(--border) }
+
 .panel > header {
   display: flex;
   align-items: center;

@@ -5,6 +5,7 @@ import ./views/paper { Paper }
 import ./views/poem_panel { PoemPanel }
 import ./views/toolbar { Toolbar }
 import ./views/wish_panel { WishPanel }
+import ./views/words_panel { WordsPanel }
 
 view Page() {
   <div class="app" on.keydown={commands.hear(event)}>
@@ -15,7 +16,7 @@ view Page() {
       <Toolbar/>
       <div class="blotter"><Paper/></div>
     </main>
-    <aside class="side find-side"><WishPanel/></aside>
+    <aside class="side find-side"><WishPanel/><WordsPanel/></aside>
     <aside class="side poem-side"><PoemPanel/></aside>
     <tooltips.Tooltips/>
   </div>

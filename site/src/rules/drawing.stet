@@ -1,6 +1,7 @@
 // The shapes that make up a picture of a sheet. The screen and the exported pictures all draw
 // these, in the same units.
 import ./layout { Layout, Spot }
+import ./passage { Span }
 
 pub const cell_width = 12
 pub const row_height = 28
@@ -111,12 +112,19 @@ fn thread_between(from: Run, to: Run) -> Text {
   (start, end) = (from.box(), to.box())
   if from.row == to.row {
     if to.start - from.end <= 1 { return "" }
-    (left, right, y) = (start.x + start.width, end.x, start.y + start.height / 2)
-    return "M{left} {y}Q{(left + right) / 2} {y + 14} {right} {y}"
+    (left, right, y) = (start.x + start.width, end.x, start.y + start.height - 2)
+    return "M{left} {y}Q{(left + right) / 2} {y + 8} {right} {y}"
   }
 
   (x1, y1) = (start.x + start.width / 2, start.y + start.height)
   (x2, y2) = (end.x + end.width / 2, end.y)
   slack = (y2 - y1) * 3 / 4
   "M{x1} {y1}C{x1} {y1 + slack} {x2} {y2 - slack} {x2} {y2}"
+}
+
+// An SVG path for a bracket in the margin, beside the rows that a span has cells in.
+pub fn bracket(layout: Layout, span: Span) -> Text {
+  top = margin + layout.spots[span.start].row * row_height + 4
+  bottom = margin + (layout.spots[span.end - 1].row + 1) * row_height - 4
+  "M{margin - 12} {top}h-6V{bottom}h6"
 }

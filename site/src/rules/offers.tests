@@ -41,7 +41,7 @@ test "keeping an offer adds that one word to the poem" (sketches: List<Sketch>) 
       var kept = copy sheet
       expect way.keep(edit kept, offer.way)
       (before, after) = (Wish(poem.text(sheet)).words, Wish(poem.text(kept)).words)
-      added = offer.way.spelling(sheet).replace("·", "")
+      added = offer.way.spelling(sheet, stitch_sign: "")
       expect Span { start: 0, end: before.size + 1 }.cells()
         .any(at => { after == before[..at] + [added] + before[at..] })
     }

@@ -100,12 +100,12 @@ pub fn Way.cut(self, sheet: Sheet) -> Cut {
   cut
 }
 
-// The way's letters as the passage has them, with a dot at each stitch, as in "lo·ve me".
-pub fn Way.spelling(self, sheet: Sheet) -> Text {
+// The way's letters as the passage has them, with a sign at each stitch, as in "lo·ve me".
+pub fn Way.spelling(self, sheet: Sheet, stitch_sign: Str = "·") -> Text {
   var text = ""
   for i, cell in @cells {
     if i > 0 and not @letters[i].is_attached { text.add(" ") }
-    if @is_stitch(sheet, i) { text.add("·") }
+    if @is_stitch(sheet, i) { text.add(stitch_sign) }
     text.add(sheet.cells[cell].glyph)
   }
 

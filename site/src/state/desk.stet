@@ -16,6 +16,10 @@ pub var width: Width = 56
 // This goes up whenever the marks or the layout change, so that work begun earlier can tell.
 pub var revision = 0
 
+// The cell where the poet is working. It follows what she keeps, so that the list of words moves on
+// as a line is built from left to right.
+pub var place = Int.max_value()
+
 var history = undo.History<Sheet>.new(max_steps: undo_steps)
 
 live cells = @sheet.cells
@@ -28,9 +32,17 @@ pub fn set_width(columns: Int) {
   note_change()
 }
 
-pub fn paint(cells: [Int], mark: Mark) { change(draft => draft.paint(cells, mark)) }
+pub fn paint(cells: [Int], mark: Mark) {
+  change(draft => draft.paint(cells, mark))
+  if mark is :kept { move_to(cells.max() else return) }
+}
 
-pub fn keep(found: Way) { change(draft => _ = way.keep(edit draft, found)) }
+pub fn keep(found: Way) {
+  change(draft => _ = way.keep(edit draft, found))
+  move_to(found.cells.max() else return)
+}
+
+pub fn move_to(cell: Int) { @place = cell }
 
 pub fn black_out() { change(draft => draft.black_out()) }
 

@@ -66,3 +66,11 @@ figcaption {
 .other-way rect { fill: #e0edea }
 .letters .lit { fill: #0b3544; font-weight: 700 }
 .thread.lit { stroke: var(--suggest); stroke-dasharray: 1 5; stroke-width: 2.2 }
+
+.stretch {
+  fill: none;
+  stroke: var(--suggest);
+  stroke-width: 1.5;
+  stroke-linejoin: round;
+  opacity: 0.55;
+}

@@ -2,6 +2,7 @@
 import ../rules/drawing { Run }
 import ../rules/layout { Layout, Spot }
 import ../rules/sheet { Sheet }
+import ../state/browsing
 import ../state/brushing
 import ../state/desk
 import ../state/wishing
@@ -10,7 +11,7 @@ pub view Paper() {
   live width = drawing.page_width(desk.layout)
   live kept = drawing.word_runs(desk.layout, brushing.wet_sheet.cells_marked(:kept))
   live erased = drawing.line_runs(desk.layout, brushing.wet_sheet.cells_marked(:erased))
-  live lit = wishing.lit?.cells else []
+  live lit = (browsing.lit else wishing.lit)?.cells else []
   live lit_runs = drawing.word_runs(desk.layout, @lit)
 
   task bring_into_view {
@@ -35,6 +36,9 @@ pub view Paper() {
     >
       <path class="ink" d={drawing.ink(@erased)}/>
       <g class="slips"><Boxes runs={@kept}/></g>
+      if browsing.stretch is some(stretch) {
+        <path class="stretch" d={drawing.bracket(desk.layout, stretch.span)}/>
+      }
       <OtherWays/>
       <g id="lit"><Boxes runs={@lit_runs}/></g>
       <Letters sheet={brushing.wet_sheet} layout={desk.layout} lit={Set.of(@lit)}/>
