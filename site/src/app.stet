@@ -1,3 +1,4 @@
+import widgets/toasts
 import widgets/tooltips
 
 import ./state/commands
@@ -18,6 +19,7 @@ view Page() {
     </main>
     <aside class="side find-side"><WishPanel/><WordsPanel/></aside>
     <aside class="side poem-side"><PoemPanel/></aside>
+    <toasts.ToastList/>
     <tooltips.Tooltips/>
   </div>
 }

@@ -27,10 +27,21 @@ pub fn text(sheet: Sheet) -> Text {
   poem
 }
 
-pub fn words(sheet: Sheet) -> List<Word> {
+pub fn words(sheet: Sheet) -> List<Word> { group(sheet, (_, piece) => piece.gap is :joined) }
+
+// The words, cut wherever their letters didn't touch in the passage.
+pub fn fragments(sheet: Sheet) -> List<Word> {
+  group(sheet, (word, piece) => {
+    touches = piece.cell == word.last + 1 and sheet.cells[piece.cell].lead is :nothing
+    touches and piece.gap is :joined
+  })
+}
+
+fn group(sheet: Sheet, continues: fn(Word, Piece) -> Bool) -> List<Word> {
   var found = List<Word>()
-  for Piece { cell, glyph, gap } in pieces(sheet) {
-    if gap is :joined and not found.is_empty() {
+  for piece in pieces(sheet) {
+    Piece { cell, glyph, gap } = piece
+    if found.last() is some(last) and continues(last, piece) {
       edit word = found[found.size - 1]
       word.text.add(glyph)
       word.last = cell

@@ -42,7 +42,9 @@ test "blacking out the rest leaves the poem as it was" (sketches: List<Sketch>) 
   expect text(sheet) == before and sheet.cells_marked(:undecided).is_empty()
 }
 
-test "the words spell the same poem as the text" (sketches: List<Sketch>) {
+test "the words and the fragments spell the same poem as the text" (sketches: List<Sketch>) {
   sheet = sketched(sketches)
-  expect words(sheet).map(word => "{word.gap.text}{word.text}").join("") == text(sheet)
+  for parts in [words(sheet), fragments(sheet)] {
+    expect parts.map(part => "{part.gap.text}{part.text}").join("") == text(sheet)
+  }
 }

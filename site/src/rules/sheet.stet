@@ -40,6 +40,10 @@ pub fn Sheet.cells_marked(self, mark: Mark) -> List<Int> {
   found
 }
 
+pub fn Sheet.letters_marked(self, mark: Mark) -> Int {
+  @cells_marked(mark).count(cell => @cells[cell].is_letter())
+}
+
 pub fn Sheet.paint(edit self, cells: [Int], mark: Mark) {
   require every cell in cells { 0 <= cell < @marks.size }
   claim identical(@cells, old @cells)

@@ -3,7 +3,7 @@ import extra/undo
 
 import ../rules/layout { Layout, Width, max_width, min_width }
 import ../rules/passage
-import ../rules/sheet { Mark, Sheet }
+import ../rules/sheet { Gap, Mark, Sheet }
 import ../rules/way { Way }
 import ../samples/samples
 
@@ -43,6 +43,8 @@ pub fn keep(found: Way) {
 }
 
 pub fn move_to(cell: Int) { @place = cell }
+
+pub fn set_gap(from: Int, to: Int, gap: Gap) { change(draft => draft.set_gap(from, to, gap)) }
 
 pub fn black_out() { change(draft => draft.black_out()) }
 

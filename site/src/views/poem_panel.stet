@@ -1,10 +1,70 @@
-// The poem so far.
-import ../rules/poem
+// The poem so far, in which each gap can be changed.
+import icons { Icon }
+
+import ../rules/poem { Word }
+import ../rules/sheet { Gap }
 import ../state/desk
+import ../state/exporting
+
+table describe(gap: Gap) -> Str {
+  :space      => "space"
+  :line_break => "new line"
+  :joined     => "joined"
+}
+
+table following(gap: Gap) -> Gap {
+  :space      => :line_break
+  :line_break => :joined
+  :joined     => :space
+}
 
 pub view PoemPanel() {
+  live fragments = poem.fragments(desk.sheet)
+
   <section class="panel" aria-labelledby="poem-heading">
-    <header><h2 id="poem-heading">"Your poem"</h2></header>
-    <p class="poem">{poem.text(desk.sheet)}</p>
+    <header>
+      <h2 id="poem-heading">"Your poem"</h2>
+      <button class="ghost small" disabled={@fragments.is_empty()} on.click={exporting.copy_poem()}>
+        <Icon name={icons.clipboard}/>"Copy"
+      </button>
+    </header>
+    if @fragments.is_empty() {
+      <p class="blank">"Nothing is kept yet. Brush a word on the page, or wish for a phrase."</p>
+    } else {
+      <p class="poem">
+        for i, fragment in @fragments {
+          {fragment.text}
+          if @fragments.get(i + 1) is some(next) { <GapButton before={fragment} after={next}/> }
+        }
+      </p>
+      <Tally/>
+    }
+    if @fragments.size > 1 {
+      <p class="hint">"Press a gap in the poem to make it a new line, a join or a space."</p>
+    }
   </section>
+}
+
+// It comes before its line break, so that it stays under the pointer as it's pressed again.
+view GapButton(before: Word, after: Word) {
+  <button
+    class="plain gap {after.gap.name}"
+    aria-label="Gap after {before.text}: {describe(after.gap)}"
+    on.click={desk.set_gap(before.last, after.first, following(after.gap))}
+  >
+    if after.gap is :space { " " }
+  </button>
+  match after.gap {
+    :line_break => <br/>
+    :space => <wbr/>
+    :joined => {}
+  }
+}
+
+view Tally() {
+  <p class="hint tally">
+    "{desk.sheet.letters_marked(:kept).with_noun("letter", "letters")} kept, "
+    "{desk.sheet.letters_marked(:erased).with_commas()} erased, "
+    "{desk.sheet.letters_marked(:undecided).with_commas()} undecided."
+  </p>
 }

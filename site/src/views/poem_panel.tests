@@ -1,0 +1,46 @@
+import test_tabs { BrowserTab, css, open_tab, wait }
+
+import ../helpers { dab, poem_shown, set_width }
+
+with test_tabs
+
+fn copy_of_poem(tab: BrowserTab) -> Text {
+  tab.click("Copy")
+  wait(1s)
+  tab.copied() else ""
+}
+
+test "a gap goes from a space to a new line to a join, and the copy follows" {
+  tab = open_tab("/")
+  expect copy_of_poem(tab) == "Call me\nthe watery part of\nNovember"
+  tab.click("Gap after watery: space")
+  expect copy_of_poem(tab) == "Call me\nthe watery\npart of\nNovember"
+  expect tab.count(css(".poem br")) == 3
+  tab.click("Gap after watery: new line")
+  expect poem_shown(tab) == "Call me the waterypart of November"
+  tab.click("Gap after watery: joined")
+  expect copy_of_poem(tab) == "Call me\nthe watery part of\nNovember"
+  tab.click("Undo")
+  expect poem_shown(tab) == "Call me the waterypart of November"
+}
+
+test "the poem's lines don't depend on the page's width" {
+  tab = open_tab("/")
+  set_width(tab, each(20, 90))
+  expect copy_of_poem(tab) == "Call me\nthe watery part of\nNovember"
+}
+
+test "the tally counts letters, and not punctuation" {
+  tab = open_tab("/")
+  expect tab.texts(css(".tally")) == ["29 letters kept, 285 erased, 571 undecided."]
+  dab(tab, 7, 24)
+  expect tab.texts(css(".tally")) == ["33 letters kept, 285 erased, 567 undecided."]
+}
+
+test "an empty poem says what to do, and has nothing to copy" {
+  tab = open_tab("/")
+  tab.click("Page")
+  tab.click("Clear every mark")
+  expect tab.is_visible("Nothing is kept yet. Brush a word on the page, or wish for a phrase.")
+  expect tab.is_disabled("Copy")
+}
