@@ -5,6 +5,8 @@ import ./sheet { Mark, Sheet }
 
 pub type Reach = letter | word | line
 
+pub type Direction = left | right | up | down
+
 pub data Brush { mark: Mark, reach: Reach }
 
 // The cells that the brush covers when it's put down on one.
@@ -40,8 +42,25 @@ pub fn Brush.mark_for_tap(self, sheet: Sheet, cells: [Int]) -> Mark {
   if cells.all(cell => sheet.marks[cell] == @mark) { :undecided } else { @mark }
 }
 
-// The cell that an arrow key leads to, going up or down past any empty row.
-pub fn cell_in_next_row(layout: Layout, cell: Int, is_down: Bool) -> Int {
+// The cell that an arrow key leads to. Sideways, it's the next one that the brush doesn't cover
+// now.
+pub fn Brush.step(self, sheet: Sheet, layout: Layout, cell: Int, direction: Direction) -> Int {
+  covered = match @reach {
+    :letter => Span { start: cell, end: cell + 1 }
+    :word => passage.word_around(sheet.cells, cell)
+    :line => row_span(layout, layout.spots[cell].row)
+  }
+
+  match direction {
+    :left => max(covered.start - 1, 0)
+    :right => min(covered.end, sheet.cells.size - 1)
+    :up => cell_in_next_row(layout, cell, false)
+    :down => cell_in_next_row(layout, cell, true)
+  }
+}
+
+// This goes past any empty row.
+fn cell_in_next_row(layout: Layout, cell: Int, is_down: Bool) -> Int {
   here = layout.spots[cell]
   own_row = row_span(layout, here.row)
   neighbor =
@@ -51,7 +70,7 @@ pub fn cell_in_next_row(layout: Layout, cell: Int, is_down: Bool) -> Int {
 }
 
 // A line can be picked up anywhere along it, even in a space or the margin.
-fn Brush.cell_under(self, layout: Layout, spot: Spot) -> Int? {
+pub fn Brush.cell_under(self, layout: Layout, spot: Spot) -> Int? {
   layout.cell_at(if @reach is :line { Spot { row: spot.row, column: 0 } } else { spot })
 }
 

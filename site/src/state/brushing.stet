@@ -1,6 +1,6 @@
 // The brush in the poet's hand. A stroke is only a preview until it ends, so one that's interrupted
 // leaves nothing behind, and one that's finished is a single step to undo.
-import ../rules/brush { Brush, Reach }
+import ../rules/brush { Brush, Direction, Reach }
 import ../rules/layout { Spot }
 import ../rules/sheet { Mark, Sheet }
 import ./desk
@@ -12,6 +12,8 @@ pub var brush = Brush { mark: :kept, reach: :word }
 
 var latest_stroke: Stroke? = none
 var hover: Spot? = none
+var last_cursor = 0
+var is_using_keys = false
 
 // A stroke lapses if the page changes under it, as when Undo is pressed in the middle of one.
 live stroke = if @latest_stroke?.revision == some(desk.revision) { @latest_stroke } else { none }
@@ -20,9 +22,18 @@ live stroke = if @latest_stroke?.revision == some(desk.revision) { @latest_strok
 pub live wet_sheet = with_stroke(desk.sheet, @stroke)
 
 // The cells that a press would paint.
-pub live aim = match @hover {
-  some(spot) if @stroke is none => @brush.sweeps(desk.sheet, desk.layout, spot, spot).sorted()
+pub live aim = match @cursor else @hovered_cell {
+  some(cell) if @stroke is none => @brush.covers(desk.sheet, desk.layout, cell)
   else => List<Int>()
+}
+
+live hovered_cell = if @hover is some(spot) { @brush.cell_under(desk.layout, spot) } else { none }
+
+// The cell that the keyboard is on, while it's in use.
+pub live cursor = if @is_using_keys {
+  some(min(@last_cursor, desk.sheet.cells.size - 1))
+} else {
+  none
 }
 
 pub fn choose_mark(mark: Mark) { @brush.mark = mark }
@@ -32,6 +43,8 @@ pub fn choose_reach(reach: Reach) { @brush.reach = reach }
 pub fn press(pointer: Int, spot: Spot) {
   // A second finger means a pinch, and not painting.
   if @stroke is some(stroke) and stroke.pointer != pointer { return cancel() }
+  use_keys(false)
+  @last_cursor = desk.layout.first_from(spot)
   cells = @brush.sweeps(desk.sheet, desk.layout, spot, spot)
   @latest_stroke = Stroke {
     pointer,
@@ -69,6 +82,24 @@ pub fn release(pointer: Int) {
 pub fn cancel() { @latest_stroke = none }
 
 pub fn hover_over(spot: Spot?) { @hover = spot }
+
+pub fn use_keys(is_using: Bool) { @is_using_keys = is_using }
+
+// With `is_painting`, the brush is dragged from the cell that it leaves to the one that it reaches.
+pub fn move_cursor(direction: Direction, is_painting: Bool) {
+  from = @cursor else return use_keys(true)
+  @last_cursor = @brush.step(desk.sheet, desk.layout, from, direction)
+  if is_painting {
+    desk.paint(covered_at(from) + covered_at(@last_cursor), @brush.mark)
+  }
+}
+
+pub fn tap_cursor() {
+  cells = covered_at(@cursor else return use_keys(true))
+  desk.paint(cells, @brush.mark_for_tap(desk.sheet, cells))
+}
+
+fn covered_at(cell: Int) -> List<Int> { @brush.covers(desk.sheet, desk.layout, cell) }
 
 fn with_stroke(take dry: Sheet, wet: Stroke?) -> Sheet {
   if wet is some(Stroke { cells, brush: used, .. }) { dry.paint(cells, used.mark) }

@@ -1,5 +1,6 @@
 /* The paper keeps its own colors in dark mode, as a real page would. */
 .paper {
+  position: relative;
   width: 100%;
   margin: 0 auto;
   border-radius: 3px;
@@ -17,6 +18,8 @@ svg {
   user-select: none;
   -webkit-user-select: none;
 }
+
+svg:focus:not(:focus-visible) { outline: none }
 
 figcaption {
   margin: -0.5rem 0 0;
@@ -50,7 +53,7 @@ figcaption {
 .letters .erased { fill: #332e29 }
 .brush-undecided .letters .erased { fill: #8d8376 }
 
-.aim rect {
+#aim rect {
   fill: rgb(217 85 59 / 0.12);
   stroke: var(--thread);
   stroke-width: 1.5;
@@ -62,7 +65,7 @@ figcaption {
   stroke-width: 1.5;
 }
 
-#lit { scroll-margin: 3rem }
+#lit, #aim { scroll-margin: 3rem }
 .other-way rect { fill: #e0edea }
 .letters .lit { fill: #0b3544; font-weight: 700 }
 .thread.lit { stroke: var(--suggest); stroke-dasharray: 1 5; stroke-width: 2.2 }

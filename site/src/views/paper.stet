@@ -25,8 +25,11 @@ pub view Paper() {
     <svg
       id="page"
       viewBox="0 0 {@width} {drawing.page_height(desk.layout)}"
-      role="img"
-      aria-label="The page"
+      role="application"
+      aria-label="The page. Arrow keys move the brush, and Space paints."
+      tabindex="0"
+      on.keydown={steer(event)}
+      on.blur={brushing.use_keys(false)}
       class="brush-{brushing.brush.mark.name}"
       on.pointerdown={if event.button == 0 { brushing.press(event.id, spot_under(event)) }}
       on.pointermove={follow(event)}
@@ -44,10 +47,42 @@ pub view Paper() {
       <Letters sheet={brushing.wet_sheet} layout={desk.layout} lit={Set.of(@lit)}/>
       <path class="thread lit" d={drawing.thread(@lit_runs)}/>
       <path class="thread" d={drawing.thread(@kept)}/>
-      <g class="aim"><Boxes runs={drawing.line_runs(desk.layout, brushing.aim)}/></g>
+      <g id="aim"><Boxes runs={drawing.line_runs(desk.layout, brushing.aim)}/></g>
     </svg>
+    <CursorReading/>
     <figcaption>{desk.source}</figcaption>
   </figure>
+}
+
+// Keeps the keyboard's cursor in sight, and tells a screen reader what's under it.
+view CursorReading() {
+  task bring_into_view {
+    restart on brushing.cursor
+
+    await next_draw()
+    if brushing.cursor is not none { Window.scroll_into_view("aim") }
+  }
+
+  <p class="sr-only" aria-live="polite">
+    if brushing.cursor is some(cell) {
+      text = brushing.aim.map(other => desk.sheet.cells[other].glyph).join("")
+      "{text}, {desk.sheet.marks[cell].name}"
+    }
+  </p>
+}
+
+fn steer(event: KeyEvent) {
+  if event.ctrl or event.meta or event.alt { return }
+  match event.key {
+    "ArrowLeft" => brushing.move_cursor(:left, event.shift)
+    "ArrowRight" => brushing.move_cursor(:right, event.shift)
+    "ArrowUp" => brushing.move_cursor(:up, event.shift)
+    "ArrowDown" => brushing.move_cursor(:down, event.shift)
+    " " | "Enter" => if not event.repeat { brushing.tap_cursor() }
+    else => return
+  }
+
+  event.prevent_default()
 }
 
 fn spot_under(event: PointerEvent) -> Spot {

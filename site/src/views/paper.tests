@@ -115,3 +115,14 @@ test "erasing all that's undecided spares the poem" {
   expect letters(tab, "undecided") == ""
   expect poem_shown(tab) == "Call me the watery part of November"
 }
+
+test "the keyboard can move the brush and paint with it" {
+  tab = open_clean_page()
+  reading = css(".paper .sr-only")
+  tab.press_in(css("#page"), "right")
+  expect tab.texts(reading) == ["Call, undecided"]
+  for key in ["left", "right", "space"] { tab.press(key) }
+  expect tab.texts(reading) == ["me, kept"]
+  for key in ["down", "e", "shift+right", "shift+right"] { tab.press(key) }
+  expect poem_shown(tab) == "me" and letters(tab, "erased") == "precisely—having"
+}
