@@ -22,7 +22,7 @@ pub fn letters(tab: BrowserTab, mark: Str) -> Text {
 
 pub fn poem_shown(tab: BrowserTab) -> Text { tab.texts(css(".poem")).join("") }
 
-pub fn set_width(tab: BrowserTab, width: Int) {
+pub fn slide_width(tab: BrowserTab, width: Int) {
   tab.click("Page")
   tab.type("Page width", "{width}")
   tab.press("escape")

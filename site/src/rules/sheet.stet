@@ -1,5 +1,7 @@
 // A sheet is a passage with the poet's marks on it. A mark belongs to a cell's index, and the sheet
 // knows nothing of rows or columns, so no change of layout can move one.
+import json { Json }
+
 import ./passage { Cell }
 
 pub type Mark = undecided | kept | erased
@@ -10,6 +12,8 @@ pub table Gap | text: Str {
   space       | " "
   line_break  | "\n"
 }
+
+pub Gap is Json
 
 // A gap that the poet has chosen to put before a cell. `from` was the kept cell before it then.
 pub data Seam { from: Int, gap: Gap }

@@ -1,7 +1,9 @@
 // Passages from the public domain, for someone who has nothing to paste.
+import ../rules/layout { Width }
 import ../rules/passage { Span }
 import ../rules/search
 import ../rules/sheet { Sheet }
+import ../rules/shelf { SavedPage }
 import ../rules/way
 import ../rules/wish { Wish }
 
@@ -20,7 +22,7 @@ pub table Sample | title: Str                 | author: Str           | text: St
 pub fn Sample.source(self) -> Text { "{@author}, {@title}" }
 
 // A first visit opens on a poem that's under way, which shows the idea better than words can.
-pub fn begun() -> Sheet {
+pub fn begun(width: Width) -> SavedPage {
   var sheet = Sheet(passage.read(Sample.moby_dick.text))
   var end = 0
   for phrase in ["Call me", "the watery part of", "November"] {
@@ -30,7 +32,8 @@ pub fn begun() -> Sheet {
   }
 
   sheet.paint(Span { start: 0, end }.cells().filter(cell => not sheet.is_kept(cell)), :erased)
-  sheet
+  sample = Sample.moby_dick
+  SavedPage { id: "first", source: sample.source(), text: sample.text, width }.with_marks_of(sheet)
 }
 
 // A phrase to try, if this is one of the samples and the phrase can still be found in it.

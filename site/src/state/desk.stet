@@ -1,17 +1,24 @@
-// The page that's being worked on. Every change to its marks goes through `change`.
+// The page that's being worked on. It's saved after every change.
+import storage
 import extra/undo
 
 import ../rules/layout { Layout, Width, max_width, min_width }
 import ../rules/passage
 import ../rules/sheet { Gap, Mark, Sheet }
+import ../rules/shelf { SavedPage, Shelf }
 import ../rules/way { Way }
 import ../samples/samples
 
 const undo_steps = 300
 
-pub var sheet = samples.begun()
-pub var source = samples.Sample.moby_dick.source()
-pub var width: Width = 56
+live shelf = storage.slot("shelf", Shelf {}, on.outside_change: catch_up())
+
+// The open page as it was last saved.
+var page = latest_page()
+
+pub var sheet = sheet_of(@page)
+pub live source = @page.source
+pub live width = @page.width
 
 // This goes up whenever the marks or the layout change, so that work begun earlier can tell.
 pub var revision = 0
@@ -28,7 +35,7 @@ pub live can_undo = @history.can_undo()
 pub live can_redo = @history.can_redo()
 
 pub fn set_width(columns: Int) {
-  @width = columns.clamp(min_width, max_width)
+  @page.width = columns.clamp(min_width, max_width)
   note_change()
 }
 
@@ -61,8 +68,43 @@ pub fn do_again() {
 }
 
 fn change(make_change: fn(edit Sheet)) {
+  before = @sheet
   @history.change(edit @sheet, make_change)
-  note_change()
+  if @sheet != before { note_change() }
 }
 
-fn note_change() { @revision += 1 }
+fn note_change() {
+  @revision += 1
+  @page = @page.with_marks_of(@sheet)
+  saved = @page
+  @shelf.change(it => it.put(copy saved))
+}
+
+// Another tab has saved something. If it was this page, undoing from here would erase that work.
+fn catch_up() {
+  // After a failed save, what's on the shelf is older than what's here.
+  if @shelf.has_failed { return }
+  theirs = @shelf.value.find(@page.id) else return
+  if theirs != @page and theirs.sheet() is not none { load(theirs) }
+}
+
+fn load(take other: SavedPage) {
+  @sheet = sheet_of(other)
+  @page = other
+  @history.clear()
+  @revision += 1
+}
+
+fn latest_page() -> SavedPage {
+  @shelf.value.pages.first_where(saved => saved.sheet() is not none)
+    else samples.begun(fitting_width())
+}
+
+fn sheet_of(saved: SavedPage) -> Sheet {
+  saved.sheet() else panic("only a readable page is opened")
+}
+
+// A phone gets fewer columns, so that its letters are large enough to touch.
+fn fitting_width() -> Width {
+  if Window.size().0 < 640 { 32 } else { 56 }
+}

@@ -1,6 +1,6 @@
 import test_tabs { BrowserTab, css, open_tab }
 
-import ../helpers { dab, letters, poem_shown, point, set_width, x_of, y_of }
+import ../helpers { dab, letters, poem_shown, point, slide_width, x_of, y_of }
 
 with test_tabs
 
@@ -11,7 +11,7 @@ fn open_clean_page() -> BrowserTab {
   tab = open_tab("/")
   tab.click("Page")
   tab.click("Clear every mark")
-  set_width(tab, 56)
+  slide_width(tab, 56)
   tab
 }
 
@@ -96,7 +96,7 @@ test "a new width moves the letters, and their marks go with them" {
   dab(tab, 1, 31)
   tab.click("Erase")
   dab(tab, 0, 9)
-  set_width(tab, 20)
+  slide_width(tab, 20)
   expect letters(tab, "kept") == "money" and letters(tab, "erased") == "Ishmael"
 
   // The rows are now "Call me Ishmael.", "Some years ago—never", "mind how long",

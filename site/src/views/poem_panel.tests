@@ -1,6 +1,6 @@
 import test_tabs { BrowserTab, css, open_tab, wait }
 
-import ../helpers { dab, poem_shown, set_width }
+import ../helpers { dab, poem_shown, slide_width }
 
 with test_tabs
 
@@ -26,7 +26,7 @@ test "a gap goes from a space to a new line to a join, and the copy follows" {
 
 test "the poem's lines don't depend on the page's width" {
   tab = open_tab("/")
-  set_width(tab, each(20, 90))
+  slide_width(tab, each(20, 90))
   expect copy_of_poem(tab) == "Call me\nthe watery part of\nNovember"
 }
 
