@@ -111,3 +111,6 @@
   font-size: 0.85rem;
   overflow-wrap: anywhere;
 }
+
+dialog.roomy { width: min(42rem, 100vw - 1.5rem); max-width: none }
+dialog h2 { font-size: 1.4rem; font-weight: 400 }

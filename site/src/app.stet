@@ -1,25 +1,47 @@
+import icons { Icon }
+import widgets/dialog
 import widgets/toasts
 import widgets/tooltips
 
 import ./state/commands
+import ./state/dialogs
+import ./state/pages
+import ./views/new_page_dialog { NewPageDialog }
 import ./views/paper { Paper }
 import ./views/poem_panel { PoemPanel }
+import ./views/shelf_dialog { ShelfDialog }
 import ./views/toolbar { Toolbar }
 import ./views/wish_panel { WishPanel }
 import ./views/words_panel { WordsPanel }
 
 view Page() {
-  <div class="app" on.keydown={commands.hear(event)}>
-    <header class="masthead">
-      <h1>"Erasure " <span class="struck">"Poem"</span> " Brush"</h1>
-    </header>
+  <div class="app" on.keydown={commands.hear(event)} on.paste={pages.hear_paste(event)}>
+    <Masthead/>
     <main class="desk">
       <Toolbar/>
-      <div class="blotter"><Paper/></div>
+      <div id="blotter" class="blotter"><Paper/></div>
     </main>
     <aside class="side find-side"><WishPanel/><WordsPanel/></aside>
     <aside class="side poem-side"><PoemPanel/></aside>
+    match dialogs.open {
+      some(:new_page) => <NewPageDialog/>
+      some(:shelf) => <ShelfDialog/>
+      none => {}
+    }
+    <dialog.ConfirmDialog/>
     <toasts.ToastList/>
     <tooltips.Tooltips/>
   </div>
+}
+
+view Masthead() {
+  <header class="masthead">
+    <h1>"Erasure " <span class="struck">"Poem"</span> " Brush"</h1>
+    <button class="ghost" aria-label="New page" on.click={dialogs.show(:new_page)}>
+      <Icon name={icons.file_plus}/><span class="wide-only">"New page"</span>
+    </button>
+    <button class="ghost" aria-label="My pages" on.click={dialogs.show(:shelf)}>
+      <Icon name={icons.library}/><span class="wide-only">"My pages"</span>
+    </button>
+  </header>
 }

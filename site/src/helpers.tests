@@ -27,3 +27,9 @@ pub fn slide_width(tab: BrowserTab, width: Int) {
   tab.type("Page width", "{width}")
   tab.press("escape")
 }
+
+pub fn start_page(tab: BrowserTab, text: Str) {
+  tab.click("New page")
+  tab.paste("Passage", text)
+  tab.click("Lay it out")
+}

@@ -55,6 +55,12 @@ table sign_of(mark: Mark) -> Str {
   :erased    => "x"
 }
 
+// The page's source, or else its first few words.
+pub fn SavedPage.title(self) -> Text {
+  if not @source.is_empty() { return @source }
+  @text.first_bytes(200).words().list().chunks(6).first()?.join(" ") else "Untitled"
+}
+
 pub fn SavedPage.with_marks_of(self, sheet: Sheet) -> SavedPage {
   SavedPage {
     ..self,

@@ -17,6 +17,9 @@ live shelf = storage.slot("shelf", Shelf {}, on.outside_change: catch_up())
 var page = latest_page()
 
 pub var sheet = sheet_of(@page)
+pub live saved_pages = @shelf.value.pages
+pub live is_unsaved = @shelf.has_failed
+pub live id = @page.id
 pub live source = @page.source
 pub live width = @page.width
 
@@ -33,6 +36,22 @@ live cells = @sheet.cells
 pub live layout = Layout(@cells, @width)
 pub live can_undo = @history.can_undo()
 pub live can_redo = @history.can_redo()
+
+pub fn open(other: SavedPage) {
+  load(other)
+  @place = Int.max_value()
+  save(other)
+}
+
+pub fn remove(gone: Text) {
+  @shelf.change(it => it.remove(gone))
+  if gone == @page.id { load(latest_page()) }
+}
+
+pub fn restore(other: SavedPage) {
+  save(other)
+  catch_up()
+}
 
 pub fn set_width(columns: Int) {
   @page.width = columns.clamp(min_width, max_width)
@@ -76,11 +95,13 @@ fn change(make_change: fn(edit Sheet)) {
 fn note_change() {
   @revision += 1
   @page = @page.with_marks_of(@sheet)
-  saved = @page
-  @shelf.change(it => it.put(copy saved))
+  save(@page)
 }
 
-// Another tab has saved something. If it was this page, undoing from here would erase that work.
+fn save(saved: SavedPage) { @shelf.change(it => it.put(copy saved)) }
+
+// Takes up a version of this page that was saved elsewhere. The history goes, since undoing from
+// here would erase that work.
 fn catch_up() {
   // After a failed save, what's on the shelf is older than what's here.
   if @shelf.has_failed { return }

@@ -50,7 +50,7 @@ pub view Paper() {
       <g id="aim"><Boxes runs={drawing.line_runs(desk.layout, brushing.aim)}/></g>
     </svg>
     <CursorReading/>
-    <figcaption>{desk.source}</figcaption>
+    if not desk.source.is_empty() { <figcaption>{desk.source}</figcaption> }
   </figure>
 }
 

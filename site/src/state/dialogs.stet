@@ -1,0 +1,8 @@
+// Which dialog is open.
+pub type Dialog = new_page | shelf
+
+pub var open: Dialog? = none
+
+pub fn show(which: Dialog) { @open = which }
+
+pub fn close() { @open = none }

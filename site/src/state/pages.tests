@@ -1,0 +1,89 @@
+import test_tabs { css, open_tab, wait }
+
+import ../helpers { dab, letters, poem_shown, start_page }
+
+with test_tabs
+
+const begun = "Call me the watery part of November"
+
+test "a pasted passage becomes a clean page, and the old one can be opened again" {
+  tab = open_tab("/")
+  dab(tab, 7, 24)
+  tab.type("Phrase to find", "sea")
+  start_page(tab, "Keep <b>dry</b>.")
+  expect letters(tab, "undecided") == "Keep<b>dry</b>." and tab.is_disabled("Undo")
+  expect tab.value("Phrase to find") == ""
+  dab(tab, 0, 9)
+  tab.reload()
+  tab.click("My pages")
+  expect tab.texts(css(".entry")) == [
+    "dry Keep <b>dry</b>. (open)",
+    "Call me / the watery part of / November soul Herman Melville, Moby-Dick",
+  ]
+  tab.click(css(".entry", showing: "Melville"))
+  expect poem_shown(tab) == "{begun} soul"
+}
+
+test "a passage that has no letters, or too many, is refused with the reason" {
+  tab = open_tab("/")
+  tab.click("New page")
+  expect tab.is_disabled("Lay it out")
+  tab.type("Passage", "?!")
+  expect tab.is_visible("That has no letters in it.") and tab.is_disabled("Lay it out")
+  tab.paste("Passage", "word ".repeat(1500))
+  expect tab.has_text(css("dialog"), "That’s too long.") and tab.is_disabled("Lay it out")
+}
+
+test "a paste outside any field is offered as a page, and outlasts closing the dialog" {
+  tab = open_tab("/")
+  tab.paste(css("h1"), "Some prose")
+  tab.press("escape")
+  expect poem_shown(tab) == begun
+  tab.click("New page")
+  expect tab.value("Passage") == "Some prose"
+}
+
+test "a sample brings its credit, which goes if the text is replaced" {
+  tab = open_tab("/")
+  tab.click("New page")
+  tab.click("Walden")
+  tab.type("Passage", "Mine")
+  expect tab.value("Source, to credit on the page") == ""
+  tab.click("Walden")
+  tab.click("Lay it out")
+  expect tab.texts(css("figcaption")) == ["Henry David Thoreau, Walden"]
+  expect letters(tab, "undecided").starts_with("Iwenttothewoods")
+}
+
+test "deleting the open page opens another, and can be taken back" {
+  tab = open_tab("/")
+  start_page(tab, "one")
+  start_page(tab, "two")
+  tab.click("My pages")
+  tab.click("Delete two")
+  expect tab.texts(css(".entry small")) == ["one (open)"] and letters(tab, "undecided") == "one"
+  tab.click("Bring it back")
+  expect tab.texts(css(".entry small")) == ["two", "one (open)"]
+}
+
+test "two tabs on different pages don't disturb each other" {
+  (first, second) = (open_tab("/"), open_tab("/"))
+  start_page(first, "one")
+  start_page(second, "two")
+  dab(first, 0, 0)
+  dab(second, 0, 0)
+  wait(1s)
+  expect poem_shown(first) == "one" and first.is_enabled("Undo")
+  first.click("My pages")
+  expect first.texts(css(".verse")) == ["two", "one"]
+}
+
+test "marks that couldn't be saved aren't left behind without a question" {
+  tab = open_tab("/")
+  tab.set_storage_full(true)
+  dab(tab, 7, 24)
+  start_page(tab, "one")
+  expect tab.is_visible("Leave this page?") and poem_shown(tab) == "{begun} soul"
+  tab.click("Leave it")
+  expect letters(tab, "undecided") == "one"
+}

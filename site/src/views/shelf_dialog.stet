@@ -1,0 +1,45 @@
+// Lists the pages that are saved in this browser.
+import icons { Icon }
+import widgets/dialog
+
+import ../rules/poem
+import ../rules/shelf { SavedPage }
+import ../state/desk
+import ../state/dialogs
+import ../state/pages
+
+pub view ShelfDialog() {
+  <dialog.Dialog class="roomy" aria-labelledby="shelf-heading" on.close={dialogs.close()}>
+    <h2 id="shelf-heading">"My pages"</h2>
+    <p class="hint">
+      if desk.saved_pages.is_empty() {
+        "Nothing is saved yet. A page appears here once you’ve marked it or pasted it."
+      } else {
+        "These are saved in this browser, and nowhere else."
+      }
+    </p>
+    <ul tabindex="-1">
+      for saved in desk.saved_pages { <Entry saved={saved}/> }
+    </ul>
+    <footer><button on.click={dialogs.close()}>"Close"</button></footer>
+  </dialog.Dialog>
+}
+
+view Entry(saved: SavedPage) {
+  live sheet = saved.sheet()
+  live verse = if @sheet is some(sheet) { poem.text(sheet).replace("\n", " / ") } else { "" }
+
+  <li>
+    <button class="plain entry" disabled={@sheet is none} on.click={pages.reopen(saved)}>
+      <span class="verse">
+        if @verse.is_empty() { <i>"Nothing kept yet"</i> } else { {@verse} }
+      </span>
+      <small>
+        {saved.title()} if saved.id == desk.id { " (open)" }
+      </small>
+    </button>
+    <button class="ghost icon" aria-label="Delete {saved.title()}" on.click={pages.delete(saved)}>
+      <Icon name={icons.trash}/>
+    </button>
+  </li>
+}
