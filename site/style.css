@@ -97,7 +97,7 @@
   gap: 0.5rem;
 }
 
-.panel h2 {
+.panel :is(h2, h3) {
   margin: 0;
   color: var(--muted-foreground);
   font: 600 0.75rem var(--font-sans);

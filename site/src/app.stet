@@ -6,6 +6,7 @@ import widgets/tooltips
 import ./state/commands
 import ./state/dialogs
 import ./state/pages
+import ./views/export_dialog { ExportDialog }
 import ./views/new_page_dialog { NewPageDialog }
 import ./views/paper { Paper }
 import ./views/poem_panel { PoemPanel }
@@ -26,6 +27,7 @@ view Page() {
     match dialogs.open {
       some(:new_page) => <NewPageDialog/>
       some(:shelf) => <ShelfDialog/>
+      some(:export_page) => <ExportDialog/>
       none => {}
     }
     <dialog.ConfirmDialog/>
@@ -43,5 +45,6 @@ view Masthead() {
     <button class="ghost" aria-label="My pages" on.click={dialogs.show(:shelf)}>
       <Icon name={icons.library}/><span class="wide-only">"My pages"</span>
     </button>
+    <button class="primary" on.click={dialogs.show(:export_page)}>"Export"</button>
   </header>
 }

@@ -8,7 +8,7 @@ pub const row_height = 28
 pub const font_size = 19
 pub const wide_font_size = 12
 
-const margin = 40
+pub const margin = 40
 const baseline = 20
 
 // How many columns apart the bumps in a stroke of ink are.

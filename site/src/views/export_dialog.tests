@@ -1,0 +1,74 @@
+import test_tabs { BrowserTab, TestColor, becomes_true, css, open_tab, wait }
+
+import ../helpers { dab, slide_width, start_page }
+
+with test_tabs
+
+const ink = TestColor { r: 26, g: 23, b: 20, a: 255 }
+const paper = TestColor { r: 250, g: 244, b: 230, a: 255 }
+
+// At a width of 20, "Salt" and "<sea>" are kept, "wind" is erased and "and" is undecided.
+fn open_export() -> BrowserTab {
+  tab = open_tab("/")
+  start_page(tab, "Salt wind and\n\n<sea>")
+  slide_width(tab, 20)
+  for (row, column) in [(0, 0), (2, 0), (2, 1), (2, 4)] { dab(tab, row, column) }
+  tab.click("Erase")
+  dab(tab, 0, 5)
+  tab.click("Export")
+  wait(100ms)
+  tab
+}
+
+fn saved_letters(tab: BrowserTab) -> Text {
+  tab.click("Save SVG")
+  wait(2s)
+  file = tab.downloads().last() else panic("nothing was saved")
+  parts = file.text().split_text("</text>").list()
+  parts[..parts.size - 1].map(part => part.cut_last('>').1 else "").join("")
+}
+
+// The color near the top of a cell, above its letter. The page is 320 wide.
+fn color_of(tab: BrowserTab, row: Int, column: Int) -> TestColor {
+  scale = tab.bounding_box(css("canvas")).width / 320.0
+  tab.color_at(css("canvas"), F64(46 + 12 * column) * scale, F64(44 + 28 * row) * scale)
+}
+
+test "the text file has the poem and nothing else" {
+  tab = open_export()
+  tab.click("Save text")
+  expect tab.downloads().map(file => (file.name, file.text())) == [("salt-sea.txt", "Salt\n<sea>")]
+}
+
+test "the SVG has only the letters that show" {
+  tab = open_export()
+  expect saved_letters(tab) == "Salt&lt;sea&gt;"
+  tab.click("Black out what’s undecided")
+  expect saved_letters(tab) == "Saltand&lt;sea&gt;"
+  expect tab.downloads()[0].text().contains(`<path d="M102 42L`)
+}
+
+test "the picture is black where it should be, and exporting changes no mark" {
+  tab = open_export()
+  expect [1, 6, 11].map(column => color_of(tab, 0, column)) == [paper, ink, ink]
+  tab.click("Black out what’s undecided")
+  wait(100ms)
+  expect [1, 6, 11].map(column => color_of(tab, 0, column)) == [paper, ink, paper]
+  tab.click("Close")
+  expect tab.texts(css(".tally")) == ["7 letters kept, 4 erased, 3 undecided."]
+}
+
+test "the PNG is the page at twice its size" {
+  tab = open_export()
+  tab.click("Save PNG")
+  expect becomes_true(10s, () => tab.downloads().size == 1)
+  file = tab.downloads()[0]
+  expect file.name == "salt-sea.png" and file.body[1..4] == "PNG".bytes
+  expect file.body.be32(16) == 640 and file.body.be32(20) == 328
+}
+
+test "the source is credited under the page" {
+  tab = open_tab("/")
+  tab.click("Export")
+  expect saved_letters(tab) == "CallmethewaterypartofNovemberHerman Melville, Moby-Dick"
+}
