@@ -114,3 +114,38 @@
 
 dialog.roomy { width: min(42rem, 100vw - 1.5rem); max-width: none }
 dialog h2 { font-size: 1.4rem; font-weight: 400 }
+
+/* Below this width the panels are tabs, beside the page or, on a phone, under it. */
+@media (width < 1120px) {
+  .app {
+    grid-template:
+      "masthead masthead" auto
+      "desk dock" minmax(0, 1fr)
+      / minmax(0, 1fr) 19rem;
+  }
+
+  .dock {
+    grid-area: dock;
+    display: grid;
+    grid-template: auto minmax(0, 1fr) / minmax(0, 1fr);
+    border-left: 1px solid var(--border);
+  }
+
+  .dock > [role="tablist"] { margin: 0; padding: 0 1.25rem }
+  .dock > [role="tablist"] > * { flex: 1; justify-content: center }
+  .dock > .side { margin: 0; padding: 0 }
+}
+
+@media (width < 860px) and (orientation: portrait) {
+  .app { grid-template: "masthead" auto "desk" minmax(0, 1fr) "dock" 36dvh / minmax(0, 1fr) }
+  .dock { border-top: 1px solid var(--border); border-left: 0 }
+  .dock .panel { gap: 0.5rem; padding: 0.6rem 1rem }
+  .dock :is(#wish-heading, #words-heading) { display: none }
+  .blotter { padding: 0.25rem 0.6rem 1rem }
+}
+
+@media (width < 640px) {
+  .masthead { gap: 0; padding: 0.4rem 0.6rem }
+  .masthead h1 { font-size: 1rem }
+  .masthead .ghost { min-width: 0; padding-inline: 0.55rem }
+}

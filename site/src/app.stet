@@ -8,12 +8,10 @@ import ./state/dialogs
 import ./state/pages
 import ./views/export_dialog { ExportDialog }
 import ./views/new_page_dialog { NewPageDialog }
+import ./views/panels { Panels }
 import ./views/paper { Paper }
-import ./views/poem_panel { PoemPanel }
 import ./views/shelf_dialog { ShelfDialog }
 import ./views/toolbar { Toolbar }
-import ./views/wish_panel { WishPanel }
-import ./views/words_panel { WordsPanel }
 
 view Page() {
   <div class="app" on.keydown={commands.hear(event)} on.paste={pages.hear_paste(event)}>
@@ -22,8 +20,7 @@ view Page() {
       <Toolbar/>
       <div id="blotter" class="blotter"><Paper/></div>
     </main>
-    <aside class="side find-side"><WishPanel/><WordsPanel/></aside>
-    <aside class="side poem-side"><PoemPanel/></aside>
+    <Panels/>
     match dialogs.open {
       some(:new_page) => <NewPageDialog/>
       some(:shelf) => <ShelfDialog/>

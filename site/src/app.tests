@@ -1,4 +1,6 @@
-import test_tabs { css, open_tab }
+import test_tabs { BrowserTab, css, open_blank_tab, open_tab, role }
+
+import ./helpers { poem_shown }
 
 with test_tabs
 
@@ -8,4 +10,31 @@ test "a first visit shows a poem that's under way" {
   expect tab.texts(css("#page .kept")).join("") == "CallmethewaterypartofNovember"
   expect tab.texts(css("#page .erased")).join("").starts_with("Ishmael.Someyearsago")
   expect tab.texts(css("#page .undecided")).join("").starts_with("inmysoul;")
+}
+
+fn open_on_phone() -> BrowserTab {
+  tab = open_blank_tab()
+  tab.add_touch_screen()
+  tab.resize(360, 740)
+  tab.visit("/")
+  tab
+}
+
+test "a phone gets a narrower page, and the panels as tabs" {
+  tab = open_on_phone()
+  expect tab.attribute(css("#page"), "viewBox")?.starts_with("0 0 464 ") == true
+  tab.tap(role(:tab, "Wish"))
+  tab.type("Phrase to find", "in my soul")
+  tab.tap("Keep this way")
+  expect not tab.overflows_horizontally(css("html, .masthead, .toolbar, .side"))
+  tab.tap(role(:tab, "Poem"))
+  expect poem_shown(tab) == "Call me the watery part of November in my soul"
+}
+
+test "a phrase that's half typed outlasts a change of window, and / goes back to it" {
+  tab = open_tab("/")
+  tab.type("Phrase to find", "the oce")
+  tab.resize(900, 700)
+  tab.press("/")
+  expect tab.is_focused("Phrase to find") and tab.value("Phrase to find") == "the oce"
 }

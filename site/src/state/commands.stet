@@ -3,6 +3,7 @@ import widgets/shortcuts
 
 import ./brushing
 import ./desk
+import ./panels
 
 pub table Command | label: Str                 | keys: Str {
   keep            | "Keep"                     | "k"
@@ -33,7 +34,10 @@ fn run(command: Command) {
     :by_letter => brushing.choose_reach(:letter)
     :by_word => brushing.choose_reach(:word)
     :by_line => brushing.choose_reach(:line)
-    :find => Window.focus("wish")
+    :find => {
+      panels.show(:wish)
+      Window.focus("wish")
+    }
     :undo => desk.take_back()
     :redo => desk.do_again()
   }

@@ -29,3 +29,8 @@
 .swatch.kept { background: var(--keep) }
 .swatch.erased { background: var(--ink) }
 .swatch.undecided { background: var(--paper) }
+
+@media (width < 640px) {
+  .toolbar { gap: 0.3rem; padding: 0.4rem 0.3rem }
+  .segmented button { padding-inline: 0.55rem }
+}
