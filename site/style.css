@@ -113,7 +113,7 @@
 }
 
 dialog.roomy { width: min(42rem, 100vw - 1.5rem); max-width: none }
-dialog h2 { font-size: 1.4rem; font-weight: 400 }
+dialog h2 { font: 1.5rem var(--font-heading) }
 
 /* Below this width the panels are tabs, beside the page or, on a phone, under it. */
 @media (width < 1120px) {

@@ -14,8 +14,8 @@ const baseline = 20
 // How many columns apart the bumps in a stroke of ink are.
 const bump_spacing = 3
 
-// The columns from `start` up to `end` in one row. `first` is the cell at `start`.
-pub data Run { key first: Int, row: Int, start: Int, end: Int }
+// The columns from `start` up to `end` in one row. `first` and `last` are the cells at its ends.
+pub data Run { key first: Int, last: Int, row: Int, start: Int, end: Int }
 
 pub data Box { x: Int, y: Int, width: Int, height: Int }
 
@@ -48,14 +48,15 @@ fn runs(layout: Layout, cells: [Int], widest_space: Int) -> List<Run> {
   for i, cell in cells {
     Spot { row, column } = layout.spots[cell]
     if i > 0 and cells[i - 1] == cell - 1 {
-      edit last = found[found.size - 1]
-      if last.row == row and column - last.end <= widest_space {
-        last.end = column + 1
+      edit run = found[found.size - 1]
+      if run.row == row and column - run.end <= widest_space {
+        run.last = cell
+        run.end = column + 1
         continue
       }
     }
 
-    found.push(Run { first: cell, row, start: column, end: column + 1 })
+    found.push(Run { first: cell, last: cell, row, start: column, end: column + 1 })
   }
 
   found
@@ -109,9 +110,9 @@ pub fn thread(runs: [Run]) -> Text {
 }
 
 fn thread_between(from: Run, to: Run) -> Text {
+  if to.first == from.last + 1 { return "" }
   (start, end) = (from.box(), to.box())
   if from.row == to.row {
-    if to.start - from.end <= 1 { return "" }
     (left, right, y) = (start.x + start.width, end.x, start.y + start.height - 2)
     return "M{left} {y}Q{(left + right) / 2} {y + 8} {right} {y}"
   }

@@ -11,6 +11,8 @@ test "neighboring words need no thread, and distant ones get one" {
   sheet = marked("[the tide] came in low and [slow]")
   found = word_runs(Layout(sheet.cells, 20), sheet.cells_marked(:kept))
   expect found.size == 3 and thread(found) == "M112 66C112 69 112 67 112 70"
+  wrapped = marked("the tide came in [low and] slow").cells_marked(:kept)
+  expect thread(word_runs(Layout(sheet.cells, 20), wrapped)) == ""
 }
 
 test "at any width, runs cover the cells with their mark and no others" (

@@ -112,6 +112,31 @@ pub fn Way.spelling(self, sheet: Sheet, stitch_sign: Str = "·") -> Text {
   text
 }
 
+// The passage's words that the way takes letters from, other than those that it uses as they are.
+pub fn Way.words_cut_into(self, sheet: Sheet) -> List<Text> {
+  var words = List<Text>(), start = 0
+  for i, letter in @letters {
+    if not letter.ends_word { continue }
+    part = Way { letters: @letters[start..i + 1], cells: @cells[start..i + 1] }
+    start = i + 1
+    if part.cut(sheet) is not :whole { words.append(part.words_touched(sheet)) }
+  }
+
+  words
+}
+
+fn Way.words_touched(self, sheet: Sheet) -> List<Text> {
+  var words = List<Text>(), end = 0
+  for cell in @cells {
+    if cell < end { continue }
+    word = passage.word_around(sheet.cells, cell)
+    words.push(passage.spelling(sheet.cells[word.start..word.end]))
+    end = word.end
+  }
+
+  words
+}
+
 fn Way.is_stitch(self, sheet: Sheet, i: Int) -> Bool {
   if @letters[i].starts_word { return false }
   (from, to) = (@cells[i - 1], @cells[i])

@@ -30,3 +30,8 @@ test "a wish has the words that were typed, and can be cut short" {
   expect Wish(" don't, sea-green! ").words == ["don't", "sea", "green"]
   expect Wish("don't, sea-green").first_words(2) == Wish("don't sea")
 }
+
+test "a way names the words that it cuts into, and not those that it takes whole" {
+  way = way_of("I love ear", [0, 1, 2, 7, 8, 11, 12, 13])
+  expect way.words_cut_into(marked("I long never heart")) == ["long", "never", "heart"]
+}

@@ -38,6 +38,7 @@ figcaption {
   stroke: var(--thread);
   stroke-width: 1.8;
   stroke-linecap: round;
+  opacity: 0.75;
 }
 
 .letters {
@@ -50,7 +51,7 @@ figcaption {
 .letters .kept { fill: var(--ink); font-weight: 700 }
 
 /* Erased letters show faintly through the ink, so that they can be found again. */
-.letters .erased { fill: #332e29 }
+.letters .erased { fill: rgb(250 244 230 / 0.11) }
 .brush-undecided .letters .erased { fill: #8d8376 }
 
 #aim rect {

@@ -44,9 +44,9 @@ pub view Paper() {
       }
       <OtherWays/>
       <g id="lit"><Boxes runs={@lit_runs}/></g>
-      <Letters sheet={brushing.wet_sheet} layout={desk.layout} lit={Set.of(@lit)}/>
       <path class="thread lit" d={drawing.thread(@lit_runs)}/>
       <path class="thread" d={drawing.thread(@kept)}/>
+      <Letters sheet={brushing.wet_sheet} layout={desk.layout} lit={Set.of(@lit)}/>
       <g id="aim"><Boxes runs={drawing.line_runs(desk.layout, brushing.aim)}/></g>
     </svg>
     <CursorReading/>

@@ -7,6 +7,11 @@
   padding: 0.75rem 1rem;
 }
 
+.page-menu {
+  display: grid;
+  gap: 0.5rem;
+}
+
 .width {
   display: flex;
   align-items: center;

@@ -1,5 +1,6 @@
 // The controls above the page.
 import icons { Icon }
+import widgets/floating
 import widgets/menus
 
 import ../rules/brush { Reach }
@@ -75,9 +76,13 @@ view ReachButton(reach: Reach, label: Str, tip: Str, keys: Str) {
 view PageMenu() {
   live marks = desk.sheet.marks
 
-  <menus.Popover class="ghost" popup_label="The whole page">
+  <menus.Popover
+    class="ghost"
+    popup_label="The whole page"
+    placement={floating.Placement { align: :end }}
+  >
     view label() { <Icon name={icons.sliders_horizontal}/> "Page" }
-    <div class="stack">
+    <div class="page-menu">
       <WidthSlider/>
       <button
         disabled={not @marks.has(:undecided)}

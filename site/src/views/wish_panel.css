@@ -4,8 +4,14 @@ form {
   gap: 0.5rem;
 }
 
+.field {
+  display: flex;
+  gap: 0.4rem;
+}
+
 input {
-  width: 100%;
+  flex: 1;
+  min-width: 0;
   font: 1.05rem var(--font-heading);
 }
 
@@ -42,4 +48,4 @@ input {
   overflow-wrap: anywhere;
 }
 
-small { color: var(--muted-foreground) }
+small { color: var(--muted-foreground); white-space: normal; overflow-wrap: anywhere }

@@ -1,16 +1,10 @@
 // Looks for a phrase, and lists the ways to find it.
 import ../rules/search { Setback }
-import ../rules/way { Cut, Way }
+import ../rules/way { Way }
 import ../state/desk
 import ../state/wishing
 
 const longest_phrase = 120
-
-table describe(cut: Cut) -> Str {
-  :whole    => "whole words"
-  :inside   => "inside a word"
-  :stitched => "stitched"
-}
 
 pub view WishPanel() {
   <section class="panel" aria-labelledby="wish-heading">
@@ -21,19 +15,24 @@ pub view WishPanel() {
         Window.focus("wish")
       }
     >
-      <input
-        id="wish"
-        aria-label="Phrase to find"
-        placeholder="Type what you hope is there"
-        autocomplete="off"
-        autocapitalize="none"
-        maxlength={longest_phrase}
-        value={wishing.phrase}
-        on.input={wishing.set_phrase(value)}
-        on.keydown.down.prevent={wishing.choose_next(1)}
-        on.keydown.up.prevent={wishing.choose_next(-1)}
-        on.keydown.escape={wishing.set_phrase("")}
-      />
+      <div class="field">
+        <input
+          id="wish"
+          aria-label="Phrase to find"
+          placeholder="Type what you hope is there"
+          autocomplete="off"
+          autocapitalize="none"
+          maxlength={longest_phrase}
+          value={wishing.phrase}
+          on.input={wishing.set_phrase(value)}
+          on.keydown.down.prevent={wishing.choose_next(1)}
+          on.keydown.up.prevent={wishing.choose_next(-1)}
+          on.keydown.escape={wishing.set_phrase("")}
+        />
+        if not wishing.ways.is_empty() {
+          <button class="primary" aria-label="Keep this way">"Keep"</button>
+        }
+      </div>
       <p class="hint" role="status"><Status/></p>
       if not wishing.ways.is_empty() {
         <ol class="ways" aria-label="Ways to find it">
@@ -43,7 +42,6 @@ pub view WishPanel() {
             </li>
           }
         </ol>
-        <button class="primary">"Keep this way"</button>
       }
     </form>
   </section>
@@ -82,9 +80,12 @@ view WayButton(way: Way, is_chosen: Bool, on.choose) {
     "lines {@first_line}–{@last_line}"
   }
 
+  live donors = way.words_cut_into(desk.sheet)
+  live origin = if @donors.is_empty() { "whole words" } else { "from “{@donors.join(" ")}”" }
+
   <button type="button" class="plain way" aria-pressed={is_chosen} on.click={on.choose()}>
     <span class="spelling">{way.spelling(desk.sheet)}</span>
-    <small>"{describe(way.cut(desk.sheet))}, {@lines}"</small>
+    <small>"{@origin}, {@lines}"</small>
   </button>
 }
 

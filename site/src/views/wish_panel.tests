@@ -33,7 +33,7 @@ test "the arrows choose another way, and Enter keeps that one just once" {
 test "a stitched word reads as one word" {
   tab = open_tab("/")
   tab.type("Phrase to find", "swordship")
-  expect tab.texts(css(".way"))[0] == "sword·ship stitched, lines 17–18"
+  expect tab.texts(css(".way"))[0] == "sword·ship from “sword ship”, lines 17–18"
   tab.press("enter")
   expect poem_shown(tab) == "Call me the watery part of November swordship"
 }
