@@ -43,6 +43,13 @@
   white-space: nowrap;
 }
 
+.tagline {
+  flex: 1;
+  margin: 0 0 0 0.75rem;
+  color: var(--muted-foreground);
+  font: italic 1rem var(--font-heading);
+}
+
 .struck {
   display: inline-block;
   padding: 0 0.3em;
@@ -124,6 +131,8 @@ dialog h2 { font: 1.5rem var(--font-heading) }
       / minmax(0, 1fr) 19rem;
   }
 
+  .tagline { display: none }
+
   .dock {
     grid-area: dock;
     display: grid;
@@ -147,5 +156,5 @@ dialog h2 { font: 1.5rem var(--font-heading) }
 @media (width < 640px) {
   .masthead { gap: 0; padding: 0.4rem 0.6rem }
   .masthead h1 { font-size: 1rem }
-  .masthead .ghost { min-width: 0; padding-inline: 0.55rem }
+  .masthead .ghost { width: auto; min-width: 0; padding-inline: 0.55rem }
 }

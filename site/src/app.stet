@@ -7,6 +7,7 @@ import ./state/commands
 import ./state/dialogs
 import ./state/pages
 import ./views/export_dialog { ExportDialog }
+import ./views/help_dialog { HelpDialog }
 import ./views/new_page_dialog { NewPageDialog }
 import ./views/panels { Panels }
 import ./views/paper { Paper }
@@ -25,6 +26,7 @@ view Page() {
       some(:new_page) => <NewPageDialog/>
       some(:shelf) => <ShelfDialog/>
       some(:export_page) => <ExportDialog/>
+      some(:help) => <HelpDialog/>
       none => {}
     }
     <dialog.ConfirmDialog/>
@@ -36,6 +38,15 @@ view Page() {
 view Masthead() {
   <header class="masthead">
     <h1>"Erasure " <span class="struck">"Poem"</span> " Brush"</h1>
+    <p class="tagline">"Brush away a page of prose until a poem is left."</p>
+    <button
+      class="ghost icon"
+      aria-label="How it works"
+      data-tip="How it works"
+      on.click={dialogs.show(:help)}
+    >
+      <Icon name={icons.circle_question_mark}/>
+    </button>
     <button class="ghost" aria-label="New page" on.click={dialogs.show(:new_page)}>
       <Icon name={icons.file_plus}/><span class="wide-only">"New page"</span>
     </button>

@@ -38,3 +38,17 @@ test "a phrase that's half typed outlasts a change of window, and / goes back to
   tab.press("/")
   expect tab.is_focused("Phrase to find") and tab.value("Phrase to find") == "the oce"
 }
+
+test "? opens the help, and shortcuts leave a field its letters" {
+  tab = open_tab("/")
+  tab.press("?")
+  expect tab.has_text(css("dialog"), "Brush a line at a time")
+  tab.press("escape")
+  tab.type("Phrase to find", "eu3?")
+  expect tab.texts(css(".toolbar [aria-pressed=true]")) == ["Keep", "Word"]
+}
+
+test "nothing that a person does at random breaks the page" {
+  set_time_limit(120s)
+  open_tab("/").run_random_steps(60)
+}

@@ -3,6 +3,7 @@ import widgets/shortcuts
 
 import ./brushing
 import ./desk
+import ./dialogs
 import ./panels
 
 pub table Command | label: Str                 | keys: Str {
@@ -15,6 +16,7 @@ pub table Command | label: Str                 | keys: Str {
   find            | "Wish for a phrase"        | "/"
   undo            | "Undo"                     | "mod+z"
   redo            | "Redo"                     | "mod+shift+z"
+  help            | "How it works"             | "?"
 }
 
 pub live all = Command.all.map(id => shortcuts.Command { id, label: id.label, keys: id.keys })
@@ -40,5 +42,6 @@ fn run(command: Command) {
     }
     :undo => desk.take_back()
     :redo => desk.do_again()
+    :help => dialogs.show(:help)
   }
 }

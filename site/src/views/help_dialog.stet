@@ -1,0 +1,33 @@
+// Says how the page works, and lists its keys.
+import widgets/dialog
+import widgets/shortcuts
+
+import ../state/commands
+import ../state/dialogs
+
+pub view HelpDialog() {
+  <dialog.Dialog class="roomy" aria-labelledby="help-heading" on.close={dialogs.close()}>
+    <h2 id="help-heading">"How it works"</h2>
+    <div class="columns">
+      <div class="stack">
+        <p>
+          "An erasure poem is what’s left when most of a page has been blacked out. Its letters stay in their order, and none is added."
+        </p>
+        <p><b>"Brush. "</b>"Tap or drag to keep or erase. Tap again to take a mark off."</p>
+        <p>
+          <b>"Wish. "</b>
+          "Type a phrase to light up ways of finding it. None of them uses an erased letter or breaks up a word that you’ve kept."
+        </p>
+        <p>
+          <b>"Browse. "</b>
+          "The list of words covers the part of the page that has a bracket beside it. Press a word to keep it."
+        </p>
+        <p class="hint">
+          "With the focus on the page, the arrows move the brush, Space taps it, and Shift with an arrow drags it."
+        </p>
+      </div>
+      <shortcuts.Sheet class="wide-only" commands={commands.all}/>
+    </div>
+    <footer><button on.click={dialogs.close()}>"Close"</button></footer>
+  </dialog.Dialog>
+}
