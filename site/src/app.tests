@@ -1,6 +1,7 @@
 import test_tabs { BrowserTab, css, open_blank_tab, open_tab, role }
 
-import ./helpers { poem_shown }
+import ./helpers { point, poem_shown, slide_width, start_page }
+import ./samples/samples { Sample }
 
 with test_tabs
 
@@ -51,4 +52,18 @@ test "? opens the help, and shortcuts leave a field its letters" {
 test "nothing that a person does at random breaks the page" {
   set_time_limit(120s)
   open_tab("/").run_random_steps(60)
+}
+
+test "a passage of nearly the greatest length can be brushed, searched and laid out again" {
+  set_time_limit(120s)
+  tab = open_tab("/")
+  start_page(tab, Sample.all.map(sample => sample.text).join("\n").repeat(2))
+  point(tab, 0, 0)
+  tab.pointer_down()
+  for column in 1..7 { point(tab, 0, column) }
+  tab.pointer_up()
+  tab.type("Phrase to find", "the sublime creature")
+  tab.press("enter")
+  slide_width(tab, 90)
+  expect poem_shown(tab) == "Call me the sublime creature"
 }
