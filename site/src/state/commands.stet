@@ -28,6 +28,16 @@ pub fn hear(event: KeyEvent) {
   if @listener.press(event, @all) is some(command) { run(command) }
 }
 
+// Keeping a phrase empties its field and leaves the focus there. Undo should then take back the
+// phrase, where the browser would undo the typing.
+pub fn hear_in_empty_field(event: KeyEvent, text: Str) {
+  keys = shortcuts.keys_of(event) else return
+  command = [Command.undo, Command.redo].first_where(other => other.keys == keys) else return
+  if not text.is_empty() { return }
+  event.prevent_default()
+  run(command)
+}
+
 fn run(command: Command) {
   match command {
     :keep => brushing.choose_mark(:kept)

@@ -35,6 +35,7 @@ pub view Paper() {
       on.pointermove={follow(event)}
       on.pointerup={brushing.release(event.id)}
       on.pointercancel={brushing.cancel()}
+      on.contextmenu={brushing.cancel()}
       on.pointerleave={brushing.hover_over(none)}
     >
       <path class="ink" d={drawing.ink(@erased)}/>

@@ -126,3 +126,13 @@ test "the keyboard can move the brush and paint with it" {
   for key in ["down", "e", "shift+right", "shift+right"] { tab.press(key) }
   expect poem_shown(tab) == "me" and letters(tab, "erased") == "precisely—having"
 }
+
+test "a menu that opens over a stroke ends it, since its release may never be heard" {
+  tab = open_clean_page()
+  point(tab, 0, 0)
+  tab.pointer_down()
+  expect letters(tab, "kept") == "Call"
+  tab.fire_event(css("#page"), "contextmenu")
+  point(tab, 0, 20)
+  expect letters(tab, "kept") == ""
+}

@@ -1,6 +1,7 @@
 // Looks for a phrase, and lists the ways to find it.
 import ../rules/search { Setback }
 import ../rules/way { Way }
+import ../state/commands
 import ../state/desk
 import ../state/wishing
 
@@ -27,6 +28,7 @@ pub view WishPanel() {
           on.input={wishing.set_phrase(value)}
           on.keydown.down.prevent={wishing.choose_next(1)}
           on.keydown.up.prevent={wishing.choose_next(-1)}
+          on.keydown={commands.hear_in_empty_field(event, wishing.phrase)}
           on.keydown.escape={wishing.set_phrase("")}
         />
         if not wishing.ways.is_empty() {
@@ -95,7 +97,7 @@ fn explain(setback: Setback, words: [Text]) -> Text {
     :stuck(0, _) => "“{words[0]}” can’t be spelled from what’s left."
     :stuck(count, _) => {
       found = words[..count].join(" ")
-      "“{found}” is there, but “{words[count]}” can’t follow it without an erased letter or a jump over a kept word."
+      "“{found}” is there, but “{words[count]}” can’t follow it in what’s left."
     }
   }
 }

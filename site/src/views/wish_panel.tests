@@ -62,3 +62,15 @@ test "a phrase that can't be kept says why" {
   tab.type("Phrase to find", "?!")
   expect status(tab) == "Only letters and digits are looked for."
 }
+
+test "Undo's key takes back a phrase that was just kept, but not while another is being typed" {
+  tab = open_tab("/")
+  tab.type("Phrase to find", "soul")
+  tab.press("enter")
+  tab.type("Phrase to find", "oce")
+  tab.press("ctrl+z")
+  expect poem_shown(tab) == "Call me the watery part of November soul"
+  tab.press("escape")
+  tab.press("ctrl+z")
+  expect poem_shown(tab) == "Call me the watery part of November"
+}
