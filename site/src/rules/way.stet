@@ -62,8 +62,11 @@ pub fn keep(edit sheet: Sheet, way: Way) -> Bool {
     }
   }
 
-  // Whatever way is passed, nothing that the poet has decided is overruled.
+  // Whatever way is passed, no mark is overruled, and nor is a gap that was chosen for a kept cell.
   claim every cell, mark in old sheet.marks { mark == Mark.undecided or sheet.marks[cell] == mark }
+  claim every cell, seam in old sheet.seams {
+    if (old sheet).is_kept(cell) { sheet.seams.get(cell) == seam }
+  }
 
   if not way.fits(sheet) { return false }
   space_as_typed(edit sheet, way)
@@ -74,6 +77,9 @@ pub fn keep(edit sheet: Sheet, way: Way) -> Bool {
 // Letters that were kept already have their gaps left as they are.
 fn space_as_typed(edit sheet: Sheet, way: Way) {
   claim identical(sheet.cells, old sheet.cells) and identical(sheet.marks, old sheet.marks)
+  claim every cell, seam in old sheet.seams {
+    if sheet.is_kept(cell) { sheet.seams.get(cell) == seam }
+  }
 
   for i in 1..way.cells.size {
     (from, to) = (way.cells[i - 1], way.cells[i])
@@ -117,7 +123,7 @@ pub fn Way.words_cut_into(self, sheet: Sheet) -> List<Text> {
   var words = List<Text>(), start = 0
   for i, letter in @letters {
     if not letter.ends_word { continue }
-    part = Way { letters: @letters[start..i + 1], cells: @cells[start..i + 1] }
+    part = Way { letters: copy @letters[start..i + 1], cells: copy @cells[start..i + 1] }
     start = i + 1
     if part.cut(sheet) is not :whole { words.append(part.words_touched(sheet)) }
   }
