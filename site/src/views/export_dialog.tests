@@ -58,6 +58,22 @@ test "the picture is black where it should be, and exporting changes no mark" {
   expect tab.texts(css(".tally")) == ["7 letters kept, 4 erased, 3 undecided."]
 }
 
+test "a kept letter is painted in its cell" {
+  tab = open_export()
+  scale = tab.bounding_box(css("canvas")).width / 320.0
+  across = List.filled_by(12, x => tab.color_at(css("canvas"), F64(40 + x) * scale, 54.0 * scale))
+  expect across.any(color => color.r < 100)
+}
+
+test "the thread can be left out" {
+  tab = open_export()
+  tab.click("Save SVG")
+  tab.click("Thread the words together")
+  tab.click("Save SVG")
+  expect tab.downloads().map(file => file.text().contains("M64 66C64 90 70 74 70 98"))
+    == [true, false]
+}
+
 test "the PNG is the page at twice its size" {
   tab = open_export()
   tab.click("Save PNG")

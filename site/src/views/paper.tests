@@ -136,3 +136,12 @@ test "a menu that opens over a stroke ends it, since its release may never be he
   point(tab, 0, 20)
   expect letters(tab, "kept") == ""
 }
+
+test "the thread runs from one kept word to the next, and the brush shows what it would take" {
+  tab = open_clean_page()
+  dab(tab, 0, 0)
+  dab(tab, 1, 31)
+  expect tab.attribute(css(".thread:not(.lit)"), "d") == "M64 66C64 69 430 67 430 70"
+  point(tab, 0, 9)
+  expect ["x", "width"].map(name => tab.attribute(css("#aim rect"), name) else "") == ["135", "86"]
+}

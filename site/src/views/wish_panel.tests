@@ -1,6 +1,6 @@
 import test_tabs { BrowserTab, css, open_tab }
 
-import ../helpers { dab, letters, poem_shown }
+import ../helpers { dab, letters, poem_shown, start_page }
 
 with test_tabs
 
@@ -73,4 +73,15 @@ test "Undo's key takes back a phrase that was just kept, but not while another i
   tab.press("escape")
   tab.press("ctrl+z")
   expect poem_shown(tab) == "Call me the watery part of November"
+}
+
+test "the chosen way is outlined and the others are tinted, until another is chosen" {
+  tab = open_tab("/")
+  start_page(tab, "so so")
+  tab.type("Phrase to find", "so")
+  expect status(tab) == "2 ways lit on the page."
+  lefts = [css("#lit rect"), css(".other-way rect")]
+  expect lefts.map(box => tab.attribute(box, "x") else "") == ["39", "75"]
+  tab.click(css(".ways li:last-child button"))
+  expect lefts.map(box => tab.attribute(box, "x") else "") == ["75", "39"]
 }

@@ -1,6 +1,6 @@
 import test_tabs { css, open_tab }
 
-import ../helpers { dab, letters, poem_shown }
+import ../helpers { dab, letters, poem_shown, start_page }
 
 with test_tabs
 
@@ -29,6 +29,8 @@ test "the list can go back to the words between two kept ones" {
   expect poem_shown(tab) == "Call me the watery part of November soul whenever"
   tab.type("Where to look", "Between “November” and “soul”")
   expect tab.texts(css(".word")) == ["in", "my"]
+  tab.click("Look later")
+  expect tab.texts(css(".word"))[..2] == ["I", "find"] and tab.is_disabled("Look later")
 }
 
 test "the list follows the brush" {
@@ -46,6 +48,14 @@ test "hidden and stitched words can be kept too" {
   expect letters(tab, "lit") == "hear" and tab.count(css("#lit rect")) == 2
   tab.click(word("hear"))
   expect poem_shown(tab) == "Call me the watery part of November house hear"
+}
+
+test "each tab counts its own words" {
+  tab = open_tab("/")
+  start_page(tab, "hearth")
+  expect tab.texts(css("#cuts [role=tab]")) == ["Whole 1", "Hidden 5", "Stitched 3"]
+  tab.click("Stitched 3")
+  expect tab.texts(css(".word")) == ["heat", "her", "eat"]
 }
 
 test "a double click keeps one word" {
