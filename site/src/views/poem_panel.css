@@ -1,7 +1,13 @@
 .poem {
   margin: 0 0 0.75rem;
-  font: 1.4rem / 1.55 var(--font-heading);
+  font: 1.3rem / 1.6 var(--font-heading);
   overflow-wrap: anywhere;
+}
+
+/* This keeps a gap with the word before it when a long line wraps. */
+.fragment {
+  display: inline-block;
+  max-width: 100%;
 }
 
 .blank {

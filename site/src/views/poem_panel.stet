@@ -33,8 +33,12 @@ pub view PoemPanel() {
     } else {
       <p class="poem">
         for i, fragment in @fragments {
-          {fragment.text}
-          if @fragments.get(i + 1) is some(next) { <GapButton before={fragment} after={next}/> }
+          next = @fragments.get(i + 1)
+          <span class="fragment">
+            {fragment.text}
+            if next is some(after) { <GapButton before={fragment} after={after}/> }
+          </span>
+          if next?.gap is some(:line_break) { <br/> }
         }
       </p>
       <Tally/>
@@ -54,11 +58,6 @@ view GapButton(before: Word, after: Word) {
   >
     if after.gap is :space { " " }
   </button>
-  match after.gap {
-    :line_break => <br/>
-    :space => <wbr/>
-    :joined => {}
-  }
 }
 
 view Tally() {

@@ -37,5 +37,6 @@
 
 @media (width < 640px) {
   .toolbar { gap: 0.3rem; padding: 0.4rem 0.3rem }
-  .segmented button { padding-inline: 0.55rem }
+  .toolbar :global(button) { padding-inline: 0.5rem; font-size: 0.9rem }
+  .tools .icon { width: 2.25rem; min-width: 0 }
 }
