@@ -17,6 +17,7 @@ spec fn kept_cells(sheet: Sheet) -> [Int] {
 pub fn text(sheet: Sheet) -> Text {
   claim without_gaps(result)
     == kept_cells(sheet).flat_map(cell => without_gaps(sheet.cells[cell].glyph))
+  claim result == pieces(sheet).flat_map(piece => piece.gap.text + piece.glyph)
 
   var poem = ""
   for piece in pieces(sheet) {
@@ -27,21 +28,48 @@ pub fn text(sheet: Sheet) -> Text {
   poem
 }
 
-pub fn words(sheet: Sheet) -> List<Word> { group(sheet, (_, piece) => piece.gap is :joined) }
+pub fn words(sheet: Sheet) -> List<Word> {
+  claim if text(sheet) returns poem { spelling(result) == poem }
+  claim has_true_gaps(result, sheet)
 
-// The words, cut wherever their letters didn't touch in the passage.
+  group(sheet, (_, _) => true)
+}
+
+// The words, cut wherever their letters didn't touch in the passage. The screen draws these.
 pub fn fragments(sheet: Sheet) -> List<Word> {
+  claim if text(sheet) returns poem { spelling(result) == poem }
+  claim has_true_gaps(result, sheet)
+
   group(sheet, (word, piece) => {
-    touches = piece.cell == word.last + 1 and sheet.cells[piece.cell].lead is :nothing
-    touches and piece.gap is :joined
+    piece.cell == word.last + 1 and sheet.cells[piece.cell].lead is :nothing
   })
 }
 
+spec fn spelling(found: [Word]) -> [u8] { found.flat_map(word => word.gap.text + word.text) }
+
+// Each gap is the one between two neighboring kept cells, so pressing it changes that gap.
+spec fn has_true_gaps(found: [Word], sheet: Sheet) -> Bool {
+  (found.is_empty() or found[0].gap is :joined) and every i in 1..found.size {
+    sheet.are_neighbors(found[i - 1].last, found[i].first)
+      and found[i].gap == sheet.gap_between(found[i - 1].last, found[i].first)
+  }
+}
+
+// A piece that's joined to the word before it becomes part of that word, if `continues` agrees.
 fn group(sheet: Sheet, continues: fn(Word, Piece) -> Bool) -> List<Word> {
+  claim if text(sheet) returns poem { spelling(result) == poem }
+  claim has_true_gaps(result, sheet)
+
+  all = pieces(sheet)
   var found = List<Word>()
-  for piece in pieces(sheet) {
+  for at, piece in all {
+    invariant spelling(found) == all[..at].flat_map(done => done.gap.text + done.glyph)
+    invariant found.is_empty() == (at == 0)
+    invariant at == 0 or found[found.size - 1].last == all[at - 1].cell
+    invariant has_true_gaps(found, sheet)
+
     Piece { cell, glyph, gap } = piece
-    if found.last() is some(last) and continues(last, piece) {
+    if gap is :joined and found.last() is some(last) and continues(last, piece) {
       edit word = found[found.size - 1]
       word.text.add(glyph)
       word.last = cell
@@ -56,6 +84,11 @@ fn group(sheet: Sheet, continues: fn(Word, Piece) -> Bool) -> List<Word> {
 pub fn pieces(sheet: Sheet) -> List<Piece> {
   claim result.map(piece => piece.cell) == kept_cells(sheet)
   claim every piece in result { piece.glyph == sheet.cells[piece.cell].glyph }
+  claim if result.first() is some(first) { first.gap is :joined }
+  claim every i in 1..result.size {
+    sheet.are_neighbors(result[i - 1].cell, result[i].cell)
+      and result[i].gap == sheet.gap_between(result[i - 1].cell, result[i].cell)
+  }
 
   kept = sheet.cells_marked(:kept)
   List.filled_by(kept.size, i => Piece {

@@ -33,8 +33,21 @@ pub fn Sheet.new(take cells: List<Cell>) -> Sheet {
 
 pub fn Sheet.is_kept(self, cell: Int) -> Bool { @marks.get(cell) == some(Mark.kept) }
 
+// Whether these are two kept cells, and the second comes next after the first in the poem.
+pub spec fn Sheet.are_neighbors(self, from: Int, to: Int) -> Bool {
+  0 <= from < to < @marks.size
+    and @is_kept(from)
+    and @is_kept(to)
+    and every cell in from + 1..to { not @is_kept(cell) }
+}
+
 pub fn Sheet.cells_marked(self, mark: Mark) -> List<Int> {
   claim result == range_list(0, @marks.size).filter(cell => @marks[cell] == mark)
+  claim every cell in result { 0 <= cell < @marks.size and @marks[cell] == mark }
+  claim every cell, other in @marks { other != mark or result.has(cell) }
+  claim every later in 0..result.size {
+    every earlier in 0..later { result[earlier] < result[later] }
+  }
 
   var found = List<Int>()
   for cell in 0..@marks.size {
