@@ -30,10 +30,26 @@ pub fn Span.has(self, cell: Int) -> Bool { @start <= cell < @end }
 
 pub fn Span.cells(self) -> List<Int> { List.filled_by(@end - @start, i => @start + i) }
 
+// Words are numbered in order, and two touching letters have the same number unless one is wide.
+pub spec fn has_numbered_words(cells: [Cell]) -> Bool {
+  is_in_order = every later in 0..cells.size {
+    every earlier in 0..later { cells[earlier].word <= cells[later].word }
+  }
+
+  is_in_order and every i in 1..cells.size {
+    (cells[i - 1].word == cells[i].word) == continues_word(cells[i - 1], cells[i])
+  }
+}
+
 pub fn read(text: Str) -> List<Cell> {
+  claim has_numbered_words(result)
+
   glyphs = split_glyphs(text)
   var cells = List<Cell>(), word = 0, clause = 0, is_clause_over = false
   for i, (glyph, lead) in glyphs {
+    invariant has_numbered_words(cells)
+    invariant cells.is_empty() or cells[cells.size - 1].word == word
+
     var cell = Cell { glyph, key: key_at(glyphs, i), lead, word, clause }
     if cells.last() is some(previous) and not continues_word(previous, cell) { word += 1 }
     if lead is :paragraph or (is_clause_over and (lead is :space or cell.is_wide())) {

@@ -24,8 +24,13 @@ pub type Sheet {
   pub readonly seams: Map<Int, Seam> = Map(),
 }
   claim @marks.size == @cells.size
+  claim passage.has_numbered_words(@cells)
+  // Otherwise an old join would come back when its letters were next kept for some other word.
+  claim every to, seam in @seams { is_anchored(@marks, to, seam) }
 
 pub fn Sheet.new(take cells: List<Cell>) -> Sheet {
+  proved require passage.has_numbered_words(cells)
+  claim result.cells == old cells and result.seams.is_empty()
   claim every mark in result.marks { mark is :undecided }
 
   Sheet { marks: List.filled(cells.size, Mark.undecided), cells: Frozen.of(cells) }
@@ -68,13 +73,21 @@ pub fn Sheet.paint(edit self, cells: [Int], mark: Mark) {
     @marks[cell] == if cells.has(cell) { mark } else { (old @marks)[cell] }
   }
 
+  // A chosen gap goes only when a cell that it depends on is no longer kept.
+  claim every to: Int {
+    @seams.get(to) == match (old @seams).get(to) {
+      some(seam) if is_anchored(@marks, to, seam) => some(seam)
+      else => none
+    }
+  }
+
   for cell in cells { @marks[cell] = mark }
-  if mark is not :kept { @drop_loose_seams() }
+  if mark is not :kept { @seams.retain((to, seam) => is_anchored(@marks, to, seam)) }
 }
 
 // Erases all that's undecided.
 pub fn Sheet.black_out(edit self) {
-  claim identical(@cells, old @cells)
+  claim identical(@cells, old @cells) and identical(@seams, old @seams)
   claim every cell in 0..@marks.size {
     @marks[cell] == if (old @marks)[cell] is :kept { Mark.kept } else { Mark.erased }
   }
@@ -84,10 +97,16 @@ pub fn Sheet.black_out(edit self) {
   }
 }
 
+// It does nothing if the gap isn't in the poem, as when it comes from a damaged save.
 pub fn Sheet.set_gap(edit self, from: Int, to: Int, gap: Gap) {
   claim identical(@cells, old @cells) and identical(@marks, old @marks)
+  claim every cell: Int {
+    is_set = cell == to and is_anchored(@marks, to, Seam { from, gap })
+    @seams.get(cell) == if is_set { some(Seam { from, gap }) } else { (old @seams).get(cell) }
+  }
 
-  @seams[to] = Seam { from, gap }
+  seam = Seam { from, gap }
+  if is_anchored(@marks, to, seam) { @seams[to] = seam }
 }
 
 // The gap between two kept cells that have no other kept cell between them.
@@ -108,12 +127,8 @@ fn Sheet.usual_gap(self, from: Int, to: Int) -> Gap {
   if before.clause == after.clause { :space } else { :line_break }
 }
 
-// Without this, an old join would come back when its letters were next kept for some other word.
-fn Sheet.drop_loose_seams(edit self) {
-  var seams = Map<Int, Seam>()
-  for to, seam in @seams {
-    if @is_kept(to) and (seam.gap is not :joined or @is_kept(seam.from)) { seams[to] = seam }
-  }
-
-  @seams = seams
+// A seam needs the cell after it to be kept, and a join needs the one before it too.
+pub fn is_anchored(marks: [Mark], to: Int, seam: Seam) -> Bool {
+  kept = some(Mark.kept)
+  marks.get(to) == kept and (seam.gap is not :joined or marks.get(seam.from) == kept)
 }

@@ -20,3 +20,11 @@ test "a passage needs a letter, and has a limit that leaves out white space" {
   expect checked_cells("a ".repeat(6000)).size == 6000
   expect checked_cells("a ".repeat(6001)) fails Refusal.too_long
 }
+
+test "a saved gap whose letters aren't kept is dropped, so it can't join them later" {
+  seams: List<SavedSeam> = [SavedSeam { from: 0, to: 1, gap: :joined }]
+  var sheet = SavedPage { ..page_of("a b"), marks: each("k.", ".k"), seams }.sheet()
+    else panic("it has letters")
+  sheet.paint([0, 1], :kept)
+  expect sheet.gap_between(0, 1) is :space
+}

@@ -69,25 +69,19 @@ pub fn keep(edit sheet: Sheet, way: Way) -> Bool {
   }
 
   if not way.fits(sheet) { return false }
-  space_as_typed(edit sheet, way)
+  was_kept = way.cells.map(cell => sheet.is_kept(cell))
   sheet.paint(way.cells, :kept)
-  true
-}
 
-// Letters that were kept already have their gaps left as they are.
-fn space_as_typed(edit sheet: Sheet, way: Way) {
-  claim identical(sheet.cells, old sheet.cells) and identical(sheet.marks, old sheet.marks)
-  claim every cell, seam in old sheet.seams {
-    if sheet.is_kept(cell) { sheet.seams.get(cell) == seam }
-  }
-
+  // Letters that were kept already have their gaps left as they are.
   for i in 1..way.cells.size {
     (from, to) = (way.cells[i - 1], way.cells[i])
-    if sheet.is_kept(to) { continue }
+    if was_kept[i] { continue }
     is_attached = way.letters[i].is_attached
     if is_attached and sheet.cells[from].word == sheet.cells[to].word { continue }
     sheet.set_gap(from, to, if is_attached { :joined } else { :space })
   }
+
+  true
 }
 
 // How a way gets its words, from the plainest to the most contrived.
