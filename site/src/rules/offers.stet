@@ -1,4 +1,5 @@
 // Lists the words that can still be found between the poem's words.
+import ./kept_words
 import ./passage { Span }
 import ./poem
 import ./remains { Remains }
@@ -21,7 +22,7 @@ pub data Offer { key word: Text, cut: Cut, way: Way }
 
 // The stretches that still have a letter to use, in reading order.
 pub fn stretches(sheet: Sheet) -> List<Stretch> {
-  is_open = remains.open_cells(sheet)
+  is_open = kept_words.open_cells(sheet)
   var found = List<Stretch>(), start = 0
   var after: Text? = none
   for word in poem.words(sheet) {
@@ -69,7 +70,7 @@ fn propose(sheet: Sheet, span: Span) -> List<Offer> {
 
 // The first untouched copy of each of the passage's own words.
 fn whole_words(sheet: Sheet, span: Span) -> Map<Text, Way> {
-  is_open = remains.open_cells(sheet)
+  is_open = kept_words.open_cells(sheet)
   var ways = Map<Text, Way>()
   for cell in span.start..span.end {
     if not passage.starts_word(sheet.cells, cell) { continue }

@@ -67,6 +67,12 @@ pub fn read(text: Str) -> List<Cell> {
 
 // The word that a cell is part of.
 pub fn word_around(cells: [Cell], cell: Int) -> Span {
+  require 0 <= cell < cells.size
+  claim 0 <= result.start <= cell < result.end <= cells.size
+  claim if has_numbered_words(cells) {
+    every other in 0..cells.size { result.has(other) == (cells[other].word == cells[cell].word) }
+  }
+
   var start = cell, end = cell + 1
   while not starts_word(cells, start) { start -= 1 }
   while not ends_word(cells, end - 1) { end += 1 }

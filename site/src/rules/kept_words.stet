@@ -1,0 +1,101 @@
+// Where the poem's words begin and end, and which letters can be kept without changing any of them.
+import ./passage
+import ./sheet { Mark, Sheet }
+
+// Whether two kept cells follow each other in the poem with no gap.
+pub spec fn are_joined(sheet: Sheet, from: Int, to: Int) -> Bool {
+  sheet.are_neighbors(from, to) and sheet.gap_between(from, to) is :joined
+}
+
+// Whether two kept letters follow each other in one word of the poem.
+pub spec fn are_one_word(sheet: Sheet, from: Int, to: Int) -> Bool {
+  are_joined(sheet, from, to) and passage.can_share_word(sheet.cells[from], sheet.cells[to])
+}
+
+pub spec fn is_word_start(sheet: Sheet, cell: Int) -> Bool {
+  every from in 0..cell { not are_one_word(sheet, from, cell) }
+}
+
+pub spec fn is_word_end(sheet: Sheet, cell: Int) -> Bool {
+  every to in cell + 1..sheet.marks.size { not are_one_word(sheet, cell, to) }
+}
+
+// An open cell is an undecided letter that could be kept without changing a kept word. That rules
+// out the rest of a word that has a kept letter, and all that a join passes over.
+pub spec fn is_open(sheet: Sheet, cell: Int) -> Bool {
+  size = sheet.marks.size
+  0 <= cell < size
+    and sheet.marks[cell] == Mark.undecided
+    and sheet.cells[cell].is_letter()
+    and (every other in 0..size {
+      not sheet.is_kept(other) or sheet.cells[other].word != sheet.cells[cell].word
+    })
+    and every from in 0..cell {
+      every to in cell + 1..size { not are_joined(sheet, from, to) }
+    }
+}
+
+pub spec fn lists_open_cells(open: [Bool], sheet: Sheet) -> Bool {
+  open.size == sheet.marks.size
+    and every cell in 0..open.size { open[cell] == is_open(sheet, cell) }
+}
+
+pub fn open_cells(sheet: Sheet) -> List<Bool> {
+  claim lists_open_cells(result, sheet)
+
+  var open = List.filled_by(sheet.cells.size, cell => {
+    sheet.marks[cell] is :undecided and sheet.cells[cell].is_letter()
+  })
+
+  kept = sheet.cells_marked(:kept)
+  for i, cell in kept {
+    invariant open.size == sheet.marks.size
+    invariant every other in 0..open.size { open[other] or not is_open(sheet, other) }
+    invariant every other in 0..open.size {
+      if open[other] {
+        sheet.marks[other] == Mark.undecided
+          and sheet.cells[other].is_letter()
+          and (every done in 0..i { sheet.cells[kept[done]].word != sheet.cells[other].word })
+          and (every done in 1..i {
+            not (kept[done - 1] < other < kept[done]
+              and are_joined(sheet, kept[done - 1], kept[done]))
+          })
+      }
+    }
+
+    word = passage.word_around(sheet.cells, cell)
+    open[word.start..word.end].fill(false)
+    if i > 0 and sheet.gap_between(kept[i - 1], cell) is :joined {
+      open[kept[i - 1]..cell].fill(false)
+    }
+  }
+
+  open
+}
+
+pub fn starts_word(sheet: Sheet, cell: Int) -> Bool {
+  require sheet.is_kept(cell)
+  claim result == is_word_start(sheet, cell)
+
+  for from in reverse 0..cell {
+    if sheet.is_kept(from) { return not runs_into(sheet, from, cell) }
+  }
+
+  true
+}
+
+pub fn ends_word(sheet: Sheet, cell: Int) -> Bool {
+  require sheet.is_kept(cell)
+  claim result == is_word_end(sheet, cell)
+
+  for to in cell + 1..sheet.marks.size {
+    if sheet.is_kept(to) { return not runs_into(sheet, cell, to) }
+  }
+
+  true
+}
+
+fn runs_into(sheet: Sheet, from: Int, to: Int) -> Bool {
+  sheet.gap_between(from, to) is :joined
+    and passage.can_share_word(sheet.cells[from], sheet.cells[to])
+}
