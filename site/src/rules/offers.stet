@@ -46,9 +46,12 @@ pub fn within(sheet: Sheet, span: Span) -> List<Offer> {
   claim every offer in result { is_fair(offer.way, sheet) }
   claim every offer in result { offer.way.cells.all(cell => span.start <= cell < span.end) }
 
+  open = kept_words.open_cells(sheet)
   var offers = List<Offer>()
   for offer in propose(sheet, span) {
-    if offer.way.fits(sheet) and offer.way.cells.all(cell => span.has(cell)) { offers.push(offer) }
+    if offer.way.fits_among(sheet, open) and offer.way.cells.all(cell => span.has(cell)) {
+      offers.push(offer)
+    }
   }
 
   offers

@@ -115,9 +115,12 @@ pub fn Sheet.gap_between(self, from: Int, to: Int) -> Gap {
   seam = @seams.get(to) else return usual
 
   // Once the word before it has changed, a seam still chooses between a space and a new line. It
-  // no longer joins or splits letters, since the poet chose that for another pair.
-  still_applies = seam.from == from or (seam.gap is not :joined and usual is not :joined)
-  if still_applies { seam.gap } else { usual }
+  // no longer joins or splits a word, or parts one from its punctuation, since the poet chose that
+  // for another pair.
+  (before, after) = (@cells[from], @cells[to])
+  are_two_words = before.is_letter() and after.is_letter() and before.word != after.word
+  can_part = usual is not :joined or are_two_words
+  if seam.from == from or (seam.gap is not :joined and can_part) { seam.gap } else { usual }
 }
 
 // Letters of one word stay together, and so does punctuation with the letter that it touches.

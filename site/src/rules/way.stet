@@ -1,48 +1,88 @@
 // A way is a suggestion: one cell for each letter of a wish. The search proposes ways, and the
 // check here decides whether one may be shown or kept.
-import ./passage
-import ./sheet { Mark, Sheet }
+import ./kept_words {
+  are_joined, are_one_word, is_open, is_word_end, is_word_start, lists_open_cells,
+}
+import ./passage { Cell }
+import ./sheet { Gap, Mark, Seam, Sheet }
 import ./wish { Letter }
+
+part proofs/way
 
 pub data Way { letters: List<Letter>, cells: List<Int> }
 
-// What the poet is promised about every suggestion.
+// What the poet is promised about every suggestion. The claims of `keep` say what follows from it.
 pub spec fn is_fair(way: Way, sheet: Sheet) -> Bool {
-  cells = way.cells
-  if cells.size == 0 or cells.size != way.letters.size { return false }
+  (letters, cells) = (way.letters, way.cells)
+  cells.size == letters.size
+    and wish.is_phrase(letters)
+    and (every i in 0..cells.size { may_land(sheet, letters[i], cells[i]) })
+    and every i in 1..cells.size { may_jump(sheet, letters[i], cells[i - 1], cells[i]) }
+}
 
-  is_usable = every cell in cells {
-    0 <= cell < sheet.marks.size and sheet.marks[cell] != Mark.erased
+// A kept word can be part of a phrase only as the whole word that it already is.
+pub spec fn may_land(sheet: Sheet, letter: Letter, cell: Int) -> Bool {
+  if not (0 <= cell < sheet.marks.size) or sheet.cells[cell].key != letter.key { return false }
+  if not sheet.is_kept(cell) { return is_open(sheet, cell) }
+  sheet.cells[cell].is_letter()
+    and letter.starts_word == is_word_start(sheet, cell)
+    and letter.ends_word == is_word_end(sheet, cell)
+}
+
+// A kept cell that's jumped over ends up inside the phrase. Only punctuation between its words may.
+pub spec fn may_jump(sheet: Sheet, letter: Letter, from: Int, to: Int) -> Bool {
+  0 <= from < to < sheet.marks.size and every cell in from + 1..to {
+    not sheet.is_kept(cell) or (letter.starts_word and not sheet.cells[cell].is_letter())
   }
-
-  if not is_usable { return false }
-
-  spells_wish = every i in 0..cells.size { sheet.cells[cells[i]].key == way.letters[i].key }
-  is_in_order = every i in 1..cells.size { cells[i - 1] < cells[i] }
-
-  // A kept letter that the way jumped over would end up in the middle of the phrase.
-  skips_no_kept_letter = every i in 1..cells.size {
-    every cell in cells[i - 1] + 1..cells[i] {
-      sheet.marks[cell] != Mark.kept or sheet.cells[cell].key == ""
-    }
-  }
-
-  spells_wish and is_in_order and skips_no_kept_letter
 }
 
 pub fn Way.fits(self, sheet: Sheet) -> Bool {
   claim result == is_fair(self, sheet)
 
-  if @cells.is_empty() or @cells.size != @letters.size { return false }
+  @fits_among(sheet, kept_words.open_cells(sheet))
+}
+
+// The same check, for a caller that has many ways to try, and so finds the open cells just once.
+pub fn Way.fits_among(self, sheet: Sheet, open: [Bool]) -> Bool {
+  proved require lists_open_cells(open, sheet)
+  claim result == is_fair(self, sheet)
+
+  if @cells.size != @letters.size or not wish.has_whole_words(@letters) { return false }
   for i, cell in @cells {
-    if cell < 0 or cell >= sheet.marks.size or sheet.marks[cell] is :erased { return false }
-    if sheet.cells[cell].key != @letters[i].key { return false }
+    invariant every done in 0..i { may_land(sheet, @letters[done], @cells[done]) }
+
+    if not can_land(sheet, open, @letters[i], cell) { return false }
   }
 
   for i in 1..@cells.size {
-    if @cells[i - 1] >= @cells[i] { return false }
-    for cell in @cells[i - 1] + 1..@cells[i] {
-      if sheet.is_kept(cell) and sheet.cells[cell].is_letter() { return false }
+    invariant every done in 1..i {
+      may_jump(sheet, @letters[done], @cells[done - 1], @cells[done])
+    }
+
+    if not can_jump(sheet, @letters[i], @cells[i - 1], @cells[i]) { return false }
+  }
+
+  true
+}
+
+fn can_land(sheet: Sheet, open: [Bool], letter: Letter, cell: Int) -> Bool {
+  proved require lists_open_cells(open, sheet)
+  claim result == may_land(sheet, letter, cell)
+
+  if sheet.cells.get(cell)?.key != some(letter.key) { return false }
+  if not sheet.is_kept(cell) { return open[cell] }
+  sheet.cells[cell].is_letter()
+    and letter.starts_word == kept_words.starts_word(sheet, cell)
+    and letter.ends_word == kept_words.ends_word(sheet, cell)
+}
+
+fn can_jump(sheet: Sheet, letter: Letter, from: Int, to: Int) -> Bool {
+  claim result == may_jump(sheet, letter, from, to)
+
+  if not (0 <= from < to < sheet.marks.size) { return false }
+  for cell in from + 1..to {
+    if sheet.is_kept(cell) and (sheet.cells[cell].is_letter() or not letter.starts_word) {
+      return false
     }
   }
 
@@ -62,26 +102,103 @@ pub fn keep(edit sheet: Sheet, way: Way) -> Bool {
     }
   }
 
+  claim if result { reads_as_typed(way, sheet) }
+
   // Whatever way is passed, no mark is overruled, and nor is a gap that was chosen for a kept cell.
   claim every cell, mark in old sheet.marks { mark == Mark.undecided or sheet.marks[cell] == mark }
-  claim every cell, seam in old sheet.seams {
-    if (old sheet).is_kept(cell) { sheet.seams.get(cell) == seam }
-  }
+  claim every cell, seam in old sheet.seams { sheet.seams.get(cell) == seam }
+  claim keeps_chosen_gaps(old sheet, sheet)
+  claim keeps_words_whole(old sheet, sheet)
 
   if not way.fits(sheet) { return false }
-  was_kept = way.cells.map(cell => sheet.is_kept(cell))
-  sheet.paint(way.cells, :kept)
+  spec before = sheet
+  apply(edit sheet, way)
+  proof words_stay_whole(way, before, sheet)
+  proof chosen_gaps_stay(way, before, sheet)
+  proof phrase_reads_as_typed(way, before, sheet)
+  true
+}
 
-  // Letters that were kept already have their gaps left as they are.
-  for i in 1..way.cells.size {
-    (from, to) = (way.cells[i - 1], way.cells[i])
-    if was_kept[i] { continue }
-    is_attached = way.letters[i].is_attached
-    if is_attached and sheet.cells[from].word == sheet.cells[to].word { continue }
-    sheet.set_gap(from, to, if is_attached { :joined } else { :space })
+// No word of the poem is split, and none gains a letter or runs into another.
+pub spec fn keeps_words_whole(before: Sheet, after: Sheet) -> Bool {
+  size = before.marks.size
+  every from in 0..size {
+    every to in 0..size {
+      (not are_joined(before, from, to) or are_joined(after, from, to))
+        and if are_one_word(after, from, to) and (before.is_kept(from) or before.is_kept(to)) {
+          are_one_word(before, from, to)
+        }
+    }
+  }
+}
+
+// A gap that the poet chose to put before a letter is still there, even if it follows a new word.
+pub spec fn keeps_chosen_gaps(before: Sheet, after: Sheet) -> Bool {
+  every to, seam in before.seams {
+    every was in 0..to {
+      every now in 0..to {
+        is_shown = before.are_neighbors(was, to) and before.gap_between(was, to) == seam.gap
+        if is_shown and before.cells[to].is_letter() and after.are_neighbors(now, to) {
+          after.gap_between(now, to) == seam.gap
+        }
+      }
+    }
+  }
+}
+
+// Each of the phrase's words is a word of the poem, with no letter more and no gap inside it.
+pub spec fn reads_as_typed(way: Way, sheet: Sheet) -> Bool {
+  every i, letter in way.letters {
+    cell = way.cells[i]
+    (not letter.ends_word or is_word_end(sheet, cell))
+      and if letter.starts_word {
+        is_word_start(sheet, cell)
+      } else {
+        are_joined(sheet, way.cells[i - 1], cell)
+      }
+  }
+}
+
+// Keeps the way's cells, and spaces the new ones as they were typed.
+fn apply(edit sheet: Sheet, way: Way) {
+  proved require is_fair(way, sheet)
+  claim is_outcome(way, old sheet, sheet)
+  claim every cell in 0..sheet.marks.size {
+    sheet.marks[cell] == if way.cells.has(cell) { Mark.kept } else { (old sheet.marks)[cell] }
   }
 
-  true
+  proof goes_forward(way, sheet)
+  was_kept = way.cells.map(cell => sheet.is_kept(cell))
+  sheet.paint(way.cells, :kept)
+  spec painted = sheet
+  for i in 1..way.cells.size {
+    invariant identical(sheet.cells, painted.cells) and identical(sheet.marks, painted.marks)
+    invariant every cell in 0..sheet.marks.size {
+      if (old sheet).is_kept(cell) or cell == way.cells[0] or cell > way.cells[i - 1] {
+        sheet.seams.get(cell) == (old sheet.seams).get(cell)
+      }
+    }
+
+    invariant every done in 1..i {
+      was_kept[done] or sheet.seams.get(way.cells[done]) == typed_seam(way, old sheet, done)
+    }
+
+    if was_kept[i] { continue }
+    (from, to) = (way.cells[i - 1], way.cells[i])
+    if typed_gap(way.letters[i], sheet.cells[from], sheet.cells[to]) is some(gap) {
+      sheet.set_gap(from, to, gap)
+    }
+  }
+}
+
+// The gap to choose between two of a way's cells, or none if they're joined without one. Wide
+// letters are typed with no space between them, but that mustn't run two ordinary words together.
+fn typed_gap(letter: Letter, from: Cell, to: Cell) -> Gap? {
+  if not letter.starts_word {
+    return if from.word == to.word { none } else { :joined }
+  }
+
+  if letter.is_attached and not passage.can_share_word(from, to) { :joined } else { :space }
 }
 
 // How a way gets its words, from the plainest to the most contrived.

@@ -20,6 +20,33 @@ test "a way is refused if it's erased, misspelled, backward or round a kept lett
   expect not way_of("", []).fits(sheet)
 }
 
+test "a way that would grow a kept word, or split a joined one, is refused" {
+  var grown = marked("[the]re")
+  expect not keep(edit grown, way_of("re", [3, 4])) and poem.text(grown) == "the"
+  expect not keep(edit grown, way_of("there", [0, 1, 2, 3, 4]))
+  var split = marked("[lo]ng a ne[ve]r")
+  split.set_gap(1, 7, :joined)
+  expect not keep(edit split, way_of("a", [4])) and poem.text(split) == "love"
+}
+
+test "a way is refused if the poem wouldn't read as the phrase does" {
+  expect not way_of("out the", [0, 1, 2, 3, 4, 5]).fits(marked("out [there]"))
+  expect not way_of("love", [0, 1, 2, 3]).fits(marked("[lo] ve"))
+  expect not way_of("love", [0, 1, 3, 4]).fits(marked("lo[,] ve"))
+  expect way_of("lo ve", [0, 1, 3, 4]).fits(marked("lo[,] ve"))
+}
+
+test "wide letters that are typed together don't run an ordinary word into a kept one" {
+  var sheet = marked("[a] b")
+  expect keep(edit sheet, way_of("ａｂ", [0, 1])) and poem.text(sheet) == "a b"
+}
+
+test "a line break that was chosen before a wide letter outlasts keeping the one next to it" {
+  var sheet = marked("[月]の[光]")
+  sheet.set_gap(0, 2, :line_break)
+  expect keep(edit sheet, way_of("の", [1])) and poem.text(sheet) == "月の\n光"
+}
+
 test "a way that was found before one of its letters was erased changes nothing" {
   var sheet = marked("se<a>")
   expect not keep(edit sheet, way_of("sea", [0, 1, 2]))

@@ -6,6 +6,25 @@ pub data Letter { key: Text, starts_word: Bool, ends_word: Bool, is_attached: Bo
 
 pub data Wish { letters: List<Letter>, words: List<Text> }
 
+// Whether the letters make one or more words, each starting just where the one before it ends.
+pub spec fn is_phrase(letters: [Letter]) -> Bool {
+  letters.size > 0
+    and letters[0].starts_word
+    and letters[letters.size - 1].ends_word
+    and every i in 1..letters.size { letters[i].starts_word == letters[i - 1].ends_word }
+}
+
+pub fn has_whole_words(letters: [Letter]) -> Bool {
+  claim result == is_phrase(letters)
+
+  if letters.is_empty() or not letters[0].starts_word { return false }
+  for i in 1..letters.size {
+    if letters[i].starts_word != letters[i - 1].ends_word { return false }
+  }
+
+  letters[letters.size - 1].ends_word
+}
+
 pub fn Wish.new(phrase: Str) -> Wish { Wish.of_cells(passage.read(phrase)) }
 
 pub fn Wish.of_cells(cells: [Cell]) -> Wish {
