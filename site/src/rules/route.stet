@@ -64,7 +64,7 @@ fn next_steps(previous: [Step], slots: [Slot], letter: Letter) -> List<Step> {
     if not slot.suits(letter) { continue }
     floor = if letter.starts_word { slot.phrase_floor } else { slot.floor }
     if best is some(from) and previous[from].slot.cell < floor { best = none }
-    while passed < previous.size and can_precede(previous[passed].slot, slot, letter) {
+    while passed < previous.size and previous[passed].slot.cell < slot.cell {
       is_in_reach = previous[passed].slot.cell >= floor
       if is_in_reach and beats(previous, passed, best, slot, letter) { best = passed }
       passed += 1
@@ -83,11 +83,6 @@ fn next_steps(previous: [Step], slots: [Slot], letter: Letter) -> List<Step> {
 fn beats(steps: [Step], rival: Int, best: Int?, to: Slot, letter: Letter) -> Bool {
   held = best else return true
   cost_of_jump(steps[rival], to, letter) <= cost_of_jump(steps[held], to, letter)
-}
-
-// Two new words can't come out of one of the passage's, since they'd look like one on the page.
-fn can_precede(from: Slot, to: Slot, letter: Letter) -> Bool {
-  if letter.starts_word and not to.is_kept { from.word < to.word } else { from.cell < to.cell }
 }
 
 // Whether two letters already read as one word, with no stitch between them.

@@ -32,6 +32,11 @@ test "of two whole ways, the one with the shorter jump wins" {
 
 test "one longer stitch beats two short ones" { expect shown("caaccb", "cacb") == "CAacCB" }
 
+test "two words can come out of one, unless they stand whole somewhere" {
+  expect shown("nowhere is it", "now here") == "NOWHERE is it"
+  expect shown("nowhere now is here", "now here") == "nowhere NOW is HERE"
+}
+
 test "erased letters are gone, and so is anything behind" {
   expect shown("s<e>a", "sea") == "none" and shown("sea the", "the sea") == "none"
 }
@@ -84,10 +89,7 @@ fn model_jump(sheet: Sheet, letter: Letter, from: Int, to: Int) -> Int? {
   jumped = sheet.cells_marked(:kept).filter(cell => from < cell < to)
   if jumped.any(cell => not letter.starts_word or sheet.cells[cell].is_letter()) { return none }
   is_same_word = sheet.cells[from].word == sheet.cells[to].word
-  if letter.starts_word {
-    return if is_same_word and not sheet.is_kept(to) { none } else { to - from - 1 }
-  }
-
+  if letter.starts_word { return to - from - 1 }
   if sheet.is_kept(from) != sheet.is_kept(to) { return none }
   if sheet.is_kept(to) or (is_same_word and to == from + 1) {
     0

@@ -231,20 +231,20 @@ pub fn Way.spelling(self, sheet: Sheet, stitch_sign: Str = "·") -> Text {
 
 // The passage's words that the way takes letters from, other than those that it uses as they are.
 pub fn Way.words_cut_into(self, sheet: Sheet) -> List<Text> {
-  var words = List<Text>(), start = 0
+  var cut_cells = List<Int>(), start = 0
   for i, letter in @letters {
     if not letter.ends_word { continue }
     part = Way { letters: copy @letters[start..i + 1], cells: copy @cells[start..i + 1] }
     start = i + 1
-    if part.cut(sheet) is not :whole { words.append(part.words_touched(sheet)) }
+    if part.cut(sheet) is not :whole { cut_cells.extend(part.cells) }
   }
 
-  words
+  words_touched(sheet, cut_cells)
 }
 
-fn Way.words_touched(self, sheet: Sheet) -> List<Text> {
+fn words_touched(sheet: Sheet, cells: [Int]) -> List<Text> {
   var words = List<Text>(), end = 0
-  for cell in @cells {
+  for cell in cells {
     if cell < end { continue }
     word = passage.word_around(sheet.cells, cell)
     words.push(passage.spelling(sheet.cells[word.start..word.end]))

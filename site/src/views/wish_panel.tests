@@ -38,6 +38,15 @@ test "a stitched word reads as one word" {
   expect poem_shown(tab) == "Call me the watery part of November swordship"
 }
 
+test "two words that are cut from one read as two" {
+  tab = open_tab("/")
+  start_page(tab, "nowhere is it")
+  tab.type("Phrase to find", "now here")
+  expect tab.texts(css(".way")) == ["now here from “nowhere”, line 1"]
+  tab.press("enter")
+  expect poem_shown(tab) == "now here"
+}
+
 test "erasing a lit word takes its way off the list" {
   tab = open_tab("/")
   tab.type("Phrase to find", "quietly")
