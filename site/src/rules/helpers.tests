@@ -25,7 +25,8 @@ pub fn marked(text: Str) -> Sheet {
 pub table Sign | text: Str {
   a            | "a"
   b            | "B"
-  c            | "c"
+  e            | "e"
+  ligature     | "æ"
   spaced_a     | " a"
   spaced_b     | " b"
   stop         | "."

@@ -6,7 +6,7 @@ import ./remains { Remains }
 import ./route
 import ./sheet { Sheet }
 import ./way { Cut, Way, is_fair }
-import ./wish { Wish }
+import ./wish
 
 // Common words to look for inside and across the passage's own.
 const lexicon: Str = embed "lexicon.txt"
@@ -62,9 +62,8 @@ fn propose(sheet: Sheet, span: Span) -> List<Offer> {
   left = Remains.within(sheet, span)
   for word in lexicon.words() {
     if ways.has(word) { continue }
-    letters = wish.plain_letters(word)
-    best = route.cheapest(left, letters, budget: budget) else continue
-    ways[word] = Way { letters, cells: best.cells }
+    best = route.cheapest(left, wish.plain_letters(word), budget: budget) else continue
+    ways[word] = best.way
   }
 
   offers = ways.map((word, found) => Offer { word, cut: found.cut(sheet), way: found })
@@ -79,7 +78,7 @@ fn whole_words(sheet: Sheet, span: Span) -> Map<Text, Way> {
     if not passage.starts_word(sheet.cells, cell) { continue }
     word = passage.word_around(sheet.cells, cell)
     if is_open[word.start..word.end].has(false) { continue }
-    letters = Wish.of_cells(sheet.cells[word.start..word.end]).letters
+    letters = wish.word_letters(sheet.cells[word.start..word.end].map(part => part.key))
     key = letters.map(letter => letter.key).join("")
     if not ways.has(key) { ways[key] = Way { letters, cells: word.cells() } }
   }

@@ -1,4 +1,5 @@
 import ./helpers { Sketch, marked, sketched }
+import ./wish { Wish }
 
 fn offered(text: Str, stretch: Int, cut: Cut) -> List<Text> {
   sheet = marked(text)
@@ -23,6 +24,11 @@ test "whole words are listed once each, and only from their own stretch" {
 test "words are found inside others, until one of their letters is erased" {
   expect offered("hearth", 0, :inside) == ["hear", "heart", "ear", "earth", "art"]
   expect offered("<h>eart<h>", 0, :inside) == ["ear", "art"]
+}
+
+test "a word is found across a ligature, and is listed once however it's printed" {
+  expect offered("ﬁre fire", 0, :whole) == ["ﬁre"]
+  expect offered("xﬁrex", 0, :inside).has("ﬁre")
 }
 
 test "a stitched word is listed only if its jump is short" {

@@ -22,7 +22,8 @@ pub fn Slot.suits(self, letter: Letter) -> Bool {
   not @is_kept or (@starts_word == letter.starts_word and @ends_word == letter.ends_word)
 }
 
-pub type Remains { slots_by_key: Map<Text, List<Slot>> }
+// `longest_key` is in bytes, so no cell here spells more letters than that.
+pub type Remains { slots_by_key: Map<Text, List<Slot>>, pub readonly longest_key: Int }
 
 pub fn Remains.new(sheet: Sheet) -> Remains {
   Remains.within(sheet, Span { start: 0, end: sheet.cells.size })
@@ -30,7 +31,7 @@ pub fn Remains.new(sheet: Sheet) -> Remains {
 
 pub fn Remains.within(sheet: Sheet, span: Span) -> Remains {
   is_open = kept_words.open_cells(sheet)
-  var slots_by_key = Map<Text, List<Slot>>(), floor = 0, phrase_floor = 0
+  var slots_by_key = Map<Text, List<Slot>>(), floor = 0, phrase_floor = 0, longest_key = 0
   for cell in span.start..span.end {
     (key, word, is_kept) = (sheet.cells[cell].key, sheet.cells[cell].word, sheet.is_kept(cell))
     is_kept_letter = is_kept and sheet.cells[cell].is_letter()
@@ -43,13 +44,14 @@ pub fn Remains.within(sheet: Sheet, span: Span) -> Remains {
 
       slot = Slot { cell, word, is_kept, starts_word, ends_word, floor, phrase_floor }
       slots_by_key.get_or_insert(key, []).push(slot)
+      longest_key = max(longest_key, key.size)
     }
 
     if is_kept { floor = cell }
     if is_kept_letter { phrase_floor = cell }
   }
 
-  Remains { slots_by_key }
+  Remains { slots_by_key, longest_key }
 }
 
 // The slots that have this key, in reading order.

@@ -2,6 +2,7 @@
 // time, and remembers the cheapest way to have reached each cell that has that letter.
 import ./passage { max_cells }
 import ./remains { Remains, Slot }
+import ./way { Way }
 import ./wish { Letter }
 
 // A jump between words costs 1 for each cell. A flaw costs more than the longest jump, so whole
@@ -17,10 +18,11 @@ pub const stitch = 8 * flaw
 // A word that's already kept is worth going this many cells out of the way for.
 const new_word = 300
 
-pub data Route { cells: List<Int>, cost: Int }
+pub data Route { way: Way, cost: Int }
 
-// `from` is the index of the step before it, among the previous letter's steps.
-data Step { slot: Slot, cost: Int, from: Int }
+// Its cell spells the letters from `start` on, which is one letter unless the cell is a ligature.
+// `from` is the index of the step before it, among those that have spelled the letters up to there.
+data Step { slot: Slot, cost: Int, start: Int, from: Int }
 
 // `tolls` makes some cells dearer, to steer the route away from them. A route that would cost more
 // than `budget` is given up.
@@ -30,34 +32,52 @@ pub fn cheapest(
   tolls: Map<Int, Int> = Map(),
   budget: Int = Int.max_value(),
 ) -> Route? {
-  var layers = List<List<Step>>()
-  for letter in letters {
-    var steps = match layers.last() {
-      some(previous) => next_steps(previous, remains.slots(letter.key), letter)
-      none => first_steps(remains.slots(letter.key), letter)
-    }
-
-    for edit step in steps {
-      step.cost += landing_cost(step.slot, letter) + (tolls.get(step.slot.cell) else 0)
-    }
-
+  // The steps in `layers[count]` have spelled that many letters.
+  var layers: List<List<Step>> = [[]]
+  for end in 1..letters.size + 1 {
+    var steps = layer(remains, letters[..end], layers)
+    for edit step in steps { step.cost += tolls.get(step.slot.cell) else 0 }
     steps.retain(step => step.cost <= budget)
-    if steps.is_empty() { return none }
     layers.push(steps)
   }
 
-  last = try (try layers.last()).min_by(step => step.cost)
-  cells = trace_back(layers, last)
-  Route { cost: last.cost - cells.sum(cell => tolls.get(cell) else 0), cells }
+  last = try layers[letters.size].min_by(step => step.cost)
+  way = trace_back(layers, letters, last)
+  Route { cost: last.cost - way.cells.sum(cell => tolls.get(cell) else 0), way }
+}
+
+// The steps that spell the last of these letters, in reading order.
+fn layer(remains: Remains, letters: [Letter], layers: [List<Step>]) -> List<Step> {
+  var steps = List<Step>()
+  for start in reverse 0..letters.size {
+    if letters.size - start > remains.longest_key { break }
+    if start > 0 and layers[start].is_empty() { continue }
+    letter = wish.ligature(letters[start..]) else continue
+    slots = remains.slots(letter.key)
+    found = if start == 0 {
+      first_steps(slots, letter)
+    } else {
+      next_steps(layers[start], slots, letter, start)
+    }
+
+    if steps.is_empty() {
+      steps = found
+    } else if not found.is_empty() {
+      steps = (steps + found).sorted_by(step => step.slot.cell)
+    }
+  }
+
+  steps
 }
 
 fn first_steps(slots: [Slot], letter: Letter) -> List<Step> {
-  slots.filter(slot => slot.suits(letter)).map(slot => Step { slot, cost: 0, from: 0 })
+  suited = slots.filter(slot => slot.suits(letter))
+  suited.map(slot => Step { slot, cost: landing_cost(slot, letter), start: 0, from: 0 })
 }
 
 // A jump's price grows evenly with its length, so the best step to jump from is the same for every
 // later cell. One pass over the two lists is therefore enough.
-fn next_steps(previous: [Step], slots: [Slot], letter: Letter) -> List<Step> {
+fn next_steps(previous: [Step], slots: [Slot], letter: Letter, start: Int) -> List<Step> {
   var steps = List<Step>(), passed = 0
   var best: Int? = none
   for slot in slots {
@@ -70,11 +90,12 @@ fn next_steps(previous: [Step], slots: [Slot], letter: Letter) -> List<Step> {
       passed += 1
     }
 
-    from = best else continue
-    jump = Step { slot, cost: cost_of_jump(previous[from], slot, letter), from }
+    leader = best else continue
+    jump = cost_of_jump(previous[leader], slot, letter)
     nearest = previous[passed - 1]
-    is_free = not letter.starts_word and runs_into(nearest.slot, slot) and nearest.cost <= jump.cost
-    steps.push(if is_free { Step { slot, cost: nearest.cost, from: passed - 1 } } else { jump })
+    is_free = not letter.starts_word and runs_into(nearest.slot, slot) and nearest.cost <= jump
+    (from, cost) = if is_free { (passed - 1, nearest.cost) } else { (leader, jump) }
+    steps.push(Step { slot, cost: cost + landing_cost(slot, letter), start, from })
   }
 
   steps
@@ -106,12 +127,15 @@ fn landing_cost(slot: Slot, letter: Letter) -> Int {
   cost
 }
 
-fn trace_back(layers: [List<Step>], last: Step) -> List<Int> {
-  var cells: List<Int> = [last.slot.cell], from = last.from
-  for layer in reverse layers[..layers.size - 1] {
-    cells.push(layer[from].slot.cell)
-    from = layer[from].from
+// The way that spells these letters, and ends with this step.
+fn trace_back(layers: [List<Step>], letters: [Letter], last: Step) -> Way {
+  var way = if last.start == 0 {
+    Way { letters: [], cells: [] }
+  } else {
+    trace_back(layers, letters[..last.start], layers[last.start][last.from])
   }
 
-  cells.reversed()
+  way.letters.push(wish.ligature(letters[last.start..]) else panic("a step spells its letters"))
+  way.cells.push(last.slot.cell)
+  way
 }

@@ -10,7 +10,7 @@ fn shown(text: Str, phrase: Str) -> Text {
     .filled_by(sheet.cells.size, cell => {
       glyph = sheet.cells[cell].glyph
       lead = if sheet.cells[cell].lead is :space { " " } else { "" }
-      "{lead}{if route.cells.has(cell) { glyph.upper_ascii() } else { glyph }}"
+      "{lead}{if route.way.cells.has(cell) { glyph.upper_ascii() } else { glyph }}"
     })
     .join("")
 }
@@ -35,6 +35,13 @@ test "one longer stitch beats two short ones" { expect shown("caaccb", "cacb") =
 test "two words can come out of one, unless they stand whole somewhere" {
   expect shown("nowhere is it", "now here") == "NOWHERE is it"
   expect shown("nowhere now is here", "now here") == "nowhere NOW is HERE"
+}
+
+test "a ligature spells all of its letters or none, whichever side has it" {
+  expect shown("The ﬁre", "fire") == "The ﬁRE" and shown("an oﬃce", "office") == "an OﬃCE"
+  expect shown("The fire", "ﬁre") == "The FIRE" and shown("die Straße", "strasse") == "die STRAßE"
+  expect shown("The [ﬁre] is", "fire is") == "The ﬁRE IS"
+  expect shown("ﬁre", "ire") == "none" and shown("oﬁn", "of in") == "none"
 }
 
 test "erased letters are gone, and so is anything behind" {
@@ -99,9 +106,17 @@ fn model_jump(sheet: Sheet, letter: Letter, from: Int, to: Int) -> Int? {
 }
 
 fn model_cheapest(sheet: Sheet, letters: [Letter], from: Int?) -> Int? {
-  letter = letters.first() else return 0
+  if letters.is_empty() { return 0 }
   var costs = List<Int>()
   for cell in (from else -1) + 1..sheet.cells.size {
+    // The keys here are all ASCII, so a cell spells as many letters as its key has bytes.
+    count = sheet.cells[cell].key.size
+    if count == 0 or count > letters.size or letters[1..count].any(next => next.starts_word) {
+      continue
+    }
+
+    key = letters[..count].map(part => part.key).join("")
+    letter = Letter { ..letters[0], key, ends_word: letters[count - 1].ends_word }
     landing = model_landing(sheet, letter, cell) else continue
     jump = if from is some(start) {
       model_jump(sheet, letter, start, cell) else continue
@@ -109,7 +124,7 @@ fn model_cheapest(sheet: Sheet, letters: [Letter], from: Int?) -> Int? {
       0
     }
 
-    rest = model_cheapest(sheet, letters[1..], cell) else continue
+    rest = model_cheapest(sheet, letters[count..], cell) else continue
     costs.push(landing + jump + rest)
   }
 

@@ -1,4 +1,5 @@
 // Turns a wished-for phrase into a few different ways of finding it, the best first.
+import ./kept_words
 import ./remains { Remains }
 import ./route { Route }
 import ./sheet { Sheet }
@@ -20,12 +21,15 @@ pub type Setback = already_kept | stuck(words_found: Int, start: Way?)
 pub fn ways(sheet: Sheet, wish: Wish) -> List<Way> {
   claim every found in result { is_fair(found, sheet) }
 
+  open = kept_words.open_cells(sheet)
   var found = List<Way>(), ceiling = Int.max_value()
   for proposal in propose(sheet, wish) {
-    candidate = Way { letters: wish.letters, cells: proposal.cells }
+    candidate = proposal.way
     if found.size == most_ways or proposal.cost > ceiling { break }
     ceiling = min(ceiling, proposal.cost + widest_spread)
-    if candidate.fits(sheet) and not candidate.is_already_kept(sheet) { found.push(candidate) }
+    if candidate.fits_among(sheet, open) and not candidate.is_already_kept(sheet) {
+      found.push(candidate)
+    }
   }
 
   found
@@ -40,8 +44,7 @@ pub fn setback(sheet: Sheet, wish: Wish) -> Setback {
     letters = wish.first_words(count).letters
     best = route.cheapest(remains, letters) else continue
     if count == wish.words.size { return :already_kept }
-    start = Way { letters, cells: best.cells }
-    if start.fits(sheet) { return :stuck(count, start) }
+    if best.way.fits(sheet) { return :stuck(count, best.way) }
   }
 
   :stuck(0, none)
@@ -52,9 +55,9 @@ fn propose(sheet: Sheet, wish: Wish) -> List<Route> {
   var routes = List<Route>(), tolls = Map<Int, Int>()
   for _ in 0..most_rounds {
     best = route.cheapest(remains, wish.letters, tolls: tolls) else break
-    for cell in best.cells { tolls.get_or_insert(cell, 0) += toll }
+    for cell in best.way.cells { tolls.get_or_insert(cell, 0) += toll }
     if not routes.has(best) { routes.push(best) }
   }
 
-  routes.sorted_by(found => (found.cost, found.cells[0]))
+  routes.sorted_by(found => (found.cost, found.way.cells[0]))
 }

@@ -8,8 +8,10 @@ fn listed(text: Str, phrase: Str) -> List<Text> {
   })
 }
 
-// The poem's words as a reader would see them, with no case or punctuation.
-fn poem_words(sheet: Sheet) -> List<Text> { Wish(poem.text(sheet).lower_ascii()).words }
+// The poem's words as a reader would see them, with no case, ligatures or punctuation.
+fn poem_words(sheet: Sheet) -> List<Text> { Wish(plain(poem.text(sheet))).words }
+
+fn plain(text: Str) -> Text { text.lower_ascii().replace("æ", "ae") }
 
 test "the ways are different, and go from whole words to stitched ones" {
   expect listed("we art. Heart. Ear, ear", "ear")
@@ -42,7 +44,8 @@ test "keeping any suggestion puts the phrase in the poem, and leaves its other w
   others: [Sign?; 3],
 ) {
   sheet = sketched(sketches)
-  wish = Wish((first.text + others.map(sign => sign?.text else "").join("")).lower_ascii())
+  phrase = first.text + others.map(sign => sign?.text else "").join("")
+  wish = Wish(phrase)
   for found in ways(sheet, wish) {
     var before = copy sheet, after = copy sheet, kept = copy sheet
     expect way.keep(edit kept, found)
@@ -51,7 +54,7 @@ test "keeping any suggestion puts the phrase in the poem, and leaves its other w
     cells = sheet.cells_marked(:kept)
     before.paint(cells.filter(cell => cell >= found.cells[0]), :erased)
     after.paint(cells.filter(cell => cell <= found.cells[found.cells.size - 1]), :erased)
-    expect poem_words(kept) == poem_words(before) + wish.words + poem_words(after)
+    expect poem_words(kept) == poem_words(before) + Wish(plain(phrase)).words + poem_words(after)
     expect is_subsequence(poem_words(sheet), poem_words(kept))
   }
 }

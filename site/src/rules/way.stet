@@ -1,5 +1,5 @@
-// A way is a suggestion: one cell for each letter of a wish. The search proposes ways, and the
-// check here decides whether one may be shown or kept.
+// A way is a suggestion: one cell for each letter of a wish, where a ligature is one letter. The
+// search proposes ways, and the check here decides whether one may be shown or kept.
 import ./kept_words {
   are_joined, are_one_word, is_open, is_word_end, is_word_start, lists_open_cells,
 }

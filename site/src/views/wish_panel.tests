@@ -47,6 +47,15 @@ test "two words that are cut from one read as two" {
   expect poem_shown(tab) == "now here"
 }
 
+test "a word with a ligature is found by its plain spelling, and keeps its ligature" {
+  tab = open_tab("/")
+  start_page(tab, "The ﬁre")
+  tab.type("Phrase to find", "fire")
+  expect tab.texts(css(".way")) == ["ﬁre whole words, line 1"]
+  tab.press("enter")
+  expect poem_shown(tab) == "ﬁre"
+}
+
 test "erasing a lit word takes its way off the list" {
   tab = open_tab("/")
   tab.type("Phrase to find", "quietly")
