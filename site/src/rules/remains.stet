@@ -1,7 +1,8 @@
 // What remains of a sheet for a search to use, arranged so that a letter's cells are quick to find.
-import ./kept_words
+import ./kept_words { is_open, is_word_end, is_word_start }
 import ./passage { Span }
 import ./sheet { Sheet }
+import ./way { may_jump, may_land }
 import ./wish { Letter }
 
 // A letter that a way may use. A kept one starts and ends words as it does in the poem, and an
@@ -22,20 +23,40 @@ pub fn Slot.suits(self, letter: Letter) -> Bool {
   not @is_kept or (@starts_word == letter.starts_word and @ends_word == letter.ends_word)
 }
 
+pub fn Slot.floor_for(self, letter: Letter) -> Int {
+  if letter.starts_word { @phrase_floor } else { @floor }
+}
+
 // `longest_key` is in bytes, so no cell here spells more letters than that.
-pub type Remains { slots_by_key: Map<Text, List<Slot>>, pub readonly longest_key: Int }
+pub type Remains {
+  slots_by_key: Map<Text, List<Slot>>,
+  pub readonly longest_key: Int,
+  pub readonly span: Span,
+  pub readonly sheet: ProofOnly<Sheet>,
+}
+  claim 0 <= @span.start and @span.end <= @sheet.marks.size
+  claim lists_slots(@slots_by_key, @longest_key, @sheet, @span.start, @span.end)
 
 pub fn Remains.new(sheet: Sheet) -> Remains {
+  claim identical(result.sheet, sheet) and result.span == Span { start: 0, end: sheet.marks.size }
+
   Remains.within(sheet, Span { start: 0, end: sheet.cells.size })
 }
 
 pub fn Remains.within(sheet: Sheet, span: Span) -> Remains {
-  is_open = kept_words.open_cells(sheet)
+  require 0 <= span.start <= span.end <= sheet.marks.size
+  claim identical(result.sheet, sheet) and result.span == span
+
+  open = kept_words.open_cells(sheet)
   var slots_by_key = Map<Text, List<Slot>>(), floor = 0, phrase_floor = 0, longest_key = 0
   for cell in span.start..span.end {
+    invariant lists_slots(slots_by_key, longest_key, sheet, span.start, cell)
+    invariant is_floor(floor, sheet, span.start, cell, false)
+    invariant is_floor(phrase_floor, sheet, span.start, cell, true)
+
     (key, word, is_kept) = (sheet.cells[cell].key, sheet.cells[cell].word, sheet.is_kept(cell))
     is_kept_letter = is_kept and sheet.cells[cell].is_letter()
-    if is_open[cell] or is_kept_letter {
+    if open[cell] or is_kept_letter {
       (starts_word, ends_word) = if is_kept {
         (kept_words.starts_word(sheet, cell), kept_words.ends_word(sheet, cell))
       } else {
@@ -43,6 +64,7 @@ pub fn Remains.within(sheet: Sheet, span: Span) -> Remains {
       }
 
       slot = Slot { cell, word, is_kept, starts_word, ends_word, floor, phrase_floor }
+      prove is_true_slot(slot, sheet, span.start)
       slots_by_key.get_or_insert(key, []).push(slot)
       longest_key = max(longest_key, key.size)
     }
@@ -51,8 +73,95 @@ pub fn Remains.within(sheet: Sheet, span: Span) -> Remains {
     if is_kept_letter { phrase_floor = cell }
   }
 
-  Remains { slots_by_key, longest_key }
+  Remains { slots_by_key, longest_key, span, sheet: proof_only(sheet) }
 }
 
-// The slots that have this key, in reading order.
-pub fn Remains.slots(self, key: Str) -> [Slot] { @slots_by_key.get(key) else return [] }
+// The slots that have this letter's key, in reading order.
+pub fn Remains.slots(self, letter: Letter) -> [Slot] {
+  claim are_slots_for(result, letter, self)
+
+  @slots_by_key.get(letter.key) else return []
+}
+
+// The slots that suit the letter are just the cells where a fair way may put it, and each one's
+// floor allows just the jumps that a fair way may make.
+pub spec fn are_slots_for(slots: [Slot], letter: Letter, remains: Remains) -> Bool {
+  (sheet, span) = (remains.sheet, remains.span)
+  is_ascending(slots)
+    and (every slot in slots {
+      span.has(slot.cell)
+        and slot.suits(letter) == may_land(sheet, letter, slot.cell)
+        and every from in span.start..slot.cell {
+          (from >= slot.floor_for(letter)) == may_jump(sheet, letter, from, slot.cell)
+        }
+    })
+    and every cell in span.start..span.end {
+      not may_land(sheet, letter, cell) or has_cell(slots, cell)
+    }
+}
+
+pub proof fn Remains.long_key_lands_nowhere(self, letter: Letter, cell: Int) {
+  require @span.has(cell), may_land(@sheet, letter, cell)
+  claim letter.key.size <= @longest_key
+}
+
+spec fn is_ascending(slots: [Slot]) -> Bool {
+  every later in 0..slots.size {
+    every earlier in 0..later { slots[earlier].cell < slots[later].cell }
+  }
+}
+
+spec fn has_cell(slots: [Slot], cell: Int) -> Bool {
+  any slot in slots { slot.cell == cell }
+}
+
+spec fn is_usable(sheet: Sheet, cell: Int) -> Bool {
+  if sheet.is_kept(cell) { sheet.cells[cell].is_letter() } else { is_open(sheet, cell) }
+}
+
+// Every usable cell from `start` up to `end` has a slot, under its key.
+spec fn lists_slots(
+  slots_by_key: Map<Text, List<Slot>>,
+  longest_key: Int,
+  sheet: Sheet,
+  start: Int,
+  end: Int,
+) -> Bool {
+  0 <= start
+    and end <= sheet.marks.size
+    and (every key, slots in slots_by_key {
+      is_ascending(slots) and every slot in slots {
+        start <= slot.cell < end
+          and sheet.cells[slot.cell].key == key
+          and is_true_slot(slot, sheet, start)
+      }
+    })
+    and every cell in start..end {
+      key = sheet.cells[cell].key
+      if is_usable(sheet, cell) {
+        key.size <= longest_key and slots_by_key.get(key) is some(slots) and has_cell(slots, cell)
+      }
+    }
+}
+
+spec fn is_true_slot(slot: Slot, sheet: Sheet, start: Int) -> Bool {
+  cell = slot.cell
+  0 <= start <= cell < sheet.marks.size
+    and is_usable(sheet, cell)
+    and slot.is_kept == sheet.is_kept(cell)
+    and (not slot.is_kept
+      or (slot.starts_word == is_word_start(sheet, cell)
+        and slot.ends_word == is_word_end(sheet, cell)))
+    and is_floor(slot.floor, sheet, start, cell, false)
+    and is_floor(slot.phrase_floor, sheet, start, cell, true)
+}
+
+// `floor` is the last cell from `start` up to `end` that can't be jumped, or 0 if there's none.
+spec fn is_floor(floor: Int, sheet: Sheet, start: Int, end: Int, passes_punctuation: Bool) -> Bool {
+  (floor == 0 or (start <= floor < end and blocks(sheet, floor, passes_punctuation)))
+    and every cell in start..end { cell <= floor or not blocks(sheet, cell, passes_punctuation) }
+}
+
+spec fn blocks(sheet: Sheet, cell: Int, passes_punctuation: Bool) -> Bool {
+  sheet.is_kept(cell) and (sheet.cells[cell].is_letter() or not passes_punctuation)
+}

@@ -1,9 +1,12 @@
 // Finds the cheapest route through what remains that spells some letters. It goes a letter at a
 // time, and remembers the cheapest way to have reached each cell that has that letter.
-import ./passage { max_cells }
-import ./remains { Remains, Slot }
-import ./way { Way }
-import ./wish { Letter }
+import ./passage { Span, max_cells }
+import ./remains { Remains, Slot, are_slots_for }
+import ./sheet { Sheet }
+import ./way { Way, finds, is_fair, may_jump, may_land }
+import ./wish { Letter, is_ligature }
+
+part proofs/route
 
 // A jump between words costs 1 for each cell. A flaw costs more than the longest jump, so whole
 // words come first and short jumps second.
@@ -32,59 +35,178 @@ pub fn cheapest(
   tolls: Map<Int, Int> = Map(),
   budget: Int = Int.max_value(),
 ) -> Route? {
+  claim if result is some(best) { finds(best.way, letters, remains.sheet) }
+
+  claim if wish.is_phrase(letters) and budget == Int.max_value() and result is none {
+    every way: Way {
+      not (finds(way, letters, remains.sheet) and way.cells.all(cell => remains.span.has(cell)))
+    }
+  }
+
+  if not wish.has_whole_words(letters) { return none }
+
   // The steps in `layers[count]` have spelled that many letters.
   var layers: List<List<Step>> = [[]]
   for end in 1..letters.size + 1 {
-    var steps = layer(remains, letters[..end], layers)
-    for edit step in steps { step.cost += tolls.get(step.slot.cell) else 0 }
-    steps.retain(step => step.cost <= budget)
-    layers.push(steps)
+    invariant layers.size == end and are_sound(layers, letters, remains)
+    invariant budget < Int.max_value() or are_complete(layers, letters, remains)
+
+    steps = layer(remains, letters, end, layers)
+    layers.push(with_tolls(steps, tolls, budget))
+  }
+
+  prove every way: Way {
+    if budget == Int.max_value()
+        and finds(way, letters, remains.sheet)
+        and way.cells.all(cell => remains.span.has(cell)) {
+      layers[letters.size].size > 0
+    }
+  } by {
+    way_is_reached(way, way.cells.size, layers, letters, letters.size, remains)
   }
 
   last = try layers[letters.size].min_by(step => step.cost)
-  way = trace_back(layers, letters, last)
+  way = trace_back(layers, letters, letters.size, last, remains)
   Route { cost: last.cost - way.cells.sum(cell => tolls.get(cell) else 0), way }
 }
 
-// The steps that spell the last of these letters, in reading order.
-fn layer(remains: Remains, letters: [Letter], layers: [List<Step>]) -> List<Step> {
+fn with_tolls(take steps: List<Step>, tolls: Map<Int, Int>, budget: Int) -> List<Step> {
+  claim if budget == Int.max_value() {
+    every cell: Int { reaches(result, cell) == reaches(old steps, cell) }
+  }
+
+  for edit step in steps { step.cost += tolls.get(step.slot.cell) else 0 }
+  steps.retain(step => step.cost <= budget)
+  steps
+}
+
+// The steps that have spelled the letters up to `end`, in reading order.
+fn layer(remains: Remains, letters: [Letter], end: Int, layers: [List<Step>]) -> List<Step> {
+  proved require wish.is_phrase(letters) and 0 < end <= letters.size and layers.size == end
+  proved require every steps in layers { is_in_order(steps, remains.span) }
+  claim is_in_order(result, remains.span)
+  claim every step in result { is_sound_step(step, layers, letters, end, remains.sheet) }
+  claim every start in 0..end {
+    covers_from(result, layers[start], letters, start, end, remains)
+  }
+
   var steps = List<Step>()
-  for start in reverse 0..letters.size {
-    if letters.size - start > remains.longest_key { break }
-    if start > 0 and layers[start].is_empty() { continue }
-    letter = wish.ligature(letters[start..]) else continue
-    slots = remains.slots(letter.key)
-    found = if start == 0 {
-      first_steps(slots, letter)
-    } else {
-      next_steps(layers[start], slots, letter, start)
+  earliest = max(0, end - remains.longest_key)
+  for start in earliest..end {
+    invariant is_in_order(steps, remains.span)
+    invariant every step in steps { is_sound_step(step, layers, letters, end, remains.sheet) }
+    invariant every done in earliest..start {
+      covers_from(steps, layers[done], letters, done, end, remains)
     }
 
-    if steps.is_empty() {
-      steps = found
-    } else if not found.is_empty() {
-      steps = (steps + found).sorted_by(step => step.slot.cell)
-    }
+    steps = merged(steps, steps_from(remains, letters, start, end, layers), remains)
+  }
+
+  prove every start in 0..min(earliest, end) {
+    covers_from(steps, layers[start], letters, start, end, remains)
+  } by {
+    too_many_for_one_cell(steps, layers[start], letters, start, end, remains)
   }
 
   steps
 }
 
-fn first_steps(slots: [Slot], letter: Letter) -> List<Step> {
-  suited = slots.filter(slot => slot.suits(letter))
+fn merged(take first: List<Step>, take second: List<Step>, remains: Remains) -> List<Step> {
+  proved require is_in_order(first, remains.span) and is_in_order(second, remains.span)
+  claim is_in_order(result, remains.span)
+  claim every step in result { (old first).has(step) or (old second).has(step) }
+  claim every cell: Int {
+    reaches(result, cell) == (reaches(old first, cell) or reaches(old second, cell))
+  }
+
+  if first.is_empty() { return second }
+  if second.is_empty() { return first }
+  (first + second).sorted_by(step => step.slot.cell)
+}
+
+// The steps whose one cell spells the letters from `start` up to `end`.
+fn steps_from(
+  remains: Remains,
+  letters: [Letter],
+  start: Int,
+  end: Int,
+  layers: [List<Step>],
+) -> List<Step> {
+  proved require 0 <= start < end <= letters.size
+    and start < layers.size
+    and is_in_order(layers[start], remains.span)
+  claim is_in_order(result, remains.span)
+  claim every step in result { is_sound_step(step, layers, letters, end, remains.sheet) }
+  claim covers_from(result, layers[start], letters, start, end, remains)
+
+  if start > 0 and layers[start].is_empty() { return [] }
+  letter = wish.ligature(letters[start..end]) else return []
+  prove every other: Letter {
+    if is_ligature(other, letters[start..end]) { other == letter }
+  }
+
+  if start == 0 {
+    first_steps(remains, letter)
+  } else {
+    next_steps(layers[start], remains, letter, start)
+  }
+}
+
+fn first_steps(remains: Remains, letter: Letter) -> List<Step> {
+  claim is_in_order(result, remains.span)
+  claim every step in result {
+    step.start == 0 and may_land(remains.sheet, letter, step.slot.cell)
+  }
+
+  claim every cell in remains.span.start..remains.span.end {
+    not may_land(remains.sheet, letter, cell) or reaches(result, cell)
+  }
+
+  suited = remains.slots(letter).filter(slot => slot.suits(letter))
   suited.map(slot => Step { slot, cost: landing_cost(slot, letter), start: 0, from: 0 })
 }
 
 // A jump's price grows evenly with its length, so the best step to jump from is the same for every
 // later cell. One pass over the two lists is therefore enough.
-fn next_steps(previous: [Step], slots: [Slot], letter: Letter, start: Int) -> List<Step> {
+fn next_steps(previous: [Step], remains: Remains, letter: Letter, start: Int) -> List<Step> {
+  proved require start > 0 and is_in_order(previous, remains.span)
+  claim is_in_order(result, remains.span)
+  claim every step in result {
+    step.start == start and is_fair_step(step, previous, letter, remains.sheet)
+  }
+
+  claim misses_no_cell(result, previous, letter, start, remains)
+
+  slots = remains.slots(letter)
   var steps = List<Step>(), passed = 0
   var best: Int? = none
-  for slot in slots {
+  spec var reached = -1
+  for at, slot in slots {
+    invariant 0 <= passed <= previous.size and is_in_order(steps, remains.span)
+    invariant every later in at..slots.size { reached < slots[later].cell }
+    invariant reached < remains.sheet.marks.size
+    invariant every step in steps {
+      step.slot.cell <= reached
+        and step.start == start
+        and is_fair_step(step, previous, letter, remains.sheet)
+    }
+
+    invariant leads(best, previous, passed, reached, letter, remains.sheet)
+    invariant every done in 0..at {
+      if slots[done].suits(letter)
+          and can_jump_to(slots[done].cell, previous, letter, remains.sheet) {
+        reaches(steps, slots[done].cell)
+      }
+    }
+
     if not slot.suits(letter) { continue }
-    floor = if letter.starts_word { slot.phrase_floor } else { slot.floor }
+    floor = slot.floor_for(letter)
     if best is some(from) and previous[from].slot.cell < floor { best = none }
+    spec reached = slot.cell
     while passed < previous.size and previous[passed].slot.cell < slot.cell {
+      invariant 0 <= passed <= previous.size
+        and leads(best, previous, passed, slot.cell, letter, remains.sheet)
+
       is_in_reach = previous[passed].slot.cell >= floor
       if is_in_reach and beats(previous, passed, best, slot, letter) { best = passed }
       passed += 1
@@ -127,15 +249,31 @@ fn landing_cost(slot: Slot, letter: Letter) -> Int {
   cost
 }
 
-// The way that spells these letters, and ends with this step.
-fn trace_back(layers: [List<Step>], letters: [Letter], last: Step) -> Way {
+// The way that spells the letters up to `end`, and ends with this step.
+fn trace_back(
+  layers: [List<Step>],
+  letters: [Letter],
+  end: Int,
+  last: Step,
+  remains: Remains,
+) -> Way {
+  proved require wish.is_phrase(letters) and are_sound(layers, letters, remains)
+  proved require is_sound_step(last, layers, letters, end, remains.sheet)
+  claim is_fair_so_far(result, remains.sheet) and wish.spells(result.letters, letters, end)
+  claim result.cells[result.cells.size - 1] == last.slot.cell
+  claim result.letters[result.letters.size - 1].ends_word == letters[end - 1].ends_word
+
+  letter = wish.ligature(letters[last.start..end]) else panic("a step spells its letters")
+  prove is_fair_step(last, layers[last.start], letter, remains.sheet)
   var way = if last.start == 0 {
     Way { letters: [], cells: [] }
   } else {
-    trace_back(layers, letters[..last.start], layers[last.start][last.from])
+    trace_back(layers, letters, last.start, layers[last.start][last.from], remains)
   }
 
-  way.letters.push(wish.ligature(letters[last.start..]) else panic("a step spells its letters"))
+  spec earlier = way.letters
+  way.letters.push(letter)
   way.cells.push(last.slot.cell)
+  prove way.letters[..way.letters.size - 1] == earlier and wish.spells(earlier, letters, last.start)
   way
 }

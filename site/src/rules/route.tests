@@ -141,3 +141,24 @@ test "the route is as cheap as any, and is found whenever there's one" (
   if letters.is_empty() { return }
   expect cheapest(Remains(sheet), letters)?.cost == model_cheapest(sheet, letters, none)
 }
+
+test "a route's price is that of its own cells, whatever tolls steered it" (
+  sketches: List<Sketch>,
+  first: Sign,
+  others: [Sign?; 3],
+  dear_cells: List<u8>,
+) {
+  sheet = sketched(sketches)
+  letters = Wish(first.text + others.map(sign => sign?.text else "").join("")).letters
+  tolls = Map.of(dear_cells, cell => (Int(cell % 16), 3 * flaw))
+  Route { way, cost } = cheapest(Remains(sheet), letters, tolls: tolls) else return
+  var price = 0
+  for i, cell in way.cells {
+    price += model_landing(sheet, way.letters[i], cell) else panic("it can't land there")
+    if i > 0 {
+      price += model_jump(sheet, way.letters[i], way.cells[i - 1], cell) else panic("it can't jump")
+    }
+  }
+
+  expect cost == price
+}

@@ -3,7 +3,7 @@ import ./kept_words
 import ./remains { Remains }
 import ./route { Route }
 import ./sheet { Sheet }
-import ./way { Way, is_fair }
+import ./way { Way, finds, is_fair }
 import ./wish { Wish }
 
 const most_ways = 6
@@ -19,11 +19,27 @@ const widest_spread = 2 * (route.ragged_edge + route.stitch) + 8 * route.flaw
 pub type Setback = already_kept | stuck(words_found: Int, start: Way?)
 
 pub fn ways(sheet: Sheet, wish: Wish) -> List<Way> {
-  claim every found in result { is_fair(found, sheet) }
+  claim every found in result {
+    finds(found, wish.letters, sheet) and not found.is_already_kept(sheet)
+  }
+
+  // If there's any fair way at all, one is given, unless the phrase is in the poem already.
+  claim if result.is_empty() and (any way: Way { finds(way, wish.letters, sheet) }) {
+    any way: Way {
+      finds(way, wish.letters, sheet) and way.is_already_kept(sheet)
+    }
+  }
 
   open = kept_words.open_cells(sheet)
   var found = List<Way>(), ceiling = Int.max_value()
-  for proposal in propose(sheet, wish) {
+  proposals = propose(sheet, wish)
+  for at, proposal in proposals {
+    invariant at > 0 or (found.is_empty() and ceiling == Int.max_value())
+    invariant at == 0 or found.size > 0 or proposals[0].way.is_already_kept(sheet)
+    invariant every way in found {
+      finds(way, wish.letters, sheet) and not way.is_already_kept(sheet)
+    }
+
     candidate = proposal.way
     if found.size == most_ways or proposal.cost > ceiling { break }
     ceiling = min(ceiling, proposal.cost + widest_spread)
@@ -51,9 +67,17 @@ pub fn setback(sheet: Sheet, wish: Wish) -> Setback {
 }
 
 fn propose(sheet: Sheet, wish: Wish) -> List<Route> {
+  claim every found in result { finds(found.way, wish.letters, sheet) }
+  claim if result.is_empty() {
+    every way: Way { not finds(way, wish.letters, sheet) }
+  }
+
   remains = Remains(sheet)
   var routes = List<Route>(), tolls = Map<Int, Int>()
-  for _ in 0..most_rounds {
+  for round in 0..most_rounds {
+    invariant round == 0 or routes.size > 0
+    invariant every found in routes { finds(found.way, wish.letters, sheet) }
+
     best = route.cheapest(remains, wish.letters, tolls: tolls) else break
     for cell in best.way.cells { tolls.get_or_insert(cell, 0) += toll }
     if not routes.has(best) { routes.push(best) }

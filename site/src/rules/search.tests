@@ -59,6 +59,32 @@ test "keeping any suggestion puts the phrase in the poem, and leaves its other w
   }
 }
 
+test "the best way comes first, and a phrase with none is given the true reason" (
+  sketches: List<Sketch>,
+  first: Sign,
+  others: [Sign?; 3],
+) {
+  sheet = sketched(sketches)
+  phrase = first.text + others.map(sign => sign?.text else "").join("")
+  wish = Wish(phrase)
+  if wish.letters.is_empty() { return }
+  if ways(sheet, wish).first() is some(found) {
+    best = route.cheapest(Remains(sheet), wish.letters) else panic("there is a way")
+    expect best.way.is_already_kept(sheet)
+      or propose(sheet, wish).has(Route { way: found, cost: best.cost })
+    return
+  }
+
+  words = Wish(plain(phrase)).words
+  match setback(sheet, wish) {
+    :already_kept => expect " {poem_words(sheet).join(" ")} ".contains(" {words.join(" ")} ")
+    :stuck(count, start) => {
+      expect (start?.letters.count(letter => letter.starts_word) else 0) == count
+      expect route.cheapest(Remains(sheet), Wish(words[..count + 1].join(" ")).letters) is none
+    }
+  }
+}
+
 fn is_subsequence(part: [Text], whole: [Text]) -> Bool {
   var matched = 0
   for word in whole {

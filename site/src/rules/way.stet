@@ -20,6 +20,11 @@ pub spec fn is_fair(way: Way, sheet: Sheet) -> Bool {
     and every i in 1..cells.size { may_jump(sheet, letters[i], cells[i - 1], cells[i]) }
 }
 
+// Whether it's a fair way to find these letters.
+pub spec fn finds(way: Way, letters: [Letter], sheet: Sheet) -> Bool {
+  is_fair(way, sheet) and wish.spells(way.letters, letters, letters.size)
+}
+
 // A kept word can be part of a phrase only as the whole word that it already is.
 pub spec fn may_land(sheet: Sheet, letter: Letter, cell: Int) -> Bool {
   if not (0 <= cell < sheet.marks.size) or sheet.cells[cell].key != letter.key { return false }

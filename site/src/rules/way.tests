@@ -58,6 +58,17 @@ test "a wish has the words that were typed, and can be cut short" {
   expect Wish("don't, sea-green").first_words(2) == Wish("don't sea")
 }
 
+test "a wish's letters are what was typed, without case, ligatures or punctuation" (
+  picks: List<u8>,
+) {
+  pieces = [("a", "a"), ("É", "e"), ("ﬁ", "fi"), ("ß", "ss"), ("7", "7"), (" ", " "), ("—", " ")]
+  chosen = picks.map(pick => pieces[pick % 7])
+  letters = Wish(chosen.map(piece => piece.0).join("")).letters
+  spelled = letters.map(letter => if letter.ends_word { "{letter.key} " } else { letter.key })
+  expect spelled.join("").trim() == chosen.map(piece => piece.1).join("").words().list().join(" ")
+  expect letters.all(letter => letter.key.size == 1)
+}
+
 test "a way names the words that it cuts into, and not those that it takes whole" {
   way = way_of("I love ear", [0, 1, 2, 7, 8, 11, 12, 13])
   expect way.words_cut_into(marked("I long never heart")) == ["long", "never", "heart"]

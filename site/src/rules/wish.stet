@@ -6,13 +6,17 @@ import ./passage
 // `is_attached` says that it was typed straight after another letter.
 pub data Letter { key: Text, starts_word: Bool, ends_word: Bool, is_attached: Bool }
 
-pub data Wish { letters: List<Letter>, words: List<Text> }
+pub type Wish { pub readonly letters: List<Letter>, pub readonly words: List<Text> }
+  claim @letters.is_empty() or is_phrase(@letters)
 
 // Whether the letters make one or more words, each starting just where the one before it ends.
 pub spec fn is_phrase(letters: [Letter]) -> Bool {
-  letters.size > 0
-    and letters[0].starts_word
-    and letters[letters.size - 1].ends_word
+  letters.size > 0 and letters[letters.size - 1].ends_word and is_phrase_so_far(letters)
+}
+
+spec fn is_phrase_so_far(letters: [Letter]) -> Bool {
+  (letters.is_empty() or letters[0].starts_word)
+    and (every letter in letters { letter.key.size > 0 })
     and every i in 1..letters.size { letters[i].starts_word == letters[i - 1].ends_word }
 }
 
@@ -20,6 +24,7 @@ pub fn has_whole_words(letters: [Letter]) -> Bool {
   claim result == is_phrase(letters)
 
   if letters.is_empty() or not letters[0].starts_word { return false }
+  if letters.any(letter => letter.key.is_empty()) { return false }
   for i in 1..letters.size {
     if letters[i].starts_word != letters[i - 1].ends_word { return false }
   }
@@ -31,6 +36,13 @@ pub fn Wish.new(phrase: Str) -> Wish {
   cells = passage.read(phrase)
   var letters = List<Letter>(), words = List<Text>()
   for i, cell in cells {
+    invariant is_phrase_so_far(letters)
+    invariant if letters.last() is some(last) {
+      last.ends_word == (i == cells.size or passage.starts_word(cells, i))
+    } else {
+      i == cells.size or passage.starts_word(cells, i)
+    }
+
     if not cell.is_letter() { continue }
     starts_word = passage.starts_word(cells, i)
     if starts_word {
@@ -50,7 +62,13 @@ pub fn Wish.new(phrase: Str) -> Wish {
 
 // A typed "ß" or "æ" is two letters, so that it's found where the passage has "ss" or "ae".
 fn spelled_out(letter: Letter) -> List<Letter> {
-  keys = unicode.graphemes(letter.key).list()
+  var keys = List<Text>()
+  for key in unicode.graphemes(letter.key) {
+    invariant every done in keys { done.size > 0 }
+
+    keys.push(key)
+  }
+
   if keys.size < 2 { return [letter] }
   List.filled_by(keys.size, i => Letter {
     key: keys[i],
@@ -60,10 +78,57 @@ fn spelled_out(letter: Letter) -> List<Letter> {
   })
 }
 
+pub spec fn keys_of(letters: [Letter]) -> [u8] { letters.flat_map(letter => letter.key) }
+
+pub proof fn keys_add_up(letters: [Letter]) {
+  require every letter in letters { letter.key.size > 0 }
+  claim keys_of(letters).size >= letters.size
+}
+
+pub spec fn is_one_word(letters: [Letter]) -> Bool {
+  letters.size > 0
+    and every i in 1..letters.size { not letters[i - 1].ends_word and not letters[i].starts_word }
+}
+
+// Whether `tied` stands for these letters. Any letter stands for itself.
+pub spec fn is_ligature(tied: Letter, letters: [Letter]) -> Bool {
+  is_one_word(letters)
+    and tied.key.bytes == keys_of(letters)
+    and tied.starts_word == letters[0].starts_word
+    and tied.is_attached == letters[0].is_attached
+    and tied.ends_word == letters[letters.size - 1].ends_word
+}
+
+// Whether `found` is the first `count` of these letters, apart from ligatures.
+pub spec fn spells(found: [Letter], letters: [Letter], count: Int) -> Bool {
+  if found.is_empty() { return count == 0 }
+  count <= letters.size and any start in 0..count {
+    is_ligature(found[found.size - 1], letters[start..count])
+      and spells(found[..found.size - 1], letters, start)
+  }
+}
+
+// So a way with no ligature, which has a wish's own letters, always counts as spelling it.
+pub proof fn letters_spell_themselves(letters: [Letter], count: Int) {
+  require 0 <= count <= letters.size
+  claim spells(letters[..count], letters, count)
+
+  if count > 0 {
+    letters_spell_themselves(letters, count - 1)
+    prove is_ligature(letters[count - 1], letters[count - 1..count])
+    prove letters[..count][..count - 1] == letters[..count - 1]
+  }
+}
+
 // These letters as one cell would have them, as "ﬁ" has "f" and "i". They must be in one word.
 pub fn ligature(letters: [Letter]) -> Letter? {
+  claim if result is some(tied) { is_ligature(tied, letters) } else { not is_one_word(letters) }
+
   var tied = try letters.first()
-  for next in letters[1..] {
+  for i in 1..letters.size {
+    invariant is_ligature(tied, letters[..i])
+
+    next = letters[i]
     if tied.ends_word or next.starts_word { return none }
     tied.key.add(next.key)
     tied.ends_word = next.ends_word
@@ -74,7 +139,10 @@ pub fn ligature(letters: [Letter]) -> Letter? {
 
 pub fn Wish.first_words(self, count: Int) -> Wish {
   var letters = List<Letter>(), words_done = 0
-  for letter in @letters {
+  for at, letter in @letters {
+    invariant letters == @letters[..at]
+    invariant words_done < count or count < 0 or at == 0 or @letters[at - 1].ends_word
+
     if words_done == count { break }
     letters.push(letter)
     if letter.ends_word { words_done += 1 }
