@@ -36,6 +36,22 @@ test "a stitched word is listed only if its jump is short" {
   expect offered("xlo zzzzzzz vex", 0, :stitched).is_empty()
 }
 
+test "a word of the lexicon is offered if it's hidden whole, or in two close pieces" (
+  pick: u16,
+  place: u8,
+) {
+  known = lexicon.words().list()
+  word = known[Int(pick) * 37 % known.size]
+  at = Int(place) % word.size
+  for text in ["[so] q{word}q [on]", "[so] q{word[..at]}qq <qq> qq{word[at..]}q [on]"] {
+    sheet = marked(text)
+    offers = within(sheet, stretches(sheet)[0].span)
+    expect offers.any(
+      offer => offer.word == word and offer.way.spelling(sheet, stitch_sign: "") == word
+    )
+  }
+}
+
 test "the lexicon has only what plain_letters can read" {
   for word in lexicon.words() { expect wish.plain_letters(word) == Wish(word).letters }
 }

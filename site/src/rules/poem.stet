@@ -1,4 +1,5 @@
 // The poem that a sheet holds. It's never stored, but is read from the marks each time.
+import ./kept_words { are_joined, is_open }
 import ./sheet { Gap, Mark, Sheet }
 
 // A kept cell, and the gap that comes before it.
@@ -30,7 +31,7 @@ pub fn text(sheet: Sheet) -> Text {
 
 pub fn words(sheet: Sheet) -> List<Word> {
   claim if text(sheet) returns poem { spelling(result) == poem }
-  claim has_true_gaps(result, sheet)
+  claim has_true_gaps(result, sheet) and has_true_spans(result, sheet)
 
   group(sheet, (_, _) => true)
 }
@@ -48,17 +49,34 @@ pub fn fragments(sheet: Sheet) -> List<Word> {
 spec fn spelling(found: [Word]) -> [u8] { found.flat_map(word => word.gap.text + word.text) }
 
 // Each gap is the one between two neighboring kept cells, so pressing it changes that gap.
-spec fn has_true_gaps(found: [Word], sheet: Sheet) -> Bool {
+pub spec fn has_true_gaps(found: [Word], sheet: Sheet) -> Bool {
   (found.is_empty() or found[0].gap is :joined) and every i in 1..found.size {
     sheet.are_neighbors(found[i - 1].last, found[i].first)
       and found[i].gap == sheet.gap_between(found[i - 1].last, found[i].first)
   }
 }
 
+// No kept cell comes before the first word or after the last.
+pub spec fn has_true_spans(found: [Word], sheet: Sheet) -> Bool {
+  (every word in found { is_true_span(word, sheet) }) and every cell in 0..sheet.marks.size {
+    if sheet.is_kept(cell) {
+      found.size > 0 and found[0].first <= cell <= found[found.size - 1].last
+    }
+  }
+}
+
+// It runs from one kept cell to another, over nothing that a suggestion could use.
+pub spec fn is_true_span(word: Word, sheet: Sheet) -> Bool {
+  word.first <= word.last
+    and sheet.is_kept(word.first)
+    and sheet.is_kept(word.last)
+    and every cell in word.first..word.last + 1 { not is_open(sheet, cell) }
+}
+
 // A piece that's joined to the word before it becomes part of that word, if `continues` agrees.
 fn group(sheet: Sheet, continues: fn(Word, Piece) -> Bool) -> List<Word> {
   claim if text(sheet) returns poem { spelling(result) == poem }
-  claim has_true_gaps(result, sheet)
+  claim has_true_gaps(result, sheet) and has_true_spans(result, sheet)
 
   all = pieces(sheet)
   var found = List<Word>()
@@ -67,9 +85,12 @@ fn group(sheet: Sheet, continues: fn(Word, Piece) -> Bool) -> List<Word> {
     invariant found.is_empty() == (at == 0)
     invariant at == 0 or found[found.size - 1].last == all[at - 1].cell
     invariant has_true_gaps(found, sheet)
+    invariant at == 0 or found[0].first == all[0].cell
+    invariant every word in found { is_true_span(word, sheet) }
 
     Piece { cell, glyph, gap } = piece
     if gap is :joined and found.last() is some(last) and continues(last, piece) {
+      prove are_joined(sheet, last.last, cell)
       edit word = found[found.size - 1]
       word.text.add(glyph)
       word.last = cell

@@ -209,7 +209,23 @@ fn typed_gap(letter: Letter, from: Cell, to: Cell) -> Gap? {
 // How a way gets its words, from the plainest to the most contrived.
 pub type Cut = whole | inside | stitched
 
+// Whether the way's new words are whole words of the passage, with no letter left out.
+pub spec fn is_uncut(way: Way, sheet: Sheet) -> Bool {
+  is_fair(way, sheet) and every i, cell in way.cells {
+    letter = way.letters[i]
+    sheet.is_kept(cell)
+      or ((not letter.ends_word or passage.ends_word(sheet.cells, cell))
+        and if letter.starts_word {
+          passage.starts_word(sheet.cells, cell)
+        } else {
+          way.cells[i - 1] == cell - 1 and not passage.starts_word(sheet.cells, cell)
+        })
+  }
+}
+
 pub fn Way.cut(self, sheet: Sheet) -> Cut {
+  claim if is_fair(self, sheet) { (result is :whole) == is_uncut(self, sheet) }
+
   var cut = Cut.whole
   for i, cell in @cells {
     if sheet.is_kept(cell) { continue }
