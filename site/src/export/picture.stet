@@ -3,7 +3,7 @@ import unicode
 
 import ../rules/drawing
 import ../rules/layout { Layout }
-import ../rules/sheet { Sheet }
+import ../rules/sheet { Mark, Sheet }
 
 // A file can't read the style sheet, so these repeat its colors and fonts.
 pub const paper_color = "#faf4e6"
@@ -35,6 +35,13 @@ pub data Picture {
 }
 
 pub fn Picture.new(take sheet: Sheet, layout: Layout, source: Str, options: Options) -> Picture {
+  require layout.spots.size == sheet.marks.size
+
+  // It has each letter that shows just once, at its own spot, and no other letter.
+  claim are_glyphs_of(result.glyphs, shown_cells(old sheet, options), old sheet, layout)
+  claim every glyph in result.glyphs { 0 < glyph.x < result.width and 0 < glyph.y < result.height }
+  claim are_in_order(result.glyphs)
+
   if options.blacks_out_rest { sheet.black_out() }
   (width, height) = (drawing.page_width(layout), drawing.page_height(layout))
   kept = drawing.word_runs(layout, sheet.cells_marked(:kept))
@@ -48,9 +55,60 @@ pub fn Picture.new(take sheet: Sheet, layout: Layout, source: Str, options: Opti
   }
 }
 
+// A kept cell always shows, and an erased one never does.
+spec fn shown_cells(sheet: Sheet, options: Options) -> [Int] {
+  range_list(0, sheet.marks.size).filter(cell => {
+    mark = sheet.marks[cell]
+    mark == Mark.kept or (mark == Mark.undecided and not options.blacks_out_rest)
+  })
+}
+
+spec fn are_glyphs_of(glyphs: [Glyph], cells: [Int], sheet: Sheet, layout: Layout) -> Bool {
+  glyphs.size == cells.size and every i, cell in cells {
+    0 <= cell < sheet.marks.size
+      and cell < layout.spots.size
+      and glyphs[i].text == sheet.cells[cell].glyph
+      and glyphs[i].is_kept == sheet.is_kept(cell)
+      and drawing.is_inside(glyphs[i].x, glyphs[i].y, layout.spots[cell])
+  }
+}
+
+// They read as the passage does, from left to right and then down.
+spec fn are_in_order(glyphs: [Glyph]) -> Bool {
+  every later in 0..glyphs.size {
+    every earlier in 0..later {
+      (first, second) = (glyphs[earlier], glyphs[later])
+      first.y < second.y or (first.y == second.y and first.x < second.x)
+    }
+  }
+}
+
 fn glyphs_left(sheet: Sheet, layout: Layout) -> List<Glyph> {
+  require layout.spots.size == sheet.marks.size
+  claim are_glyphs_of(
+    result,
+    range_list(0, sheet.marks.size).filter(cell => sheet.marks[cell] != Mark.erased),
+    sheet,
+    layout,
+  )
+  claim are_in_order(result)
+
   var glyphs = List<Glyph>()
   for i, cell in sheet.cells {
+    invariant are_glyphs_of(
+      glyphs,
+      range_list(0, i).filter(done => sheet.marks[done] != Mark.erased),
+      sheet,
+      layout,
+    )
+    invariant are_in_order(glyphs)
+    invariant every glyph in glyphs {
+      any done in 0..i {
+        glyph.x == drawing.letter_x(layout.spots[done])
+          and glyph.y == drawing.letter_y(layout.spots[done])
+      }
+    }
+
     if sheet.marks[i] is :erased { continue }
     glyphs.push(Glyph {
       text: cell.glyph,

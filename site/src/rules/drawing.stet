@@ -23,6 +23,12 @@ pub fn page_width(layout: Layout) -> Int { 2 * margin + layout.width * cell_widt
 
 pub fn page_height(layout: Layout) -> Int { 2 * margin + layout.row_count() * row_height }
 
+// Whether a point is in the rectangle that belongs to a spot. No two of those overlap.
+pub spec fn is_inside(x: Int, y: Int, spot: Spot) -> Bool {
+  (left, top) = (margin + spot.column * cell_width, margin + spot.row * row_height)
+  left <= x < left + cell_width and top <= y < top + row_height
+}
+
 // Where the middle of a letter's baseline goes.
 pub fn letter_x(spot: Spot) -> Int { margin + spot.column * cell_width + cell_width / 2 }
 
@@ -38,14 +44,42 @@ pub fn spot_at(x: F64, y: F64) -> Spot {
 }
 
 // Groups cells, which are in reading order, into runs that stop at each space.
-pub fn word_runs(layout: Layout, cells: [Int]) -> List<Run> { runs(layout, cells, 0) }
+pub fn word_runs(layout: Layout, cells: [Int]) -> List<Run> {
+  claim cover_just(result, cells, layout)
+
+  runs(layout, cells, 0)
+}
 
 // The same, but a run carries on over the space between two of its cells.
-pub fn line_runs(layout: Layout, cells: [Int]) -> List<Run> { runs(layout, cells, 1) }
+pub fn line_runs(layout: Layout, cells: [Int]) -> List<Run> {
+  claim cover_just(result, cells, layout)
+
+  runs(layout, cells, 1)
+}
+
+// The runs lie over these cells, and over no others.
+pub spec fn cover_just(found: [Run], cells: [Int], layout: Layout) -> Bool {
+  every cell, spot in layout.spots {
+    cells.has(cell) == any run in found { run.lies_over(spot) }
+  }
+}
+
+pub spec fn Run.lies_over(self, spot: Spot) -> Bool {
+  @row == spot.row and @start <= spot.column < @end
+}
 
 fn runs(layout: Layout, cells: [Int], widest_space: Int) -> List<Run> {
+  claim cover_just(result, cells, layout)
+
   var found = List<Run>()
   for i, cell in cells {
+    invariant cover_just(found, cells[..i], layout)
+    invariant i == 0
+      or (found.size > 0
+        and 0 <= cells[i - 1] < layout.spots.size
+        and found[found.size - 1].lies_over(layout.spots[cells[i - 1]])
+        and found[found.size - 1].end == layout.spots[cells[i - 1]].column + 1)
+
     Spot { row, column } = layout.spots[cell]
     if i > 0 and cells[i - 1] == cell - 1 {
       edit run = found[found.size - 1]

@@ -65,6 +65,22 @@ test "a kept letter is painted in its cell" {
   expect across.any(color => color.r < 100)
 }
 
+test "every kept letter is painted in its own cell, and no letter shows through the ink" {
+  tab = open_export()
+  scale = tab.bounding_box(css("canvas")).width / 320.0
+  tab.click("Thread the words together")
+  wait(100ms)
+  for (row, column, is_kept) in [
+    (0, 3, true), (2, 1, true), (2, 3, true), (0, 6, false), (0, 11, false),
+  ] {
+    across = List.filled_by(10, x => {
+      tab.color_at(css("canvas"), F64(41 + 12 * column + x) * scale, F64(55 + 28 * row) * scale)
+    })
+
+    expect across.any(color => color.r < 100) and across.all(color => color == ink) != is_kept
+  }
+}
+
 test "the thread can be left out" {
   tab = open_export()
   tab.click("Save SVG")
