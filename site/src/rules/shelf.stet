@@ -3,7 +3,7 @@ import json { Json }
 
 import ./layout { Width }
 import ./passage { Cell, max_cells }
-import ./sheet { Gap, Mark, Sheet }
+import ./sheet { Gap, Mark, Seam, Sheet, is_anchored }
 
 // No passage that fits is anywhere near this long, so a pasted novel is refused without being read.
 const most_bytes = 40 * max_cells
@@ -49,10 +49,10 @@ pub fn checked_cells(text: Str) -> List<Cell> {
   cells
 }
 
-table sign_of(mark: Mark) -> Str {
-  :undecided => "."
-  :kept      => "k"
-  :erased    => "x"
+table sign_of(mark: Mark) -> u8 {
+  :undecided => '.'
+  :kept      => 'k'
+  :erased    => 'x'
 }
 
 // The page's source, or else its first few words.
@@ -61,23 +61,85 @@ pub fn SavedPage.title(self) -> Text {
   @text.first_bytes(200).words().list().chunks(6).first()?.join(" ") else "Untitled"
 }
 
+// Whether the page has just this sheet's marks and chosen gaps, cell for cell.
+pub spec fn SavedPage.records(self, sheet: Sheet) -> Bool {
+  @marks.size == sheet.marks.size
+    and (every cell, mark in sheet.marks { @marks[cell] == sign_of(mark) })
+    and (every saved in @seams {
+      sheet.seams.get(saved.to) == Seam { from: saved.from, gap: saved.gap }
+    })
+    and every to, _ in sheet.seams {
+      any saved in @seams { saved.to == to }
+    }
+}
+
 pub fn SavedPage.with_marks_of(self, sheet: Sheet) -> SavedPage {
+  claim result.records(sheet)
+  claim result == SavedPage { ..self, marks: result.marks, seams: result.seams }
+
+  var marks = ""
+  for mark in sheet.marks { marks.push(sign_of(mark)) }
   SavedPage {
     ..self,
-    marks: sheet.marks.map(mark => sign_of(mark)).join(""),
+    marks,
     seams: sheet.seams.map((to, seam) => SavedSeam { from: seam.from, to, gap: seam.gap }),
   }
 }
 
 // This is none only if what was saved has been tampered with, so that its text isn't a passage.
 pub fn SavedPage.sheet(self) -> Sheet? {
-  var sheet = Sheet(checked_cells(@text) catch _ { return none })
-  for cell in 0..min(@marks.size, sheet.marks.size) {
-    for mark in [Mark.kept, Mark.erased] {
-      if @marks[cell] == sign_of(mark)[0] { sheet.paint([cell], mark) }
+  claim (result is none) == (checked_cells(@text) fails _)
+  claim if result is some(found) { found.cells == checked_cells(@text) }
+
+  // A sheet that was saved comes back with every mark and gap on its own cell.
+  claim if result is some(found) {
+    every saved: Sheet {
+      if @records(saved) and saved.cells.size == found.cells.size {
+        found.marks == saved.marks and found.seams == saved.seams
+      }
     }
   }
 
-  for seam in @seams { sheet.set_gap(seam.from, seam.to, seam.gap) }
+  var sheet = Sheet(checked_cells(@text) catch _ { return none })
+  spec cells = sheet.cells
+  known = passage.Span { start: 0, end: min(@marks.size, sheet.marks.size) }.cells()
+  sheet.paint(known.filter(cell => @marks[cell] == sign_of(:kept)), :kept)
+  sheet.paint(known.filter(cell => @marks[cell] == sign_of(:erased)), :erased)
+  prove every cell in 0..min(@marks.size, sheet.marks.size) {
+    known[cell] == cell and known.has(cell)
+  }
+
+  prove every cell in 0..min(@marks.size, sheet.marks.size) {
+    (sheet.marks[cell] is :kept) == (@marks[cell] == 'k')
+      and (sheet.marks[cell] is :erased) == (@marks[cell] == 'x')
+  }
+
+  spec marks = sheet.marks
+  for at, seam in @seams {
+    invariant identical(sheet.cells, cells) and identical(sheet.marks, marks)
+    invariant every to, set in sheet.seams {
+      @seams[..at].has(SavedSeam { from: set.from, to, gap: set.gap })
+    }
+
+    invariant every done in @seams[..at] {
+      if is_anchored(marks, done.to, Seam { from: done.from, gap: done.gap }) {
+        sheet.seams.has(done.to)
+      }
+    }
+
+    sheet.set_gap(seam.from, seam.to, seam.gap)
+  }
+
   sheet
+}
+
+// Saving a sheet with the text that it was cut from, and opening that page, gives the same sheet.
+pub proof fn sheet_comes_back(page: SavedPage, sheet: Sheet) {
+  claim if checked_cells(page.text) returns cells and sheet.cells == cells {
+    page.with_marks_of(sheet).sheet() == sheet
+  }
+}
+
+pub proof fn shelf_comes_back(shelf: Shelf) {
+  claim json.try_decode<Shelf>(json.encode(shelf)) == shelf
 }

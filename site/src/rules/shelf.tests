@@ -1,4 +1,5 @@
 import ./helpers { Sketch, sketched }
+import ./poem
 
 fn page_of(text: Str) -> SavedPage { SavedPage { id: "a", source: "", text, width: 40 } }
 
@@ -7,6 +8,21 @@ test "a sheet comes back from JSON just as it was" (sketches: List<Sketch>) {
   if not sheet.cells.any(cell => cell.is_letter()) { return }
   saved = page_of(sketches.map(sketch => sketch.sign.text).join("")).with_marks_of(sheet)
   expect json.decode<SavedPage>(json.encode(saved)).sheet() == sheet
+}
+
+// A mark is saved by its cell's number. So if a passage is ever cut differently, by this code or a
+// newer Unicode table, the marks on pages that are already saved will slip, and this will fail.
+test "a page that an earlier version saved opens with each mark on its own letter" {
+  text =
+    "\u{feff}The ﬁre\u{a0}— Cæsar’s hy\u{ad}phen,\r\n\r\ne\u{301}te\u{301} 👩‍🚀 🇫🇷 月光 कि 3.1 end"
+  saved = """
+    \{"id":"a","source":"","text":{json.encode(text)},"width":40,
+    "marks":"xxxkkk.......k..kk...k..k..kkx..kkk","seams":[\{"from":5,"to":13,"gap":"joined"}]}
+    """
+
+  sheet = json.decode<SavedPage>(saved).sheet() else panic("it has letters")
+  expect sheet.cells.size == 35 and poem.text(sheet) == "ﬁres ph\ne\u{301} 👩‍🚀 光 कि end"
+  expect sheet.cells_marked(:erased).map(cell => sheet.cells[cell].glyph).join("") == "The3"
 }
 
 test "marks that don't match the text are read as far as they go" {
