@@ -1,7 +1,7 @@
 // The pages that are saved in the browser.
 import json { Json }
 
-import ./layout { Width }
+import ./layout { Width, max_width, min_width }
 import ./passage { Cell, max_cells }
 import ./sheet { Gap, Mark, Seam, Sheet, is_anchored }
 
@@ -59,6 +59,14 @@ table sign_of(mark: Mark) -> u8 {
 pub fn SavedPage.title(self) -> Text {
   if not @source.is_empty() { return @source }
   @text.first_bytes(200).words().list().chunks(6).first()?.join(" ") else "Untitled"
+}
+
+// A new width changes nothing else, so the page has the same text, marks and gaps.
+pub fn SavedPage.set_width(edit self, columns: Int) {
+  claim self == SavedPage { ..old self, width: @width }
+  claim if min_width <= columns <= max_width { @width == columns }
+
+  @width = columns.clamp(min_width, max_width)
 }
 
 // Whether the page has just this sheet's marks and chosen gaps, cell for cell.

@@ -2,7 +2,7 @@
 import storage
 import extra/undo
 
-import ../rules/layout { Layout, Width, max_width, min_width }
+import ../rules/layout { Layout, Width }
 import ../rules/passage
 import ../rules/sheet { Gap, Mark, Sheet }
 import ../rules/shelf { SavedPage, Shelf }
@@ -37,6 +37,9 @@ pub live layout = Layout(@cells, @width)
 pub live can_undo = @history.can_undo()
 pub live can_redo = @history.can_redo()
 
+// After every event, what would be saved is just what's on the desk.
+tested claim @page.sheet() == @sheet
+
 pub fn open(other: SavedPage) {
   load(other)
   @place = Int.max_value()
@@ -54,8 +57,9 @@ pub fn restore(other: SavedPage) {
 }
 
 pub fn set_width(columns: Int) {
-  @page.width = columns.clamp(min_width, max_width)
-  note_change()
+  @page.set_width(columns)
+  @revision += 1
+  save(@page)
 }
 
 pub fn paint(cells: [Int], mark: Mark) {

@@ -1,6 +1,9 @@
-import test_tabs { open_blank_tab, open_tab, wait }
+import json
+import test_tabs { BrowserTab, css, open_blank_tab, open_tab, wait }
 
 import ../helpers { dab, letters, poem_shown, slide_width }
+import ../rules/helpers as sketching { Sketch }
+import ../rules/poem
 
 with test_tabs
 
@@ -54,4 +57,58 @@ test "work goes on when the browser's storage is full" {
   dab(tab, 20, 22)
   expect poem_shown(tab) == "{begun} soul ocean"
   expect tab.screen().contains("saved")
+}
+
+// The poem as it's drawn. Each fragment's button says what kind of gap follows it.
+fn verse_drawn(tab: BrowserTab) -> Text {
+  var verse = ""
+  for i, fragment in tab.texts(css(".fragment")) {
+    verse.add(fragment.trim())
+    button = ".poem > .fragment:nth-of-type({i + 1})"
+    if tab.count(css("{button} > .gap.space")) == 1 { verse.add(" ") }
+    if tab.count(css("{button} + br")) == 1 { verse.add("\n") }
+  }
+
+  verse
+}
+
+fn expect_drawn(tab: BrowserTab, wanted: Sheet, columns: Width) {
+  expect verse_drawn(tab) == poem.text(wanted)
+  expect tab.count(css("#page .letters text")) == wanted.cells.size
+
+  // Each of these matches only a letter that has the right mark, and is at the right spot.
+  var selectors = List<Text>()
+  for cell, spot in Layout(wanted.cells, columns).spots {
+    (x, y) = (46 + 12 * spot.column, 60 + 28 * spot.row)
+    selectors.push("#page .{wanted.marks[cell].name}:nth-child({cell + 1})[x='{x}'][y='{y}']")
+  }
+
+  expect tab.texts(css(selectors.join(", "))) == wanted.cells.map(cell => cell.glyph)
+}
+
+type Sketches = List<Sketch> where it.size <= 12
+
+test "any saved page is drawn with its marks and gaps, at each new width and after a reload" (
+  sketches: Sketches,
+  widths: [Width; 2],
+) {
+  set_time_limit(120s)
+
+  // The sketches come three times, so that even a few of them fill more than a row.
+  all = sketches + sketches + sketches
+  wanted = sketching.sketched(all)
+  if not wanted.cells.any(cell => cell.is_letter()) { return }
+  text = all.map(sketch => sketch.sign.text).join("")
+  saved = SavedPage { id: "a", source: "", text, width: 20 }.with_marks_of(wanted)
+  tab = open_blank_tab()
+  tab.store(:local, "shelf", json.encode(Shelf { pages: [saved] }))
+  tab.visit("/")
+  expect_drawn(tab, wanted, 20)
+  for columns in widths {
+    slide_width(tab, columns)
+    expect_drawn(tab, wanted, columns)
+  }
+
+  tab.reload()
+  expect_drawn(tab, wanted, widths[1])
 }
