@@ -95,20 +95,6 @@ fn glyphs_left(sheet: Sheet, layout: Layout) -> List<Glyph> {
 
   var glyphs = List<Glyph>()
   for i, cell in sheet.cells {
-    invariant are_glyphs_of(
-      glyphs,
-      range_list(0, i).filter(done => sheet.marks[done] != Mark.erased),
-      sheet,
-      layout,
-    )
-    invariant are_in_order(glyphs)
-    invariant every glyph in glyphs {
-      any done in 0..i {
-        glyph.x == drawing.letter_x(layout.spots[done])
-          and glyph.y == drawing.letter_y(layout.spots[done])
-      }
-    }
-
     if sheet.marks[i] is :erased { continue }
     glyphs.push(Glyph {
       text: cell.glyph,

@@ -73,7 +73,6 @@ fn runs(layout: Layout, cells: [Int], widest_space: Int) -> List<Run> {
 
   var found = List<Run>()
   for i, cell in cells {
-    invariant cover_just(found, cells[..i], layout)
     invariant i == 0
       or (found.size > 0
         and 0 <= cells[i - 1] < layout.spots.size

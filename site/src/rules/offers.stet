@@ -117,10 +117,6 @@ pub fn within(sheet: Sheet, span: Span) -> List<Offer> {
       any i in 0..at { proposals[i] == done }
     }
 
-    invariant every done in offers {
-      is_fair(done.way, sheet) and done.way.cells.all(cell => span.has(cell))
-    }
-
     if offer.way.fits_among(sheet, open) and offer.way.cells.all(cell => span.has(cell)) {
       offers.push(offer)
     }

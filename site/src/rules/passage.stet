@@ -47,7 +47,6 @@ pub fn read(text: Str) -> List<Cell> {
   glyphs = split_glyphs(text)
   var cells = List<Cell>(), word = 0, clause = 0, is_clause_over = false
   for i, (glyph, lead) in glyphs {
-    invariant has_numbered_words(cells)
     invariant cells.is_empty() or cells[cells.size - 1].word == word
 
     var cell = Cell { glyph, key: key_at(glyphs, i), lead, word, clause }

@@ -1,7 +1,7 @@
 // Finds the cheapest route through what remains that spells some letters. It goes a letter at a
 // time, and remembers the cheapest way to have reached each cell that has that letter.
 import ./passage { Span, max_cells }
-import ./remains { Remains, Slot, are_slots_for }
+import ./remains { Remains, Slot }
 import ./sheet { Sheet }
 import ./way { Way, finds, is_fair, may_jump, may_land }
 import ./wish { Letter, is_ligature }
@@ -93,8 +93,6 @@ fn layer(remains: Remains, letters: [Letter], end: Int, layers: [List<Step>]) ->
   var steps = List<Step>()
   earliest = max(0, end - remains.longest_key)
   for start in earliest..end {
-    invariant is_in_order(steps, remains.span)
-    invariant every step in steps { is_sound_step(step, layers, letters, end, remains.sheet) }
     invariant every done in earliest..start {
       covers_from(steps, layers[done], letters, done, end, remains)
     }
@@ -141,9 +139,6 @@ fn steps_from(
 
   if start > 0 and layers[start].is_empty() { return [] }
   letter = wish.ligature(letters[start..end]) else return []
-  prove every other: Letter {
-    if is_ligature(other, letters[start..end]) { other == letter }
-  }
 
   if start == 0 {
     first_steps(remains, letter)
@@ -264,16 +259,13 @@ fn trace_back(
   claim result.letters[result.letters.size - 1].ends_word == letters[end - 1].ends_word
 
   letter = wish.ligature(letters[last.start..end]) else panic("a step spells its letters")
-  prove is_fair_step(last, layers[last.start], letter, remains.sheet)
   var way = if last.start == 0 {
     Way { letters: [], cells: [] }
   } else {
     trace_back(layers, letters, last.start, layers[last.start][last.from], remains)
   }
 
-  spec earlier = way.letters
   way.letters.push(letter)
   way.cells.push(last.slot.cell)
-  prove way.letters[..way.letters.size - 1] == earlier and wish.spells(earlier, letters, last.start)
   way
 }

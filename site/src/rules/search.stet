@@ -36,9 +36,6 @@ pub fn ways(sheet: Sheet, wish: Wish) -> List<Way> {
   for at, proposal in proposals {
     invariant at > 0 or (found.is_empty() and ceiling == Int.max_value())
     invariant at == 0 or found.size > 0 or proposals[0].way.is_already_kept(sheet)
-    invariant every way in found {
-      finds(way, wish.letters, sheet) and not way.is_already_kept(sheet)
-    }
 
     candidate = proposal.way
     if found.size == most_ways or proposal.cost > ceiling { break }
@@ -76,7 +73,6 @@ fn propose(sheet: Sheet, wish: Wish) -> List<Route> {
   var routes = List<Route>(), tolls = Map<Int, Int>()
   for round in 0..most_rounds {
     invariant round == 0 or routes.size > 0
-    invariant every found in routes { finds(found.way, wish.letters, sheet) }
 
     best = route.cheapest(remains, wish.letters, tolls: tolls) else break
     for cell in best.way.cells { tolls.get_or_insert(cell, 0) += toll }

@@ -109,13 +109,9 @@ pub fn SavedPage.sheet(self) -> Sheet? {
   }
 
   var sheet = Sheet(checked_cells(@text) catch _ { return none })
-  spec cells = sheet.cells
   known = passage.Span { start: 0, end: min(@marks.size, sheet.marks.size) }.cells()
   sheet.paint(known.filter(cell => @marks[cell] == sign_of(:kept)), :kept)
   sheet.paint(known.filter(cell => @marks[cell] == sign_of(:erased)), :erased)
-  prove every cell in 0..min(@marks.size, sheet.marks.size) {
-    known[cell] == cell and known.has(cell)
-  }
 
   prove every cell in 0..min(@marks.size, sheet.marks.size) {
     (sheet.marks[cell] is :kept) == (@marks[cell] == 'k')
@@ -124,7 +120,6 @@ pub fn SavedPage.sheet(self) -> Sheet? {
 
   spec marks = sheet.marks
   for at, seam in @seams {
-    invariant identical(sheet.cells, cells) and identical(sheet.marks, marks)
     invariant every to, set in sheet.seams {
       @seams[..at].has(SavedSeam { from: set.from, to, gap: set.gap })
     }

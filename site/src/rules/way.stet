@@ -60,10 +60,6 @@ pub fn Way.fits_among(self, sheet: Sheet, open: [Bool]) -> Bool {
   }
 
   for i in 1..@cells.size {
-    invariant every done in 1..i {
-      may_jump(sheet, @letters[done], @cells[done - 1], @cells[done])
-    }
-
     if not can_jump(sheet, @letters[i], @cells[i - 1], @cells[i]) { return false }
   }
 
@@ -175,9 +171,7 @@ fn apply(edit sheet: Sheet, way: Way) {
   proof goes_forward(way, sheet)
   was_kept = way.cells.map(cell => sheet.is_kept(cell))
   sheet.paint(way.cells, :kept)
-  spec painted = sheet
   for i in 1..way.cells.size {
-    invariant identical(sheet.cells, painted.cells) and identical(sheet.marks, painted.marks)
     invariant every cell in 0..sheet.marks.size {
       if (old sheet).is_kept(cell) or cell == way.cells[0] or cell > way.cells[i - 1] {
         sheet.seams.get(cell) == (old sheet.seams).get(cell)

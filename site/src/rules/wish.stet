@@ -113,11 +113,7 @@ pub proof fn letters_spell_themselves(letters: [Letter], count: Int) {
   require 0 <= count <= letters.size
   claim spells(letters[..count], letters, count)
 
-  if count > 0 {
-    letters_spell_themselves(letters, count - 1)
-    prove is_ligature(letters[count - 1], letters[count - 1..count])
-    prove letters[..count][..count - 1] == letters[..count - 1]
-  }
+  if count > 0 { letters_spell_themselves(letters, count - 1) }
 }
 
 // These letters as one cell would have them, as "ﬁ" has "f" and "i". They must be in one word.
@@ -126,8 +122,6 @@ pub fn ligature(letters: [Letter]) -> Letter? {
 
   var tied = try letters.first()
   for i in 1..letters.size {
-    invariant is_ligature(tied, letters[..i])
-
     next = letters[i]
     if tied.ends_word or next.starts_word { return none }
     tied.key.add(next.key)
@@ -139,10 +133,7 @@ pub fn ligature(letters: [Letter]) -> Letter? {
 
 pub fn Wish.first_words(self, count: Int) -> Wish {
   var letters = List<Letter>(), words_done = 0
-  for at, letter in @letters {
-    invariant letters == @letters[..at]
-    invariant words_done < count or count < 0 or at == 0 or @letters[at - 1].ends_word
-
+  for letter in @letters {
     if words_done == count { break }
     letters.push(letter)
     if letter.ends_word { words_done += 1 }

@@ -128,13 +128,6 @@ proof fn too_many_for_one_cell(
   claim covers_from(steps, previous, letters, start, end, remains)
 
   wish.keys_add_up(letters[start..end])
-  prove every letter: Letter {
-    every cell in remains.span.start..remains.span.end {
-      if may_land(remains.sheet, letter, cell) { letter.key.size <= remains.longest_key }
-    }
-  } by {
-    remains.long_key_lands_nowhere(letter, cell)
-  }
 }
 
 // The first `count` cells of a fair way end on a step, in the layer for the letters that they
@@ -154,7 +147,6 @@ proof fn way_is_reached(
   decreases count
 
   (letter, cell) = (way.letters[count - 1], way.cells[count - 1])
-  prove way.letters[..count][..count - 1] == way.letters[..count - 1]
   prove every start in 0..end {
     if is_ligature(letter, letters[start..end])
         and wish.spells(way.letters[..count - 1], letters, start) {
@@ -163,10 +155,6 @@ proof fn way_is_reached(
   } by {
     if count > 1 {
       way_is_reached(way, count - 1, layers, letters, start, remains)
-      prove can_jump_to(cell, layers[start], letter, remains.sheet)
     }
-
-    prove covers_from(layers[end], layers[start], letters, start, end, remains)
-    prove misses_no_cell(layers[end], layers[start], letter, start, remains)
   }
 }

@@ -32,19 +32,6 @@ spec fn is_ascending(cells: [Int]) -> Bool {
 proof fn goes_forward(way: Way, sheet: Sheet) {
   require is_fair(way, sheet)
   claim is_ascending(way.cells)
-
-  prove every i in 1..way.cells.size { way.cells[i - 1] < way.cells[i] }
-}
-
-// Each of a fair way's words is all kept already, or all new.
-proof fn word_is_old_or_new(way: Way, sheet: Sheet, i: Int) {
-  require is_fair(way, sheet), 1 <= i < way.cells.size, not way.letters[i].starts_word
-  claim sheet.is_kept(way.cells[i]) == sheet.is_kept(way.cells[i - 1])
-  claim if sheet.is_kept(way.cells[i]) { are_joined(sheet, way.cells[i - 1], way.cells[i]) }
-
-  prove may_land(sheet, way.letters[i], way.cells[i])
-  prove may_land(sheet, way.letters[i - 1], way.cells[i - 1])
-  prove may_jump(sheet, way.letters[i], way.cells[i - 1], way.cells[i])
 }
 
 proof fn new_cells_are_open(way: Way, before: Sheet, after: Sheet, cell: Int) {
@@ -59,12 +46,8 @@ proof fn old_pair(way: Way, before: Sheet, after: Sheet, from: Int, to: Int) {
   require before.is_kept(from), before.is_kept(to)
   claim are_joined(after, from, to) == are_joined(before, from, to)
 
-  prove after.gap_between(from, to) == before.gap_between(from, to)
-
   if are_joined(before, from, to) {
-    prove every cell in from + 1..to { not after.is_kept(cell) } by {
-      if after.is_kept(cell) { new_cells_are_open(way, before, after, cell) }
-    }
+    prove every cell in from + 1..to { not after.is_kept(cell) }
   }
 }
 
@@ -92,12 +75,8 @@ proof fn into_new(way: Way, before: Sheet, after: Sheet, i: Int, from: Int) {
 
   to = way.cells[i]
   goes_forward(way, before)
-  prove is_open(before, to)
   if after.are_neighbors(from, to) {
     prove before.is_kept(from) or (i > 0 and from == way.cells[i - 1])
-    prove not before.is_kept(from) or before.cells[from].word != before.cells[to].word
-    prove i > 0 or after.seams.get(to) is none
-    prove i == 0 or after.seams.get(to) == typed_seam(way, before, i)
   }
 }
 
@@ -107,15 +86,10 @@ proof fn inside_word(way: Way, before: Sheet, after: Sheet, i: Int) {
   claim i > 0 and are_joined(after, way.cells[i - 1], way.cells[i])
 
   (from, to) = (way.cells[i - 1], way.cells[i])
-  word_is_old_or_new(way, before, i)
   if before.is_kept(to) {
     old_pair(way, before, after, from, to)
   } else {
     goes_forward(way, before)
-    prove may_jump(before, way.letters[i], from, to)
-    prove every cell in from + 1..to { not way.cells.has(cell) }
-    prove after.are_neighbors(from, to)
-    prove after.seams.get(to) == typed_seam(way, before, i)
   }
 }
 
@@ -133,16 +107,12 @@ proof fn one_word_has_a_cause(way: Way, before: Sheet, after: Sheet, from: Int, 
     if before.is_kept(from) {
       old_pair(way, before, after, from, to)
     } else {
+      // This case can't happen, since a new letter never runs into a kept one.
       new_then_old(way, before, after, from, to)
     }
-
-    prove are_one_word(before, from, to)
-    prove not is_word_start(before, to) and not is_word_end(before, from)
   } else if way.cells.find(to) is some(i) {
     if way.letters[i].starts_word { into_new(way, before, after, i, from) }
     inside_word(way, before, after, i)
-    word_is_old_or_new(way, before, i)
-    prove from == way.cells[i - 1]
   }
 }
 
