@@ -11,6 +11,16 @@ pub data Brush { mark: Mark, reach: Reach }
 
 // The cells that the brush covers when it's put down on one.
 pub fn Brush.covers(self, sheet: Sheet, layout: Layout, cell: Int) -> List<Int> {
+  require 0 <= cell < sheet.marks.size and layout.spots.size == sheet.marks.size
+  claim every other in 0..sheet.marks.size {
+    result.has(other) == match @reach {
+      :letter => other == cell
+      :word => sheet.cells[other].word == sheet.cells[cell].word
+      :line => layout.spots[other].row == layout.spots[cell].row
+        and not (@mark is :erased and sheet.is_kept(other))
+    }
+  }
+
   match @reach {
     :letter => [cell]
     :word => passage.word_around(sheet.cells, cell).cells()

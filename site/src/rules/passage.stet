@@ -28,7 +28,13 @@ pub data Span { start: Int, end: Int }
 
 pub fn Span.has(self, cell: Int) -> Bool { @start <= cell < @end }
 
-pub fn Span.cells(self) -> List<Int> { List.filled_by(@end - @start, i => @start + i) }
+pub fn Span.cells(self) -> List<Int> {
+  claim every cell: Int { result.has(cell) == @has(cell) }
+
+  cells = List.filled_by(@end - @start, i => @start + i)
+  prove every cell in @start..@end { cells[cell - @start] == cell }
+  cells
+}
 
 // Words are numbered in order, and two touching letters have the same number unless one is wide.
 pub spec fn has_numbered_words(cells: [Cell]) -> Bool {
