@@ -23,28 +23,54 @@ tried only in Chromium.
 
 ## The rules
 
+A proof here covers every input, but not a call that panics or never ends. No proof says what a view
+draws, or that a handler passes it the right values, so page tests read those back.
+
 **The poem is the kept letters in their order, with nothing added.**
 - Proved: apart from spaces and line breaks, the text that's copied or saved is exactly the kept
-  cells, in order. Painting changes just the cells that it's given.
-- Tested: that the cells spell the pasted passage, which cells a stroke covers, where the spaces and
-  line breaks go, and that the poem on the screen says the same as that text.
+  cells, in order. The fragments that the screen is given spell that same text, gaps and all.
+- Proved: a dab of the brush covers just its letter, word or line, and the line brush never erases a
+  kept cell. Painting changes just the cells that it's given.
+- Only tested: that the cells spell the pasted passage, which of them count as letters, which cells
+  a drag passes over, which gap goes between two cells, and that the screen draws its fragments.
 
 **Suggestions never use an erased cell or disturb a kept one.**
-- Checked on every call, by a check that's proved: each suggested way and each listed word spells
-  its letters in reading order, uses no erased cell and jumps over no kept letter.
-- Proved: keeping one changes no kept or erased mark, and no gap that you chose before a kept
-  letter. One that no longer fits changes nothing.
-- Tested on generated pages: the poem's words stay whole, and the phrase reads as it was typed. The
-  search finds a way whenever there is one, and its best is as good as a slow model's.
+
+A way is *fair* if its cells spell its letters in reading order, and it:
+- uses no erased cell, and jumps no kept cell but punctuation between its words;
+- uses a kept word only whole;
+- takes nothing from the rest of a word that has a kept letter, or from inside a join.
+
+For wishes and listed words alike:
+- Proved: keeping a way changes no kept or erased mark, and no gap that you chose before a kept
+  letter. No word of the poem is split, gains a letter or runs into another, and each word of the way
+  becomes a word of the poem. A way that isn't fair, or is no longer, changes nothing.
+- Proved: each way that's listed for a wish is fair, and spells the wish's letters. If there's any
+  fair way, at least one is listed, unless the phrase is already in the poem.
+- Proved: each letter that a new word could use is in exactly one stretch, and a stretch ends only at
+  a kept cell or an end of the passage. Its list has every whole word that's left in it, as a whole
+  word, and has no word twice.
+- Checked on every call, by a check that's proved: each listed word is fair, and is in its stretch.
+- Only tested, on generated pages: that the best way is as good as a slow model's and comes first,
+  that a wish's letters are what was typed, the reason that's given when there's no way, and that
+  hidden and stitched words are found.
 
 **Changing the width keeps every mark on its own letter.**
 - Marks belong to a letter's place in the passage, and the layout is never given them.
-- Proved: at any width, every cell has a spot of its own on the page, in reading order, and looking
-  up that spot gives back that cell.
-- Tested: that the ink, the highlights and the pointer follow those spots.
+- Proved: setting a page's width leaves its text, marks and gaps alone. At any width, every cell has
+  a spot of its own on the page, in reading order, and looking up that spot gives back that cell.
+  The runs that the ink and the highlights are drawn from lie over their own cells and no others.
+- Only tested: that the sheet on the screen is the one that its page records, which the page tests
+  check after every event, and that the letters, the ink and the pointer follow those spots.
 
-It's also proved that putting a page on the list of saved pages leaves the others as they were.
-Storage itself, two tabs at once, undo and the exported pictures are only tested.
+**An export shows what was kept, and a saved page comes back as it was.**
+- Proved: the picture has every kept letter once, at its own spot and inside its edges, and no erased
+  one. It has the undecided ones only if you ask for them.
+- Proved: a sheet that's saved with its text opens with each mark and chosen gap on its own letter,
+  and the list of pages reads back from JSON unchanged. Saving one page leaves the others alone.
+- Only tested: the ink, writing the picture as SVG or PNG, storage itself, two tabs at once, and undo.
+- Marks are saved by a cell's number, so a later version has to cut a passage into the same cells.
+  One saved page, with ligatures, accents and emoji, is kept in a test to notice if it doesn't.
 
 ## Choices and limits
 
@@ -52,6 +78,10 @@ Storage itself, two tabs at once, undo and the exported pictures are only tested
   the poem unless you change it. Letters keep their case and accents, and a search ignores both.
 - A suggestion may use a word that you've kept, but only whole. It takes nothing from the rest of a
   word that has a kept letter, so a kept "the" never grows into "there".
+- A phrase can take two words from one, as "now here" from "nowhere". They may look like one word on
+  the page, but the poem has a space between them.
+- A ligature such as "ﬁ", "æ" or "ß" is one cell, which spells all of its letters or none. So "ﬁre"
+  has "fire" in it, but not "ire". An apostrophe inside a word is a letter, so "don't" needs one.
 - The line brush erases round kept letters. The other brushes paint over anything.
 - An export blacks out undecided letters unless you say not to, and changes no mark. Erased letters
   aren't in the file at all.
@@ -64,8 +94,8 @@ Storage itself, two tabs at once, undo and the exported pictures are only tested
 
 ## The code
 
-In site/src, `rules/` has plain functions and all the claims, `state/` has the vars, `views/` draws
-them, and `export/` makes the pictures.
+In site/src, `rules/` has plain functions and their claims, with the longer proofs in
+`rules/proofs/`. `state/` has the vars, `views/` draws them, and `export/` makes the pictures.
 
 It uses Stet's look, icons, dialogs, menus, tabs, toasts, tooltips, shortcuts and undo. It leaves out:
 - combobox, since pressing a way has to light it for a look, and not pick it.
