@@ -29,8 +29,8 @@ draws, or that a handler passes it the right values, so page tests read those ba
 **The poem is the kept letters in their order, with nothing added.**
 - Proved: apart from spaces and line breaks, the text that's copied or saved is exactly the kept
   cells, in order. The fragments that the screen is given spell that same text, gaps and all.
-- Proved: a dab of the brush covers just its letter, word or line, and the line brush never erases a
-  kept cell. Painting changes just the cells that it's given.
+- Proved: a dab of the brush covers just its letter, word or line, less a line's kept cells when
+  it's erasing. Painting changes just the cells that it's given.
 - Only tested: that the cells spell the pasted passage, which of them count as letters, which cells
   a drag passes over, which gap goes between two cells, and that the screen draws its fragments.
 
@@ -49,11 +49,11 @@ For wishes and listed words alike:
   fair way, at least one is listed, unless the phrase is already in the poem.
 - Proved: each letter that a new word could use is in exactly one stretch, and a stretch ends only at
   a kept cell or an end of the passage. Its list has every whole word that's left in it, as a whole
-  word, and has no word twice.
+  word.
 - Checked on every call, by a check that's proved: each listed word is fair, and is in its stretch.
 - Only tested, on generated pages: that the best way is as good as a slow model's and comes first,
   that a wish's letters are what was typed, the reason that's given when there's no way, and that
-  hidden and stitched words are found.
+  hidden and stitched words are found. Examples check that no word is listed twice.
 
 **Changing the width keeps every mark on its own letter.**
 - Marks belong to a letter's place in the passage, and the layout is never given them.
@@ -78,6 +78,7 @@ For wishes and listed words alike:
   the poem unless you change it. Letters keep their case and accents, and a search ignores both.
 - A suggestion may use a word that you've kept, but only whole. It takes nothing from the rest of a
   word that has a kept letter, so a kept "the" never grows into "there".
+- Each wide letter, as in Chinese or Japanese, counts as a word, so a new one may touch a kept one.
 - A phrase can take two words from one, as "now here" from "nowhere". They may look like one word on
   the page, but the poem has a space between them.
 - A ligature such as "ﬁ", "æ" or "ß" is one cell, which spells all of its letters or none. So "ﬁre"
