@@ -1,7 +1,7 @@
 import json
 import test_tabs { BrowserTab, css, open_blank_tab, open_tab, wait }
 
-import ../helpers { dab, letters, poem_shown, slide_width }
+import ../helpers { dab, letters, poem_shown, slide_width, start_page }
 import ../rules/helpers as sketching { Sketch }
 import ../rules/poem
 
@@ -37,6 +37,18 @@ test "two tabs on one page take turns, and Undo can't take back the other's work
   wait(1s)
   expect poem_shown(first) == "{begun} soul ocean" and poem_shown(second) == poem_shown(first)
   expect first.is_disabled("Undo") and second.is_enabled("Undo")
+}
+
+test "a tab that missed another's save doesn't save over it" {
+  tab = open_tab("/")
+  start_page(tab, "one two")
+  saved = tab.stored(:local, "shelf") else panic("it was saved")
+  tab.store(:local, "shelf", saved.replace(`"marks":""`, `"marks":"kkk..."`), is_heard: false)
+  dab(tab, 0, 4)
+  expect poem_shown(tab) == "two"
+  tab.reload()
+  tab.click("My pages")
+  expect tab.texts(css(".verse")) == ["two", "one"]
 }
 
 test "the page opens even if what was saved is damaged" {

@@ -87,3 +87,32 @@ test "marks that couldn't be saved aren't left behind without a question" {
   tab.click("Leave it")
   expect letters(tab, "undecided") == "one"
 }
+
+test "bringing a page back doesn't wipe what another tab has done to it since" {
+  first = open_tab("/")
+  start_page(first, "one two")
+  dab(first, 0, 0)
+  second = open_tab("/")
+  first.click("My pages")
+  first.click("Delete one two")
+  dab(second, 0, 4)
+  wait(1s)
+  first.click("Bring it back")
+  wait(1s)
+  expect poem_shown(second) == "one two" and second.is_enabled("Undo")
+  expect first.texts(css(".verse")) == ["one", "one two"]
+}
+
+test "bringing the first page back doesn't wipe the fresh one that took its place" {
+  tab = open_tab("/")
+  dab(tab, 7, 24)
+  tab.click("My pages")
+  tab.click("Delete Herman Melville, Moby-Dick")
+  tab.press("escape")
+  dab(tab, 20, 22)
+  tab.click("Bring it back")
+  expect poem_shown(tab) == "{begun} ocean"
+  tab.click("My pages")
+  expect tab.texts(css(".verse")).map(verse => verse.replace(" /", ""))
+    == ["{begun} soul", "{begun} ocean"]
+}
