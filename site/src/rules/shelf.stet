@@ -27,7 +27,11 @@ pub data Shelf is Json { pages: List<SavedPage> = [] }
 
 pub fn Shelf.find(self, id: Str) -> read SavedPage? { @pages.first_where(page => page.id == id) }
 
-pub fn Shelf.put(edit self, take page: SavedPage) {
+// `seen` is the version of the page that the poet was working from, if there was one.
+pub fn Shelf.put(edit self, take page: SavedPage, seen: SavedPage?) {
+  // No work is lost. The only version that may go is the one that the poet saw and changed.
+  claim every other in old @pages { some(other) == seen or @pages.has(other) }
+
   // Saving one page never loses or changes another.
   claim @pages == [old page] + (old @pages).filter(other => other.id != (old page).id)
 

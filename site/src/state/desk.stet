@@ -43,7 +43,7 @@ tested claim @page.sheet() == @sheet
 pub fn open(other: SavedPage) {
   load(other)
   @place = Int.max_value()
-  save(other)
+  save(other, copy other)
 }
 
 pub fn remove(gone: Text) {
@@ -52,14 +52,15 @@ pub fn remove(gone: Text) {
 }
 
 pub fn restore(other: SavedPage) {
-  save(other)
+  save(other, none)
   catch_up()
 }
 
 pub fn set_width(columns: Int) {
+  seen = @page
   @page.set_width(columns)
   @revision += 1
-  save(@page)
+  save(@page, seen)
 }
 
 pub fn paint(cells: [Int], mark: Mark) {
@@ -98,11 +99,12 @@ fn change(make_change: fn(edit Sheet)) {
 
 fn note_change() {
   @revision += 1
+  seen = @page
   @page = @page.with_marks_of(@sheet)
-  save(@page)
+  save(@page, seen)
 }
 
-fn save(saved: SavedPage) { @shelf.change(it => it.put(copy saved)) }
+fn save(saved: SavedPage, seen: SavedPage?) { @shelf.change(it => it.put(copy saved, seen)) }
 
 // Takes up a version of this page that was saved elsewhere. The history goes, since undoing from
 // here would erase that work.
