@@ -27,16 +27,34 @@ pub data Shelf is Json { pages: List<SavedPage> = [] }
 
 pub fn Shelf.find(self, id: Str) -> read SavedPage? { @pages.first_where(page => page.id == id) }
 
-// `seen` is the version of the page that the poet was working from, if there was one.
-pub fn Shelf.put(edit self, take page: SavedPage, seen: SavedPage?) {
+// Saves a page in place of `seen`, the version that the poet was working from, and returns it as
+// it's saved. If the shelf has some other version, that stays, and this one takes `spare_id`.
+pub fn Shelf.put(edit self, page: SavedPage, seen: SavedPage?, spare_id: Str) -> SavedPage {
   // No work is lost. The only version that may go is the one that the poet saw and changed.
   claim every other in old @pages { some(other) == seen or @pages.has(other) }
 
-  // Saving one page never loses or changes another.
-  claim @pages == [old page] + (old @pages).filter(other => other.id != (old page).id)
+  // Saving one page never loses or changes another, and adds no copy unless two versions clash.
+  spec clashes = any other in old @pages {
+    other.id == page.id and other != page and some(other) != seen
+  }
 
-  @remove(page.id)
-  @pages.insert(0, page)
+  claim result == SavedPage { ..page, id: result.id }
+  claim if clashes { result.id == spare_id } else { result.id == page.id }
+  claim if clashes {
+    @pages == [result] + old @pages
+  } else {
+    @pages == [result] + (old @pages).filter(other => other.id != page.id)
+  }
+
+  var saved = copy page
+  if @pages.any(other => other.id == page.id and other != page and some(other) != seen) {
+    saved.id = spare_id
+  } else {
+    @remove(page.id)
+  }
+
+  @pages.insert(0, saved)
+  saved
 }
 
 pub fn Shelf.remove(edit self, id: Str) {

@@ -1,6 +1,8 @@
 // The page that's being worked on. It's saved after every change.
+import page as web_page
 import storage
 import extra/undo
+import widgets/toasts
 
 import ../rules/layout { Layout, Width }
 import ../rules/passage
@@ -41,9 +43,8 @@ pub live can_redo = @history.can_redo()
 tested claim @page.sheet() == @sheet
 
 pub fn open(other: SavedPage) {
-  load(other)
+  load(shelve(other, copy other))
   @place = Int.max_value()
-  save(other, copy other)
 }
 
 pub fn remove(gone: Text) {
@@ -52,15 +53,14 @@ pub fn remove(gone: Text) {
 }
 
 pub fn restore(other: SavedPage) {
-  save(other, none)
+  _ = shelve(other, none)
   catch_up()
 }
 
 pub fn set_width(columns: Int) {
-  seen = @page
-  @page.set_width(columns)
-  @revision += 1
-  save(@page, seen)
+  var resized = copy @page
+  resized.set_width(columns)
+  save(resized)
 }
 
 pub fn paint(cells: [Int], mark: Mark) {
@@ -97,14 +97,26 @@ fn change(make_change: fn(edit Sheet)) {
   if @sheet != before { note_change() }
 }
 
-fn note_change() {
+fn note_change() { save(@page.with_marks_of(@sheet)) }
+
+fn save(changed: SavedPage) {
+  saved = shelve(changed, copy @page)
+
+  // If it clashed with another tab's version, catch_up may have just put that one on the desk.
+  if saved.id != changed.id { return load(saved) }
+  @page = saved
   @revision += 1
-  seen = @page
-  @page = @page.with_marks_of(@sheet)
-  save(@page, seen)
 }
 
-fn save(saved: SavedPage, seen: SavedPage?) { @shelf.change(it => it.put(copy saved, seen)) }
+fn shelve(changed: SavedPage, seen: SavedPage?) -> SavedPage {
+  spare_id = web_page.uuid()
+  saved = @shelf.change(it => it.put(changed, seen, spare_id))
+  if saved.id != changed.id {
+    toasts.show("That page had been changed meanwhile, so both versions are in My pages.")
+  }
+
+  saved
+}
 
 // Takes up a version of this page that was saved elsewhere. The history goes, since undoing from
 // here would erase that work.

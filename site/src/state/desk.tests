@@ -51,6 +51,34 @@ test "a tab that missed another's save doesn't save over it" {
   expect tab.texts(css(".verse")) == ["two", "one"]
 }
 
+test "a tab that missed a save of some other page goes on with its own, and can still undo" {
+  tab = open_tab("/")
+  start_page(tab, "old")
+  start_page(tab, "one two")
+  saved = tab.stored(:local, "shelf") else panic("it was saved")
+  tab.store(:local, "shelf", saved.replace(`"old"`, `"new"`), is_heard: false)
+  dab(tab, 0, 4)
+  expect poem_shown(tab) == "two" and tab.is_enabled("Undo")
+  tab.click("My pages")
+  expect tab.texts(css(".entry")) == ["two one two (open)", "Nothing kept yet new"]
+}
+
+test "a tab that can't save doesn't take another's version, or make copies of its own" {
+  first = open_tab("/")
+  start_page(first, "one two three")
+  first.set_storage_full(true)
+  dab(first, 0, 0)
+  first.set_storage_full(false)
+  second = open_tab("/")
+  dab(second, 0, 8)
+  wait(1s)
+  dab(first, 0, 4)
+  wait(1s)
+  expect poem_shown(first) == "one two" and poem_shown(second) == "three"
+  first.click("My pages")
+  expect first.texts(css(".verse")) == ["one two"]
+}
+
 test "the page opens even if what was saved is damaged" {
   tab = open_blank_tab()
   tab.store(

@@ -101,6 +101,7 @@ test "bringing a page back doesn't wipe what another tab has done to it since" {
   wait(1s)
   expect poem_shown(second) == "one two" and second.is_enabled("Undo")
   expect first.texts(css(".verse")) == ["one", "one two"]
+  expect first.is_visible("That page had been changed meanwhile, so both versions are in My pages.")
 }
 
 test "bringing the first page back doesn't wipe the fresh one that took its place" {
