@@ -117,3 +117,35 @@ test "bringing the first page back doesn't wipe the fresh one that took its plac
   expect tab.texts(css(".verse")).map(verse => verse.replace(" /", ""))
     == ["{begun} soul", "{begun} ocean"]
 }
+
+test "the browser asks before closing on marks that couldn't be saved" {
+  tab = open_tab("/")
+  tab.set_storage_full(true)
+  dab(tab, 7, 24)
+  tab.reload()
+  expect tab.browser_messages() == ["Leave site?"]
+}
+
+test "the browser asks before closing on a passage that's being typed" {
+  tab = open_tab("/")
+  tab.click("New page")
+  tab.type("Passage", "Mine")
+  tab.reload()
+  expect tab.browser_messages() == ["Leave site?"]
+}
+
+test "a passage that's been typed isn't replaced by a sample or a paste without a question" {
+  tab = open_tab("/")
+  tab.click("New page")
+  tab.type("Passage", "Mine")
+  if each(true, false) {
+    tab.click("Walden")
+  } else {
+    tab.press("escape")
+    tab.paste(css("h1"), "Some prose")
+  }
+
+  expect tab.value("Passage") == "Mine" and tab.is_visible("Replace your passage?")
+  tab.press("escape")
+  expect tab.value("Passage") == "Mine"
+}
