@@ -1,4 +1,4 @@
-import test_tabs { css, open_tab, wait }
+import test_tabs { BrowserTab, css, open_blank_tab, open_tab, wait }
 
 import ../helpers { dab, letters, poem_shown, start_page }
 
@@ -148,4 +148,58 @@ test "a passage that's been typed isn't replaced by a sample or a paste without 
   expect tab.value("Passage") == "Mine" and tab.is_visible("Replace your passage?")
   tab.press("escape")
   expect tab.value("Passage") == "Mine"
+}
+
+type Deed = keep_word | undo | fill_storage | free_storage | type_passage | borrow | paste | lay_out
+type Deeds = List<Deed> where it.size <= 5
+
+// She says no to any question.
+fn perform(tab: BrowserTab, deed: Deed) {
+  match deed {
+    :keep_word => {
+      tab.paste("Phrase to find", "o")
+      tab.press("enter")
+    }
+    :undo => if tab.is_enabled("Undo") { tab.click("Undo") }
+    :fill_storage => tab.set_storage_full(true)
+    :free_storage => tab.set_storage_full(false)
+    :paste => tab.paste(css("h1"), "o own")
+    :type_passage | :borrow | :lay_out => tab.click("New page")
+  }
+
+  if deed is :type_passage { tab.type("Passage", "own o") }
+  if deed is :borrow { tab.click("Walden") }
+  if deed is :lay_out and tab.is_enabled("Lay it out") { tab.click("Lay it out") }
+  while tab.count(css("dialog[open]")) > 0 { tab.press("escape") }
+}
+
+// Her pages with their poems, and then the passage that she has yet to lay out, if it's her own.
+fn work_in(tab: BrowserTab) -> (List<Text>, Text?) {
+  tab.click("My pages")
+  entries = tab.texts(css(".entry"))
+  tab.press("escape")
+  tab.click("New page")
+  draft = tab.value("Passage")
+  tab.press("escape")
+  (entries, if draft.contains("own o") or draft == "o own" { draft } else { none })
+}
+
+test "whatever the poet has done, none of her work goes without a question" (deeds: Deeds) {
+  set_time_limit(120s)
+  tab = open_blank_tab()
+  tab.store(:local, "shelf", `{"pages":[{"id":"a","source":"","text":"o o","width":40}]}`)
+  tab.visit("/")
+  for deed in deeds {
+    draft = work_in(tab).1
+    perform(tab, deed)
+    if draft is not none and deed is :borrow | :paste { expect work_in(tab).1 == draft }
+  }
+
+  before = work_in(tab)
+  tab.reload()
+  was_asked = tab.browser_messages() == ["Leave site?"]
+  expect was_asked or work_in(tab) == before
+
+  // Nor is she asked for nothing.
+  if before.1 is none and not deeds.has(:fill_storage) { expect not was_asked }
 }
