@@ -21,6 +21,11 @@ pub table Sample | title: Str                 | author: Str           | text: St
 
 pub fn Sample.source(self) -> Text { "{@author}, {@title}" }
 
+// Each paragraph on one line, so that it fits a field of any width.
+pub fn Sample.unwrapped(self) -> Text {
+  @text.split_text("\n\n").map(part => part.trim().replace("\n", " ")).join("\n\n")
+}
+
 // A first visit opens on a poem that's under way, which shows the idea better than words can.
 pub fn begun(width: Width) -> SavedPage {
   var sheet = Sheet(passage.read(Sample.moby_dick.text))

@@ -1,5 +1,6 @@
 // Starts, opens and deletes pages.
 import page
+import router
 import widgets/dialog
 import widgets/toasts
 
@@ -15,6 +16,15 @@ pub var draft_source = ""
 
 pub live draft_refusal = refusal_of(@draft_text)
 
+live is_draft_her_own =
+  not @draft_text.is_blank() and not Sample.all.any(sample => sample.unwrapped() == @draft_text)
+
+task guard_unsaved_work {
+  run while desk.is_unsaved or @is_draft_her_own
+
+  await router.ask_before_leaving("Leave without saving?")
+}
+
 pub fn set_draft_text(text: Str) {
   // A sample's credit mustn't end up under someone else's words.
   is_from_sample = Sample.all.any(sample => sample.source() == @draft_source)
@@ -24,9 +34,11 @@ pub fn set_draft_text(text: Str) {
 
 pub fn set_draft_source(source: Str) { @draft_source = source }
 
-pub fn borrow(sample: Sample) {
-  @draft_text =
-    sample.text.split_text("\n\n").map(part => part.trim().replace("\n", " ")).join("\n\n")
+pub action borrow(sample: Sample) {
+  skip if running
+
+  if not await may_replace_draft() { return }
+  @draft_text = sample.unwrapped()
   @draft_source = sample.source()
 }
 
@@ -34,8 +46,14 @@ pub fn borrow(sample: Sample) {
 pub fn hear_paste(event: TextEvent) {
   if event.in_text_field or event.text.is_blank() or dialogs.open is not none { return }
   event.prevent_default()
-  set_draft_text(event.text)
+  offer_pasted(event.text)
+}
+
+action offer_pasted(text: Text) {
+  skip if running
+
   dialogs.show(:new_page)
+  if text != @draft_text and await may_replace_draft() { set_draft_text(text) }
 }
 
 pub action start_draft() {
@@ -80,6 +98,16 @@ fn may_leave() -> Bool {
     "Leave this page?",
     detail: "This browser couldn’t save your latest marks, so they’ll be lost.",
     accept: "Leave it",
+    is_destructive: true,
+  )
+}
+
+fn may_replace_draft() -> Bool {
+  if not @is_draft_her_own { return true }
+  await dialog.confirm(
+    "Replace your passage?",
+    detail: "You haven’t laid it out yet, so it’ll be lost.",
+    accept: "Replace it",
     is_destructive: true,
   )
 }

@@ -50,6 +50,7 @@ test "a sample brings its credit, which goes if the text is replaced" {
   tab.type("Passage", "Mine")
   expect tab.value("Source, to credit on the page") == ""
   tab.click("Walden")
+  tab.click("Replace it")
   tab.click("Lay it out")
   expect tab.texts(css("figcaption")) == ["Henry David Thoreau, Walden"]
   expect letters(tab, "undecided").starts_with("Iwenttothewoods")
@@ -148,6 +149,16 @@ test "a passage that's been typed isn't replaced by a sample or a paste without 
   expect tab.value("Passage") == "Mine" and tab.is_visible("Replace your passage?")
   tab.press("escape")
   expect tab.value("Passage") == "Mine"
+}
+
+test "a paste can replace a passage that's been typed" {
+  tab = open_tab("/")
+  tab.click("New page")
+  tab.type("Passage", "Mine")
+  tab.press("escape")
+  tab.paste(css("h1"), "Some prose")
+  tab.click("Replace it")
+  expect tab.value("Passage") == "Some prose"
 }
 
 type Deed = keep_word | undo | fill_storage | free_storage | type_passage | borrow | paste | lay_out
