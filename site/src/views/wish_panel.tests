@@ -103,3 +103,21 @@ test "the chosen way is outlined and the others are tinted, until another is cho
   tab.click(css(".ways li:last-child button"))
   expect lefts.map(box => tab.attribute(box, "x") else "") == ["75", "39"]
 }
+
+test "a wish lights up while the mouse rests on a listed word" {
+  tab = open_tab("/")
+  tab.type("Phrase to find", "this")
+  tab.hover(css(".word", text: "soul"))
+  tab.press("down")
+  expect tab.bounding_box(css("#lit rect")).width > 0.0 and letters(tab, "lit") == "this"
+}
+
+test "a wish lights up after / has taken away the list that had the focus" {
+  tab = open_tab("/")
+  tab.type("Phrase to find", "ocean")
+  tab.resize(900, 700)
+  tab.click(css("#panels [role=tab]", showing: "Words"))
+  tab.focus(css(".word", text: "soul"))
+  tab.press("/")
+  expect letters(tab, "lit") == "ocean"
+}
