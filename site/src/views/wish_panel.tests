@@ -1,4 +1,4 @@
-import test_tabs { BrowserTab, css, open_tab }
+import test_tabs { BrowserTab, css, open_blank_tab, open_tab }
 
 import ../helpers { dab, letters, poem_shown, start_page }
 
@@ -120,4 +120,45 @@ test "a wish lights up after / has taken away the list that had the focus" {
   tab.focus(css(".word", text: "soul"))
   tab.press("/")
   expect letters(tab, "lit") == "ocean"
+}
+
+type Move = hover_word | focus_word | go_to_wish | type_wish | next_way | press_way
+type Moves = List<Move> where it.size <= 6
+
+fn show_panel(tab: BrowserTab, title: Str) {
+  handle = css("#panels [role=tab]", showing: title)
+  if tab.count(handle) == 1 { tab.click(handle) }
+}
+
+test "what's lit is what the poet turned to last, a listed word or her wish" (
+  moves: Moves,
+  is_wide: Bool,
+) {
+  set_time_limit(120s)
+  tab = open_blank_tab()
+  tab.store(:local, "shelf", `{"pages":[{"id":"a","source":"","text":"ox ax ex ex","width":40}]}`)
+  tab.visit("/")
+  tab.type("Phrase to find", "ex")
+  if not is_wide { tab.resize(900, 700) }
+  for move in moves {
+    if move is :hover_word | :focus_word { show_panel(tab, "Words") }
+    if move is :type_wish | :next_way | :press_way { show_panel(tab, "Wish") }
+    match move {
+      :hover_word => tab.hover(css(".word", text: "ox"))
+      :focus_word => {
+        tab.focus("Where to look")
+        tab.focus(css(".word", text: "ax"))
+      }
+      :go_to_wish => tab.press_in(css("#page"), "/")
+      :type_wish => tab.type("Phrase to find", "ex")
+      :next_way => tab.press_in("Phrase to find", "down")
+      :press_way => tab.press_in(css(".ways li:first-child button"), "enter")
+    }
+
+    expect letters(tab, "lit") == match move {
+      :hover_word => "ox"
+      :focus_word => "ax"
+      else => "ex"
+    }
+  }
 }
