@@ -3,6 +3,7 @@ import ../rules/search
 import ../rules/way { Way }
 import ../rules/wish { Wish }
 import ../samples/samples
+import ./browsing
 import ./desk
 
 pub var phrase = ""
@@ -31,11 +32,17 @@ pub live example = samples.example_wish(desk.source, desk.sheet)
 
 pub fn set_phrase(text: Str) {
   @phrase = text
-  @chosen_cells = []
+  show([])
 }
 
 pub fn choose(index: Int) {
-  if @ways.get(index) is some(way) { @chosen_cells = way.cells }
+  if @ways.get(index) is some(way) { show(way.cells) }
+}
+
+// A listed word that's pointed at would be lit in the way's place, though Enter keeps the way.
+fn show(cells: [Int]) {
+  @chosen_cells = cells
+  browsing.point_at(none)
 }
 
 pub fn choose_next(step: Int) {

@@ -79,7 +79,7 @@ view WordList() {
       <li>
         <button
           class="plain word"
-          on.pointerenter={browsing.point_at(offer.word)}
+          on.pointermove={browsing.point_at(offer.word)}
           on.pointerleave={browsing.point_at(none)}
           on.focus={browsing.point_at(offer.word)}
           on.blur={browsing.point_at(none)}
