@@ -47,6 +47,12 @@ test "a line break that was chosen before a wide letter outlasts keeping the one
   expect keep(edit sheet, way_of("の", [1])) and poem.text(sheet) == "月の\n光"
 }
 
+test "a line break that was chosen before a dash outlasts keeping the word that it touches" {
+  var sheet = marked("[sea] sky[—salt]")
+  sheet.set_gap(2, 6, :line_break)
+  expect keep(edit sheet, way_of("sky", [3, 4, 5])) and poem.text(sheet) == "sea sky\n—salt"
+}
+
 test "a way that was found before one of its letters was erased changes nothing" {
   var sheet = marked("se<a>")
   expect not keep(edit sheet, way_of("sea", [0, 1, 2]))
