@@ -133,15 +133,13 @@ pub spec fn keeps_words_whole(before: Sheet, after: Sheet) -> Bool {
   }
 }
 
-// A gap that the poet chose to put before a letter is still there, even if it follows a new word.
+// Each gap that the poet chose is still there, even if it now follows a new word.
 pub spec fn keeps_chosen_gaps(before: Sheet, after: Sheet) -> Bool {
   every to, seam in before.seams {
     every was in 0..to {
       every now in 0..to {
         is_shown = before.are_neighbors(was, to) and before.gap_between(was, to) == seam.gap
-        if is_shown and before.cells[to].is_letter() and after.are_neighbors(now, to) {
-          after.gap_between(now, to) == seam.gap
-        }
+        if is_shown and after.are_neighbors(now, to) { after.gap_between(now, to) == seam.gap }
       }
     }
   }
