@@ -42,9 +42,9 @@ A way is *fair* if its cells spell its letters in reading order, and it:
 - takes nothing from the rest of a word that has a kept letter, or from inside a join.
 
 For wishes and listed words alike:
-- Proved: keeping a way changes no kept or erased mark, and no gap that you chose before a kept
-  letter. No word of the poem is split, gains a letter or runs into another, and each word of the way
-  becomes a word of the poem. A way that isn't fair, or is no longer, changes nothing.
+- Proved: keeping a way changes no kept or erased mark, and no gap that you chose. No word of the
+  poem is split, gains a letter or runs into another, and each word of the way becomes a word of the
+  poem. A way that isn't fair, or is no longer, changes nothing.
 - Proved: each way that's listed for a wish is fair, and spells the wish's letters. If there's any
   fair way, at least one is listed, unless the phrase is already in the poem.
 - Proved: each letter that a new word could use is in exactly one stretch, and a stretch ends only at

@@ -35,6 +35,13 @@ test "a chosen line break outlasts a change to the word before it, but doesn't s
   expect text(sheet) == "a b hear"
 }
 
+test "a word's opening quotation mark stays with it, whatever gap was chosen before the word" {
+  var sheet = marked("[a] “[b]")
+  sheet.set_gap(0, 2, :space)
+  sheet.paint([1], :kept)
+  expect text(sheet) == "a “b"
+}
+
 test "blacking out the rest leaves the poem as it was" (sketches: List<Sketch>) {
   var sheet = sketched(sketches)
   before = text(sheet)

@@ -115,11 +115,11 @@ pub fn Sheet.gap_between(self, from: Int, to: Int) -> Gap {
   seam = @seams.get(to) else return usual
 
   // Once the word before it has changed, a seam still chooses between a space and a new line. It
-  // no longer joins or splits a word, or parts one from its punctuation, since the poet chose that
-  // for another pair.
+  // no longer joins or splits a word, or parts one from the punctuation that opens it, since the
+  // poet chose that for another pair.
   (before, after) = (@cells[from], @cells[to])
-  are_two_words = before.is_letter() and after.is_letter() and before.word != after.word
-  can_part = usual is not :joined or are_two_words
+  follows_word = before.is_letter() and before.word != after.word
+  can_part = usual is not :joined or follows_word
   if seam.from == from or (seam.gap is not :joined and can_part) { seam.gap } else { usual }
 }
 

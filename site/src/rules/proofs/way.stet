@@ -56,9 +56,7 @@ proof fn new_then_old(way: Way, before: Sheet, after: Sheet, from: Int, to: Int)
   require is_fair(way, before), is_outcome(way, before, after)
   require after.are_neighbors(from, to), not before.is_kept(from), before.is_kept(to)
   claim not are_one_word(after, from, to)
-  claim if before.seams.get(to) is some(seam)
-      and seam.gap is not :joined
-      and before.cells[to].is_letter() {
+  claim if before.seams.get(to) is some(seam) and seam.gap is not :joined {
     after.gap_between(from, to) == seam.gap
   }
 
@@ -147,10 +145,7 @@ proof fn chosen_gaps_stay(way: Way, before: Sheet, after: Sheet) {
   words_stay_whole(way, before, after)
   prove every to, seam in before.seams {
     every now in 0..to {
-      if after.are_neighbors(now, to)
-          and not before.is_kept(now)
-          and before.cells[to].is_letter()
-          and seam.gap is not :joined {
+      if after.are_neighbors(now, to) and not before.is_kept(now) and seam.gap is not :joined {
         after.gap_between(now, to) == seam.gap
       }
     }
