@@ -21,6 +21,10 @@ test "whole words are listed once each, and only from their own stretch" {
   expect offered(text, 2, :whole) == ["dusk"]
 }
 
+test "Hindi and Korean are listed by the word, and not by the syllable" {
+  expect offered("काम कमी 너를 사랑해", 0, :whole) == ["काम", "कमी", "너를", "사랑해"]
+}
+
 test "words are found inside others, until one of their letters is erased" {
   expect offered("hearth", 0, :inside) == ["hear", "heart", "ear", "earth", "art"]
   expect offered("<h>eart<h>", 0, :inside) == ["ear", "art"]

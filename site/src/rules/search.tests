@@ -31,6 +31,11 @@ test "a way that adds nothing isn't offered" {
     and setback(marked("[sea]"), Wish("sea")) == :already_kept
 }
 
+test "a kept word in Hindi or Korean doesn't grow into another" {
+  (text, phrase) = each(("[का]म", "म"), ("[사랑]해", "해"))
+  expect listed(text, phrase).is_empty()
+}
+
 test "a phrase that can't be found says how far it got" {
   sheet = marked("the sea <is> calm")
   expect setback(sheet, Wish("the sea is calm")) is :stuck(2, some(_))
