@@ -40,3 +40,19 @@ test "the cells spell the text, in order, without its white space" (picks: List<
   text = picks.map(pick => pieces[pick % 9]).join("")
   expect spelling(read(text)) == text.replace(" ", "").replace("\n", "")
 }
+
+// The claims about whole words all take it from `read` where a word ends, so this checks that
+// against Unicode's own list of scripts.
+test "in any script but East Asia's unspaced ones, touching letters make one word" {
+  unspaced = ["Hani", "Hira", "Kana", "Bopo", "Yiii", "Tang", "Nshu", "Kits", "Zyyy"]
+  for code in 0..0x20000 {
+    letter = Char.of(code) else continue
+    if not unicode.is_letter(letter) or unicode.is_default_ignorable(letter) { continue }
+    is_full_width = 0xff01 <= code <= 0xff60
+    if is_full_width or unspaced.has(unicode.script(letter).label) { continue }
+
+    // The first letter has a vowel sign, which takes room of its own.
+    word = "{letter}\u{93e}{letter}{letter}"
+    expect words_of("{word} {word}") == [word, word]
+  }
+}
