@@ -78,7 +78,7 @@ For wishes and listed words alike:
   the poem unless you change it. Letters keep their case and accents, and a search ignores both.
 - A suggestion may use a word that you've kept, but only whole. It takes nothing from the rest of a
   word that has a kept letter, so a kept "the" never grows into "there".
-- Each wide letter, as in Chinese or Japanese, counts as a word, so a new one may touch a kept one.
+- Each Chinese, Japanese or full-width letter counts as a word, so a new one may touch a kept one.
 - A phrase can take two words from one, as "now here" from "nowhere". They may look like one word on
   the page, but the poem has a space between them.
 - A ligature such as "ﬁ", "æ" or "ß" is one cell, which spells all of its letters or none. So "ﬁre"

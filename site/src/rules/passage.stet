@@ -23,6 +23,17 @@ pub fn Cell.is_letter(self) -> Bool { not @key.is_empty() }
 // Whether it needs more room than a Latin letter, as an ideograph or an emoji does.
 pub fn Cell.is_wide(self) -> Bool { @glyph.size > 2 and unicode.display_width(@glyph) > 1 }
 
+// Chinese and Japanese have no spaces, so each of their letters stands as a word. Korean letters
+// are as wide, and so is any letter with a vowel sign beside it, but those make words as usual.
+fn Cell.stands_alone(self) -> Bool {
+  if not @is_wide() { return false }
+  for char in @glyph.chars {
+    if unicode.char_width(char) > 1 and unicode.script(char) is not :hangul { return true }
+  }
+
+  false
+}
+
 // The cells from `start` up to `end`, which isn't included.
 pub data Span { start: Int, end: Int }
 
@@ -36,7 +47,8 @@ pub fn Span.cells(self) -> List<Int> {
   cells
 }
 
-// Words are numbered in order, and two touching letters have the same number unless one is wide.
+// Words are numbered in order, and two touching letters have the same number unless one stands
+// alone.
 pub spec fn has_numbered_words(cells: [Cell]) -> Bool {
   is_in_order = every later in 0..cells.size {
     every earlier in 0..later { cells[earlier].word <= cells[later].word }
@@ -92,9 +104,11 @@ pub fn ends_word(cells: [Cell], cell: Int) -> Bool {
   cell == cells.size - 1 or cells[cell + 1].word != cells[cell].word
 }
 
-// Chinese and Japanese have no spaces, so each wide letter stands as a word.
 pub fn can_share_word(first: Cell, second: Cell) -> Bool {
-  first.is_letter() and second.is_letter() and not first.is_wide() and not second.is_wide()
+  first.is_letter()
+    and second.is_letter()
+    and not first.stands_alone()
+    and not second.stands_alone()
 }
 
 pub fn spelling(cells: [Cell]) -> Text { cells.map(cell => cell.glyph).join("") }
