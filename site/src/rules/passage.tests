@@ -31,6 +31,11 @@ test "invisible characters get no cell, and don't split a word" {
   expect read(" \n ").is_empty()
 }
 
+test "a space still parts two words when a joiner or a prefix clings to it" {
+  expect words_of("sea\u{a0}\u{200d}salt") == ["sea", "salt"]
+  expect words_of("ക\u{d4e} മ") == ["ക\u{d4e}", "മ"]
+}
+
 test "a clause ends after a stop and its quotation mark, but not inside a number" {
   expect read("a.” 3.1 b; c").map(cell => cell.clause) == [0, 0, 0, 1, 1, 1, 1, 1, 2]
 }
