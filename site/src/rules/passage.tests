@@ -61,3 +61,13 @@ test "in any script but East Asia's unspaced ones, touching letters make one wor
     expect words_of("{word} {word}") == [word, word]
   }
 }
+
+test "no character beside a space makes one word of the two round it" {
+  for code in 0..0x20000 {
+    char = Char.of(code) else continue
+    for text in ["a{char} b", "a {char}b", "a\u{a0}{char}b"] {
+      cells = read(text)
+      expect cells[0].word != cells[cells.size - 1].word
+    }
+  }
+}
