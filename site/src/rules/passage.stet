@@ -116,17 +116,19 @@ pub fn spelling(cells: [Cell]) -> Text { cells.map(cell => cell.glyph).join("") 
 // A single line break counts as a space, since pasted prose often has one at each line's end.
 fn split_glyphs(text: Str) -> List<(Text, Lead)> {
   var glyphs = List<(Text, Lead)>(), lead = Lead.nothing, line_breaks = 0
-  for glyph in unicode.graphemes(text) {
-    if unicode.trim(glyph).is_empty() {
-      if glyph.has('\n') { line_breaks += 1 }
-      if not glyphs.is_empty() {
-        lead = if line_breaks > 1 { :paragraph } else { :space }
-      }
-    } else if is_visible(glyph) {
-      glyphs.push((glyph, lead))
-      lead = :nothing
-      line_breaks = 0
+  for grapheme in unicode.graphemes(text) {
+    if grapheme.has('\n') { line_breaks += 1 }
+
+    // A space shares its grapheme with a mark or a joiner after it, and with a prefix before it.
+    glyph = unicode.trim(grapheme)
+    if glyph.is_empty() or not grapheme.starts_with(glyph) {
+      lead = if line_breaks > 1 { :paragraph } else { :space }
     }
+
+    if glyph.is_empty() or not is_visible(grapheme) { continue }
+    glyphs.push((glyph, if glyphs.is_empty() { :nothing } else { lead }))
+    lead = if grapheme.ends_with(glyph) { :nothing } else { :space }
+    line_breaks = 0
   }
 
   glyphs
