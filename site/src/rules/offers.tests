@@ -21,6 +21,10 @@ test "whole words are listed once each, and only from their own stretch" {
   expect offered(text, 2, :whole) == ["dusk"]
 }
 
+test "words that differ by an accent are each listed" {
+  expect offered("ou où Où año ano thé", 0, :whole) == ["ou", "où", "año", "ano", "thé"]
+}
+
 test "Hindi and Korean are listed by the word, and not by the syllable" {
   expect offered("काम कमी 너를 사랑해", 0, :whole) == ["काम", "कमी", "너를", "사랑해"]
 }
