@@ -135,10 +135,10 @@ spec fn is_standing(word: Span, span: Span, sheet: Sheet) -> Bool {
 }
 
 spec fn key_of(word: Span, sheet: Sheet) -> [u8] {
-  sheet.cells[word.start..word.end].flat_map(cell => cell.key)
+  sheet.cells[word.start..word.end].flat_map(cell => cell.small_letter())
 }
 
-// Whether the way is that word, or another standing one that differs at most in case or accents.
+// Whether the way is that word, or another standing one that differs at most in case or ligatures.
 spec fn is_copy(way: Way, word: Span, span: Span, sheet: Sheet) -> Bool {
   any twin: Span {
     is_standing(twin, span, sheet)

@@ -20,6 +20,11 @@ pub data Cell { glyph: Text, key: Text, lead: Lead, word: Int, clause: Int }
 
 pub fn Cell.is_letter(self) -> Bool { not @key.is_empty() }
 
+// What it adds to a word's spelling. Unlike `key` this has its accents, since "où" isn't "ou".
+pub fn Cell.small_letter(self) -> Text {
+  if @key == "'" { @key } else { unicode.lower(unicode.nfkc(@glyph)) }
+}
+
 // Whether it needs more room than a Latin letter, as an ideograph or an emoji does.
 pub fn Cell.is_wide(self) -> Bool { @glyph.size > 2 and unicode.display_width(@glyph) > 1 }
 
