@@ -182,7 +182,10 @@ fn propose(sheet: Sheet, span: Span, open: [Bool]) -> List<Offer> {
 
     if ways.has(word) { continue }
     best = route.cheapest(left, wish.plain_letters(word), budget: budget) else continue
-    ways[word] = best.way
+
+    // The search ignores accents, so "the" may have found a "thé" that's listed already.
+    key = best.way.cells.map(cell => sheet.cells[cell].small_letter()).join("")
+    if not ways.has(key) { ways[key] = best.way }
   }
 
   offers = ways.map((word, found) => Offer { word, cut: found.cut(sheet), way: found })
@@ -246,7 +249,7 @@ fn word_key(word: Span, sheet: Sheet) -> Text {
   claim result == key_of(word, sheet)
 
   var key = ""
-  for cell in sheet.cells[word.start..word.end] { key.add(cell.key) }
+  for cell in sheet.cells[word.start..word.end] { key.add(cell.small_letter()) }
   key
 }
 

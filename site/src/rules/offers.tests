@@ -23,6 +23,7 @@ test "whole words are listed once each, and only from their own stretch" {
 
 test "words that differ by an accent are each listed" {
   expect offered("ou où Où año ano thé", 0, :whole) == ["ou", "où", "año", "ano", "thé"]
+  expect offered("Don’t don't", 0, :whole) == ["Don’t"]
 }
 
 test "Hindi and Korean are listed by the word, and not by the syllable" {
