@@ -1,6 +1,6 @@
 import test_tabs { BrowserTab, css, open_tab, wait }
 
-import ../helpers { dab, poem_shown, slide_width }
+import ../helpers { dab, poem_shown, slide_width, start_page }
 
 with test_tabs
 
@@ -43,4 +43,16 @@ test "an empty poem says what to do, and has nothing to copy" {
   tab.click("Clear every mark")
   expect tab.is_visible("Nothing is kept yet. Brush a word on the page, or wish for a phrase.")
   expect tab.is_disabled("Copy")
+}
+
+test "a gap between letters that touch on the page can be joined and opened again" {
+  tab = open_tab("/")
+  start_page(tab, "nowhere")
+  tab.type("Phrase to find", "now here")
+  tab.press("enter")
+  tab.press_in("Gap after now: space", "enter")
+  tab.press("enter")
+  expect poem_shown(tab) == "nowhere" and tab.count(css(".gap")) == 1
+  tab.press("enter")
+  expect poem_shown(tab) == "now here"
 }
