@@ -49,6 +49,19 @@ test "blacking out the rest leaves the poem as it was" (sketches: List<Sketch>) 
   expect text(sheet) == before and sheet.cells_marked(:undecided).is_empty()
 }
 
+test "whatever a gap is changed to, the same gaps are still there to press" (
+  sketches: List<Sketch>,
+  gap: Gap,
+) {
+  sheet = sketched(sketches)
+  before = fragments(sheet)
+  for i in 1..before.size {
+    var changed = copy sheet
+    changed.set_gap(before[i - 1].last, before[i].first, gap)
+    expect fragments(changed).map(part => part.first) == before.map(part => part.first)
+  }
+}
+
 test "the words and the fragments spell the same poem as the text" (sketches: List<Sketch>) {
   sheet = sketched(sketches)
   for parts in [words(sheet), fragments(sheet)] {
