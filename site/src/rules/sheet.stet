@@ -46,6 +46,11 @@ pub spec fn Sheet.are_neighbors(self, from: Int, to: Int) -> Bool {
     and every cell in from + 1..to { not @is_kept(cell) }
 }
 
+// Whether the second cell comes straight after the first in the passage, with no space.
+pub fn Sheet.are_touching(self, from: Int, to: Int) -> Bool {
+  to == from + 1 and @cells[to].lead is :nothing
+}
+
 pub fn Sheet.cells_marked(self, mark: Mark) -> List<Int> {
   claim result == range_list(0, @marks.size).filter(cell => @marks[cell] == mark)
   claim every cell in result { 0 <= cell < @marks.size and @marks[cell] == mark }
@@ -126,7 +131,7 @@ pub fn Sheet.gap_between(self, from: Int, to: Int) -> Gap {
 // Letters of one word stay together, and so does punctuation with the letter that it touches.
 fn Sheet.usual_gap(self, from: Int, to: Int) -> Gap {
   (before, after) = (@cells[from], @cells[to])
-  if before.word == after.word or (to == from + 1 and after.lead is :nothing) { return :joined }
+  if before.word == after.word or @are_touching(from, to) { return :joined }
   if before.clause == after.clause { :space } else { :line_break }
 }
 

@@ -3,7 +3,7 @@
 import ./kept_words {
   are_joined, are_one_word, is_open, is_word_end, is_word_start, lists_open_cells,
 }
-import ./passage { Cell }
+import ./passage
 import ./sheet { Gap, Mark, Seam, Sheet }
 import ./wish { Letter }
 
@@ -182,20 +182,20 @@ fn apply(edit sheet: Sheet, way: Way) {
 
     if was_kept[i] { continue }
     (from, to) = (way.cells[i - 1], way.cells[i])
-    if typed_gap(way.letters[i], sheet.cells[from], sheet.cells[to]) is some(gap) {
-      sheet.set_gap(from, to, gap)
-    }
+    if typed_gap(way.letters[i], sheet, from, to) is some(gap) { sheet.set_gap(from, to, gap) }
   }
 }
 
 // The gap to choose between two of a way's cells, or none if they're joined without one. Wide
 // letters are typed with no space between them, but that mustn't run two ordinary words together.
-fn typed_gap(letter: Letter, from: Cell, to: Cell) -> Gap? {
+fn typed_gap(letter: Letter, sheet: Sheet, from: Int, to: Int) -> Gap? {
+  (before, after) = (sheet.cells[from], sheet.cells[to])
   if not letter.starts_word {
-    return if from.word == to.word { none } else { :joined }
+    return if before.word == after.word { none } else { :joined }
   }
 
-  if letter.is_attached and not passage.can_share_word(from, to) { :joined } else { :space }
+  if not letter.is_attached or passage.can_share_word(before, after) { return :space }
+  if sheet.are_touching(from, to) { none } else { :joined }
 }
 
 // How a way gets its words, from the plainest to the most contrived.

@@ -41,6 +41,12 @@ test "wide letters that are typed together don't run an ordinary word into a kep
   expect keep(edit sheet, way_of("ａｂ", [0, 1])) and poem.text(sheet) == "a b"
 }
 
+test "wide letters that are typed together are joined, with a gap to press only where they jump" {
+  var sheet = marked("月の青い光")
+  expect keep(edit sheet, way_of("月の光", [0, 1, 4])) and poem.text(sheet) == "月の光"
+  expect poem.fragments(sheet).map(part => part.text) == ["月の", "光"]
+}
+
 test "a line break that was chosen before a wide letter outlasts keeping the one next to it" {
   var sheet = marked("[月]の[光]")
   sheet.set_gap(0, 2, :line_break)

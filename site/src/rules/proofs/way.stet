@@ -19,7 +19,7 @@ spec fn is_outcome(way: Way, before: Sheet, after: Sheet) -> Bool {
 
 spec fn typed_seam(way: Way, sheet: Sheet, i: Int) -> Seam? {
   from = way.cells[i - 1]
-  gap = try typed_gap(way.letters[i], sheet.cells[from], sheet.cells[way.cells[i]])
+  gap = try typed_gap(way.letters[i], sheet, from, way.cells[i])
   Seam { from, gap }
 }
 
