@@ -1,3 +1,5 @@
+import unicode
+
 import ./helpers { Sketch, sketched }
 import ./poem
 
@@ -23,6 +25,12 @@ test "a page that an earlier version saved opens with each mark on its own lette
   sheet = json.decode<SavedPage>(saved).sheet() else panic("it has letters")
   expect sheet.cells.size == 35 and poem.text(sheet) == "ﬁres ph\ne\u{301} 👩‍🚀 光 कि end"
   expect sheet.cells_marked(:erased).map(cell => sheet.cells[cell].glyph).join("") == "The3"
+}
+
+// That page can't have every character. Each new Unicode gives a cell to some that had none, so
+// before you change this number, see "Marks are saved by a cell's number" in README.md.
+test "passages are cut by the Unicode tables that saved pages were cut by" {
+  expect unicode.version == "17.0.0"
 }
 
 test "marks that don't match the text are read as far as they go" {
