@@ -9,6 +9,21 @@ tried only in Chromium.
     stet test           # runs the tests, some of them in Chromium
     stet release        # writes the site to site/dist
 
+## Questions for the owner
+
+- **Should a browser that's killed keep its last minute of marks?** Today it may lose them. Stet's
+  `:unsent` area would keep them, but saved pages would have to move there, and an older version of
+  this page wouldn't find them.
+- **Should a saved page record how it was cut into cells?** It doesn't, so newer Unicode tables could
+  shift the marks on a page with very new characters, and it would open without a warning. For the
+  same reason a private-use character, which some PDFs have for "fi", still gets no cell.
+- **May a suggestion grow a kept word?** Today a kept "the" never becomes "there", and the wish is
+  told that it can't be spelled. But a kept "well-" can become "well-known", and "月 光" can become
+  "月の光", since a hyphen ends a word, and so does each Chinese or Japanese letter.
+- **Should a wish prefer the accents that were typed?** Today "où" may light "ou" first.
+- **Should Thai, Arabic and Hebrew be supported?** Thai has no spaces, so each run of it is one word,
+  and the grid runs left to right.
+
 ## Using it
 
 - **Paste** a passage with New page, or borrow one of four samples. Pages are saved in the browser.
@@ -49,8 +64,10 @@ For wishes and listed words alike:
   fair way, at least one is listed, unless the phrase is already in the poem.
 - Proved: each letter that a new word could use is in exactly one stretch, and a stretch ends only at
   a kept cell or an end of the passage. Its list has every whole word that's left in it, as a whole
-  word.
+  word. Two that differ only in case or a ligature count as one.
 - Checked on every call, by a check that's proved: each listed word is fair, and is in its stretch.
+- Only tested: where the passage's words end, which all of these take for granted, and that the way
+  that's lit is the one that was last chosen or pointed at.
 - Only tested, on generated pages: that the best way is as good as a slow model's and comes first,
   that a wish's letters are what was typed, the reason that's given when there's no way, and that
   hidden and stitched words are found. Examples check that no word is listed twice.
@@ -67,15 +84,18 @@ For wishes and listed words alike:
 - Proved: the picture has every kept letter once, at its own spot and inside its edges, and no erased
   one. It has the undecided ones only if you ask for them.
 - Proved: a sheet that's saved with its text opens with each mark and chosen gap on its own letter,
-  and the list of pages reads back from JSON unchanged. Saving one page leaves the others alone.
-- Only tested: the ink, writing the picture as SVG or PNG, storage itself, two tabs at once, and undo.
+  and the list of pages reads back from JSON unchanged. Saving a page leaves the others alone, and
+  replaces only the version that it's told you were working from. Any other version stays beside it.
+- Only tested: the ink, writing the picture as SVG or PNG, storage itself, two tabs at once, undo, and
+  that you're asked before losing unsaved marks or a passage that isn't laid out yet.
 - Marks are saved by a cell's number, so a later version has to cut a passage into the same cells.
-  One saved page, with ligatures, accents and emoji, is kept in a test to notice if it doesn't.
+  One saved page, with ligatures, accents and emoji, is kept in a test to notice if it doesn't, and
+  another test fails if Stet's Unicode tables change.
 
 ## Choices and limits
 
 - Spaces and line breaks don't count as added letters. A new sentence or clause starts a new line of
-  the poem unless you change it. Letters keep their case and accents, and a search ignores both.
+  the poem unless you change it. Letters keep their case and accents, and a wish ignores both.
 - A suggestion may use a word that you've kept, but only whole. It takes nothing from the rest of a
   word that has a kept letter, so a kept "the" never grows into "there".
 - Each Chinese, Japanese or full-width letter counts as a word, so a new one may touch a kept one.
@@ -88,6 +108,8 @@ For wishes and listed words alike:
   aren't in the file at all.
 - A passage has at most 6,000 characters, not counting spaces. A blank line starts a paragraph, and a
   single line break is a space. The grid runs left to right, so it doesn't suit Arabic or Hebrew.
+- A wish has at most 120 characters.
+- If a page is saved or brought back after it was changed elsewhere, both versions stay in My pages.
 - Hidden and stitched words come from a list of about 1,300 English ones. Whole words and wishes
   don't depend on it.
 - Undo goes back 300 steps. It starts afresh on a reload, on another page, or when another tab
