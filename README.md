@@ -64,10 +64,10 @@ For wishes and listed words alike:
   fair way, at least one is listed, unless the phrase is already in the poem.
 - Proved: each letter that a new word could use is in exactly one stretch, and a stretch ends only at
   a kept cell or an end of the passage. Its list has every whole word that's left in it, as a whole
-  word. Two that differ only in case or a ligature count as one.
+  word. Two that are spelled alike count as one.
 - Checked on every call, by a check that's proved: each listed word is fair, and is in its stretch.
-- Only tested: where the passage's words end, which all of these take for granted, and that the way
-  that's lit is the one that was last chosen or pointed at.
+- Only tested: where the passage's words end, which all of these take for granted, and that spelling
+  alike ignores case and "ﬁ" but not accents. So is lighting the way that you last turned to.
 - Only tested, on generated pages: that the best way is as good as a slow model's and comes first,
   that a wish's letters are what was typed, the reason that's given when there's no way, and that
   hidden and stitched words are found. Examples check that no word is listed twice.
