@@ -11,18 +11,7 @@ tried only in Chromium.
 
 ## Questions for the owner
 
-- **Should a browser that's killed keep its last minute of marks?** Today it may lose them. Stet's
-  `:unsent` area would keep them, but saved pages would have to move there, and an older version of
-  this page wouldn't find them.
-- **Should a saved page record how it was cut into cells?** It doesn't, so newer Unicode tables could
-  shift the marks on a page with very new characters, and it would open without a warning. For the
-  same reason a private-use character, which some PDFs have for "fi", still gets no cell.
-- **May a suggestion grow a kept word?** Today a kept "the" never becomes "there", and the wish is
-  told that it can't be spelled. But a kept "well-" can become "well-known", and "月 光" can become
-  "月の光", since a hyphen ends a word, and so does each Chinese or Japanese letter.
 - **Should a wish prefer the accents that were typed?** Today "où" may light "ou" first.
-- **Should Thai, Arabic and Hebrew be supported?** Thai has no spaces, so each run of it is one word,
-  and the grid runs left to right.
 
 ## Using it
 
@@ -97,8 +86,10 @@ For wishes and listed words alike:
 - Spaces and line breaks don't count as added letters. A new sentence or clause starts a new line of
   the poem unless you change it. Letters keep their case and accents, and a wish ignores both.
 - A suggestion may use a word that you've kept, but only whole. It takes nothing from the rest of a
-  word that has a kept letter, so a kept "the" never grows into "there".
-- Each Chinese, Japanese or full-width letter counts as a word, so a new one may touch a kept one.
+  word that has a kept letter, so a kept "the" never grows into "there". A hyphen ends a word, so a
+  kept "well-" may become "well-known".
+- Each Chinese, Japanese or full-width letter counts as a word, so a new one may touch a kept one,
+  and "月 光" may become "月の光".
 - A phrase can take two words from one, as "now here" from "nowhere". They may look like one word on
   the page, but the poem has a space between them.
 - A ligature such as "ﬁ", "æ" or "ß" is one cell, which spells all of its letters or none. So "ﬁre"
@@ -107,9 +98,14 @@ For wishes and listed words alike:
 - An export blacks out undecided letters unless you say not to, and changes no mark. Erased letters
   aren't in the file at all.
 - A passage has at most 6,000 characters, not counting spaces. A blank line starts a paragraph, and a
-  single line break is a space. The grid runs left to right, so it doesn't suit Arabic or Hebrew.
+  single line break is a space.
+- Thai, Arabic and Hebrew aren't supported. Each run of Thai counts as one word, and the grid runs
+  left to right.
 - A wish has at most 120 characters.
 - If a page is saved or brought back after it was changed elsewhere, both versions stay in My pages.
+- A browser that's killed may lose its last minute of marks.
+- A saved page doesn't record how it was cut into cells. So any later change to the cutting, newer
+  Unicode tables included, has to keep old pages' marks on their letters.
 - Hidden and stitched words come from a list of about 1,300 English ones. Whole words and wishes
   don't depend on it.
 - Undo goes back 300 steps. It starts afresh on a reload, on another page, or when another tab
