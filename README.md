@@ -38,6 +38,10 @@ draws, or that a handler passes it the right values, so page tests read those ba
 - Only tested: that the cells spell the pasted passage, which of them count as letters, which cells
   a drag passes over, which gap goes between two cells, and that the screen draws its fragments.
 
+**No visible character of a passage is left off the page without a warning first.**
+- Only tested, on generated passages and on every character of Unicode: whatever is meant to show is
+  either on the page or counted in New page's warning.
+
 **Suggestions never use an erased cell or disturb a kept one.**
 
 A way is *fair* if its cells spell its letters in reading order, and it:
@@ -99,6 +103,11 @@ For wishes and listed words alike:
   aren't in the file at all.
 - A passage has at most 6,000 characters, not counting spaces. A blank line starts a paragraph, and a
   single line break is a space.
+- A private-use, unassigned or control character gets no cell, since the page can't know what it
+  stood for. Some PDFs copy "fi" as one. New page counts those that will be left out, and quotes the
+  first five places with "□" for each, unless it's refusing the passage. You may still lay it out.
+  The count has any other character that would be lost too, such as a stray Arabic number sign, but
+  not white space or what's meant to be invisible, such as a soft hyphen or a joiner.
 - Thai, Arabic and Hebrew aren't supported. Each run of Thai counts as one word, and the grid runs
   left to right.
 - A wish has at most 120 characters.

@@ -118,6 +118,33 @@ pub fn can_share_word(first: Cell, second: Cell) -> Bool {
 
 pub fn spelling(cells: [Cell]) -> Text { cells.map(cell => cell.glyph).join("") }
 
+// The characters that `read` leaves out, though they aren't white space or meant to be invisible.
+// Each of `places` is the text between two spaces that has any, with "□" in place of each.
+pub data Losses { count: Int = 0, places: List<Text> = [] }
+
+pub fn losses(text: Str) -> Losses {
+  var count = 0, places = List<Text>(), place = "", has_loss = false
+  for grapheme in unicode.graphemes(text) {
+    is_left_out = not gets_cell(grapheme)
+    for char in grapheme.chars {
+      if char.is_space() {
+        if has_loss { places.push(place) }
+        place = ""
+        has_loss = false
+      } else if is_left_out and not unicode.is_default_ignorable(char) {
+        count += 1
+        place.add("□")
+        has_loss = true
+      } else {
+        place.push_char(char)
+      }
+    }
+  }
+
+  if has_loss { places.push(place) }
+  Losses { count, places }
+}
+
 // A single line break counts as a space, since pasted prose often has one at each line's end.
 fn split_glyphs(text: Str) -> List<(Text, Lead)> {
   var glyphs = List<(Text, Lead)>(), lead = Lead.nothing, line_breaks = 0
@@ -130,13 +157,17 @@ fn split_glyphs(text: Str) -> List<(Text, Lead)> {
       lead = if line_breaks > 1 { :paragraph } else { :space }
     }
 
-    if glyph.is_empty() or not is_visible(grapheme) { continue }
+    if not gets_cell(grapheme) { continue }
     glyphs.push((glyph, if glyphs.is_empty() { :nothing } else { lead }))
     lead = if grapheme.ends_with(glyph) { :nothing } else { :space }
     line_breaks = 0
   }
 
   glyphs
+}
+
+fn gets_cell(grapheme: Str) -> Bool {
+  not unicode.trim(grapheme).is_empty() and is_visible(grapheme)
 }
 
 fn is_visible(glyph: Str) -> Bool {

@@ -71,3 +71,30 @@ test "no character beside a space makes one word of the two round it" {
     }
   }
 }
+
+test "any white space ends a place, and a place that comes twice is given twice" {
+  expect losses("“\u{f001}re,”\t\u{f001}re\r\nok\u{a0}\u{f001}re \u{0}")
+    == Losses { count: 4, places: ["“□re,”", "□re", "□re", "□"] }
+  expect losses("□ is a square") == Losses {}
+}
+
+test "a private-use character that shares its accent's cell isn't lost" {
+  expect spelling(read("a\u{e000}\u{301}")) == "a\u{e000}\u{301}"
+  expect losses("a\u{e000}\u{301}") == Losses {}
+}
+
+test "a character is counted as lost just when it's meant to show and isn't on the page" {
+  set_time_limit(120s)
+  for code in 0..0x110000 {
+    char = Char.of(code) else continue
+    text = "a{char}"
+    is_on_page = spelling(read(text)) == text
+    is_meant_to_show = not char.is_space() and not unicode.is_default_ignorable(char)
+    expect losses(text)
+      == if is_meant_to_show and not is_on_page {
+        Losses { count: 1, places: ["a□"] }
+      } else {
+        Losses {}
+      }
+  }
+}

@@ -4,6 +4,7 @@ import router
 import widgets/dialog
 import widgets/toasts
 
+import ../rules/passage { Losses }
 import ../rules/shelf { Refusal, SavedPage }
 import ../samples/samples { Sample }
 import ./desk
@@ -15,6 +16,9 @@ pub var draft_text = ""
 pub var draft_source = ""
 
 pub live draft_refusal = refusal_of(@draft_text)
+
+// A draft that's refused may be a whole novel, which isn't worth reading through.
+pub live draft_losses = if @draft_refusal is none { passage.losses(@draft_text) } else { Losses {} }
 
 live is_draft_her_own =
   not @draft_text.is_blank() and not Sample.all.any(sample => sample.unwrapped() == @draft_text)

@@ -10,6 +10,13 @@ textarea {
 
 textarea::placeholder { color: #6b6154 }
 
+/* In prose that has no spaces, a place can be a whole paragraph. */
+.losses {
+  display: block;
+  max-height: 6lh;
+  overflow-y: auto;
+}
+
 .samples {
   display: flex;
   flex-wrap: wrap;

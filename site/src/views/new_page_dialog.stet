@@ -1,10 +1,12 @@
 // Takes a pasted passage, or one of the samples.
 import widgets/dialog
 
-import ../rules/passage { max_cells }
+import ../rules/passage { Losses, max_cells }
 import ../samples/samples { Sample }
 import ../state/dialogs
 import ../state/pages
+
+const most_places = 5
 
 pub view NewPageDialog() {
   <dialog.Dialog class="roomy" aria-labelledby="new-heading" on.close={dialogs.close()}>
@@ -53,6 +55,20 @@ view Problem() {
     some(:empty) if not pages.draft_text.is_blank() => <span class="danger">
       "That has no letters in it."
     </span>
+    none if pages.draft_losses.count > 0 => <LossWarning losses={pages.draft_losses}/>
     else => "Any page that you’ve worked on stays in My pages."
   }
+}
+
+view LossWarning(losses: Losses) {
+  <span class="warning losses">
+    "{losses.count.with_noun("character", "characters")} can’t be read, and will be left out. "
+    "Retype what’s missing, or lay it out as it is: "
+    for i, place in losses.places[..min(losses.places.size, most_places)] key i {
+      if i > 0 { ", " }
+      "“" <bdi>{place}</bdi> "”"
+    }
+    if losses.places.size > most_places { " and more" }
+    "."
+  </span>
 }

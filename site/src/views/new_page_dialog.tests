@@ -2,8 +2,11 @@ import test_tabs { BrowserTab, css, open_blank_tab, open_tab }
 import unicode
 
 import ../helpers { letters }
+import ../samples/samples { Sample }
 
 with test_tabs
+
+const no_warning = "Any page that you’ve worked on stays in My pages."
 
 fn status(tab: BrowserTab) -> Text { tab.texts(css("dialog [role=status]")).join("") }
 
@@ -25,6 +28,34 @@ test "letters that a PDF has garbled are warned of, and the passage can still be
   tab.click("Lay it out")
   expect letters(tab, "undecided")
     == "We sat by the fire and saw a dierent ower in the ofce today.".replace(" ", "")
+}
+
+test "the warning counts every lost character, and quotes the first five places" {
+  tab = pasted("a\u{1}\u{2}b c\u{e000} d\u{e000} e\u{e000} f\u{e000} g\u{e000}")
+  expect status(tab)
+    == "7 characters can’t be read, and will be left out. "
+      + "Retype what’s missing, or lay it out as it is: “a□□b”, “c□”, “d□”, “e□”, “f□” and more."
+}
+
+test "white space, invisible characters and the samples get no warning" {
+  tab = pasted("\u{feff}A beau\u{ad}tiful\u{200b} ﬁre,\tand\u{a0}👩\u{200d}🚀 ❤\u{fe0f}")
+  expect status(tab) == no_warning
+  tab.type("Passage", "")
+  for sample in Sample.all {
+    tab.click(sample.title)
+    expect tab.value("Passage") == sample.unwrapped() and status(tab) == no_warning
+  }
+}
+
+test "the warning goes with the last lost character, and gives way to a refusal" {
+  tab = pasted("\u{f001}re")
+  expect status(tab).starts_with("1 character can’t be read")
+  tab.type("Passage", "fire")
+  expect status(tab) == no_warning
+  tab.type("Passage", "\u{f001}!")
+  expect status(tab) == "That has no letters in it."
+  tab.paste("Passage", "word ".repeat(1501))
+  expect status(tab) == "That’s too long. A page holds 6,000 characters, not counting spaces."
 }
 
 // There's one of each kind of character, with those that cling to a neighbor.
