@@ -162,3 +162,20 @@ test "what's lit is what the poet turned to last, a listed word or her wish" (
     }
   }
 }
+
+test "a wish keeps the word that has its accents, though another comes before it" {
+  tab = open_tab("/")
+  start_page(tab, "Le pain ou le vin, mais où est la mer ?")
+  tab.type("Phrase to find", "où")
+  expect tab.texts(css(".spelling"))[..2] == ["où", "ou"] and letters(tab, "lit") == "où"
+  tab.press("enter")
+  expect poem_shown(tab) == "où"
+}
+
+test "a wish keeps the word that has its accents, though another is nearer" {
+  tab = open_tab("/")
+  start_page(tab, "où va le vent du soir ou la mer")
+  tab.type("Phrase to find", "où mer")
+  tab.press("enter")
+  expect poem_shown(tab) == "où mer"
+}
