@@ -1,5 +1,7 @@
 import ./helpers { Sign, Sketch, marked, sketched }
+import ./passage { Span }
 import ./poem
+import ./sheet { Mark }
 
 fn listed(text: Str, phrase: Str) -> List<Text> {
   sheet = marked(text)
@@ -97,4 +99,101 @@ fn is_subsequence(part: [Text], whole: [Text]) -> Bool {
   }
 
   matched == part.size
+}
+
+// What follows is a slow model of wishes for whole words, which tries every choice of words.
+// `letters` has a capital for each letter with an accent, and `plain` is what a wish finds it by.
+table Word    | text: Str   | plain: Str | letters: Str {
+  ou          | "ou"        | "ou"       | "ou"
+  ou_grave    | "OÙ"        | "ou"       | "oU"
+  ou_parted   | "ou\u{300}" | "ou"       | "oU"
+  ou_both     | "øù"        | "ou"       | "OU"
+  oeuf        | "Œuf"       | "oeuf"     | "oeuf"
+  oeuf_untied | "oeuf"      | "oeuf"     | "oeuf"
+  oeuf_grave  | "œùf"       | "oeuf"     | "oeUf"
+  oeuf_both   | "øéuf"      | "oeuf"     | "OEuf"
+}
+
+data Placed { word: Word, mark: Mark, is_left_alone: Bool, is_far: Bool }
+type Placings = List<Placed> where it.size <= 12
+type Phrase = List<Word> where 1 <= it.size <= 3
+
+fn Placed.has(self, mark: Mark) -> Bool { not @is_left_alone and @mark == mark }
+
+// The cells of each word. A word that's far comes after a long row of dots.
+fn laid_out(page: [Placed]) -> (Sheet, List<List<Int>>) {
+  var text = "", cells = List<List<Int>>()
+  for placed in page {
+    if placed.is_far { text.add(".".repeat(400)) }
+    start = passage.read(text).size
+    text.add("{placed.word.text} ")
+    cells.push(Span { start, end: passage.read(text).size }.cells())
+  }
+
+  var sheet = Sheet(passage.read(text))
+  for i, placed in page {
+    if not placed.is_left_alone { sheet.paint(cells[i], placed.mark) }
+  }
+
+  (sheet, cells)
+}
+
+// Each list of places in `page` whose words are the phrase's, with no kept word passed over.
+fn choices(page: [Placed], phrase: [Word]) -> List<List<Int>> {
+  last = phrase.last() else return [[]]
+  var found = List<List<Int>>()
+  for start in choices(page, phrase[..phrase.size - 1]) {
+    for at in (start.last() else -1) + 1..page.size {
+      if page[at].word.plain == last.plain and not page[at].has(:erased) {
+        found.push(start + [at])
+      }
+
+      if not start.is_empty() and page[at].has(:kept) { break }
+    }
+  }
+
+  found
+}
+
+// The letters whose accents differ, and then the jumps, where a kept word is worth 300 cells.
+fn model_rank(page: [Placed], cells: [List<Int>], phrase: [Word], choice: [Int]) -> (Int, Int) {
+  var accents = 0, distance = 0
+  for i, at in choice {
+    for place, letter in phrase[i].letters.bytes {
+      if letter != page[at].word.letters[place] { accents += 1 }
+    }
+
+    if not page[at].has(:kept) { distance += 300 }
+    if i > 0 {
+      distance += cells[at][0] - cells[choice[i - 1]][0] - cells[choice[i - 1]].size
+    }
+  }
+
+  (accents, distance)
+}
+
+test "whole words come first, by how few of their accents differ, and only then by their jumps" (
+  page: Placings,
+  phrase: Phrase,
+) {
+  (sheet, cells) = laid_out(page)
+  all = choices(page, phrase)
+  in_poem = all.filter(choice => choice.all(at => page[at].has(:kept)))
+
+  // Where the poem has the phrase already, the search looks elsewhere than at those words.
+  var rivals = List<(Int, Int)>()
+  for choice in all {
+    rank = model_rank(page, cells, phrase, choice)
+    overlaps = in_poem.filter(kept => kept.any(at => choice.has(at)))
+    if overlaps.all(kept => rank < model_rank(page, cells, phrase, kept)) { rivals.push(rank) }
+  }
+
+  // A way that's made of pieces isn't among the choices, and ranks below them all.
+  ranks = ways(sheet, Wish(phrase.map(word => word.text).join(" "))).map(found => {
+    choice = all.first_where(other => other.flat_map(at => cells[at]) == found.cells)
+    choice.map(places => model_rank(page, cells, phrase, places)) else (Int.max_value(), 0)
+  })
+
+  expect ranks == ranks.sorted()
+  expect rivals.all(rival => ranks[0] <= rival)
 }
