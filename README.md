@@ -9,17 +9,14 @@ tried only in Chromium.
     stet test           # runs the tests, some of them in Chromium
     stet release        # writes the site to site/dist
 
-## Questions for the owner
-
-- **Should a wish prefer the accents that were typed?** Today "où" may light "ou" first.
-
 ## Using it
 
 - **Paste** a passage with New page, or borrow one of four samples. Pages are saved in the browser.
 - **Brush** letters, words or lines as kept, erased or undecided, by mouse, finger or keyboard. A
   second tap takes a mark off. The Page button sets the width.
-- **Wish** for a phrase, and up to six ways to find it light up. Whole words come first, and then
-  short jumps. If there's no way, the page says which word it got stuck on.
+- **Wish** for a phrase, and up to six ways to find it light up. Whole words come first, then the
+  accents that you typed, and then short jumps. If there's no way, the page says which word it got
+  stuck on.
 - **Browse** the words that are left between any two of yours: whole, hidden inside longer words, or
   stitched from nearby pieces.
 - **Shape** the poem by pressing a gap in it, which becomes a new line, a join or a space.
@@ -55,6 +52,8 @@ For wishes and listed words alike:
   poem. A way that isn't fair, or is no longer, changes nothing.
 - Proved: each way that's listed for a wish is fair, and spells the wish's letters. If there's any
   fair way, at least one is listed, unless the phrase is already in the poem.
+- Proved: in a wish's list, no way of whole words comes after one with pieces, or after one with more
+  wrong accents. Counting those, and finding the way that has the fewest, are only tested.
 - Proved: each letter that a new word could use is in exactly one stretch, and a stretch ends only at
   a kept cell or an end of the passage. Its list has every whole word that's left in it, as a whole
   word. Two that are spelled alike count as one.
@@ -88,7 +87,13 @@ For wishes and listed words alike:
 ## Choices and limits
 
 - Spaces and line breaks don't count as added letters. A new sentence or clause starts a new line of
-  the poem unless you change it. Letters keep their case and accents, and a wish ignores both.
+  the poem unless you change it. Letters keep their case and accents.
+- A wish ignores case, and finds letters whatever their accents. Among ways of whole words, the one
+  with the fewest letters whose accents differ from yours comes first, before short jumps or kept
+  words count. Among ways with pieces, accents don't count. A ligature isn't an accent, but the
+  stroke of "ø" or "ł" is. An accent is the same as one character or two.
+- If a phrase is in the poem already, its other ways are looked for away from those words, so the
+  best of them may be missed if it shares one.
 - A suggestion may use a word that you've kept, but only whole. It takes nothing from the rest of a
   word that has a kept letter, so a kept "the" never grows into "there". A hyphen ends a word, so a
   kept "well-" may become "well-known".

@@ -25,6 +25,19 @@ pub fn Cell.small_letter(self) -> Text {
   if @key == "'" { @key } else { unicode.lower(unicode.nfkc(@glyph)) }
 }
 
+// Its `key` with the accents put back, in one form however they were written. So "Ǽ" gives "aé".
+pub fn Cell.accented_key(self) -> Text {
+  if @glyph.size == 1 { return @key }
+  letter = unicode.nfd(unicode.fold_simple(@small_letter()))
+  if unicode.grapheme_count(@key) < 2 { return letter }
+  var spelled = copy @key
+  for char in letter.chars {
+    if unicode.mark_category(char) is not none { spelled.push_char(char) }
+  }
+
+  spelled
+}
+
 // Whether it needs more room than a Latin letter, as an ideograph or an emoji does.
 pub fn Cell.is_wide(self) -> Bool { @glyph.size > 2 and unicode.display_width(@glyph) > 1 }
 

@@ -21,6 +21,9 @@ pub const stitch = 8 * flaw
 // A word that's already kept is worth going this many cells out of the way for.
 const new_word = 300
 
+// Among whole words, a letter with the wrong accents costs more than all the jumps and new words.
+pub const wrong_accent = max_cells * (1 + new_word)
+
 pub data Route { way: Way, cost: Int }
 
 // Its cell spells the letters from `start` on, which is one letter unless the cell is a ligature.
@@ -28,16 +31,21 @@ pub data Route { way: Way, cost: Int }
 data Step { slot: Slot, cost: Int, start: Int, from: Int }
 
 // `tolls` makes some cells dearer, to steer the route away from them. A route that would cost more
-// than `budget` is given up.
+// than `budget` is given up. If `printed` gives each cell's accented key, the route has only whole
+// words, and a wrong accent steers it as a toll does.
 pub fn cheapest(
   remains: Remains,
   letters: [Letter],
   tolls: Map<Int, Int> = Map(),
   budget: Int = Int.max_value(),
+  printed: [Text]? = none,
 ) -> Route? {
   claim if result is some(best) { finds(best.way, letters, remains.sheet) }
 
-  claim if wish.is_phrase(letters) and budget == Int.max_value() and result is none {
+  claim if wish.is_phrase(letters)
+      and budget == Int.max_value()
+      and printed is none
+      and result is none {
     every way: Way {
       not (finds(way, letters, remains.sheet) and way.cells.all(cell => remains.span.has(cell)))
     }
@@ -49,14 +57,21 @@ pub fn cheapest(
   var layers: List<List<Step>> = [[]]
   for end in 1..letters.size + 1 {
     invariant layers.size == end and are_sound(layers, letters, remains)
-    invariant budget < Int.max_value() or are_complete(layers, letters, remains)
+    invariant budget < Int.max_value()
+      or printed is not none
+      or are_complete(layers, letters, remains)
 
-    steps = layer(remains, letters, end, layers)
+    var steps = layer(remains, letters, end, layers, printed is not none)
+    if printed is some(keys) {
+      steps = whole_steps(steps, layers, letters, end, keys, remains)
+    }
+
     layers.push(with_tolls(steps, tolls, budget))
   }
 
   prove every way: Way {
     if budget == Int.max_value()
+        and printed is none
         and finds(way, letters, remains.sheet)
         and way.cells.all(cell => remains.span.has(cell)) {
       layers[letters.size].size > 0
@@ -67,7 +82,47 @@ pub fn cheapest(
 
   last = try layers[letters.size].min_by(step => step.cost)
   way = trace_back(layers, letters, letters.size, last, remains)
-  Route { cost: last.cost - way.cells.sum(cell => tolls.get(cell) else 0), way }
+  var cost = last.cost - way.cells.sum(cell => tolls.get(cell) else 0)
+  if printed is some(keys) {
+    for i, cell in way.cells { cost -= accent_toll(way.letters[i..i + 1], keys[cell]) }
+  }
+
+  Route { way, cost }
+}
+
+// Those of a layer's steps that stay within whole words, each with a toll for its wrong accents.
+fn whole_steps(
+  steps: [Step],
+  layers: [List<Step>],
+  letters: [Letter],
+  end: Int,
+  printed: [Text],
+  remains: Remains,
+) -> List<Step> {
+  proved require is_in_order(steps, remains.span)
+  proved require every step in steps { is_sound_step(step, layers, letters, end, remains.sheet) }
+  claim is_in_order(result, remains.span)
+  claim every step in result { is_sound_step(step, layers, letters, end, remains.sheet) }
+
+  var whole = steps.filter(step => is_whole_step(step, layers, letters, end))
+  for edit step in whole {
+    step.cost += accent_toll(letters[step.start..end], printed[step.slot.cell])
+  }
+
+  whole
+}
+
+// Whether a step that spells the letters up to `end` makes no stitch and no ragged edge.
+fn is_whole_step(step: Step, layers: [List<Step>], letters: [Letter], end: Int) -> Bool {
+  if letters[end - 1].ends_word and not step.slot.ends_word { return false }
+  if letters[step.start].starts_word { return step.slot.starts_word }
+  runs_into(layers[step.start][step.from].slot, step.slot)
+}
+
+fn accent_toll(letters: [Letter], printed: Str) -> Int {
+  var typed = ""
+  for letter in letters { typed.add(letter.accented_key) }
+  wrong_accent * wish.count_wrong_accents(typed, printed)
 }
 
 fn with_tolls(take steps: List<Step>, tolls: Map<Int, Int>, budget: Int) -> List<Step> {
@@ -80,8 +135,15 @@ fn with_tolls(take steps: List<Step>, tolls: Map<Int, Int>, budget: Int) -> List
   steps
 }
 
-// The steps that have spelled the letters up to `end`, in reading order.
-fn layer(remains: Remains, letters: [Letter], end: Int, layers: [List<Step>]) -> List<Step> {
+// The steps that have spelled the letters up to `end`, in reading order. With `shuns_stitches`, a
+// letter runs on from the one before it wherever it can, even if a stitch would be cheaper.
+fn layer(
+  remains: Remains,
+  letters: [Letter],
+  end: Int,
+  layers: [List<Step>],
+  shuns_stitches: Bool,
+) -> List<Step> {
   proved require wish.is_phrase(letters) and 0 < end <= letters.size and layers.size == end
   proved require every steps in layers { is_in_order(steps, remains.span) }
   claim is_in_order(result, remains.span)
@@ -97,7 +159,7 @@ fn layer(remains: Remains, letters: [Letter], end: Int, layers: [List<Step>]) ->
       covers_from(steps, layers[done], letters, done, end, remains)
     }
 
-    steps = merged(steps, steps_from(remains, letters, start, end, layers), remains)
+    steps = merged(steps, steps_from(remains, letters, start, end, layers, shuns_stitches), remains)
   }
 
   prove every start in 0..min(earliest, end) {
@@ -129,6 +191,7 @@ fn steps_from(
   start: Int,
   end: Int,
   layers: [List<Step>],
+  shuns_stitches: Bool,
 ) -> List<Step> {
   proved require 0 <= start < end <= letters.size
     and start < layers.size
@@ -143,7 +206,7 @@ fn steps_from(
   if start == 0 {
     first_steps(remains, letter)
   } else {
-    next_steps(layers[start], remains, letter, start)
+    next_steps(layers[start], remains, letter, start, shuns_stitches)
   }
 }
 
@@ -163,7 +226,13 @@ fn first_steps(remains: Remains, letter: Letter) -> List<Step> {
 
 // A jump's price grows evenly with its length, so the best step to jump from is the same for every
 // later cell. One pass over the two lists is therefore enough.
-fn next_steps(previous: [Step], remains: Remains, letter: Letter, start: Int) -> List<Step> {
+fn next_steps(
+  previous: [Step],
+  remains: Remains,
+  letter: Letter,
+  start: Int,
+  shuns_stitches: Bool,
+) -> List<Step> {
   proved require start > 0 and is_in_order(previous, remains.span)
   claim is_in_order(result, remains.span)
   claim every step in result {
@@ -210,7 +279,9 @@ fn next_steps(previous: [Step], remains: Remains, letter: Letter, start: Int) ->
     leader = best else continue
     jump = cost_of_jump(previous[leader], slot, letter)
     nearest = previous[passed - 1]
-    is_free = not letter.starts_word and runs_into(nearest.slot, slot) and nearest.cost <= jump
+    is_free = not letter.starts_word
+      and runs_into(nearest.slot, slot)
+      and (shuns_stitches or nearest.cost <= jump)
     (from, cost) = if is_free { (passed - 1, nearest.cost) } else { (leader, jump) }
     steps.push(Step { slot, cost: cost + landing_cost(slot, letter), start, from })
   }

@@ -1,3 +1,5 @@
+import unicode
+
 import ./helpers { Sign, Sketch, marked, sketched }
 import ./passage { Span }
 import ./poem
@@ -36,6 +38,80 @@ test "a way that adds nothing isn't offered" {
 test "a kept word in Hindi or Korean doesn't grow into another" {
   (text, phrase) = each(("[का]म", "म"), ("[사랑]해", "해"))
   expect listed(text, phrase).is_empty()
+}
+
+test "the word with the accents that were typed comes first, and the other is still listed" {
+  text = "Le pain ou le vin, mais où est la mer ?"
+  expect listed(text, each("où", "OÙ", "ou\u{300}")) == ["où at 18, whole", "ou at 6, whole"]
+  expect listed(text, "ou") == ["ou at 6, whole", "où at 18, whole"]
+  expect listed(text.replace("où", "<où>"), "où") == ["ou at 6, whole"]
+}
+
+test "each of two words that differ by an accent finds its own" {
+  text = "Si él no viene, el río sí viene"
+  expect listed(text, "el")[0] == "el at 12, whole" and listed(text, "sí")[0] == "sí at 17, whole"
+  expect listed("resume resumé résumé", "résumé")
+    == ["résumé at 12, whole", "resumé at 6, whole", "resume at 0, whole"]
+}
+
+test "the right accents win over a kept word, a crowd of others and the longest jump" {
+  expect listed("[ou] [mer] où mer", "où mer")[0] == "où mer at 5, whole"
+  expect listed("ou ".repeat(50) + "où où", "où")[..3]
+    == ["où at 100, whole", "où at 102, whole", "ou at 0, whole"]
+  expect listed("où {"x ".repeat(passage.max_cells - 7)}ou mer", "où mer")[0]
+    == "où mer at 0, whole"
+}
+
+test "the word with the fewest wrong accents isn't lost to a stitch that has none" {
+  expect listed("éé ".repeat(20) + "ex ée", "ee")[0] == "ée at 42, whole"
+}
+
+test "whole words beat pieces, whatever their accents" {
+  expect listed("a calm fire in the café", "cafe")[0] == "café at 14, whole"
+  phrase = "é".repeat(120)
+  expect listed("x{phrase} {"e".repeat(120)} x{phrase}", phrase)[0].ends_with("e at 121, whole")
+}
+
+test "among pieces, a short jump still counts and an accent doesn't" {
+  expect listed("xoù xou mer", "où mer")[0] == "ou mer at 4, inside"
+}
+
+test "case, a ligature and the shape of an apostrophe aren't accents" {
+  (printed, typed) = each(
+    ("ﬁn", "fin"),
+    ("coeur", "cœur"),
+    ("Straße", "STRASSE"),
+    ("ǽ", "aé"),
+    ("ΟΔΌΣ", "οδός"),
+    ("l’eau", "l'eau"),
+  )
+  expect listed("{printed} {typed}", typed)[0] == "{printed} at 0, whole"
+  expect listed("{typed} {printed}", printed)[0] == "{typed} at 0, whole"
+}
+
+// This is none if the wish isn't found at all.
+fn wrong_accents_in(text: Str, phrase: Str) -> Int? {
+  sheet = marked(text)
+  ways(sheet, Wish(phrase)).first()?.wrong_accents(sheet)
+}
+
+test "any letter has the same accents in lower case or in parts, and one more is a wrong one" {
+  set_time_limit(120s)
+  for code in 0..0x20000 {
+    char = Char.of(code) else continue
+    letter = "{char}"
+
+    // Unicode counts Hawaiian's ʻ as a letter, but it's looked for as an apostrophe.
+    if not unicode.is_letter(char) or letter == "ʻ" { continue }
+    expect wrong_accents_in(unicode.lower(letter), letter) is none | some(0)
+    expect wrong_accents_in(unicode.nfd(letter), letter) is none | some(0)
+    expect wrong_accents_in("{letter}\u{30b}", letter) is none | some(1)
+    expect wrong_accents_in(letter, "{letter}\u{30b}") is none | some(1)
+  }
+}
+
+test "the start of a phrase that can't be found has the right accents too" {
+  expect setback(marked("ou où la"), Wish("où mer")) is :stuck(1, some(Way { cells: [2, 3], .. }))
 }
 
 test "a phrase that can't be found says how far it got" {
@@ -172,6 +248,12 @@ fn model_rank(page: [Placed], cells: [List<Int>], phrase: [Word], choice: [Int])
   (accents, distance)
 }
 
+// A way that's made of pieces isn't among the choices, and ranks below them all.
+fn rank_of(way: Way, page: [Placed], cells: [List<Int>], phrase: [Word]) -> (Int, Int) {
+  choice = choices(page, phrase).first_where(other => other.flat_map(at => cells[at]) == way.cells)
+  model_rank(page, cells, phrase, choice else return (Int.max_value(), 0))
+}
+
 test "whole words come first, by how few of their accents differ, and only then by their jumps" (
   page: Placings,
   phrase: Phrase,
@@ -188,12 +270,14 @@ test "whole words come first, by how few of their accents differ, and only then 
     if overlaps.all(kept => rank < model_rank(page, cells, phrase, kept)) { rivals.push(rank) }
   }
 
-  // A way that's made of pieces isn't among the choices, and ranks below them all.
-  ranks = ways(sheet, Wish(phrase.map(word => word.text).join(" "))).map(found => {
-    choice = all.first_where(other => other.flat_map(at => cells[at]) == found.cells)
-    choice.map(places => model_rank(page, cells, phrase, places)) else (Int.max_value(), 0)
-  })
-
+  typed = phrase.map(word => word.text).join(" ")
+  ranks = ways(sheet, Wish(typed)).map(found => rank_of(found, page, cells, phrase))
   expect ranks == ranks.sorted()
   expect rivals.all(rival => ranks[0] <= rival)
+
+  // A longer phrase that gets stuck lights the best way to its start.
+  if all.is_empty() { return }
+  :stuck(_, some(start)) = setback(sheet, Wish("{typed} z")) else panic("its start can be found")
+  expect rank_of(start, page, cells, phrase)
+    == all.map(choice => model_rank(page, cells, phrase, choice)).min()
 }

@@ -230,6 +230,16 @@ pub fn Way.cut(self, sheet: Sheet) -> Cut {
   cut
 }
 
+// How many of its letters the passage has with other accents than were typed.
+pub fn Way.wrong_accents(self, sheet: Sheet) -> Int {
+  var count = 0
+  for i, cell in @cells {
+    count += wish.count_wrong_accents(@letters[i].accented_key, sheet.cells[cell].accented_key())
+  }
+
+  count
+}
+
 // The way's letters as the passage has them, with a sign at each stitch, as in "lo·ve me".
 pub fn Way.spelling(self, sheet: Sheet, stitch_sign: Str = "·") -> Text {
   var text = ""

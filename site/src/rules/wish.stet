@@ -4,7 +4,29 @@ import unicode
 import ./passage
 
 // `is_attached` says that it was typed straight after another letter.
-pub data Letter { key: Text, starts_word: Bool, ends_word: Bool, is_attached: Bool }
+pub data Letter {
+  key: Text,
+  accented_key: Text,
+  starts_word: Bool,
+  ends_word: Bool,
+  is_attached: Bool,
+}
+
+// How many letters have other accents in one spelling of a key than in another.
+pub fn count_wrong_accents(typed: Str, printed: Str) -> Int {
+  if typed == printed { return 0 }
+
+  // A single byte is a single letter, which is the usual case and needs no cutting up.
+  if typed.size == 1 or printed.size == 1 { return 1 }
+  var count = 0, rest = printed
+  for letter in unicode.graphemes(typed) {
+    other = unicode.first_graphemes(rest, 1)
+    if letter != other { count += 1 }
+    rest = rest[other.size..]
+  }
+
+  count
+}
 
 pub type Wish { pub readonly letters: List<Letter>, pub readonly words: List<Text> }
   claim @letters.is_empty() or is_phrase(@letters)
@@ -51,6 +73,7 @@ pub fn Wish.new(phrase: Str) -> Wish {
 
     letters.append(spelled_out(Letter {
       key: cell.key,
+      accented_key: cell.accented_key(),
       starts_word,
       ends_word: passage.ends_word(cells, i),
       is_attached: i > 0 and cell.lead is :nothing and cells[i - 1].is_letter(),
@@ -70,8 +93,10 @@ fn spelled_out(letter: Letter) -> List<Letter> {
   }
 
   if keys.size < 2 { return [letter] }
+  accented_keys = unicode.graphemes(letter.accented_key).list()
   List.filled_by(keys.size, i => Letter {
     key: keys[i],
+    accented_key: accented_keys[i],
     starts_word: i == 0 and letter.starts_word,
     ends_word: i == keys.size - 1 and letter.ends_word,
     is_attached: i > 0 or letter.is_attached,
@@ -125,6 +150,7 @@ pub fn ligature(letters: [Letter]) -> Letter? {
     next = letters[i]
     if tied.ends_word or next.starts_word { return none }
     tied.key.add(next.key)
+    tied.accented_key.add(next.accented_key)
     tied.ends_word = next.ends_word
   }
 
@@ -146,6 +172,7 @@ pub fn Wish.first_words(self, count: Int) -> Wish {
 pub fn word_letters(keys: [Text]) -> List<Letter> {
   List.filled_by(keys.size, i => Letter {
     key: keys[i],
+    accented_key: keys[i],
     starts_word: i == 0,
     ends_word: i == keys.size - 1,
     is_attached: i > 0,
