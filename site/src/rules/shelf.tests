@@ -27,6 +27,12 @@ test "a page that an earlier version saved opens with each mark on its own lette
   expect sheet.cells_marked(:erased).map(cell => sheet.cells[cell].glyph).join("") == "The3"
 }
 
+test "a saved page whose text has lost characters keeps each mark on its own letter" {
+  saved = SavedPage { ..page_of("a \u{f001}re di\u{e000}e\u{1}r \u{378}x"), marks: "xkk..kk." }
+  sheet = saved.sheet() else panic("it has letters")
+  expect sheet.cells.size == 8 and poem.text(sheet) == "re er"
+}
+
 // That page can't have every character. Each new Unicode gives a cell to some that had none, so
 // before you change this number, see "Marks are saved by a cell's number" in README.md.
 test "passages are cut by the Unicode tables that saved pages were cut by" {
