@@ -20,6 +20,11 @@ tried only in Chromium.
 - **Browse** the words that are left between any two of yours: whole, hidden inside longer words, or
   stitched from nearby pieces.
 - **Shape** the poem by pressing a gap in it, which becomes a new line, a join or a space.
+- **Draft** the passage up to twelve ways. Above the poem you can switch drafts, copy the open one,
+  add a blank one, or rename or delete any. Each has its own marks, gaps and undo, and they share the
+  passage, source and width. Brushing, wishes, listed words and exports use the open draft alone.
+- **Compare** with another draft, under the poem. Its kept letters are outlined in violet, and each
+  of its lines can be taken into the open draft, or says why it can't.
 - **Export** the blackened page as PNG or SVG, and the poem as text. Press `?` for the keys.
 
 ## The rules
@@ -93,7 +98,8 @@ For wishes and listed words alike:
   words count. Among ways with pieces, accents don't count. A ligature isn't an accent, but the
   stroke of "ø" or "ł" is. An accent is the same as one character or two.
 - If a phrase is in the poem already, its other ways are looked for away from those words, so the
-  best of them may be missed if it shares one.
+  best of them may be missed if it shares one. A wish for "où" may count a kept "ou" as already in
+  the poem.
 - A suggestion may use a word that you've kept, but only whole. It takes nothing from the rest of a
   word that has a kept letter, so a kept "the" never grows into "there". A hyphen ends a word, so a
   kept "well-" may become "well-known".
@@ -112,18 +118,35 @@ For wishes and listed words alike:
   stood for. Some PDFs copy "fi" as one. New page counts those that will be left out, and quotes the
   first five places with "□" for each, unless it's refusing the passage. You may still lay it out.
   The count has any other character that would be lost too, such as a stray Arabic number sign, but
-  not white space or what's meant to be invisible, such as a soft hyphen or a joiner.
+  not white space or what's meant to be invisible, such as a soft hyphen or a joiner. A private-use
+  character with an accent after it keeps its cell, and gets no warning.
 - Thai, Arabic and Hebrew aren't supported. Each run of Thai counts as one word, and the grid runs
   left to right.
 - A wish has at most 120 characters.
-- If a page is saved or brought back after it was changed elsewhere, both versions stay in My pages.
+- A new draft comes last, as "Draft N" with the lowest N that's free. A name is trimmed, has 1 to 40
+  characters as a reader counts them, and differs from the page's others by more than case.
+- Deleting the open draft opens the one before it, or else the first. "Bring it back" returns a draft
+  to its place without opening it, under a new name if its own has been taken. If its page is full or
+  gone, it becomes a page of its own.
+- A page reopens at the draft that was last opened or worked on, in any tab.
+- Two tabs can work on different drafts of one page. If a draft is saved after its marks were changed
+  or it was deleted elsewhere, both versions of the page stay in My pages. So they do if a page is
+  brought back after it was changed. A tab whose open draft is deleted elsewhere says so, and opens
+  the one before it.
+- Comparing ends when you stop it, open another draft or page, or delete either draft.
+- A line is taken whole, on its own cells, with its own joins and spaces and a new line on each side.
+  It's refused unless it's as fair as a way, and it may not jump even punctuation.
+- Two kinds of gap outrank a taken line's. One is a gap that you chose, which includes those that a
+  wish or an earlier line had to set. It stays before its letter even if the line puts a quotation
+  mark there. The other is a join that the poem has already. So if you've kept "sea," and take "cold
+  sea", the new line comes after the comma.
 - A browser that's killed may lose its last minute of marks.
 - A saved page doesn't record how it was cut into cells. So any later change to the cutting, newer
   Unicode tables included, has to keep old pages' marks on their letters.
 - Hidden and stitched words come from a list of about 1,300 English ones. Whole words and wishes
   don't depend on it.
-- Undo goes back 300 steps. It starts afresh on a reload, on another page, or when another tab
-  changes this one.
+- Undo goes back 300 steps in each draft. It starts afresh on a reload, on another page, or when
+  another tab changes that draft's marks or gaps.
 
 ## The code
 
