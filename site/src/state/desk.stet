@@ -64,20 +64,20 @@ pub fn set_width(columns: Int) {
 }
 
 pub fn paint(cells: [Int], mark: Mark) {
-  change(draft => draft.paint(cells, mark))
+  change(it => it.paint(cells, mark))
   if mark is :kept { move_to(cells.max() else return) }
 }
 
 pub fn keep(found: Way) {
-  change(draft => _ = way.keep(edit draft, found))
+  change(it => _ = way.keep(edit it, found))
   move_to(found.cells.max() else return)
 }
 
 pub fn move_to(cell: Int) { @place = cell }
 
-pub fn set_gap(from: Int, to: Int, gap: Gap) { change(draft => draft.set_gap(from, to, gap)) }
+pub fn set_gap(from: Int, to: Int, gap: Gap) { change(it => it.set_gap(from, to, gap)) }
 
-pub fn black_out() { change(draft => draft.black_out()) }
+pub fn black_out() { change(it => it.black_out()) }
 
 pub fn clear_marks() {
   paint(passage.Span { start: 0, end: @cells.size }.cells(), :undecided)

@@ -11,39 +11,39 @@ import ./desk
 import ./dialogs
 import ./wishing
 
-// The draft outlasts its dialog, so that a stray click outside doesn't lose what was pasted.
-pub var draft_text = ""
-pub var draft_source = ""
+// A new passage outlasts its dialog, so that a stray click outside doesn't lose what was pasted.
+pub var new_text = ""
+pub var new_source = ""
 
-pub live draft_refusal = refusal_of(@draft_text)
+pub live new_refusal = refusal_of(@new_text)
 
-// A draft that's refused may be a whole novel, which isn't worth reading through.
-pub live draft_losses = if @draft_refusal is none { passage.losses(@draft_text) } else { Losses {} }
+// A passage that's refused may be a whole novel, which isn't worth reading through.
+pub live new_losses = if @new_refusal is none { passage.losses(@new_text) } else { Losses {} }
 
-live is_draft_her_own =
-  not @draft_text.is_blank() and not Sample.all.any(sample => sample.unwrapped() == @draft_text)
+live is_passage_her_own =
+  not @new_text.is_blank() and not Sample.all.any(sample => sample.unwrapped() == @new_text)
 
 task guard_unsaved_work {
-  run while desk.is_unsaved or @is_draft_her_own
+  run while desk.is_unsaved or @is_passage_her_own
 
   await router.ask_before_leaving("Leave without saving?")
 }
 
-pub fn set_draft_text(text: Str) {
+pub fn set_new_text(text: Str) {
   // A sample's credit mustn't end up under someone else's words.
-  is_from_sample = Sample.all.any(sample => sample.source() == @draft_source)
-  if is_from_sample { @draft_source = "" }
-  @draft_text = text
+  is_from_sample = Sample.all.any(sample => sample.source() == @new_source)
+  if is_from_sample { @new_source = "" }
+  @new_text = text
 }
 
-pub fn set_draft_source(source: Str) { @draft_source = source }
+pub fn set_new_source(source: Str) { @new_source = source }
 
 pub action borrow(sample: Sample) {
   skip if running
 
-  if not await may_replace_draft() { return }
-  @draft_text = sample.unwrapped()
-  @draft_source = sample.source()
+  if not await may_replace_passage() { return }
+  @new_text = sample.unwrapped()
+  @new_source = sample.source()
 }
 
 // Text that's pasted outside any field is offered as a new page.
@@ -57,22 +57,22 @@ action offer_pasted(text: Text) {
   skip if running
 
   dialogs.show(:new_page)
-  if text != @draft_text and await may_replace_draft() { set_draft_text(text) }
+  if text != @new_text and await may_replace_passage() { set_new_text(text) }
 }
 
-pub action start_draft() {
+pub action lay_out() {
   skip if running
 
-  if @draft_refusal is not none or not await may_leave() { return }
+  if @new_refusal is not none or not await may_leave() { return }
   open(SavedPage {
     id: page.uuid(),
-    source: @draft_source.trim(),
-    text: @draft_text,
+    source: @new_source.trim(),
+    text: @new_text,
     width: desk.width,
   })
 
-  @draft_text = ""
-  @draft_source = ""
+  @new_text = ""
+  @new_source = ""
 }
 
 pub action reopen(saved: SavedPage) {
@@ -106,8 +106,8 @@ fn may_leave() -> Bool {
   )
 }
 
-fn may_replace_draft() -> Bool {
-  if not @is_draft_her_own { return true }
+fn may_replace_passage() -> Bool {
+  if not @is_passage_her_own { return true }
   await dialog.confirm(
     "Replace your passage?",
     detail: "You haven’t laid it out yet, so it’ll be lost.",

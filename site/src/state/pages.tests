@@ -190,9 +190,9 @@ fn work_in(tab: BrowserTab) -> (List<Text>, Text?) {
   entries = tab.texts(css(".entry"))
   tab.press("escape")
   tab.click("New page")
-  draft = tab.value("Passage")
+  typed = tab.value("Passage")
   tab.press("escape")
-  (entries, if draft.contains("own o") or draft == "o own" { draft } else { none })
+  (entries, if typed.contains("own o") or typed == "o own" { typed } else { none })
 }
 
 test "whatever the poet has done, none of her work goes without a question" (deeds: Deeds) {
@@ -201,9 +201,9 @@ test "whatever the poet has done, none of her work goes without a question" (dee
   tab.store(:local, "shelf", `{"pages":[{"id":"a","source":"","text":"o o","width":40}]}`)
   tab.visit("/")
   for deed in deeds {
-    draft = work_in(tab).1
+    typed = work_in(tab).1
     perform(tab, deed)
-    if draft is not none and deed is :borrow | :paste { expect work_in(tab).1 == draft }
+    if typed is not none and deed is :borrow | :paste { expect work_in(tab).1 == typed }
   }
 
   before = work_in(tab)

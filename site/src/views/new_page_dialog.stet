@@ -11,14 +11,14 @@ const most_places = 5
 pub view NewPageDialog() {
   <dialog.Dialog class="roomy" aria-labelledby="new-heading" on.close={dialogs.close()}>
     <h2 id="new-heading">"Start a new page"</h2>
-    <form on.submit={pages.start_draft()}>
+    <form on.submit={pages.lay_out()}>
       <label>
         "Passage"
         <textarea
           autofocus
           placeholder="Paste a page of anything: a novel, a manual, a lease, a letter."
-          value={pages.draft_text}
-          on.input={pages.set_draft_text(value)}
+          value={pages.new_text}
+          on.input={pages.set_new_text(value)}
         ></textarea>
       </label>
       <p class="hint" role="status"><Problem/></p>
@@ -35,27 +35,27 @@ pub view NewPageDialog() {
         <input
           placeholder="Optional"
           maxlength="80"
-          value={pages.draft_source}
-          on.input={pages.set_draft_source(value)}
+          value={pages.new_source}
+          on.input={pages.set_new_source(value)}
         />
       </label>
       <footer>
         <button type="button" on.click={dialogs.close()}>"Cancel"</button>
-        <button class="primary" disabled={pages.draft_refusal is not none}>"Lay it out"</button>
+        <button class="primary" disabled={pages.new_refusal is not none}>"Lay it out"</button>
       </footer>
     </form>
   </dialog.Dialog>
 }
 
 view Problem() {
-  match pages.draft_refusal {
+  match pages.new_refusal {
     some(:too_long) => <span class="danger">
       "That’s too long. A page holds {max_cells.with_commas()} characters, not counting spaces."
     </span>
-    some(:empty) if not pages.draft_text.is_blank() => <span class="danger">
+    some(:empty) if not pages.new_text.is_blank() => <span class="danger">
       "That has no letters in it."
     </span>
-    none if pages.draft_losses.count > 0 => <LossWarning losses={pages.draft_losses}/>
+    none if pages.new_losses.count > 0 => <LossWarning losses={pages.new_losses}/>
     else => "Any page that you’ve worked on stays in My pages."
   }
 }
