@@ -36,6 +36,14 @@ pub fn Sheet.new(take cells: List<Cell>) -> Sheet {
   Sheet { marks: List.filled(cells.size, Mark.undecided), cells: Frozen.of(cells) }
 }
 
+// The same passage with nothing marked.
+pub fn Sheet.blank(self) -> Sheet {
+  claim identical(result.cells, @cells) and result.seams.is_empty()
+  claim every mark in result.marks { mark is :undecided }
+
+  Sheet { cells: @cells, marks: List.filled(@cells.size, Mark.undecided) }
+}
+
 pub fn Sheet.is_kept(self, cell: Int) -> Bool { @marks.get(cell) == some(Mark.kept) }
 
 // Whether these are two kept cells, and the second comes next after the first in the poem.

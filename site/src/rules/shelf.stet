@@ -1,19 +1,34 @@
 // The pages that are saved in the browser.
 import json { Json }
 
+import ./draft { SavedSeam }
+import ./drafts { Drafts }
 import ./layout { Width, max_width, min_width }
 import ./passage { Cell, max_cells }
-import ./sheet { Gap, Mark, Seam, Sheet, is_anchored }
+import ./sheet { Sheet }
 
 // No passage that fits is anywhere near this long, so a pasted novel is refused without being read.
 const most_bytes = 40 * max_cells
 
 pub type Refusal = empty | too_long
 
-pub data SavedSeam is Json { from: Int, to: Int, gap: Gap }
+pub data SavedPage { key id: Text, source: Text, text: Text, width: Width, drafts: Drafts }
 
-// `marks` has one character for each cell, which is much smaller than a list of names.
-pub data SavedPage is Json {
+pub SavedPage is Json {
+  version = 2
+  fn upgrade(take old: SavedPageV1) -> SavedPage {
+    SavedPage {
+      id: old.id,
+      source: old.source,
+      text: old.text,
+      width: old.width,
+      drafts: Drafts(marks: old.marks, seams: old.seams),
+    }
+  }
+}
+
+// A page as it was saved before there were drafts.
+data SavedPageV1 {
   key id: Text,
   source: Text,
   text: Text,
@@ -22,8 +37,12 @@ pub data SavedPage is Json {
   seams: List<SavedSeam> = [],
 }
 
+pub SavedPageV1 is Json
+
 // The page that was worked on last comes first.
-pub data Shelf is Json { pages: List<SavedPage> = [] }
+pub data Shelf { pages: List<SavedPage> = [] }
+
+pub Shelf is Json { is_saved = true }
 
 pub fn Shelf.find(self, id: Str) -> read SavedPage? { @pages.first_where(page => page.id == id) }
 
@@ -71,19 +90,14 @@ pub fn checked_cells(text: Str) -> List<Cell> {
   cells
 }
 
-table sign_of(mark: Mark) -> u8 {
-  :undecided => '.'
-  :kept      => 'k'
-  :erased    => 'x'
-}
-
 // The page's source, or else its first few words.
 pub fn SavedPage.title(self) -> Text {
   if not @source.is_empty() { return @source }
   @text.first_bytes(200).words().list().chunks(6).first()?.join(" ") else "Untitled"
 }
 
-// A new width changes nothing else, so the page has the same text, marks and gaps.
+// A new width changes nothing else, so the page has the same text, and each draft its marks and
+// gaps.
 pub fn SavedPage.set_width(edit self, columns: Int) {
   claim self == SavedPage { ..old self, width: @width }
   claim if min_width <= columns <= max_width { @width == columns }
@@ -91,32 +105,18 @@ pub fn SavedPage.set_width(edit self, columns: Int) {
   @width = columns.clamp(min_width, max_width)
 }
 
-// Whether the page has just this sheet's marks and chosen gaps, cell for cell.
-pub spec fn SavedPage.records(self, sheet: Sheet) -> Bool {
-  @marks.size == sheet.marks.size
-    and (every cell, mark in sheet.marks { @marks[cell] == sign_of(mark) })
-    and (every saved in @seams {
-      sheet.seams.get(saved.to) == Seam { from: saved.from, gap: saved.gap }
-    })
-    and every to, _ in sheet.seams {
-      any saved in @seams { saved.to == to }
-    }
-}
-
+// The page with this sheet's marks and gaps in its open draft.
 pub fn SavedPage.with_marks_of(self, sheet: Sheet) -> SavedPage {
-  claim result.records(sheet)
-  claim result == SavedPage { ..self, marks: result.marks, seams: result.seams }
+  claim result.drafts.opened().records(sheet)
+  claim result == SavedPage { ..self, drafts: result.drafts }
 
-  var marks = ""
-  for mark in sheet.marks { marks.push(sign_of(mark)) }
-  SavedPage {
-    ..self,
-    marks,
-    seams: sheet.seams.map((to, seam) => SavedSeam { from: seam.from, to, gap: seam.gap }),
-  }
+  var marked = copy self
+  marked.drafts.record(sheet)
+  marked
 }
 
-// This is none only if what was saved has been tampered with, so that its text isn't a passage.
+// The open draft's sheet. This is none only if what was saved has been tampered with, so that its
+// text isn't a passage.
 pub fn SavedPage.sheet(self) -> Sheet? {
   claim (result is none) == (checked_cells(@text) fails _)
   claim if result is some(found) { found.cells == checked_cells(@text) }
@@ -124,38 +124,13 @@ pub fn SavedPage.sheet(self) -> Sheet? {
   // A sheet that was saved comes back with every mark and gap on its own cell.
   claim if result is some(found) {
     every saved: Sheet {
-      if @records(saved) and saved.cells.size == found.cells.size {
+      if @drafts.opened().records(saved) and saved.cells.size == found.cells.size {
         found.marks == saved.marks and found.seams == saved.seams
       }
     }
   }
 
-  var sheet = Sheet(checked_cells(@text) catch _ { return none })
-  known = passage.Span { start: 0, end: min(@marks.size, sheet.marks.size) }.cells()
-  sheet.paint(known.filter(cell => @marks[cell] == sign_of(:kept)), :kept)
-  sheet.paint(known.filter(cell => @marks[cell] == sign_of(:erased)), :erased)
-
-  prove every cell in 0..min(@marks.size, sheet.marks.size) {
-    (sheet.marks[cell] is :kept) == (@marks[cell] == 'k')
-      and (sheet.marks[cell] is :erased) == (@marks[cell] == 'x')
-  }
-
-  spec marks = sheet.marks
-  for at, seam in @seams {
-    invariant every to, set in sheet.seams {
-      @seams[..at].has(SavedSeam { from: set.from, to, gap: set.gap })
-    }
-
-    invariant every done in @seams[..at] {
-      if is_anchored(marks, done.to, Seam { from: done.from, gap: done.gap }) {
-        sheet.seams.has(done.to)
-      }
-    }
-
-    sheet.set_gap(seam.from, seam.to, seam.gap)
-  }
-
-  sheet
+  @drafts.opened().sheet_like(Sheet(checked_cells(@text) catch _ { return none }))
 }
 
 // Saving a sheet with the text that it was cut from, and opening that page, gives the same sheet.

@@ -3,13 +3,15 @@ import unicode
 import ./helpers { Sketch, sketched }
 import ./poem
 
-fn page_of(text: Str) -> SavedPage { SavedPage { id: "a", source: "", text, width: 40 } }
+fn page_of(text: Str, marks: Str = "", seams: List<SavedSeam> = []) -> SavedPage {
+  SavedPage { id: "a", source: "", text, width: 40, drafts: Drafts(marks: marks, seams: seams) }
+}
 
 test "a sheet comes back from JSON just as it was" (sketches: List<Sketch>) {
   sheet = sketched(sketches)
   if not sheet.cells.any(cell => cell.is_letter()) { return }
   saved = page_of(sketches.map(sketch => sketch.sign.text).join("")).with_marks_of(sheet)
-  expect json.decode<SavedPage>(json.encode(saved)).sheet() == sheet
+  expect json.decode<Shelf>(json.encode(Shelf { pages: [saved] })).pages[0].sheet() == sheet
 }
 
 // A mark is saved by its cell's number. So if a passage is ever cut differently, by this code or a
@@ -22,13 +24,15 @@ test "a page that an earlier version saved opens with each mark on its own lette
     "marks":"xxxkkk.......k..kk...k..k..kkx..kkk","seams":[\{"from":5,"to":13,"gap":"joined"}]}
     """
 
-  sheet = json.decode<SavedPage>(saved).sheet() else panic("it has letters")
+  page = json.decode<Shelf>("\{\"pages\":[{saved}]}").pages[0]
+  expect page.drafts.all.map(draft => draft.name) == ["Draft 1"]
+  sheet = page.sheet() else panic("it has letters")
   expect sheet.cells.size == 35 and poem.text(sheet) == "ﬁres ph\ne\u{301} 👩‍🚀 光 कि end"
   expect sheet.cells_marked(:erased).map(cell => sheet.cells[cell].glyph).join("") == "The3"
 }
 
 test "a saved page whose text has lost characters keeps each mark on its own letter" {
-  saved = SavedPage { ..page_of("a \u{f001}re di\u{e000}e\u{1}r \u{378}x"), marks: "xkk..kk." }
+  saved = page_of("a \u{f001}re di\u{e000}e\u{1}r \u{378}x", marks: "xkk..kk.")
   sheet = saved.sheet() else panic("it has letters")
   expect sheet.cells.size == 8 and poem.text(sheet) == "re er"
 }
@@ -40,8 +44,7 @@ test "passages are cut by the Unicode tables that saved pages were cut by" {
 }
 
 test "marks that don't match the text are read as far as they go" {
-  expect SavedPage { ..page_of("abc"), marks: "k?xkk" }.sheet()?.marks
-    == [:kept, :undecided, :erased]
+  expect page_of("abc", marks: "k?xkk").sheet()?.marks == [:kept, :undecided, :erased]
   expect page_of(" ").sheet() is none
 }
 
@@ -53,8 +56,8 @@ test "a passage needs a letter, and has a limit that leaves out white space" {
 
 test "a saved gap whose letters aren't kept is dropped, so it can't join them later" {
   seams: List<SavedSeam> = [SavedSeam { from: 0, to: 1, gap: :joined }]
-  var sheet = SavedPage { ..page_of("a b"), marks: each("k.", ".k"), seams }.sheet()
-    else panic("it has letters")
+  var sheet =
+    page_of("a b", marks: each("k.", ".k"), seams: seams).sheet() else panic("it has letters")
   sheet.paint([0, 1], :kept)
   expect sheet.gap_between(0, 1) is :space
 }

@@ -1,4 +1,5 @@
 // Passages from the public domain, for someone who has nothing to paste.
+import ../rules/drafts { Drafts }
 import ../rules/layout { Width }
 import ../rules/passage { Span }
 import ../rules/search
@@ -38,7 +39,13 @@ pub fn begun(width: Width) -> SavedPage {
 
   sheet.paint(Span { start: 0, end }.cells().filter(cell => not sheet.is_kept(cell)), :erased)
   sample = Sample.moby_dick
-  SavedPage { id: "first", source: sample.source(), text: sample.text, width }.with_marks_of(sheet)
+  SavedPage {
+    id: "first",
+    source: sample.source(),
+    text: sample.text,
+    width,
+    drafts: Drafts(),
+  }.with_marks_of(sheet)
 }
 
 // A phrase to try, if this is one of the samples and the phrase can still be found in it.

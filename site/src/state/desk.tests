@@ -2,6 +2,7 @@ import json
 import test_tabs { BrowserTab, css, open_blank_tab, open_tab, wait }
 
 import ../helpers { dab, letters, poem_shown, slide_width, start_page }
+import ../rules/drafts { Drafts }
 import ../rules/helpers as sketching { Sketch }
 import ../rules/poem
 
@@ -139,7 +140,7 @@ test "any saved page is drawn with its marks and gaps, at each new width and aft
   wanted = sketching.sketched(all)
   if not wanted.cells.any(cell => cell.is_letter()) { return }
   text = all.map(sketch => sketch.sign.text).join("")
-  saved = SavedPage { id: "a", source: "", text, width: 20 }.with_marks_of(wanted)
+  saved = SavedPage { id: "a", source: "", text, width: 20, drafts: Drafts() }.with_marks_of(wanted)
   tab = open_blank_tab()
   tab.store(:local, "shelf", json.encode(Shelf { pages: [saved] }))
   tab.visit("/")

@@ -4,6 +4,7 @@ import router
 import widgets/dialog
 import widgets/toasts
 
+import ../rules/drafts { Drafts }
 import ../rules/passage { Losses }
 import ../rules/shelf { Refusal, SavedPage }
 import ../samples/samples { Sample }
@@ -69,6 +70,7 @@ pub action lay_out() {
     source: @new_source.trim(),
     text: @new_text,
     width: desk.width,
+    drafts: Drafts(),
   })
 
   @new_text = ""

@@ -1,0 +1,54 @@
+// A page's drafts, of which one is open.
+import json { Json }
+
+import ./draft { Draft, SavedSeam }
+import ./sheet { Sheet }
+
+pub const max_drafts = 12
+
+// Ids count up and are never used again, so an id also says where a deleted draft belongs.
+pub type Drafts { pub readonly all: List<Draft>, pub readonly open_id: Int, last_id: Int }
+  claim 1 <= @all.size <= max_drafts
+  claim any draft in @all { draft.id == @open_id }
+  claim every draft in @all { draft.id <= @last_id }
+  // allow(slow-guard): there are at most twelve.
+  claim every later in 0..@all.size {
+    every earlier in 0..later { @all[earlier].id < @all[later].id }
+  }
+
+pub Drafts is Json
+
+pub fn Drafts.new(take marks: Text = "", take seams: List<SavedSeam> = []) -> Drafts {
+  claim result.all == [Draft { id: 1, name: "Draft 1", marks: old marks, seams: old seams }]
+
+  Drafts.only(Draft { id: 1, name: "Draft 1", marks, seams })
+}
+
+pub fn Drafts.only(draft: Draft) -> Drafts {
+  claim result.all == [draft]
+
+  Drafts { all: [draft], open_id: draft.id, last_id: draft.id }
+}
+
+pub fn Drafts.opened(self) -> read Draft {
+  claim @all.has(result) and result.id == @open_id
+
+  @all[@open_place()]
+}
+
+fn Drafts.open_place(self) -> Int {
+  @all.find_where(draft => draft.id == @open_id) else panic("one draft is always open")
+}
+
+// Gives the open draft this sheet's marks and gaps.
+pub fn Drafts.record(edit self, sheet: Sheet) {
+  claim @open_id == old @open_id and @opened().records(sheet)
+
+  // Nothing that's done in one draft changes another.
+  claim @all.size == (old @all).size and every i, was in old @all {
+    @all[i].id == was.id and @all[i].name == was.name and (was.id == @open_id or @all[i] == was)
+  }
+
+  place = @open_place()
+  @all[place] = @all[place].with_marks_of(sheet)
+}
