@@ -33,3 +33,37 @@ pub fn start_page(tab: BrowserTab, text: Str) {
   tab.paste("Passage", text)
   tab.click("Lay it out")
 }
+
+// The poem as it's drawn, with " / " for a new line. Each fragment's button says what gap follows
+// it.
+pub fn verse_shown(tab: BrowserTab) -> Text {
+  var verse = ""
+  for i, fragment in tab.texts(css(".fragment")) {
+    verse.add(fragment.trim())
+    button = ".poem > .fragment:nth-of-type({i + 1})"
+    if tab.count(css("{button} > .gap.space")) == 1 { verse.add(" ") }
+    if tab.count(css("{button} + br")) == 1 { verse.add(" / ") }
+  }
+
+  verse
+}
+
+pub const night = "The night is long. We sat there by the cold sea, and nothing came home."
+
+// Taps the brush where each of these texts begins in `night`. At a width of 90 it's all one row.
+pub fn dab_night(tab: BrowserTab, texts: [Str]) {
+  for text in texts {
+    dab(tab, 0, night.find_bytes(text) else panic("it's in the passage"))
+  }
+}
+
+pub fn start_night(tab: BrowserTab) {
+  start_page(tab, night)
+  slide_width(tab, 90)
+}
+
+pub fn open_draft(tab: BrowserTab, name: Str) { tab.type("Open draft", name) }
+
+pub fn draft_open(tab: BrowserTab) -> Text { tab.texts(css("#open-draft :checked")).join("") }
+
+pub fn draft_names(tab: BrowserTab) -> List<Text> { tab.texts(css("#open-draft option")) }

@@ -9,6 +9,10 @@ pub data SavedSeam is Json { from: Int, to: Int, gap: Gap }
 // `marks` has one character for each cell, which is much smaller than a list of names.
 pub data Draft is Json { key id: Int, name: Text, marks: Text = "", seams: List<SavedSeam> = [] }
 
+pub fn Draft.has_marks_of(self, other: Draft) -> Bool {
+  @marks == other.marks and @seams == other.seams
+}
+
 table sign_of(mark: Mark) -> u8 {
   :undecided => '.'
   :kept      => 'k'

@@ -1,10 +1,13 @@
 // A page's drafts, of which one is open.
 import json { Json }
+import unicode
 
 import ./draft { Draft, SavedSeam }
 import ./sheet { Sheet }
 
 pub const max_drafts = 12
+
+pub type Refusal = full
 
 // Ids count up and are never used again, so an id also says where a deleted draft belongs.
 pub type Drafts { pub readonly all: List<Draft>, pub readonly open_id: Int, last_id: Int }
@@ -51,4 +54,40 @@ pub fn Drafts.record(edit self, sheet: Sheet) {
 
   place = @open_place()
   @all[place] = @all[place].with_marks_of(sheet)
+}
+
+// If that draft has gone, this opens the one that was before it, or else the first.
+pub fn Drafts.open(edit self, id: Int) {
+  claim identical(self, Drafts { ..old self, open_id: @open_id })
+  claim every draft in @all { draft.id > id or draft.id <= @open_id <= id }
+  claim if @all[0].id > id { @open_id == @all[0].id }
+
+  @open_id = (@all.last_where(draft => draft.id <= id) else @all[0]).id
+}
+
+// Adds a draft at the end and opens it. It has the marks of `original`, or else none.
+pub fn Drafts.add(edit self, original: Draft?) {
+  claim fails == ((old @all).size == max_drafts)
+  claim if fails { identical(self, old self) } else { @all == old @all + [@opened()] }
+  claim if succeeds {
+    @opened().marks == (original?.marks else "") and @opened().seams == (original?.seams else [])
+  }
+
+  if @all.size == max_drafts { fail Refusal.full }
+  (id, name) = (@last_id + 1, @new_name())
+  @all.push(Draft { ..(original else Draft { id, name }), id, name })
+  @last_id = id
+  @open_id = id
+}
+
+fn Drafts.new_name(self) -> Text {
+  claim not has_name(@all, result)
+
+  var number = 1
+  while has_name(@all, "Draft {number}") { number += 1 }
+  "Draft {number}"
+}
+
+fn has_name(all: [Draft], name: Str) -> Bool {
+  all.any(draft => unicode.name_key(draft.name) == unicode.name_key(name))
 }

@@ -4,6 +4,7 @@ import storage
 import extra/undo
 import widgets/toasts
 
+import ../rules/draft { Draft }
 import ../rules/layout { Layout, Width }
 import ../rules/passage
 import ../rules/sheet { Gap, Mark, Sheet }
@@ -13,17 +14,22 @@ import ../samples/samples
 
 const undo_steps = 300
 
+// A draft's undo and redo, and the sheet that they lead away from.
+data Work { sheet: Sheet, history: undo.History<Sheet> }
+
 live shelf = storage.slot("shelf", Shelf {}, on.outside_change: catch_up())
 
 // The open page as it was last saved.
 var page = latest_page()
 
+// Its open draft.
 pub var sheet = sheet_of(@page)
 pub live saved_pages = @shelf.value.pages
 pub live is_unsaved = @shelf.has_failed
 pub live id = @page.id
 pub live source = @page.source
 pub live width = @page.width
+pub live drafts = @page.drafts
 
 // This goes up whenever the marks or the layout change, so that work begun earlier can tell.
 pub var revision = 0
@@ -32,7 +38,10 @@ pub var revision = 0
 // as a line is built from left to right.
 pub var place = Int.max_value()
 
-var history = undo.History<Sheet>.new(max_steps: undo_steps)
+var history = new_history()
+
+// The work on drafts that aren't open, by their ids.
+var put_aside = Map<Int, Work>()
 
 live cells = @sheet.cells
 pub live layout = Layout(@cells, @width)
@@ -57,10 +66,13 @@ pub fn restore(other: SavedPage) {
   catch_up()
 }
 
-pub fn set_width(columns: Int) {
-  var resized = copy @page
-  resized.set_width(columns)
-  save(resized)
+pub fn set_width(columns: Int) { amend(it => it.set_width(columns)) }
+
+// Makes a change to the page that isn't a step to undo.
+pub fn amend<E>(make_change: pure fn(edit SavedPage) fails E) fails E {
+  var changed = copy @page
+  make_change(edit changed)
+  take_up(shelve(changed, copy @page))
 }
 
 pub fn paint(cells: [Int], mark: Mark) {
@@ -127,12 +139,34 @@ fn catch_up() {
   if theirs != @page and theirs.sheet() is not none { load(theirs) }
 }
 
+fn take_up(take saved: SavedPage) {
+  if saved.id != @page.id or saved.text != @page.text { return load(saved) }
+  if saved.drafts.open_id != @page.drafts.open_id { lay_down(saved.drafts.opened()) }
+  if saved.width != @page.width { @revision += 1 }
+  @page = saved
+}
+
+// A draft gets its history back only if it's still as it was put aside.
+fn lay_down(draft: Draft) {
+  @put_aside[@page.drafts.open_id] = Work { sheet: @sheet, history: @history }
+  @sheet = draft.sheet_like(@sheet)
+  @history = match @put_aside.swap_remove(draft.id) {
+    some(work) if work.sheet == @sheet => work.history
+    else => new_history()
+  }
+
+  @revision += 1
+}
+
 fn load(take other: SavedPage) {
   @sheet = sheet_of(other)
   @page = other
   @history.clear()
+  @put_aside.clear()
   @revision += 1
 }
+
+fn new_history() -> undo.History<Sheet> { undo.History<Sheet>.new(max_steps: undo_steps) }
 
 fn latest_page() -> SavedPage {
   @shelf.value.pages.first_where(saved => saved.sheet() is not none)

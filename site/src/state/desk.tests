@@ -1,7 +1,7 @@
 import json
 import test_tabs { BrowserTab, css, open_blank_tab, open_tab, wait }
 
-import ../helpers { dab, letters, poem_shown, slide_width, start_page }
+import ../helpers { dab, letters, poem_shown, slide_width, start_page, verse_shown }
 import ../rules/drafts { Drafts }
 import ../rules/helpers as sketching { Sketch }
 import ../rules/poem
@@ -100,21 +100,8 @@ test "work goes on when the browser's storage is full" {
   expect tab.screen().contains("saved")
 }
 
-// The poem as it's drawn. Each fragment's button says what kind of gap follows it.
-fn verse_drawn(tab: BrowserTab) -> Text {
-  var verse = ""
-  for i, fragment in tab.texts(css(".fragment")) {
-    verse.add(fragment.trim())
-    button = ".poem > .fragment:nth-of-type({i + 1})"
-    if tab.count(css("{button} > .gap.space")) == 1 { verse.add(" ") }
-    if tab.count(css("{button} + br")) == 1 { verse.add("\n") }
-  }
-
-  verse
-}
-
 fn expect_drawn(tab: BrowserTab, wanted: Sheet, columns: Width) {
-  expect verse_drawn(tab) == poem.text(wanted)
+  expect verse_shown(tab) == poem.text(wanted).replace("\n", " / ")
   expect tab.count(css("#page .letters text")) == wanted.cells.size
 
   // Each of these matches only a letter that has the right mark, and is at the right spot.

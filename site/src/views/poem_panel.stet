@@ -5,6 +5,7 @@ import ../rules/poem { Word }
 import ../rules/sheet { Gap }
 import ../state/desk
 import ../state/exporting
+import ./draft_bar { DraftBar }
 
 table describe(gap: Gap) -> Str {
   :space      => "space"
@@ -22,6 +23,7 @@ pub view PoemPanel() {
   live fragments = poem.fragments(desk.sheet)
 
   <section class="panel" aria-labelledby="poem-heading">
+    <DraftBar/>
     <header>
       <h2 id="poem-heading">"Your poem"</h2>
       <button class="ghost small" disabled={@fragments.is_empty()} on.click={exporting.copy_poem()}>

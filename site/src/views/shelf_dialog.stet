@@ -37,6 +37,11 @@ view Entry(saved: SavedPage) {
       <small>
         {saved.title()} if saved.id == desk.id { " (open)" }
       </small>
+      if saved.drafts.all.size > 1 {
+        <small class="drafts">
+          "{saved.drafts.all.size} drafts, at “{saved.drafts.opened().name}”"
+        </small>
+      }
     </button>
     <button class="ghost icon" aria-label="Delete {saved.title()}" on.click={pages.delete(saved)}>
       <Icon name={icons.trash}/>

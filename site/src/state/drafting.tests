@@ -1,0 +1,121 @@
+import test_tabs { BrowserTab, css, open_blank_tab, open_tab, wait }
+
+import ../helpers {
+  dab_night, draft_names, draft_open, letters, night, open_draft, point, slide_width, start_night,
+  start_page, verse_shown,
+}
+
+with test_tabs
+
+fn entries(tab: BrowserTab) -> List<Text> {
+  tab.click("My pages")
+  listed = tab.texts(css(".entry"))
+  tab.press("escape")
+  listed
+}
+
+test "a page from before there were drafts can be copied, and both drafts come back at a new width" {
+  marks = "...kkkkk......................kkkkkkk....................."
+  tab = open_blank_tab()
+  tab.store(
+    :local,
+    "shelf",
+    `{"pages":[{"id":"a","source":"Log","text":"`
+      + night
+      + `","width":90,"marks":"`
+      + marks
+      + `","seams":[]}]}`,
+  )
+  tab.visit("/")
+  expect draft_names(tab) == ["Draft 1"] and verse_shown(tab) == "night / cold sea"
+  tab.click("Copy this draft")
+  dab_night(tab, ["home"])
+  tab.click("Erase")
+  dab_night(tab, ["cold"])
+  expect draft_open(tab) == "Draft 2" and verse_shown(tab) == "night / sea home"
+  open_draft(tab, "Draft 1")
+  expect verse_shown(tab) == "night / cold sea" and letters(tab, "erased") == ""
+  tab.click("Export")
+  tab.click("Save text")
+  expect tab.downloads().map(file => file.text()) == ["night\ncold sea"]
+  tab.click("Close")
+  slide_width(tab, 20)
+  tab.reload()
+  expect entries(tab) == ["night / cold sea Log (open) 2 drafts, at “Draft 1”"]
+  expect draft_open(tab) == "Draft 1" and verse_shown(tab) == "night / cold sea"
+  expect tab.attribute(css("#page"), "viewBox")?.starts_with("0 0 320 ") == true
+  open_draft(tab, "Draft 2")
+  expect verse_shown(tab) == "night / sea home" and letters(tab, "erased") == "cold"
+  expect tab.attribute(css("#page"), "viewBox")?.starts_with("0 0 320 ") == true
+}
+
+test "each draft has its own undo and redo, which outlast switching" {
+  tab = open_tab("/")
+  start_night(tab)
+  dab_night(tab, ["night"])
+  tab.click("Erase")
+  dab_night(tab, ["sea"])
+  tab.click("Blank draft")
+  expect tab.is_disabled("Undo")
+  tab.type("Phrase to find", "sea")
+  expect letters(tab, "lit") == "sea"
+    and tab.has_text(css(".way[aria-pressed=true]"), "whole words")
+  tab.press("enter")
+  open_draft(tab, "Draft 1")
+  tab.click("Undo")
+  tab.click("Undo")
+  expect letters(tab, "kept") == "" and letters(tab, "erased") == "" and tab.is_disabled("Undo")
+  open_draft(tab, "Draft 2")
+  expect verse_shown(tab) == "sea" and tab.is_disabled("Redo")
+  open_draft(tab, "Draft 1")
+  tab.click("Redo")
+  expect verse_shown(tab) == "night" and letters(tab, "erased") == ""
+}
+
+test "a copy has its original's gaps, and nothing to undo" {
+  tab = open_tab("/")
+  tab.click("Gap after watery: space")
+  tab.click("Copy this draft")
+  expect verse_shown(tab) == "Call me / the watery / part of / November" and tab.is_disabled("Undo")
+  tab.click("Gap after watery: new line")
+  open_draft(tab, "Draft 1")
+  expect verse_shown(tab) == "Call me / the watery / part of / November"
+}
+
+test "a page reopens at the draft that was last open, without another page's undo" {
+  tab = open_tab("/")
+  tab.click("Gap after watery: space")
+  tab.click("Blank draft")
+  start_page(tab, "one")
+  expect draft_names(tab) == ["Draft 1"]
+  tab.click("My pages")
+  tab.click(css(".entry", showing: "Melville"))
+  expect draft_open(tab) == "Draft 2"
+  open_draft(tab, "Draft 1")
+  expect tab.is_disabled("Undo")
+}
+
+test "the keyboard can switch drafts and then undo, and a stroke that's under way lands in neither" {
+  tab = open_tab("/")
+  start_page(tab, "one two")
+  tab.press_in(css("#page"), "right")
+  tab.press("space")
+  tab.click("Blank draft")
+  point(tab, 0, 4)
+  tab.pointer_down()
+  tab.press_in("Open draft", "up")
+  tab.pointer_up()
+  expect draft_open(tab) == "Draft 1" and verse_shown(tab) == "one"
+  tab.press_in("Open draft", "ctrl+z")
+  expect verse_shown(tab) == ""
+  tab.press_in("Open draft", "down")
+  expect draft_open(tab) == "Draft 2" and verse_shown(tab) == ""
+}
+
+test "a thirteenth draft is refused, with the reason" {
+  tab = open_tab("/")
+  for _ in 0..11 { tab.click("Blank draft") }
+  tab.click(each("Blank draft", "Copy this draft"))
+  expect draft_names(tab) == List.filled_by(12, i => "Draft {i + 1}")
+  expect tab.is_visible("A page holds 12 drafts. Delete one to make room for another.")
+}

@@ -1,0 +1,20 @@
+// Switches between the page's drafts, and adds new ones.
+import ../state/desk
+import ../state/drafting
+
+pub view DraftBar() {
+  <div class="draft-bar" role="group" aria-label="Drafts">
+    <div class="picker">
+      <select
+        id="open-draft"
+        aria-label="Open draft"
+        value={desk.drafts.open_id}
+        on.change={drafting.open(value)}
+      >
+        for draft in desk.drafts.all { <option value={draft.id}>{draft.name}</option> }
+      </select>
+    </div>
+    <button class="small" on.click={drafting.add_copy()}>"Copy this draft"</button>
+    <button class="small" on.click={drafting.add_blank()}>"Blank draft"</button>
+  </div>
+}
