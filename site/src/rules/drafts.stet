@@ -3,7 +3,6 @@ import json { Json }
 import unicode
 
 import ./draft { Draft, SavedSeam }
-import ./sheet { Sheet }
 
 pub const max_drafts = 12
 
@@ -43,9 +42,9 @@ fn Drafts.open_place(self) -> Int {
   @all.find_where(draft => draft.id == @open_id) else panic("one draft is always open")
 }
 
-// Gives the open draft this sheet's marks and gaps.
-pub fn Drafts.record(edit self, sheet: Sheet) {
-  claim @open_id == old @open_id and @opened().records(sheet)
+// Gives the open draft the marks and gaps that `marked` has.
+pub fn Drafts.mark_like(edit self, marked: Draft) {
+  claim @open_id == old @open_id and @opened().has_marks_of(marked)
 
   // Nothing that's done in one draft changes another.
   claim @all.size == (old @all).size and every i, was in old @all {
@@ -53,7 +52,7 @@ pub fn Drafts.record(edit self, sheet: Sheet) {
   }
 
   place = @open_place()
-  @all[place] = @all[place].with_marks_of(sheet)
+  @all[place] = Draft { ..@all[place], marks: marked.marks, seams: marked.seams }
 }
 
 // If that draft has gone, this opens the one that was before it, or else the first.

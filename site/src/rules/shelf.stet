@@ -76,6 +76,64 @@ pub fn Shelf.put(edit self, page: SavedPage, seen: SavedPage?, spare_id: Str) ->
   saved
 }
 
+// The saved version of a page, which another tab may have changed since it was seen.
+fn Shelf.stored(self, seen: SavedPage) -> SavedPage {
+  @pages.first_where(page => page.id == seen.id and page.text == seen.text) else seen
+}
+
+// The same, but open at the draft that's open in `seen`, since each tab keeps its own.
+pub fn Shelf.newest(self, seen: SavedPage) -> SavedPage {
+  var page = @stored(seen)
+  page.drafts.open(seen.drafts.open_id)
+  page
+}
+
+// Makes a change to the newest version of a page, so that it spares what other tabs have done, and
+// returns the page as it's saved.
+pub fn Shelf.amend<E>(
+  edit self,
+  seen: SavedPage,
+  spare_id: Str,
+  make_change: pure fn(edit SavedPage) fails E,
+) -> SavedPage fails E {
+  var page = @newest(seen)
+  make_change(edit page)
+  @put(page, @stored(seen), spare_id)
+}
+
+// Saves the marks and gaps of a page's open draft, and returns the page as it's saved. If that draft
+// has been changed or deleted since it was `seen`, both versions of the page stay.
+pub fn Shelf.put_marks(edit self, page: SavedPage, seen: SavedPage, spare_id: Str) -> SavedPage {
+  claim result.drafts.opened().has_marks_of(page.drafts.opened())
+
+  // No work is lost. The only marks that may go are those that the poet saw and changed.
+  claim every other in old @pages {
+    every draft in other.drafts.all {
+      was_seen = other.id == seen.id
+        and draft.id == seen.drafts.open_id
+        and draft.has_marks_of(seen.drafts.opened())
+      was_seen or any now in @pages { now.id == other.id and now.drafts.all.has(draft) }
+    }
+  }
+
+  // What's been done to the other drafts, to a name or to the width is no clash.
+  claim if (old self).has_only(seen) and (any draft in (old self).stored(seen).drafts.all {
+    draft.id == seen.drafts.open_id and draft.has_marks_of(seen.drafts.opened())
+  }) {
+    result.id == seen.id
+  }
+
+  (mine, theirs) = (page.drafts.opened(), @newest(seen).drafts.opened())
+  agrees = theirs.has_marks_of(seen.drafts.opened()) or theirs.has_marks_of(mine)
+  if theirs.id != seen.drafts.open_id or not agrees { return @put(page, seen, spare_id) }
+  @amend(seen, spare_id, newest => newest.drafts.mark_like(mine))
+}
+
+// Whether no other page has this one's id, which only tampering could bring about.
+spec fn Shelf.has_only(self, seen: SavedPage) -> Bool {
+  every other in @pages { other.id != seen.id or other == @stored(seen) }
+}
+
 pub fn Shelf.remove(edit self, id: Str) {
   claim @pages == (old @pages).filter(page => page.id != id)
 
@@ -111,7 +169,7 @@ pub fn SavedPage.with_marks_of(self, sheet: Sheet) -> SavedPage {
   claim result == SavedPage { ..self, drafts: result.drafts }
 
   var marked = copy self
-  marked.drafts.record(sheet)
+  marked.drafts.mark_like(@drafts.opened().with_marks_of(sheet))
   marked
 }
 

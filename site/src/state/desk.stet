@@ -52,7 +52,7 @@ pub live can_redo = @history.can_redo()
 tested claim @page.sheet() == @sheet
 
 pub fn open(other: SavedPage) {
-  load(shelve(other, copy other))
+  load(shelve(other.id, (it, spare_id) => it.amend(other, spare_id, _ => {})))
   @place = Int.max_value()
 }
 
@@ -62,7 +62,7 @@ pub fn remove(gone: Text) {
 }
 
 pub fn restore(other: SavedPage) {
-  _ = shelve(other, none)
+  _ = shelve(other.id, (it, spare_id) => it.put(other, none, spare_id))
   catch_up()
 }
 
@@ -70,9 +70,8 @@ pub fn set_width(columns: Int) { amend(it => it.set_width(columns)) }
 
 // Makes a change to the page that isn't a step to undo.
 pub fn amend<E>(make_change: pure fn(edit SavedPage) fails E) fails E {
-  var changed = copy @page
-  make_change(edit changed)
-  take_up(shelve(changed, copy @page))
+  seen = copy @page
+  take_up(shelve(seen.id, (it, spare_id) => it.amend(seen, spare_id, make_change)))
 }
 
 pub fn paint(cells: [Int], mark: Mark) {
@@ -109,44 +108,46 @@ fn change(make_change: fn(edit Sheet)) {
   if @sheet != before { note_change() }
 }
 
-fn note_change() { save(@page.with_marks_of(@sheet)) }
-
-fn save(changed: SavedPage) {
-  saved = shelve(changed, copy @page)
+fn note_change() {
+  (seen, marked) = (copy @page, @page.with_marks_of(@sheet))
+  saved = shelve(seen.id, (it, spare_id) => it.put_marks(marked, seen, spare_id))
 
   // If it clashed with another tab's version, catch_up may have just put that one on the desk.
-  if saved.id != changed.id { return load(saved) }
+  if saved.id != seen.id { return load(saved) }
   @page = saved
   @revision += 1
 }
 
-fn shelve(changed: SavedPage, seen: SavedPage?) -> SavedPage {
+// `put` is given a spare id, which the page takes if it clashes with the one that has its own.
+fn shelve<E>(own_id: Str, put: pure fn(edit Shelf, Str) -> SavedPage fails E) -> SavedPage fails E {
   spare_id = web_page.uuid()
-  saved = @shelf.change(it => it.put(changed, seen, spare_id))
-  if saved.id != changed.id {
+  saved = @shelf.change(it => put(edit it, spare_id))
+  if saved.id != own_id {
     toasts.show("That page had been changed meanwhile, so both versions are in My pages.")
   }
 
   saved
 }
 
-// Takes up a version of this page that was saved elsewhere. The history goes, since undoing from
-// here would erase that work.
+// Takes up a version of this page that was saved elsewhere.
 fn catch_up() {
   // After a failed save, what's on the shelf is older than what's here.
   if @shelf.has_failed { return }
   theirs = @shelf.value.find(@page.id) else return
-  if theirs != @page and theirs.sheet() is not none { load(theirs) }
+  if theirs.text == @page.text { return take_up(@shelf.value.newest(@page)) }
+  if theirs.sheet() is not none { load(theirs) }
 }
 
 fn take_up(take saved: SavedPage) {
-  if saved.id != @page.id or saved.text != @page.text { return load(saved) }
-  if saved.drafts.open_id != @page.drafts.open_id { lay_down(saved.drafts.opened()) }
+  if saved.id != @page.id { return load(saved) }
+  (was, now) = (@page.drafts.opened(), saved.drafts.opened())
+  if now.id != was.id or not now.has_marks_of(was) { lay_down(now) }
   if saved.width != @page.width { @revision += 1 }
   @page = saved
 }
 
-// A draft gets its history back only if it's still as it was put aside.
+// A draft gets its history back only if it's still as it was put aside. Otherwise another tab has
+// changed it, and undoing would erase that work.
 fn lay_down(draft: Draft) {
   @put_aside[@page.drafts.open_id] = Work { sheet: @sheet, history: @history }
   @sheet = draft.sheet_like(@sheet)

@@ -1,8 +1,8 @@
 import test_tabs { BrowserTab, css, open_blank_tab, open_tab, wait }
 
 import ../helpers {
-  dab_night, draft_names, draft_open, letters, night, open_draft, point, slide_width, start_night,
-  start_page, verse_shown,
+  dab, dab_night, draft_names, draft_open, letters, night, open_draft, point, slide_width,
+  start_night, start_page, verse_shown,
 }
 
 with test_tabs
@@ -12,6 +12,14 @@ fn entries(tab: BrowserTab) -> List<Text> {
   listed = tab.texts(css(".entry"))
   tab.press("escape")
   listed
+}
+
+// Opens each draft in turn.
+fn verses(tab: BrowserTab) -> List<Text> {
+  draft_names(tab).map(name => {
+    open_draft(tab, name)
+    verse_shown(tab)
+  })
 }
 
 test "a page from before there were drafts can be copied, and both drafts come back at a new width" {
@@ -110,6 +118,96 @@ test "the keyboard can switch drafts and then undo, and a stroke that's under wa
   expect verse_shown(tab) == ""
   tab.press_in("Open draft", "down")
   expect draft_open(tab) == "Draft 2" and verse_shown(tab) == ""
+}
+
+test "two tabs work on different drafts of one page, and each keeps its own undo" {
+  first = open_tab("/")
+  start_night(first)
+  first.click("Blank draft")
+  second = open_tab("/")
+  open_draft(first, "Draft 1")
+  dab_night(first, ["night"])
+  wait(1s)
+  dab_night(second, ["sea"])
+  wait(1s)
+  dab_night(first, ["long"])
+  wait(1s)
+  expect (draft_open(first), verse_shown(first)) == ("Draft 1", "night long")
+  expect (draft_open(second), verse_shown(second)) == ("Draft 2", "sea")
+  expect entries(second) == ["night long The night is long. We sat (open) 2 drafts, at “Draft 1”"]
+  first.click("Undo")
+  first.click("Undo")
+  wait(1s)
+  expect letters(first, "kept") == "" and verse_shown(second) == "sea" and second.is_enabled("Undo")
+  first.reload()
+  expect verses(first) == ["", "sea"]
+}
+
+test "a draft that another tab has changed can't be undone, though it wasn't open at the time" {
+  first = open_tab("/")
+  start_night(first)
+  dab_night(first, ["night"])
+  second = open_tab("/")
+  first.click("Blank draft")
+  dab_night(first, ["sea"])
+  wait(1s)
+  dab_night(second, ["long"])
+  slide_width(second, 30)
+  wait(1s)
+  expect first.is_enabled("Undo")
+  open_draft(first, "Draft 1")
+  expect verse_shown(first) == "night long" and first.is_disabled("Undo")
+}
+
+// Has another tab keep "one" in the draft of this name, without this tab's hearing of it.
+fn miss_save(tab: BrowserTab, name: Str) {
+  saved = tab.stored(:local, "shelf") else panic("it was saved")
+  changed = saved.replace("{name}\",\"marks\":\"\"", "{name}\",\"marks\":\"kkk...\"")
+  tab.store(:local, "shelf", changed, is_heard: false)
+}
+
+test "a tab that missed a save of another draft saves beside it, in the one page" {
+  tab = open_tab("/")
+  start_page(tab, "one two")
+  tab.click("Blank draft")
+  miss_save(tab, "Draft 1")
+  dab(tab, 0, 4)
+  expect draft_open(tab) == "Draft 2" and tab.is_enabled("Undo")
+  expect entries(tab).size == 1 and verses(tab) == ["one", "two"]
+}
+
+test "a tab that missed a save of its own draft keeps both versions" {
+  tab = open_tab("/")
+  start_page(tab, "one two")
+  tab.click("Blank draft")
+  miss_save(tab, "Draft 2")
+  dab(tab, 0, 4)
+  expect tab.is_visible("That page had been changed meanwhile, so both versions are in My pages.")
+  expect entries(tab)
+    == ["two one two (open) 2 drafts, at “Draft 2”", "one one two 2 drafts, at “Draft 2”"]
+}
+
+test "switching or adding a draft doesn't undo a save that was missed" {
+  tab = open_tab("/")
+  start_page(tab, "one two")
+  tab.click("Blank draft")
+  miss_save(tab, each("Draft 1", "Draft 2"))
+  if each(true, false) { open_draft(tab, "Draft 1") } else { tab.click("Blank draft") }
+  expect entries(tab).size == 1 and verses(tab).join("") == "one"
+}
+
+test "drafts that couldn't be saved are all still there, and are saved once there's room" {
+  tab = open_tab("/")
+  start_page(tab, "one two")
+  tab.set_storage_full(true)
+  dab(tab, 0, 0)
+  tab.click("Blank draft")
+  dab(tab, 0, 4)
+  expect verses(tab) == ["one", "two"]
+  tab.set_storage_full(false)
+  open_draft(tab, "Draft 1")
+  tab.reload()
+  expect verses(tab) == ["one", "two"]
 }
 
 test "a thirteenth draft is refused, with the reason" {
