@@ -6,6 +6,7 @@ import widgets/tooltips
 import ./state/commands
 import ./state/dialogs
 import ./state/pages
+import ./views/drafts_dialog { DraftsDialog }
 import ./views/export_dialog { ExportDialog }
 import ./views/help_dialog { HelpDialog }
 import ./views/new_page_dialog { NewPageDialog }
@@ -25,6 +26,7 @@ view Page() {
     match dialogs.open {
       some(:new_page) => <NewPageDialog/>
       some(:shelf) => <ShelfDialog/>
+      some(:drafts) => <DraftsDialog/>
       some(:export_page) => <ExportDialog/>
       some(:help) => <HelpDialog/>
       none => {}

@@ -67,3 +67,11 @@ pub fn open_draft(tab: BrowserTab, name: Str) { tab.type("Open draft", name) }
 pub fn draft_open(tab: BrowserTab) -> Text { tab.texts(css("#open-draft :checked")).join("") }
 
 pub fn draft_names(tab: BrowserTab) -> List<Text> { tab.texts(css("#open-draft option")) }
+
+// Leaves the dialog open, so that a refusal can be read.
+pub fn rename_draft(tab: BrowserTab, old_name: Str, name: Str) {
+  tab.click("Rename or delete drafts")
+  tab.click("Rename {old_name}")
+  tab.type("New name for {old_name}", name)
+  tab.press("enter")
+}

@@ -5,8 +5,9 @@ import unicode
 import ./draft { Draft, SavedSeam }
 
 pub const max_drafts = 12
+pub const longest_name = 40
 
-pub type Refusal = full
+pub type Refusal = full | gone | blank_name | long_name | taken_name
 
 // Ids count up and are never used again, so an id also says where a deleted draft belongs.
 pub type Drafts { pub readonly all: List<Draft>, pub readonly open_id: Int, last_id: Int }
@@ -17,8 +18,19 @@ pub type Drafts { pub readonly all: List<Draft>, pub readonly open_id: Int, last
   claim every later in 0..@all.size {
     every earlier in 0..later { @all[earlier].id < @all[later].id }
   }
+  // This isn't required of what's read, or a newer Unicode could make a saved page unreadable.
+  claim every method { not has_distinct_names(old @all) or has_distinct_names(@all) }
 
 pub Drafts is Json
+
+// No two names are the same, ignoring case.
+pub spec fn has_distinct_names(all: [Draft]) -> Bool {
+  every later in 0..all.size {
+    every earlier in 0..later {
+      unicode.name_key(all[earlier].name) != unicode.name_key(all[later].name)
+    }
+  }
+}
 
 pub fn Drafts.new(take marks: Text = "", take seams: List<SavedSeam> = []) -> Drafts {
   claim result.all == [Draft { id: 1, name: "Draft 1", marks: old marks, seams: old seams }]
@@ -38,9 +50,9 @@ pub fn Drafts.opened(self) -> read Draft {
   @all[@open_place()]
 }
 
-fn Drafts.open_place(self) -> Int {
-  @all.find_where(draft => draft.id == @open_id) else panic("one draft is always open")
-}
+fn Drafts.place_of(self, id: Int) -> Int? { @all.find_where(draft => draft.id == id) }
+
+fn Drafts.open_place(self) -> Int { @place_of(@open_id) else panic("one draft is always open") }
 
 // Gives the open draft the marks and gaps that `marked` has.
 pub fn Drafts.mark_like(edit self, marked: Draft) {
@@ -77,6 +89,29 @@ pub fn Drafts.add(edit self, original: Draft?) {
   @all.push(Draft { ..(original else Draft { id, name }), id, name })
   @last_id = id
   @open_id = id
+}
+
+pub fn Drafts.rename(edit self, id: Int, typed: Str) {
+  spec trimmed = unicode.trim(typed)
+  claim succeeds
+    == (any draft in old @all { draft.id == id }
+      and 1 <= unicode.grapheme_count(trimmed) <= longest_name
+      and every draft in old @all {
+        draft.id == id or unicode.name_key(draft.name) != unicode.name_key(trimmed)
+      })
+
+  claim @open_id == old @open_id and @all.size == (old @all).size
+  claim every i, was in old @all {
+    @all[i] == if succeeds and was.id == id { Draft { ..was, name: trimmed } } else { was }
+  }
+
+  place = @place_of(id) else fail Refusal.gone
+  name = unicode.trim(typed)
+  length = unicode.grapheme_count(name)
+  if length == 0 { fail Refusal.blank_name }
+  if length > longest_name { fail Refusal.long_name }
+  if has_name(@all.filter(draft => draft.id != id), name) { fail Refusal.taken_name }
+  @all[place].name = name
 }
 
 fn Drafts.new_name(self) -> Text {

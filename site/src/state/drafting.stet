@@ -1,8 +1,8 @@
-// Adds and opens the page's drafts.
+// Adds, opens and renames the page's drafts.
 import widgets/toasts
 
 import ../rules/draft { Draft }
-import ../rules/drafts { Refusal, max_drafts }
+import ../rules/drafts { Refusal, longest_name, max_drafts }
 import ./desk
 
 pub fn open(id: Int) { desk.amend(page => page.drafts.open(id)) }
@@ -17,8 +17,18 @@ fn add(original: Draft?) {
   }
 }
 
+// Returns the reason, if the name is refused.
+pub fn rename(id: Int, name: Str) -> Text? {
+  desk.amend(page => page.drafts.rename(id, name)) catch refusal { return explain(refusal) }
+  none
+}
+
 fn explain(refusal: Refusal) -> Text {
   match refusal {
     :full => "A page holds {max_drafts} drafts. Delete one to make room for another."
+    :gone => "That draft has been deleted in another tab."
+    :blank_name => "A draft needs a name."
+    :long_name => "That’s too long. A name has at most {longest_name} characters."
+    :taken_name => "Another draft has that name."
   }
 }

@@ -1,5 +1,8 @@
 // Switches between the page's drafts, and adds new ones.
+import icons { Icon }
+
 import ../state/desk
+import ../state/dialogs
 import ../state/drafting
 
 pub view DraftBar() {
@@ -13,6 +16,14 @@ pub view DraftBar() {
       >
         for draft in desk.drafts.all { <option value={draft.id}>{draft.name}</option> }
       </select>
+      <button
+        class="ghost icon"
+        aria-label="Rename or delete drafts"
+        data-tip="Rename or delete drafts"
+        on.click={dialogs.show(:drafts)}
+      >
+        <Icon name={icons.pencil}/>
+      </button>
     </div>
     <button class="small" on.click={drafting.add_copy()}>"Copy this draft"</button>
     <button class="small" on.click={drafting.add_blank()}>"Blank draft"</button>
