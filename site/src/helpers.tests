@@ -75,3 +75,24 @@ pub fn rename_draft(tab: BrowserTab, old_name: Str, name: Str) {
   tab.type("New name for {old_name}", name)
   tab.press("enter")
 }
+
+pub fn delete_draft(tab: BrowserTab, name: Str) {
+  tab.click("Rename or delete drafts")
+  tab.click("Delete {name}")
+  tab.press("escape")
+}
+
+// Opens each draft in turn.
+pub fn verses(tab: BrowserTab) -> List<Text> {
+  draft_names(tab).map(name => {
+    open_draft(tab, name)
+    verse_shown(tab)
+  })
+}
+
+pub fn entries(tab: BrowserTab) -> List<Text> {
+  tab.click("My pages")
+  listed = tab.texts(css(".entry"))
+  tab.press("escape")
+  listed
+}

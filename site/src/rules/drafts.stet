@@ -6,8 +6,9 @@ import ./draft { Draft, SavedSeam }
 
 pub const max_drafts = 12
 pub const longest_name = 40
+pub const first_name = "Draft 1"
 
-pub type Refusal = full | gone | blank_name | long_name | taken_name
+pub type Refusal = full | only_one | gone | blank_name | long_name | taken_name
 
 // Ids count up and are never used again, so an id also says where a deleted draft belongs.
 pub type Drafts { pub readonly all: List<Draft>, pub readonly open_id: Int, last_id: Int }
@@ -35,7 +36,7 @@ pub spec fn has_distinct_names(all: [Draft]) -> Bool {
 pub fn Drafts.new(take marks: Text = "", take seams: List<SavedSeam> = []) -> Drafts {
   claim result.all == [Draft { id: 1, name: "Draft 1", marks: old marks, seams: old seams }]
 
-  Drafts.only(Draft { id: 1, name: "Draft 1", marks, seams })
+  Drafts.only(Draft { id: 1, name: first_name, marks, seams })
 }
 
 pub fn Drafts.only(draft: Draft) -> Drafts {
@@ -112,6 +113,47 @@ pub fn Drafts.rename(edit self, id: Int, typed: Str) {
   if length > longest_name { fail Refusal.long_name }
   if has_name(@all.filter(draft => draft.id != id), name) { fail Refusal.taken_name }
   @all[place].name = name
+}
+
+// Returns the draft, so that it can be brought back.
+pub fn Drafts.delete(edit self, id: Int) -> Draft {
+  claim succeeds == ((old @all).size > 1 and any draft in old @all { draft.id == id })
+  claim if fails { identical(self, old self) }
+  claim if succeeds { @all == (old @all).filter(draft => draft.id != id) }
+  claim if succeeds { result.id == id and (old @all).has(result) }
+  claim old @open_id == id or @open_id == old @open_id
+
+  place = @place_of(id) else fail Refusal.gone
+  if @all.size == 1 { fail Refusal.only_one }
+  deleted = copy @all[place]
+  if id == @open_id {
+    @open_id = @all[if place > 0 { place - 1 } else { 1 }].id
+  }
+
+  @all.retain(draft => draft.id != id)
+  deleted
+}
+
+// Puts a deleted draft back in its place. Returns false if there's no room, or its place is taken.
+pub fn Drafts.restore(edit self, deleted: Draft) -> Bool {
+  claim result
+    == ((old @all).size < max_drafts and every draft in old @all { draft.id != deleted.id })
+  claim if not result { identical(self, old self) }
+  claim @open_id == old @open_id and every draft in old @all { @all.has(draft) }
+  claim if result {
+    @all.size == (old @all).size + 1 and any draft in @all {
+      draft.id == deleted.id
+        and draft.has_marks_of(deleted)
+        and (draft.name == deleted.name or has_name(old @all, deleted.name))
+    }
+  }
+
+  if @all.size == max_drafts or @place_of(deleted.id) is not none { return false }
+  name = if has_name(@all, deleted.name) { @new_name() } else { deleted.name }
+  place = @all.find_where(draft => draft.id > deleted.id) else @all.size
+  @all.insert(place, Draft { ..deleted, name })
+  @last_id = max(@last_id, deleted.id)
+  true
 }
 
 fn Drafts.new_name(self) -> Text {

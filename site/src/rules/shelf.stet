@@ -1,7 +1,7 @@
 // The pages that are saved in the browser.
 import json { Json }
 
-import ./draft { SavedSeam }
+import ./draft { Draft, SavedSeam }
 import ./drafts { Drafts }
 import ./layout { Width, max_width, min_width }
 import ./passage { Cell, max_cells }
@@ -132,6 +132,27 @@ pub fn Shelf.put_marks(edit self, page: SavedPage, seen: SavedPage, spare_id: St
 // Whether no other page has this one's id, which only tampering could bring about.
 spec fn Shelf.has_only(self, seen: SavedPage) -> Bool {
   every other in @pages { other.id != seen.id or other == @stored(seen) }
+}
+
+// Returns a deleted draft to its page, or else saves it as a page of its own, which takes
+// `spare_id`. Either way it returns the page that the draft is now in.
+pub fn Shelf.bring_back(edit self, deleted: Draft, from: SavedPage, spare_id: Str) -> SavedPage {
+  claim @pages.has(result) and any draft in result.drafts.all { draft.has_marks_of(deleted) }
+  claim result.text == from.text
+
+  // No other draft is lost or changed.
+  claim every other in old @pages {
+    every draft in other.drafts.all {
+      any now in @pages { now.id == other.id and now.drafts.all.has(draft) }
+    }
+  }
+
+  stored = @stored(from)
+  var page = copy stored
+  if @pages.has(stored) and page.drafts.restore(deleted) { return @put(page, stored, spare_id) }
+  alone = SavedPage { ..stored, id: spare_id, drafts: Drafts.only(deleted) }
+  @pages.insert(0, alone)
+  alone
 }
 
 pub fn Shelf.remove(edit self, id: Str) {

@@ -20,7 +20,7 @@ data Work { sheet: Sheet, history: undo.History<Sheet> }
 live shelf = storage.slot("shelf", Shelf {}, on.outside_change: catch_up())
 
 // The open page as it was last saved.
-var page = latest_page()
+pub var page = latest_page()
 
 // Its open draft.
 pub var sheet = sheet_of(@page)
@@ -64,6 +64,26 @@ pub fn remove(gone: Text) {
 pub fn restore(other: SavedPage) {
   _ = shelve(other.id, (it, spare_id) => it.put(other, none, spare_id))
   catch_up()
+}
+
+// Returns the draft as it was last saved, by any tab.
+pub fn delete_draft(gone: Int) -> Draft {
+  (seen, spare_id) = (copy @page, web_page.uuid())
+  (deleted, saved) = @shelf.change(it => {
+    var newest = it.newest(seen)
+    (newest.drafts.delete(gone), it.amend(seen, spare_id, page => page = copy newest))
+  })
+
+  take_up(saved)
+  deleted
+}
+
+// Returns false if it had to become a page of its own.
+pub fn restore_draft(deleted: Draft, from: SavedPage) -> Bool {
+  spare_id = web_page.uuid()
+  saved = @shelf.change(it => it.bring_back(deleted, from, spare_id))
+  if saved.id == @page.id { take_up(@shelf.value.newest(@page)) }
+  saved.id == from.id
 }
 
 pub fn set_width(columns: Int) { amend(it => it.set_width(columns)) }
@@ -134,8 +154,14 @@ fn catch_up() {
   // After a failed save, what's on the shelf is older than what's here.
   if @shelf.has_failed { return }
   theirs = @shelf.value.find(@page.id) else return
-  if theirs.text == @page.text { return take_up(@shelf.value.newest(@page)) }
-  if theirs.sheet() is not none { load(theirs) }
+  if theirs.text != @page.text {
+    if theirs.sheet() is not none { load(theirs) }
+    return
+  }
+
+  (newest, draft) = (@shelf.value.newest(@page), copy @page.drafts.opened())
+  if newest.drafts.open_id != draft.id { toasts.show("“{draft.name}” was deleted in another tab.") }
+  take_up(newest)
 }
 
 fn take_up(take saved: SavedPage) {

@@ -1,4 +1,4 @@
-// Adds, opens and renames the page's drafts.
+// Adds, opens, renames and deletes the page's drafts.
 import widgets/toasts
 
 import ../rules/draft { Draft }
@@ -23,9 +23,26 @@ pub fn rename(id: Int, name: Str) -> Text? {
   none
 }
 
+pub action delete(id: Int) {
+  overlap if running
+
+  from = copy desk.page
+  deleted = desk.delete_draft(id) catch refusal {
+    return toasts.show(explain(refusal), kind: :warning)
+  }
+
+  if not await toasts.show_with_button("“{deleted.name}” is deleted.", "Bring it back") { return }
+  if not desk.restore_draft(deleted, from) {
+    toasts.show(
+      "Its page is full or gone, so “{deleted.name}” is now a page of its own in My pages."
+    )
+  }
+}
+
 fn explain(refusal: Refusal) -> Text {
   match refusal {
     :full => "A page holds {max_drafts} drafts. Delete one to make room for another."
+    :only_one => "A page needs at least one draft."
     :gone => "That draft has been deleted in another tab."
     :blank_name => "A draft needs a name."
     :long_name => "That’s too long. A name has at most {longest_name} characters."

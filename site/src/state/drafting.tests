@@ -1,26 +1,11 @@
 import test_tabs { BrowserTab, css, open_blank_tab, open_tab, wait }
 
 import ../helpers {
-  dab, dab_night, draft_names, draft_open, letters, night, open_draft, point, slide_width,
-  start_night, start_page, verse_shown,
+  dab, dab_night, delete_draft, entries, verses, draft_names, draft_open, letters, night,
+  open_draft, point, slide_width, start_night, start_page, verse_shown,
 }
 
 with test_tabs
-
-fn entries(tab: BrowserTab) -> List<Text> {
-  tab.click("My pages")
-  listed = tab.texts(css(".entry"))
-  tab.press("escape")
-  listed
-}
-
-// Opens each draft in turn.
-fn verses(tab: BrowserTab) -> List<Text> {
-  draft_names(tab).map(name => {
-    open_draft(tab, name)
-    verse_shown(tab)
-  })
-}
 
 test "a page from before there were drafts can be copied, and both drafts come back at a new width" {
   marks = "...kkkkk......................kkkkkkk....................."
@@ -194,6 +179,43 @@ test "switching or adding a draft doesn't undo a save that was missed" {
   miss_save(tab, each("Draft 1", "Draft 2"))
   if each(true, false) { open_draft(tab, "Draft 1") } else { tab.click("Blank draft") }
   expect entries(tab).size == 1 and verses(tab).join("") == "one"
+}
+
+test "a tab whose open draft is deleted in another says so, and opens the one before it" {
+  first = open_tab("/")
+  first.click("Blank draft")
+  first.click("Blank draft")
+  second = open_tab("/")
+  open_draft(first, "Draft 1")
+  delete_draft(first, "Draft 3")
+  wait(1s)
+  expect draft_open(second) == "Draft 2"
+    and second.is_visible("“Draft 3” was deleted in another tab.")
+  first.click("Bring it back")
+  wait(1s)
+  expect draft_open(first) == "Draft 1" and draft_open(second) == "Draft 2"
+  expect draft_names(second) == ["Draft 1", "Draft 2", "Draft 3"]
+}
+
+test "marks on a draft whose deletion was missed are kept, and don't land in another draft" {
+  tab = open_tab("/")
+  start_page(tab, "one two")
+  before = tab.stored(:local, "shelf") else panic("it was saved")
+  tab.click("Blank draft")
+  tab.store(:local, "shelf", before, is_heard: false)
+  dab(tab, 0, 4)
+  expect entries(tab) == ["two one two (open) 2 drafts, at “Draft 2”", "Nothing kept yet one two"]
+}
+
+test "a deleted draft comes back with a save that this tab had missed" {
+  tab = open_tab("/")
+  start_page(tab, "one two")
+  tab.click("Blank draft")
+  miss_save(tab, "Draft 2")
+  delete_draft(tab, "Draft 2")
+  expect not tab.is_visible("“Draft 2” was deleted in another tab.")
+  tab.click("Bring it back")
+  expect verses(tab) == ["", "one"]
 }
 
 test "drafts that couldn't be saved are all still there, and are saved once there's room" {

@@ -1,4 +1,5 @@
 // Lists the page's drafts, so that any of them can be renamed or deleted.
+import icons { Icon }
 import widgets/dialog
 
 import ../rules/draft { Draft }
@@ -10,6 +11,7 @@ import ../state/drafting
 pub view DraftsDialog() {
   <dialog.Dialog class="roomy" aria-labelledby="drafts-heading" on.close={dialogs.close()}>
     <h2 id="drafts-heading">"Drafts of this page"</h2>
+    if desk.drafts.all.size == 1 { <p class="hint">"A page’s only draft can’t be deleted."</p> }
     <ul tabindex="-1">
       for draft in desk.drafts.all { <Row draft={draft}/> }
     </ul>
@@ -47,6 +49,14 @@ view Row(draft: Draft) {
         on.click={@is_renaming = true}
       >
         "Rename"
+      </button>
+      <button
+        class="ghost icon"
+        aria-label="Delete {draft.name}"
+        disabled={desk.drafts.all.size == 1}
+        on.click={drafting.delete(draft.id)}
+      >
+        <Icon name={icons.trash}/>
       </button>
     }
   </li>

@@ -1,6 +1,9 @@
-import test_tabs { BrowserTab, css, open_tab, role }
+import test_tabs { BrowserTab, css, open_tab }
 
-import ../helpers { draft_names, draft_open, rename_draft }
+import ../helpers {
+  delete_draft, draft_names, draft_open, entries, open_draft, rename_draft, start_page, verse_shown,
+  verses,
+}
 
 with test_tabs
 
@@ -50,4 +53,61 @@ test "the list has each draft's own poem, and renaming leaves undo alone" {
   ]
   tab.click("Close")
   expect tab.is_enabled("Undo")
+}
+
+fn wish_for(tab: BrowserTab, phrase: Str) {
+  tab.type("Phrase to find", phrase)
+  tab.press("enter")
+}
+
+test "a deleted draft comes back to its place, under a new name if its own has been taken" {
+  tab = open_three_drafts()
+  wish_for(tab, "sea")
+  tab.click("Blank draft")
+  open_draft(tab, "Draft 3")
+  delete_draft(tab, "Draft 3")
+  expect draft_open(tab) == "Tide" and verse_shown(tab) == ""
+  tab.click("Blank draft")
+  expect draft_open(tab) == "Draft 3" and tab.is_disabled("Undo")
+  tab.click("Bring it back")
+  expect draft_names(tab) == ["Draft 1", "Tide", "Draft 4", "Draft 2", "Draft 3"]
+  expect draft_open(tab) == "Draft 3" and verses(tab)[1..] == ["", "sea", "", ""]
+  open_draft(tab, "Draft 4")
+  expect tab.is_enabled("Undo")
+}
+
+test "deleting the first draft opens the next, and the only one can't be deleted" {
+  tab = open_three_drafts()
+  open_draft(tab, "Draft 1")
+  delete_draft(tab, "Draft 1")
+  expect draft_open(tab) == "Tide"
+  delete_draft(tab, "Draft 3")
+  tab.click("Rename or delete drafts")
+  expect draft_names(tab) == ["Tide"] and tab.is_disabled("Delete Tide")
+}
+
+test "a draft comes back to its own page, though another is open" {
+  tab = open_three_drafts()
+  delete_draft(tab, "Tide")
+  start_page(tab, "one")
+  tab.click("Bring it back")
+  expect draft_names(tab) == ["Draft 1"]
+    and entries(tab) == [
+      "Nothing kept yet Herman Melville, Moby-Dick 3 drafts, at “Draft 3”",
+      "Nothing kept yet one (open)",
+    ]
+}
+
+test "a draft whose page is gone comes back as a page of its own" {
+  tab = open_tab("/")
+  start_page(tab, "one two")
+  wish_for(tab, "two")
+  rename_draft(tab, "Draft 1", "Tide")
+  tab.click("Close")
+  tab.click("Blank draft")
+  delete_draft(tab, "Tide")
+  tab.click("My pages")
+  tab.click("Delete one two")
+  tab.click(css(".toast:last-child button", text: "Bring it back"))
+  expect tab.texts(css(".entry")) == ["two one two “Tide”"]
 }

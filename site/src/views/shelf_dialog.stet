@@ -2,6 +2,7 @@
 import icons { Icon }
 import widgets/dialog
 
+import ../rules/drafts
 import ../rules/poem
 import ../rules/shelf { SavedPage }
 import ../state/desk
@@ -28,6 +29,7 @@ pub view ShelfDialog() {
 view Entry(saved: SavedPage) {
   live sheet = saved.sheet()
   live verse = if @sheet is some(sheet) { poem.text(sheet).replace("\n", " / ") } else { "" }
+  live name = saved.drafts.opened().name
 
   <li>
     <button class="plain entry" disabled={@sheet is none} on.click={pages.reopen(saved)}>
@@ -38,9 +40,9 @@ view Entry(saved: SavedPage) {
         {saved.title()} if saved.id == desk.id { " (open)" }
       </small>
       if saved.drafts.all.size > 1 {
-        <small class="drafts">
-          "{saved.drafts.all.size} drafts, at “{saved.drafts.opened().name}”"
-        </small>
+        <small>"{saved.drafts.all.size} drafts, at “{@name}”"</small>
+      } else if @name != drafts.first_name {
+        <small>"“{@name}”"</small>
       }
     </button>
     <button class="ghost icon" aria-label="Delete {saved.title()}" on.click={pages.delete(saved)}>
