@@ -13,6 +13,7 @@
   --thread: #d9553b;
   --suggest: #1f6f8b;
   --suggest-wash: #bfe6f2;
+  --compare: #a94fd8;
   --desk: light-dark(#e6dccb, #171412);
   --side: light-dark(#f8f4ec, #211d1a);
 }
@@ -110,6 +111,15 @@
   font: 600 0.75rem var(--font-sans);
   letter-spacing: 0.08em;
   text-transform: uppercase;
+}
+
+/* A name keeps the case that it was given. */
+.panel .draft-name {
+  color: var(--foreground);
+  font-size: 0.9rem;
+  letter-spacing: 0;
+  text-transform: none;
+  overflow-wrap: anywhere;
 }
 
 .hint {

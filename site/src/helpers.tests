@@ -96,3 +96,5 @@ pub fn entries(tab: BrowserTab) -> List<Text> {
   tab.press("escape")
   listed
 }
+
+pub fn compare_with(tab: BrowserTab, name: Str) { tab.type("Draft to compare with", name) }

@@ -101,8 +101,8 @@ pub fn Shelf.amend<E>(
   @put(page, @stored(seen), spare_id)
 }
 
-// Saves the marks and gaps of a page's open draft, and returns the page as it's saved. If that draft
-// has been changed or deleted since it was `seen`, both versions of the page stay.
+// Saves the marks and gaps of a page's open draft, and returns the page as it's saved. If that
+// draft has been changed or deleted since it was `seen`, both versions of the page stay.
 pub fn Shelf.put_marks(edit self, page: SavedPage, seen: SavedPage, spare_id: Str) -> SavedPage {
   claim result.drafts.opened().has_marks_of(page.drafts.opened())
 
@@ -117,9 +117,10 @@ pub fn Shelf.put_marks(edit self, page: SavedPage, seen: SavedPage, spare_id: St
   }
 
   // What's been done to the other drafts, to a name or to the width is no clash.
-  claim if (old self).has_only(seen) and (any draft in (old self).stored(seen).drafts.all {
-    draft.id == seen.drafts.open_id and draft.has_marks_of(seen.drafts.opened())
-  }) {
+  claim if (old self).has_only(seen)
+      and (any draft in (old self).stored(seen).drafts.all {
+        draft.id == seen.drafts.open_id and draft.has_marks_of(seen.drafts.opened())
+      }) {
     result.id == seen.id
   }
 

@@ -38,6 +38,9 @@ pub var revision = 0
 // as a line is built from left to right.
 pub var place = Int.max_value()
 
+// The draft that the open one is being compared with.
+pub var compared_id: Int? = none
+
 var history = new_history()
 
 // The work on drafts that aren't open, by their ids.
@@ -93,6 +96,8 @@ pub fn amend<E>(make_change: pure fn(edit SavedPage) fails E) fails E {
   seen = copy @page
   take_up(shelve(seen.id, (it, spare_id) => it.amend(seen, spare_id, make_change)))
 }
+
+pub fn compare_with(other: Int?) { @compared_id = other }
 
 pub fn paint(cells: [Int], mark: Mark) {
   change(it => it.paint(cells, mark))
@@ -168,6 +173,10 @@ fn take_up(take saved: SavedPage) {
   if saved.id != @page.id { return load(saved) }
   (was, now) = (@page.drafts.opened(), saved.drafts.opened())
   if now.id != was.id or not now.has_marks_of(was) { lay_down(now) }
+  if now.id != was.id or not saved.drafts.all.any(draft => some(draft.id) == @compared_id) {
+    @compared_id = none
+  }
+
   if saved.width != @page.width { @revision += 1 }
   @page = saved
 }
@@ -190,6 +199,7 @@ fn load(take other: SavedPage) {
   @page = other
   @history.clear()
   @put_aside.clear()
+  @compared_id = none
   @revision += 1
 }
 

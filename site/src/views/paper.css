@@ -54,6 +54,10 @@ figcaption {
 .letters .erased { fill: rgb(250 244 230 / 0.11) }
 .brush-undecided .letters .erased { fill: #8d8376 }
 
+/* The compared draft's letters have a square outline and no wash, and can be read through the ink. */
+.outlines rect { fill: none; stroke: var(--compare); stroke-width: 2; rx: 0 }
+.letters .erased.outlined:not(.lit) { fill: #cdb4da }
+
 #aim rect {
   fill: rgb(217 85 59 / 0.12);
   stroke: var(--thread);

@@ -4,6 +4,7 @@ import ../rules/layout { Layout, Spot }
 import ../rules/sheet { Sheet }
 import ../state/browsing
 import ../state/brushing
+import ../state/comparing
 import ../state/desk
 import ../state/wishing
 
@@ -11,6 +12,7 @@ pub view Paper() {
   live width = drawing.page_width(desk.layout)
   live kept = drawing.word_runs(desk.layout, brushing.wet_sheet.cells_marked(:kept))
   live erased = drawing.line_runs(desk.layout, brushing.wet_sheet.cells_marked(:erased))
+  live outlined = Set.of(comparing.kept)
   live lit = (browsing.lit else wishing.lit)?.cells else []
   live lit_runs = drawing.word_runs(desk.layout, @lit)
 
@@ -45,9 +47,15 @@ pub view Paper() {
       }
       <OtherWays/>
       <g id="lit"><Boxes runs={@lit_runs}/></g>
+      <Outlines/>
       <path class="thread lit" d={drawing.thread(@lit_runs)}/>
       <path class="thread" d={drawing.thread(@kept)}/>
-      <Letters sheet={brushing.wet_sheet} layout={desk.layout} lit={Set.of(@lit)}/>
+      <Letters
+        sheet={brushing.wet_sheet}
+        layout={desk.layout}
+        lit={Set.of(@lit)}
+        outlined={@outlined}
+      />
       <g id="aim"><Boxes runs={drawing.line_runs(desk.layout, brushing.aim)}/></g>
     </svg>
     <CursorReading/>
@@ -105,13 +113,18 @@ view OtherWays() {
   }
 }
 
-view Letters(sheet: Sheet, layout: Layout, lit: Set<Int>) {
+view Outlines() {
+  <g class="outlines"><Boxes runs={drawing.word_runs(desk.layout, comparing.kept)}/></g>
+}
+
+view Letters(sheet: Sheet, layout: Layout, lit: Set<Int>, outlined: Set<Int>) {
   <g class="letters" font-size={drawing.font_size} aria-hidden="true">
     for i, cell in sheet.cells key i {
       <text
         x={drawing.letter_x(layout.spots[i])}
         y={drawing.letter_y(layout.spots[i])}
         class={sheet.marks[i].name}
+        class.outlined={outlined.has(i)}
         class.lit={lit.has(i)}
         font-size={if cell.is_wide() { some(drawing.wide_font_size) } else { none }}
       >

@@ -3,8 +3,10 @@ import icons { Icon }
 
 import ../rules/poem { Word }
 import ../rules/sheet { Gap }
+import ../state/comparing
 import ../state/desk
 import ../state/exporting
+import ./compare_panel { ComparePanel }
 import ./draft_bar { DraftBar }
 
 table describe(gap: Gap) -> Str {
@@ -30,6 +32,7 @@ pub view PoemPanel() {
         <Icon name={icons.clipboard}/>"Copy"
       </button>
     </header>
+    if comparing.draft is not none { <h3 class="draft-name">{desk.drafts.opened().name}</h3> }
     if @fragments.is_empty() {
       <p class="blank">"Nothing is kept yet. Brush a word on the page, or wish for a phrase."</p>
     } else {
@@ -49,6 +52,7 @@ pub view PoemPanel() {
       <p class="hint">"Press a gap in the poem to make it a new line, a join or a space."</p>
     }
   </section>
+  if not comparing.others.is_empty() { <ComparePanel/> }
 }
 
 // It comes before its line break, so that it stays under the pointer as it's pressed again.
