@@ -73,6 +73,28 @@ pub fn open_cells(sheet: Sheet) -> List<Bool> {
   open
 }
 
+pub spec fn is_inside_join(sheet: Sheet, cell: Int) -> Bool {
+  any from in 0..cell {
+    any to in cell + 1..sheet.marks.size { are_joined(sheet, from, to) }
+  }
+}
+
+// Which cells a join passes over. Unlike `open_cells`, this covers punctuation too.
+pub fn cells_inside_joins(sheet: Sheet) -> List<Bool> {
+  claim result.size == sheet.marks.size
+  claim every cell in 0..result.size { result[cell] == is_inside_join(sheet, cell) }
+
+  var inside = List.filled(sheet.marks.size, false)
+  kept = sheet.cells_marked(:kept)
+  for i in 1..kept.size {
+    if sheet.gap_between(kept[i - 1], kept[i]) is :joined {
+      inside[kept[i - 1] + 1..kept[i]].fill(true)
+    }
+  }
+
+  inside
+}
+
 pub fn starts_word(sheet: Sheet, cell: Int) -> Bool {
   require sheet.is_kept(cell)
   claim result == is_word_start(sheet, cell)

@@ -1,11 +1,11 @@
-// A line of one draft's poem, which another draft of the same passage may take.
+// A line of one draft's poem, which another draft of the same passage may take. In this file,
+// `source` is the sheet that the line comes from, and `sheet` is the one that would take it.
+import ./kept_words { is_inside_join, is_open, is_word_end, is_word_start, lists_open_cells }
 import ./poem
-import ./sheet { Sheet }
+import ./sheet { Mark, Sheet }
 
 // It has the cells from `first` to `last` that its own draft keeps.
 pub data Line { key first: Int, last: Int, text: Text }
-
-pub fn Line.spans(self, cell: Int) -> Bool { @first <= cell <= @last }
 
 pub fn lines(sheet: Sheet) -> List<Line> {
   var found = List<Line>()
@@ -20,4 +20,88 @@ pub fn lines(sheet: Sheet) -> List<Line> {
   }
 
   found
+}
+
+// A line is as fair as a way has to be, and doesn't jump even punctuation.
+pub spec fn is_fair(line: Line, source: Sheet, sheet: Sheet) -> Bool {
+  every cell in line.first..line.last + 1 { is_fair_at(cell, source, sheet) }
+}
+
+pub spec fn is_fair_at(cell: Int, source: Sheet, sheet: Sheet) -> Bool {
+  if not source.is_kept(cell) { return not sheet.is_kept(cell) }
+  if sheet.is_kept(cell) {
+    return is_word_start(sheet, cell) == is_word_start(source, cell)
+      and is_word_end(sheet, cell) == is_word_end(source, cell)
+  }
+
+  if sheet.cells[cell].is_letter() { return is_open(sheet, cell) }
+  sheet.marks[cell] == Mark.undecided and not is_inside_join(sheet, cell)
+}
+
+pub spec fn is_already_kept(line: Line, source: Sheet, sheet: Sheet) -> Bool {
+  every cell in line.first..line.last + 1 { not source.is_kept(cell) or sheet.is_kept(cell) }
+}
+
+// If a line has several faults, it's refused for the one that comes first here.
+pub type Fault = erased | jumps | splits | grows | inside_join | rest_of_word
+
+pub type Verdict = free | already_kept | refused(Fault, cell: Int)
+
+// What's worked out once for a sheet, however many lines are tried on it.
+pub type Room { sheet: Sheet, open: List<Bool>, inside_joins: List<Bool> }
+  claim lists_open_cells(@open, @sheet) and @inside_joins.size == @open.size
+  claim every cell in 0..@open.size { @inside_joins[cell] == is_inside_join(@sheet, cell) }
+
+pub fn Room.new(sheet: Sheet) -> Room {
+  claim identical(result.sheet, sheet)
+
+  Room {
+    sheet,
+    open: kept_words.open_cells(sheet),
+    inside_joins: kept_words.cells_inside_joins(sheet),
+  }
+}
+
+pub fn Room.verdict(self, line: Line, source: Sheet) -> Verdict {
+  require source.marks.size == @sheet.marks.size
+  claim (result is :already_kept) == is_already_kept(line, source, @sheet)
+  claim (result is :free)
+    == (is_fair(line, source, @sheet) and not is_already_kept(line, source, @sheet))
+
+  var verdict = Verdict.free, has_new_cell = false
+  for cell in line.first..line.last + 1 {
+    if source.is_kept(cell) and not @sheet.is_kept(cell) { has_new_cell = true }
+    fault = @fault_at(cell, source) else continue
+    if verdict is :refused(earlier, _) and Int(earlier) <= Int(fault) { continue }
+    verdict = :refused(fault, cell)
+  }
+
+  if has_new_cell { verdict } else { :already_kept }
+}
+
+fn Room.fault_at(self, cell: Int, source: Sheet) -> Fault? {
+  claim (result is none) == is_fair_at(cell, source, @sheet)
+
+  if not source.is_kept(cell) {
+    return if @sheet.is_kept(cell) { :jumps } else { none }
+  }
+
+  if @sheet.is_kept(cell) { return reshaping(cell, source, @sheet) }
+  if @sheet.marks[cell] is :erased { return :erased }
+  if @inside_joins[cell] { return :inside_join }
+  if @sheet.cells[cell].is_letter() and not @open[cell] { :rest_of_word } else { none }
+}
+
+// What the line would do to the word of a cell that both sheets keep.
+fn reshaping(cell: Int, source: Sheet, sheet: Sheet) -> Fault? {
+  (starts, ends) = (kept_words.starts_word(sheet, cell), kept_words.ends_word(sheet, cell))
+  if starts != kept_words.starts_word(source, cell) {
+    return if starts { :grows } else { :splits }
+  }
+
+  if ends != kept_words.ends_word(source, cell) {
+    return if ends { :grows } else { :splits }
+  }
+
+  none
 }

@@ -54,6 +54,28 @@ pub spec fn Sheet.are_neighbors(self, from: Int, to: Int) -> Bool {
     and every cell in from + 1..to { not @is_kept(cell) }
 }
 
+pub fn Sheet.kept_before(self, cell: Int) -> Int? {
+  claim if result is some(from) { 0 <= from < cell and @is_kept(from) }
+  claim every other in (result else -1) + 1..cell { not @is_kept(other) }
+
+  for from in reverse 0..cell {
+    if @is_kept(from) { return from }
+  }
+
+  none
+}
+
+pub fn Sheet.kept_after(self, cell: Int) -> Int? {
+  claim if result is some(to) { cell < to and @is_kept(to) }
+  claim every other in cell + 1..(result else @marks.size) { not @is_kept(other) }
+
+  for to in cell + 1..@marks.size {
+    if @is_kept(to) { return to }
+  }
+
+  none
+}
+
 // Whether the second cell comes straight after the first in the passage, with no space.
 pub fn Sheet.are_touching(self, from: Int, to: Int) -> Bool {
   to == from + 1 and @cells[to].lead is :nothing

@@ -126,7 +126,7 @@ pub fn Shelf.put_marks(edit self, page: SavedPage, seen: SavedPage, spare_id: St
 
   (mine, theirs) = (page.drafts.opened(), @newest(seen).drafts.opened())
   agrees = theirs.has_marks_of(seen.drafts.opened()) or theirs.has_marks_of(mine)
-  if theirs.id != seen.drafts.open_id or not agrees { return @put(page, seen, spare_id) }
+  if theirs.id != seen.drafts.open_id or not agrees { return @put(page, copy seen, spare_id) }
   @amend(seen, spare_id, newest => newest.drafts.mark_like(mine))
 }
 
