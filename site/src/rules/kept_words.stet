@@ -95,6 +95,39 @@ pub fn cells_inside_joins(sheet: Sheet) -> List<Bool> {
   inside
 }
 
+// The first and last cells of the unbroken run of the poem that has this cell, punctuation and all.
+// A cell that isn't kept is a run by itself.
+pub fn run_start(sheet: Sheet, cell: Int) -> Int {
+  claim result == cell or (result < cell and sheet.is_kept(result) and sheet.is_kept(cell))
+  claim every from in 0..result { not are_joined(sheet, from, result) }
+  claim every to in result + 1..cell + 1 {
+    every from in 0..to { not sheet.are_neighbors(from, to) or are_joined(sheet, from, to) }
+  }
+
+  if not sheet.is_kept(cell) { return cell }
+  var start = cell
+  while sheet.kept_before(start) is some(from) and sheet.gap_between(from, start) is :joined {
+    start = from
+  }
+
+  start
+}
+
+pub fn run_end(sheet: Sheet, cell: Int) -> Int {
+  claim result == cell or (cell < result and sheet.is_kept(result) and sheet.is_kept(cell))
+  claim every to in result + 1..sheet.marks.size { not are_joined(sheet, result, to) }
+  claim every from in cell..result {
+    every to in from + 1..sheet.marks.size {
+      not sheet.are_neighbors(from, to) or are_joined(sheet, from, to)
+    }
+  }
+
+  if not sheet.is_kept(cell) { return cell }
+  var end = cell
+  while sheet.kept_after(end) is some(to) and sheet.gap_between(end, to) is :joined { end = to }
+  end
+}
+
 pub fn starts_word(sheet: Sheet, cell: Int) -> Bool {
   require sheet.is_kept(cell)
   claim result == is_word_start(sheet, cell)

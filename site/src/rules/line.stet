@@ -1,11 +1,21 @@
 // A line of one draft's poem, which another draft of the same passage may take. In this file,
 // `source` is the sheet that the line comes from, and `sheet` is the one that would take it.
 import ./kept_words { is_inside_join, is_open, is_word_end, is_word_start, lists_open_cells }
+import ./passage { Span }
 import ./poem
-import ./sheet { Mark, Sheet }
+import ./sheet { Gap, Mark, Sheet }
+import ./way { keeps_chosen_gaps, keeps_words_whole }
 
 // It has the cells from `first` to `last` that its own draft keeps.
 pub data Line { key first: Int, last: Int, text: Text }
+
+pub fn Line.spans(self, cell: Int) -> Bool { @first <= cell <= @last }
+
+pub fn Line.cells(self, source: Sheet) -> List<Int> {
+  claim every cell: Int { result.has(cell) == (@spans(cell) and source.is_kept(cell)) }
+
+  Span { start: @first, end: @last + 1 }.cells().filter(cell => source.is_kept(cell))
+}
 
 pub fn lines(sheet: Sheet) -> List<Line> {
   var found = List<Line>()
@@ -104,4 +114,50 @@ fn reshaping(cell: Int, source: Sheet, sheet: Sheet) -> Fault? {
   }
 
   none
+}
+
+// Takes the line into the sheet. Returns false if it isn't free to take.
+pub fn keep(edit sheet: Sheet, line: Line, source: Sheet) -> Bool {
+  require source.cells == sheet.cells
+  claim result
+    == (is_fair(line, source, old sheet) and not is_already_kept(line, source, old sheet))
+  claim identical(sheet.cells, old sheet.cells)
+  claim if not result { identical(sheet, old sheet) }
+
+  if Room(sheet).verdict(line, source) is not :free { return false }
+  before = copy sheet
+  (start, end) = (kept_words.run_start(before, line.first), kept_words.run_end(before, line.last))
+  sheet.paint(line.cells(source), :kept)
+  kept = sheet.cells_marked(:kept)
+  for i in 1..kept.size {
+    (from, to) = (kept[i - 1], kept[i])
+    if to < start or from > end { continue }
+    wanted = if line.spans(from) and line.spans(to) {
+      source.gap_between(from, to)
+    } else {
+      Gap.line_break
+    }
+
+    gap = standing_gap(before, from, to) else wanted
+
+    // A gap that's right already isn't recorded, so that it won't count as one that she chose.
+    if sheet.gap_between(from, to) != gap { sheet.set_gap(from, to, gap) }
+  }
+
+  true
+}
+
+// The gap before `to` that a line has to leave, when `from` comes to be the kept cell before it.
+// That's one that the poet chose, or any join that the poem has.
+fn standing_gap(sheet: Sheet, from: Int, to: Int) -> Gap? {
+  if not sheet.is_kept(to) { return none }
+  chosen = sheet.seams.get(to)?.gap
+  if sheet.kept_before(to) is some(neighbor) {
+    shown = sheet.gap_between(neighbor, to)
+    if shown is :joined or some(shown) == chosen { return shown }
+  }
+
+  // A space or a new line that she chose shows again when a word is put before it.
+  gap = sheet.gap_between(from, to)
+  if gap is not :joined and some(gap) == chosen { gap } else { none }
 }
