@@ -101,7 +101,9 @@ pub fn run_start(sheet: Sheet, cell: Int) -> Int {
   claim result == cell or (result < cell and sheet.is_kept(result) and sheet.is_kept(cell))
   claim every from in 0..result { not are_joined(sheet, from, result) }
   claim every to in result + 1..cell + 1 {
-    every from in 0..to { not sheet.are_neighbors(from, to) or are_joined(sheet, from, to) }
+    every from in 0..to {
+      not sheet.are_neighbors(from, to) or are_joined(sheet, from, to)
+    }
   }
 
   if not sheet.is_kept(cell) { return cell }

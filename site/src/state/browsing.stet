@@ -1,9 +1,8 @@
-// The stretch of the page whose words are listed, and the word that's being pointed at.
+// The stretch of the page whose words are listed.
 import ../rules/offers { Offer }
 import ../rules/way { Cut, Way }
 import ./desk
-
-var pointed_word: Text? = none
+import ./pointing
 
 pub var cut = Cut.whole
 
@@ -18,7 +17,7 @@ pub live all = if @stretch is some(stretch) {
 }
 
 pub live listed = @all.filter(offer => offer.cut == @cut)
-pub live lit: Way? = @listed.first_where(offer => some(offer.word) == @pointed_word)?.way
+pub live lit: Way? = @listed.first_where(offer => pointing.target == some(:word(offer.word)))?.way
 
 pub fn show_cut(chosen: Cut) { @cut = chosen }
 
@@ -26,9 +25,7 @@ pub fn go_to(position: Int) {
   if @stretches.get(position) is some(stretch) { desk.move_to(stretch.span.start) }
 }
 
-pub fn point_at(word: Text?) { @pointed_word = word }
-
 pub fn keep(offer: Offer) {
   desk.keep(offer.way)
-  @pointed_word = none
+  pointing.point_at(none)
 }

@@ -6,6 +6,7 @@ import widgets/toasts
 
 import ../rules/draft { Draft }
 import ../rules/layout { Layout, Width }
+import ../rules/line { Line }
 import ../rules/passage
 import ../rules/sheet { Gap, Mark, Sheet }
 import ../rules/shelf { SavedPage, Shelf }
@@ -107,6 +108,11 @@ pub fn paint(cells: [Int], mark: Mark) {
 pub fn keep(found: Way) {
   change(it => _ = way.keep(edit it, found))
   move_to(found.cells.max() else return)
+}
+
+pub fn take_line(taken: Line, from: Sheet) {
+  change(it => _ = line.keep(edit it, taken, from))
+  move_to(taken.last)
 }
 
 pub fn move_to(cell: Int) { @place = cell }

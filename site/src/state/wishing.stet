@@ -3,8 +3,8 @@ import ../rules/search
 import ../rules/way { Way }
 import ../rules/wish { Wish }
 import ../samples/samples
-import ./browsing
 import ./desk
+import ./pointing
 
 pub var phrase = ""
 
@@ -39,10 +39,10 @@ pub fn choose(index: Int) {
   if @ways.get(index) is some(way) { show(way.cells) }
 }
 
-// A listed word that's pointed at would be lit in the way's place, though Enter keeps the way.
+// Whatever is pointed at would be lit in the way's place, though Enter keeps the way.
 fn show(cells: [Int]) {
   @chosen_cells = cells
-  browsing.point_at(none)
+  pointing.point_at(none)
 }
 
 pub fn choose_next(step: Int) {

@@ -28,8 +28,23 @@ select {
   list-style: none;
 }
 
+li {
+  display: grid;
+  grid-template-columns: auto minmax(0, 1fr);
+  align-items: center;
+  gap: 0.2rem 0.5rem;
+  margin: 0 -0.5rem;
+  padding: 0.4rem 0.5rem;
+  border-radius: 4px;
+}
+
+li:is(:hover, :focus-within) { background: var(--muted) }
+
 .line {
+  grid-column: 1 / -1;
   margin: 0;
   font: 1.15rem / 1.4 var(--font-heading);
   overflow-wrap: anywhere;
 }
+
+.reason { line-height: 1.25 }

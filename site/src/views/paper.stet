@@ -13,7 +13,7 @@ pub view Paper() {
   live kept = drawing.word_runs(desk.layout, brushing.wet_sheet.cells_marked(:kept))
   live erased = drawing.line_runs(desk.layout, brushing.wet_sheet.cells_marked(:erased))
   live outlined = Set.of(comparing.kept)
-  live lit = (browsing.lit else wishing.lit)?.cells else []
+  live lit = comparing.lit else (browsing.lit else wishing.lit)?.cells else []
   live lit_runs = drawing.word_runs(desk.layout, @lit)
 
   task bring_into_view {

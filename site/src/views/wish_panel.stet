@@ -1,9 +1,9 @@
 // Looks for a phrase, and lists the ways to find it.
 import ../rules/search { Setback }
 import ../rules/way { Way }
-import ../state/browsing
 import ../state/commands
 import ../state/desk
+import ../state/pointing
 import ../state/wishing
 
 const longest_phrase = 120
@@ -12,7 +12,7 @@ pub view WishPanel() {
   <section class="panel" aria-labelledby="wish-heading">
     <header><h2 id="wish-heading">"Wish for a phrase"</h2></header>
     <form
-      on.focusin={browsing.point_at(none)}
+      on.focusin={pointing.point_at(none)}
       on.submit={
         wishing.keep_chosen()
         Window.focus("wish")

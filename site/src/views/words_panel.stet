@@ -6,6 +6,7 @@ import ../rules/offers { Stretch }
 import ../rules/way { Cut }
 import ../state/browsing
 import ../state/desk
+import ../state/pointing
 
 table title(cut: Cut) -> Str {
   :whole    => "Whole"
@@ -79,10 +80,10 @@ view WordList() {
       <li>
         <button
           class="plain word"
-          on.pointermove={browsing.point_at(offer.word)}
-          on.pointerleave={browsing.point_at(none)}
-          on.focus={browsing.point_at(offer.word)}
-          on.blur={browsing.point_at(none)}
+          on.pointermove={pointing.point_at(:word(offer.word))}
+          on.pointerleave={pointing.point_at(none)}
+          on.focus={pointing.point_at(:word(offer.word))}
+          on.blur={pointing.point_at(none)}
           on.click={browsing.keep(offer)}
         >
           {offer.way.spelling(desk.sheet, stitch_sign: "")}
