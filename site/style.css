@@ -129,6 +129,10 @@
   overflow-wrap: anywhere;
 }
 
+/* A long name with no spaces would push a toast's button off a phone's screen. */
+.toast { overflow-wrap: anywhere }
+.toast button { flex: none }
+
 dialog.roomy { width: min(42rem, 100vw - 1.5rem); max-width: none }
 dialog h2 { font: 1.5rem var(--font-heading) }
 
@@ -161,6 +165,9 @@ dialog h2 { font: 1.5rem var(--font-heading) }
   .dock .panel { gap: 0.5rem; padding: 0.6rem 1rem }
   .dock :is(#wish-heading, #words-heading) { display: none }
   .blotter { padding: 0.25rem 0.6rem 1rem }
+
+  /* Toasts stay clear of the panels, whose buttons may be needed while one offers to undo. */
+  :root:not(:has(:modal)) .toasts { --toasts-inset: auto 1rem calc(36dvh + 0.5rem) auto }
 }
 
 @media (width < 640px) {

@@ -1,6 +1,12 @@
+import json
 import test_tabs { BrowserTab, css, open_blank_tab, open_tab, role }
 
-import ./helpers { point, poem_shown, slide_width, start_page }
+import ./helpers {
+  compare_with, draft_names, draft_open, entries, open_draft, point, poem_shown, rename_draft,
+  slide_width, start_page,
+}
+import ./rules/drafts { Drafts }
+import ./rules/shelf { SavedPage, Shelf }
 import ./samples/samples { Sample }
 
 with test_tabs
@@ -44,6 +50,7 @@ test "? opens the help, and shortcuts leave a field its letters" {
   tab = open_tab("/")
   tab.press("?")
   expect tab.has_text(css("dialog"), "Brush a line at a time")
+  expect tab.has_text(css("dialog"), "switch drafts")
   tab.press("escape")
   tab.type("Phrase to find", "eu3?")
   expect tab.texts(css(".toolbar [aria-pressed=true]")) == ["Keep", "Word"]
@@ -66,4 +73,51 @@ test "a passage of nearly the greatest length can be brushed, searched and laid 
   tab.press("enter")
   slide_width(tab, 90)
   expect poem_shown(tab) == "Call me the sublime creature"
+}
+
+fn long_name(number: Int) -> Text { "{"W".repeat(39)}{Char(u8(96 + number))}" }
+
+test "twelve drafts of the longest passage fit a phone, and one with no room left becomes a page" {
+  set_time_limit(120s)
+  var made = Drafts(marks: "kkkk")
+  for number in 1..=11 {
+    if number > 1 { made.add(copy made.opened()) }
+    made.rename(made.open_id, long_name(number))
+  }
+
+  saved = SavedPage {
+    id: "a",
+    source: "Log",
+    text: "salt wind ".repeat(750),
+    width: 32,
+    drafts: made,
+  }
+
+  tab = open_blank_tab()
+  tab.add_touch_screen()
+  tab.resize(390, 800)
+  tab.store(:local, "shelf", json.encode(Shelf { pages: [saved] }))
+  tab.visit("/")
+  tab.tap("Copy this draft")
+  rename_draft(tab, "Draft 1", long_name(12))
+  tab.press("escape")
+  tab.tap("Blank draft")
+  expect draft_names(tab) == List.filled_by(12, i => long_name(i + 1))
+  expect tab.is_visible("A page holds 12 drafts. Delete one to make room for another.")
+  for name in draft_names(tab) {
+    open_draft(tab, name)
+    expect draft_open(tab) == name
+  }
+
+  compare_with(tab, long_name(1))
+  expect not tab.overflows_horizontally(css("html, .side, .panel"))
+  tab.tap("Rename or delete drafts")
+  expect not tab.overflows_horizontally(css("dialog, dialog li"))
+  tab.tap("Delete {long_name(12)}")
+  tab.press("escape")
+  expect not tab.overflows_horizontally(css(".toast"))
+  tab.tap("Blank draft")
+  tab.tap("Bring it back")
+  expect entries(tab)
+    == ["salt Log “{long_name(12)}”", "Nothing kept yet Log (open) 12 drafts, at “Draft 1”"]
 }

@@ -38,6 +38,15 @@ pub fn hear_in_empty_field(event: KeyEvent, text: Str) {
   run(command)
 }
 
+// A list of drafts would take "e" as the start of a name, and pick that draft in place of Erase.
+pub fn hear_in_list(event: KeyEvent) {
+  keys = shortcuts.keys_of(event) else return
+  command = Command.all.first_where(other => other.keys == keys) else return
+  event.prevent_default()
+  event.stop_propagation()
+  run(command)
+}
+
 fn run(command: Command) {
   match command {
     :keep => brushing.choose_mark(:kept)

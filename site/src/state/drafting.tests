@@ -2,7 +2,7 @@ import test_tabs { BrowserTab, css, open_blank_tab, open_tab, wait }
 
 import ../helpers {
   dab, dab_night, delete_draft, entries, verses, draft_names, draft_open, letters, night,
-  open_draft, point, slide_width, start_night, start_page, verse_shown,
+  open_draft, point, rename_draft, slide_width, start_night, start_page, verse_shown,
 }
 
 with test_tabs
@@ -103,6 +103,16 @@ test "the keyboard can switch drafts and then undo, and a stroke that's under wa
   expect verse_shown(tab) == ""
   tab.press_in("Open draft", "down")
   expect draft_open(tab) == "Draft 2" and verse_shown(tab) == ""
+}
+
+test "a shortcut works from a list of drafts, and doesn't pick the draft that begins with its key" {
+  tab = open_tab("/")
+  tab.click("Blank draft")
+  rename_draft(tab, "Draft 1", "Ending")
+  tab.click("Close")
+  tab.press_in(each("Open draft", "Draft to compare with"), "e")
+  expect tab.texts(css(".toolbar [aria-pressed=true]")) == ["Erase", "Word"]
+  expect draft_open(tab) == "Draft 2" and letters(tab, "outlined") == ""
 }
 
 test "two tabs work on different drafts of one page, and each keeps its own undo" {

@@ -5,6 +5,7 @@ import ../rules/line { Fault, Line, Verdict }
 import ../rules/passage
 import ../rules/poem { Word }
 import ../rules/sheet { Sheet }
+import ../state/commands
 import ../state/comparing
 import ../state/desk
 import ../state/pointing
@@ -21,6 +22,7 @@ pub view ComparePanel() {
         aria-label="Draft to compare with"
         value={desk.compared_id else nothing}
         on.change={if value == nothing { comparing.stop() } else { comparing.start(value) }}
+        on.keydown={commands.hear_in_list(event)}
       >
         <option value={nothing}>"No other draft"</option>
         for other in comparing.others { <option value={other.id}>{other.name}</option> }

@@ -1,6 +1,7 @@
 // Switches between the page's drafts, and adds new ones.
 import icons { Icon }
 
+import ../state/commands
 import ../state/desk
 import ../state/dialogs
 import ../state/drafting
@@ -13,6 +14,7 @@ pub view DraftBar() {
         aria-label="Open draft"
         value={desk.drafts.open_id}
         on.change={drafting.open(value)}
+        on.keydown={commands.hear_in_list(event)}
       >
         for draft in desk.drafts.all { <option value={draft.id}>{draft.name}</option> }
       </select>

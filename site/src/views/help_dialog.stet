@@ -22,6 +22,14 @@ pub view HelpDialog() {
           <b>"Browse. "</b>
           "The list of words covers the part of the page that has a bracket beside it. Press a word to keep it."
         </p>
+        <p>
+          <b>"Draft. "</b>
+          "Try a passage up to twelve ways. Above the poem you can switch drafts, copy one or start a blank one, and the pencil renames or deletes them. Each has its own marks and undo."
+        </p>
+        <p>
+          <b>"Compare. "</b>
+          "Pick another draft under the poem, and its letters are outlined in violet. You can take any of its lines that doesn’t need an erased letter or disturb a kept one."
+        </p>
         <p class="hint">
           "With the focus on the page, the arrows move the brush, Space taps it, and Shift with an arrow drags it."
         </p>
