@@ -82,3 +82,8 @@ pub fn Draft.sheet_like(self, other: Sheet) -> Sheet {
 
   sheet
 }
+
+// Saving a sheet in a draft, and opening that from any other draft, gives the same sheet.
+pub proof fn draft_comes_back(draft: Draft, sheet: Sheet, other: Sheet) {
+  claim if other.cells == sheet.cells { draft.with_marks_of(sheet).sheet_like(other) == sheet }
+}

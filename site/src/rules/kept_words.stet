@@ -87,6 +87,12 @@ pub fn cells_inside_joins(sheet: Sheet) -> List<Bool> {
   var inside = List.filled(sheet.marks.size, false)
   kept = sheet.cells_marked(:kept)
   for i in 1..kept.size {
+    invariant inside.size == sheet.marks.size
+    invariant every cell in 0..inside.size {
+      inside[cell] == (cell < (kept.get(i - 1) else 0) and is_inside_join(sheet, cell))
+    }
+
+    prove sheet.are_neighbors(kept[i - 1], kept[i])
     if sheet.gap_between(kept[i - 1], kept[i]) is :joined {
       inside[kept[i - 1] + 1..kept[i]].fill(true)
     }

@@ -101,10 +101,12 @@ pub fn Shelf.amend<E>(
   @put(page, @stored(seen), spare_id)
 }
 
-// Saves the marks and gaps of a page's open draft, and returns the page as it's saved. If that
-// draft has been changed or deleted since it was `seen`, both versions of the page stay.
-pub fn Shelf.put_marks(edit self, page: SavedPage, seen: SavedPage, spare_id: Str) -> SavedPage {
-  claim result.drafts.opened().has_marks_of(page.drafts.opened())
+// Gives the draft that's open in `seen` the marks and gaps of `marked`, and returns the page as
+// it's saved. If that draft has been changed or deleted since it was seen, both versions of the
+// page stay.
+pub fn Shelf.put_marks(edit self, seen: SavedPage, marked: Draft, spare_id: Str) -> SavedPage {
+  claim @pages.has(result) and result.text == seen.text
+  claim result.drafts.open_id == seen.drafts.open_id and result.drafts.opened().has_marks_of(marked)
 
   // No work is lost. The only marks that may go are those that the poet saw and changed.
   claim every other in old @pages {
@@ -124,15 +126,27 @@ pub fn Shelf.put_marks(edit self, page: SavedPage, seen: SavedPage, spare_id: St
     result.id == seen.id
   }
 
-  (mine, theirs) = (page.drafts.opened(), @newest(seen).drafts.opened())
-  agrees = theirs.has_marks_of(seen.drafts.opened()) or theirs.has_marks_of(mine)
-  if theirs.id != seen.drafts.open_id or not agrees { return @put(page, copy seen, spare_id) }
-  @amend(seen, spare_id, newest => newest.drafts.mark_like(mine))
+  theirs = @newest(seen).drafts.opened()
+  agrees = theirs.has_marks_of(seen.drafts.opened()) or theirs.has_marks_of(marked)
+  if theirs.id == seen.drafts.open_id and agrees {
+    return @amend(seen, spare_id, newest => newest.drafts.mark_like(marked))
+  }
+
+  var mine = copy seen
+  mine.drafts.mark_like(marked)
+  @put(mine, copy seen, spare_id)
 }
 
 // Whether no other page has this one's id, which only tampering could bring about.
 spec fn Shelf.has_only(self, seen: SavedPage) -> Bool {
   every other in @pages { other.id != seen.id or other == @stored(seen) }
+}
+
+// Returns the newest version of the draft, and its page as it's saved without it.
+pub fn Shelf.delete_draft(edit self, seen: SavedPage, id: Int, spare_id: Str) -> (Draft, SavedPage) {
+  var page = @newest(seen)
+  deleted = page.drafts.delete(id)
+  (deleted, @put(page, @stored(seen), spare_id))
 }
 
 // Returns a deleted draft to its page, or else saves it as a page of its own, which takes

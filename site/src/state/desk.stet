@@ -73,11 +73,7 @@ pub fn restore(other: SavedPage) {
 // Returns the draft as it was last saved, by any tab.
 pub fn delete_draft(gone: Int) -> Draft {
   (seen, spare_id) = (copy @page, web_page.uuid())
-  (deleted, saved) = @shelf.change(it => {
-    var newest = it.newest(seen)
-    (newest.drafts.delete(gone), it.amend(seen, spare_id, page => page = copy newest))
-  })
-
+  (deleted, saved) = @shelf.change(it => it.delete_draft(seen, gone, spare_id))
   take_up(saved)
   deleted
 }
@@ -140,8 +136,8 @@ fn change(make_change: fn(edit Sheet)) {
 }
 
 fn note_change() {
-  (seen, marked) = (copy @page, @page.with_marks_of(@sheet))
-  saved = shelve(seen.id, (it, spare_id) => it.put_marks(marked, seen, spare_id))
+  (seen, marked) = (copy @page, @page.drafts.opened().with_marks_of(@sheet))
+  saved = shelve(seen.id, (it, spare_id) => it.put_marks(seen, marked, spare_id))
 
   // If it clashed with another tab's version, catch_up may have just put that one on the desk.
   if saved.id != seen.id { return load(saved) }
