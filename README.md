@@ -69,20 +69,47 @@ For wishes and listed words alike:
   that a wish's letters are what was typed, the reason that's given when there's no way, and that
   hidden and stitched words are found. Examples check that no word is listed twice.
 
+**Taking a line never uses an erased cell or disturbs a kept one.**
+- Proved: a line is taken if and only if it's fair, jumps no kept cell at all, and isn't all kept
+  already. Otherwise nothing changes. The verdict that the screen is given for it says the same.
+- Proved: taking it keeps just its own cells, and changes no kept or erased mark, and no gap that you
+  chose and can see. No word of the poem is split, gains a letter or runs into another.
+- Proved: the line has its own joins and spaces, and a new line at the nearest break on each side,
+  except where you chose the gap or the poem had a join. Every other gap stays as it was.
+- Proved: each line that's offered runs from one new line of the compared poem to the next, and every
+  kept cell of that poem is in one.
+- Only tested: a line's text, the reason that's given, the outlines and the light, when comparing
+  ends, and that comparing changes no mark and no export.
+
+**Nothing that's done in one draft changes another.**
+- Proved: a page has one to twelve drafts, and one of them is open. Marking the open draft, or
+  opening, adding, renaming, deleting or bringing back a draft, leaves the others as they were.
+- Proved: a copy has its original's marks and gaps, and a blank draft has none. A name is accepted
+  just if, once trimmed, it has 1 to 40 characters and isn't another draft's. No change to the drafts
+  gives two of them the same name.
+- Proved: saving a draft's marks replaces only the marks that it's told you were working from, on
+  any page, and what's been done to the other drafts is no clash. Bringing a draft back saves its
+  marks and gaps with its own passage, and loses no other draft.
+- Only tested, against a slow model: which "Draft N" is given, which draft opens after a deletion,
+  and the place that one comes back to. Page tests check each draft's undo, and that the other
+  changes spare what another tab has saved.
+
 **Changing the width keeps every mark on its own letter.**
 - Marks belong to a letter's place in the passage, and the layout is never given them.
-- Proved: setting a page's width leaves its text, marks and gaps alone. At any width, every cell has
-  a spot of its own on the page, in reading order, and looking up that spot gives back that cell.
-  The runs that the ink and the highlights are drawn from lie over their own cells and no others.
+- Proved: setting a page's width leaves its text, and every draft's marks and gaps, alone. At any
+  width, every cell has a spot of its own on the page, in reading order, and looking up that spot
+  gives back that cell. The runs that the ink and the highlights are drawn from lie over their own
+  cells and no others.
 - Only tested: that the sheet on the screen is the one that its page records, which the page tests
   check after every event, and that the letters, the ink and the pointer follow those spots.
 
 **An export shows what was kept, and a saved page comes back as it was.**
 - Proved: the picture has every kept letter once, at its own spot and inside its edges, and no erased
   one. It has the undecided ones only if you ask for them.
-- Proved: a sheet that's saved with its text opens with each mark and chosen gap on its own letter,
+- Proved: a sheet that's saved in any draft opens with each mark and chosen gap on its own letter,
   and the list of pages reads back from JSON unchanged. Saving a page leaves the others alone, and
   replaces only the version that it's told you were working from. Any other version stays beside it.
+- Only tested: that a page from before there were drafts opens as "Draft 1", with its marks and gaps.
 - Only tested: the ink, writing the picture as SVG or PNG, storage itself, two tabs at once, undo, and
   that you're asked before losing unsaved marks or a passage that isn't laid out yet.
 - Marks are saved by a cell's number, so a later version has to cut a passage into the same cells.
@@ -140,6 +167,8 @@ For wishes and listed words alike:
   wish or an earlier line had to set. It stays before its letter even if the line puts a quotation
   mark there. The other is a join that the poem has already. So if you've kept "sea," and take "cold
   sea", the new line comes after the comma.
+- A version from before there were drafts can't read what this one saves. A tab that's still running
+  it says that it can't save, and has to be reloaded.
 - A browser that's killed may lose its last minute of marks.
 - A saved page doesn't record how it was cut into cells. So any later change to the cutting, newer
   Unicode tables included, has to keep old pages' marks on their letters.
@@ -155,5 +184,6 @@ In site/src, `rules/` has plain functions and their claims, with the longer proo
 
 It uses Stet's look, icons, dialogs, menus, tabs, toasts, tooltips, shortcuts and undo. It leaves out:
 - combobox, since pressing a way has to light it for a look, and not pick it.
+- tabs for the drafts, since twelve long names fit a phone only in a plain `<select>`.
 - extra/zoomable, since a drag on the page has to paint, and not pan.
 - extra/panes, since the page's width is set in letters, and the panels become tabs in a small window.

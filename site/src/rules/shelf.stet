@@ -143,7 +143,12 @@ spec fn Shelf.has_only(self, seen: SavedPage) -> Bool {
 }
 
 // Returns the newest version of the draft, and its page as it's saved without it.
-pub fn Shelf.delete_draft(edit self, seen: SavedPage, id: Int, spare_id: Str) -> (Draft, SavedPage) {
+pub fn Shelf.delete_draft(
+  edit self,
+  seen: SavedPage,
+  id: Int,
+  spare_id: Str,
+) -> (Draft, SavedPage) {
   var page = @newest(seen)
   deleted = page.drafts.delete(id)
   (deleted, @put(page, @stored(seen), spare_id))

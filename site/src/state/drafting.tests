@@ -1,9 +1,12 @@
+import json
 import test_tabs { BrowserTab, css, open_blank_tab, open_tab, wait }
 
 import ../helpers {
-  dab, dab_night, delete_draft, entries, verses, draft_names, draft_open, letters, night,
-  open_draft, point, rename_draft, slide_width, start_night, start_page, verse_shown,
+  compare_with, dab, dab_night, delete_draft, entries, verses, draft_names, draft_open, letters,
+  night, open_draft, point, rename_draft, slide_width, start_night, start_page, verse_shown,
 }
+import ../rules/drafts { Drafts }
+import ../rules/shelf { SavedPage, Shelf }
 
 with test_tabs
 
@@ -248,4 +251,65 @@ test "a thirteenth draft is refused, with the reason" {
   tab.click(each("Blank draft", "Copy this draft"))
   expect draft_names(tab) == List.filled_by(12, i => "Draft {i + 1}")
   expect tab.is_visible("A page holds 12 drafts. Delete one to make room for another.")
+}
+
+type Deed = keep_word | change_gap | undo | copy_draft | open_first | take_line | delete | resize
+data Turn { is_second_tab: Bool, deed: Deed }
+type Turns = List<Turn> where it.size <= 5
+
+fn perform(tab: BrowserTab, deed: Deed) {
+  names = draft_names(tab)
+  match deed {
+    :keep_word => tab.press_in(css(".words li:first-child button"), "enter")
+    :change_gap => if tab.count(css(".gap")) > 0 {
+      tab.press_in(css(".fragment:first-child .gap"), "enter")
+    }
+    :undo => tab.press_in("Open draft", "ctrl+z")
+    :copy_draft => tab.press_in("Copy this draft", "enter")
+    :open_first => open_draft(tab, names[0])
+    :take_line => if names.first_where(name => name != draft_open(tab)) is some(other) {
+      compare_with(tab, other)
+      tab.press_in(css(".lines li:first-child button"), "enter")
+    }
+    :delete => if names.size > 1 { delete_draft(tab, names[0]) }
+    :resize => slide_width(tab, 20)
+  }
+}
+
+test "whatever two tabs do, each draft stays as it was last left, and comes back so" (
+  turns: Turns,
+) {
+  set_time_limit(120s)
+  var made = Drafts(marks: "k.k")
+  made.add(Draft { id: 0, name: "", marks: ".k" })
+  saved = SavedPage {
+    id: "a",
+    source: "",
+    text: "a b c d e f g h i j k l",
+    width: 40,
+    drafts: made,
+  }
+
+  first = open_blank_tab()
+  first.store(:local, "shelf", json.encode(Shelf { pages: [saved] }))
+  first.visit("/")
+  second = open_tab("/")
+  open_draft(first, "Draft 1")
+  var left = Map.of([("Draft 1", "a c"), ("Draft 2", "b")], pair => (Text(pair.0), Text(pair.1)))
+  for turn in turns {
+    (tab, other) = if turn.is_second_tab { (second, first) } else { (first, second) }
+    (was_open, other_open) = (draft_open(tab), draft_open(other))
+    perform(tab, turn.deed)
+    wait(1s)
+    if turn.deed is :copy_draft { left[draft_open(tab)] = copy left[was_open] }
+    if turn.deed is :keep_word | :change_gap | :undo | :take_line {
+      left[was_open] = verse_shown(tab)
+    }
+
+    for each_tab in [first, second] { expect verse_shown(each_tab) == left[draft_open(each_tab)] }
+    expect draft_open(other) == other_open or not draft_names(tab).has(other_open)
+  }
+
+  first.reload()
+  expect entries(first).size == 1 and verses(first) == draft_names(first).map(name => left[name])
 }
