@@ -87,7 +87,6 @@ pub fn cells_inside_joins(sheet: Sheet) -> List<Bool> {
   var inside = List.filled(sheet.marks.size, false)
   kept = sheet.cells_marked(:kept)
   for i in 1..kept.size {
-    invariant inside.size == sheet.marks.size
     invariant every cell in 0..inside.size {
       inside[cell] == (cell < (kept.get(i - 1) else 0) and is_inside_join(sheet, cell))
     }

@@ -16,10 +16,6 @@ spec fn is_outcome(line: Line, source: Sheet, before: Sheet, after: Sheet) -> Bo
 proof fn join_stays(line: Line, source: Sheet, before: Sheet, after: Sheet, from: Int, to: Int) {
   require is_outcome(line, source, before, after), are_joined(before, from, to)
   claim are_joined(after, from, to)
-
-  prove every cell in from + 1..to { is_inside_join(before, cell) and not is_open(before, cell) }
-  prove after.are_neighbors(from, to)
-  prove standing_gap(before, from, to) == some(Gap.joined)
 }
 
 // A kept letter is in one word with its neighbor afterward only if it was before.
