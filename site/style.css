@@ -134,7 +134,7 @@
 .toast button { flex: none }
 
 dialog.roomy { width: min(42rem, 100vw - 1.5rem); max-width: none }
-dialog h2 { font: 1.5rem var(--font-heading) }
+dialog h2 { font: 1.5rem var(--font-heading); outline: none }
 
 /* Below this width the panels are tabs, beside the page or, on a phone, under it. */
 @media (width < 1120px) {

@@ -7,7 +7,8 @@ import ../state/dialogs
 
 pub view HelpDialog() {
   <dialog.Dialog class="roomy" aria-labelledby="help-heading" on.close={dialogs.close()}>
-    <h2 id="help-heading">"How it works"</h2>
+    // Otherwise Close would take the focus, and a small screen would open scrolled to the end.
+    <h2 id="help-heading" tabindex="-1" autofocus>"How it works"</h2>
     <div class="columns">
       <div class="stack">
         <p>
