@@ -10,7 +10,7 @@ import ../state/drafting
 
 pub view DraftsDialog() {
   <dialog.Dialog class="roomy" aria-labelledby="drafts-heading" on.close={dialogs.close()}>
-    <h2 id="drafts-heading">"Drafts of this page"</h2>
+    <h2 id="drafts-heading" tabindex="-1" autofocus>"Drafts of this page"</h2>
     if desk.drafts.all.size == 1 { <p class="hint">"A page’s only draft can’t be deleted."</p> }
     <ul tabindex="-1">
       for draft in desk.drafts.all { <Row draft={draft}/> }
