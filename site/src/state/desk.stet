@@ -66,8 +66,10 @@ pub fn remove(gone: Text) {
 }
 
 pub fn restore(other: SavedPage) {
-  _ = shelve(other.id, (it, spare_id) => it.put(other, none, spare_id))
-  catch_up()
+  saved = shelve(other.id, (it, spare_id) => it.put(other, none, spare_id))
+
+  // The first page's stand-in has the same id, and gives way if it hasn't been touched.
+  if saved.id == @page.id and saved != @page and saved.sheet() is not none { load(saved) }
 }
 
 // Returns the draft as it was last saved, by any tab.

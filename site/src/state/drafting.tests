@@ -91,6 +91,17 @@ test "a page reopens at the draft that was last open, without another page's und
   expect tab.is_disabled("Undo")
 }
 
+test "the first page comes back at its last draft, in place of the fresh one that stood in for it" {
+  tab = open_tab("/")
+  tab.click("Blank draft")
+  tab.click("My pages")
+  tab.click("Delete Herman Melville, Moby-Dick")
+  tab.press("escape")
+  expect draft_names(tab) == ["Draft 1"]
+  tab.click("Bring it back")
+  expect draft_open(tab) == "Draft 2" and entries(tab).size == 1
+}
+
 test "the keyboard can switch drafts and then undo, and a stroke that's under way lands in neither" {
   tab = open_tab("/")
   start_page(tab, "one two")
