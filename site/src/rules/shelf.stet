@@ -208,6 +208,8 @@ pub fn SavedPage.set_width(edit self, columns: Int) {
 pub fn SavedPage.with_marks_of(self, sheet: Sheet) -> SavedPage {
   claim result.drafts.opened().records(sheet)
   claim result == SavedPage { ..self, drafts: result.drafts }
+  claim result.drafts.open_id == @drafts.open_id
+  claim every draft in @drafts.all { draft.id == @drafts.open_id or result.drafts.all.has(draft) }
 
   var marked = copy self
   marked.drafts.mark_like(@drafts.opened().with_marks_of(sheet))
