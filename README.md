@@ -14,6 +14,8 @@ tried only in Chromium.
 - **Paste** a passage with New page, or borrow one of four samples. Pages are saved in the browser.
 - **Brush** letters, words or lines as kept, erased or undecided, by mouse, finger or keyboard. A
   second tap takes a mark off. The Page button sets the width.
+- **Rejoin** words that a printer broke at a line's end, such as "beauti- ful", from the Page button.
+  It lists them, and you untick any that should stay as they are. It can't be undone.
 - **Wish** for a phrase, and up to six ways to find it light up. Whole words come first, then the
   accents that you typed, and then short jumps. If there's no way, the page says which word it got
   stuck on.
@@ -103,6 +105,10 @@ For wishes and listed words alike:
 - Only tested: that the sheet on the screen is the one that its page records, which the page tests
   check after every event, and that the letters, the ink and the pointer follow those spots.
 
+**Rejoining takes out only the breaks of words that you ticked, and only when you ask.**
+
+**Rejoining keeps every mark on its own letter, in every draft.**
+
 **An export shows what was kept, and a saved page comes back as it was.**
 - Proved: the picture has every kept letter once, at its own spot and inside its edges, and no erased
   one. It has the undecided ones only if you ask for them.
@@ -147,6 +153,16 @@ For wishes and listed words alike:
   The count has any other character that would be lost too, such as a stray Arabic number sign, but
   not white space or what's meant to be invisible, such as a soft hyphen or a joiner. A private-use
   character with an accent after it keeps its cell, and gets no warning.
+- A break is a letter, a hyphen, one line break and a lower-case letter. The hyphen is "-", U+2010 or
+  a soft one, and the line break is LF or CR LF, with any tabs or spaces round it, no-break ones too.
+- The page can't tell that "well-" and "known" should keep their hyphen, and doesn't guess. It offers
+  "wellknown", which you can untick. A hyphen ends a word, so "son-in-" and "law" offer "inlaw".
+- A rejoined word is an ordinary one, so its kept letters close up in the poem unless you chose a gap
+  between them. Its hyphen goes even if it was kept, with any gap that you chose before it. A gap that
+  you chose after the hyphen stays, though a join does only if the hyphen was joined on both sides.
+- Rejoining isn't a step of undo, and the steps before it can still be undone, on the rejoined page.
+  Other tabs follow it, each in its own draft, and a draft that was deleted before it comes back
+  rejoined. If a tab saves the page without having heard of it, both versions stay in My pages.
 - Thai, Arabic and Hebrew aren't supported. Each run of Thai counts as one word, and the grid runs
   left to right.
 - A wish has at most 120 characters.
