@@ -179,7 +179,7 @@ fn split_glyphs(text: Str) -> List<(Text, Lead)> {
   glyphs
 }
 
-fn gets_cell(grapheme: Str) -> Bool {
+pub fn gets_cell(grapheme: Str) -> Bool {
   not unicode.trim(grapheme).is_empty() and is_visible(grapheme)
 }
 

@@ -1,0 +1,101 @@
+// Finds the words that a printer broke at a line's end, and takes their breaks out of a passage.
+import unicode
+
+import ./passage { Cell, Span }
+
+const soft_hyphen = "\u{ad}"
+const hyphens = ["-", "\u{2010}", soft_hyphen]
+
+// `id` counts the letters that come before it, so it stays the same as other words are rejoined.
+// `text` is how it will read, and each of `breaks` has the bytes of a hyphen and its white space.
+pub data BrokenWord { key id: Int, text: Text, breaks: List<Span> }
+
+// `before` and `after` are the cells of the letters on either side.
+data Break { bytes: Span, before: Int, after: Int }
+
+// They're in the passage's order.
+pub fn broken_words(text: Str) -> List<BrokenWord> {
+  cells = passage.read(text)
+  var words = List<BrokenWord>(), last = Span { start: 0, end: 0 }, letters = 0, counted = 0
+  for found in breaks_in(text, cells) {
+    if not last.has(found.before) {
+      first = passage.word_around(cells, found.before)
+      letters += cells[counted..first.start].count(cell => cell.is_letter())
+      counted = first.start
+      words.push(BrokenWord { id: letters, text: spelling(cells, first), breaks: [] })
+    }
+
+    last = passage.word_around(cells, found.after)
+    edit word = words[words.size - 1]
+    word.text.add(spelling(cells, last))
+    word.breaks.push(found.bytes)
+  }
+
+  words
+}
+
+// The passage without the breaks of the words whose ids are ticked.
+pub fn rejoined(text: Str, ticked: Set<Int>) -> Text {
+  var is_cut = List.filled(text.size, false)
+  for word in broken_words(text) {
+    if not ticked.has(word.id) { continue }
+    for span in word.breaks { is_cut[span.start..span.end].fill(true) }
+  }
+
+  var left = List<u8>()
+  for at in 0..text.size {
+    if not is_cut[at] { left.push(text[at]) }
+  }
+
+  left.utf8() else panic("a break is made of whole characters")
+}
+
+fn spelling(cells: [Cell], span: Span) -> Text { passage.spelling(cells[span.start..span.end]) }
+
+fn breaks_in(text: Str, cells: [Cell]) -> List<Break> {
+  var found = List<Break>(), at = 0, cell = -1
+  for grapheme in unicode.graphemes(text) {
+    at += grapheme.size
+    if not passage.gets_cell(grapheme) { continue }
+    cell += 1
+    rest = text[at..]
+    next_line = past_break(rest) else continue
+    if not cells[cell].is_letter() or not can_rejoin(grapheme, next_line) { continue }
+    found.push(Break {
+      bytes: Span { start: at, end: text.size - next_line.size },
+      before: cell,
+      after: if rest.starts_with(soft_hyphen) { cell + 1 } else { cell + 2 },
+    })
+  }
+
+  found
+}
+
+// What follows a hyphen and one line break, if that's how the text begins.
+fn past_break(text: Str) -> Str? {
+  hyphen = try hyphens.first_where(other => text.starts_with(other))
+  line_end = past_blanks(text[hyphen.size..])
+  past_blanks(try (line_end.strip_prefix("\n") else line_end.strip_prefix("\r\n")))
+}
+
+fn past_blanks(text: Str) -> Str {
+  unicode.split_prefix_where(
+    text,
+    char => char == '\t' or unicode.category(char) is :space_separator,
+  ).1
+}
+
+// Whether this ends in a letter, and the next line begins with a small one. A few rare letters
+// cling to their neighbor, and are left apart since the two would have to share a cell.
+fn can_rejoin(grapheme: Str, next_line: Str) -> Bool {
+  next = unicode.first_graphemes(next_line, 1)
+  (bare, _) = unicode.split_suffix_where(grapheme, char => {
+    unicode.mark_category(char) is not none or unicode.is_default_ignorable(char)
+  })
+
+  not unicode.split_suffix_where(bare, unicode.is_letter).1.is_empty()
+    and not unicode
+      .split_prefix_where(next, char => unicode.category(char) is :lowercase_letter).0
+      .is_empty()
+    and unicode.grapheme_count(grapheme + next) == 2
+}
