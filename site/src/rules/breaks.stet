@@ -4,7 +4,7 @@ import unicode
 import ./passage { Cell, Span }
 
 const soft_hyphen = "\u{ad}"
-const hyphens = ["-", "\u{2010}", soft_hyphen]
+pub const hyphens = ["-", "\u{2010}", soft_hyphen]
 
 // `id` counts the letters that come before it, so it stays the same as other words are rejoined.
 // `text` is how it will read, and each of `breaks` has the bytes of a hyphen and its white space.
