@@ -12,6 +12,7 @@ import ./views/help_dialog { HelpDialog }
 import ./views/new_page_dialog { NewPageDialog }
 import ./views/panels { Panels }
 import ./views/paper { Paper }
+import ./views/rejoin_dialog { RejoinDialog }
 import ./views/shelf_dialog { ShelfDialog }
 import ./views/toolbar { Toolbar }
 
@@ -27,6 +28,7 @@ view Page() {
       some(:new_page) => <NewPageDialog/>
       some(:shelf) => <ShelfDialog/>
       some(:drafts) => <DraftsDialog/>
+      some(:rejoin) => <RejoinDialog/>
       some(:export_page) => <ExportDialog/>
       some(:help) => <HelpDialog/>
       none => {}

@@ -51,6 +51,7 @@ test "? opens the help, and shortcuts leave a field its letters" {
   tab.press("?")
   expect tab.has_text(css("dialog"), "Brush a line at a time")
   expect tab.has_text(css("dialog"), "switch drafts")
+  expect tab.has_text(css("dialog"), "Rejoin broken words")
   tab.press("escape")
   tab.type("Phrase to find", "eu3?")
   expect tab.texts(css(".toolbar [aria-pressed=true]")) == ["Keep", "Word"]

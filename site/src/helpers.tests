@@ -98,3 +98,34 @@ pub fn entries(tab: BrowserTab) -> List<Text> {
 }
 
 pub fn compare_with(tab: BrowserTab, name: Str) { tab.type("Draft to compare with", name) }
+
+pub const morning = "It was a beauti-\nful morning, and the well-\nknown light lay on the wa-\nter."
+
+// The page's rows, as the letters are drawn, with a space for each empty column.
+pub fn rows_shown(tab: BrowserTab) -> List<Text> {
+  var rows = List<Text>(), last_x = 0, last_y = 0
+  for i, glyph in tab.texts(css("#page .letters text")) {
+    letter = css("#page .letters text:nth-child({i + 1})")
+    x = tab.attribute(letter, "x")?.to_int() else panic("it's a number")
+    y = tab.attribute(letter, "y")?.to_int() else panic("it's a number")
+    if y != last_y { rows.push("") } else { rows[rows.size - 1].add(" ".repeat((x - last_x) / 12 - 1)) }
+    rows[rows.size - 1].add(glyph)
+    last_x = x
+    last_y = y
+  }
+
+  rows
+}
+
+pub fn page_shown(tab: BrowserTab) -> Text { rows_shown(tab).join(" ") }
+
+pub fn ask_to_rejoin(tab: BrowserTab) {
+  tab.click("Page")
+  tab.click("Rejoin broken words")
+}
+
+pub fn rejoin_except(tab: BrowserTab, unticked: [Str]) {
+  ask_to_rejoin(tab)
+  for word in unticked { tab.click(word) }
+  tab.click("Rejoin")
+}

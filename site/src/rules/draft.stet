@@ -3,6 +3,7 @@ import json { Json }
 
 import ./passage
 import ./sheet { Gap, Mark, Seam, Sheet, is_anchored }
+import ./shift { Shift }
 
 pub data SavedSeam is Json { from: Int, to: Int, gap: Gap }
 
@@ -81,6 +82,11 @@ pub fn Draft.sheet_like(self, other: Sheet) -> Sheet {
   }
 
   sheet
+}
+
+// This draft on the rejoined passage.
+pub fn Draft.carried(self, shift: Shift) -> Draft {
+  @with_marks_of(shift.carry(@sheet_like(shift.before)))
 }
 
 // Saving a sheet in a draft, and opening that from any other draft, gives the same sheet.

@@ -3,6 +3,7 @@ import json { Json }
 import unicode
 
 import ./draft { Draft, SavedSeam }
+import ./shift { Shift }
 
 pub const max_drafts = 12
 pub const longest_name = 40
@@ -66,6 +67,11 @@ pub fn Drafts.mark_like(edit self, marked: Draft) {
 
   place = @open_place()
   @all[place] = Draft { ..@all[place], marks: marked.marks, seams: marked.seams }
+}
+
+// Carries every draft over to the rejoined passage.
+pub fn Drafts.carry(edit self, shift: Shift) {
+  @all = @all.map(draft => draft.carried(shift))
 }
 
 // If that draft has gone, this opens the one that was before it, or else the first.

@@ -1,11 +1,13 @@
 // The pages that are saved in the browser.
 import json { Json }
 
+import ./breaks
 import ./draft { Draft, SavedSeam }
 import ./drafts { Drafts }
 import ./layout { Width, max_width, min_width }
 import ./passage { Cell, max_cells }
 import ./sheet { Sheet }
+import ./shift { Shift }
 
 // No passage that fits is anywhere near this long, so a pasted novel is refused without being read.
 const most_bytes = 40 * max_cells
@@ -202,6 +204,16 @@ pub fn SavedPage.set_width(edit self, columns: Int) {
   claim if min_width <= columns <= max_width { @width == columns }
 
   @width = columns.clamp(min_width, max_width)
+}
+
+// Takes out the breaks of the words whose ids are ticked, and keeps every draft's marks on their
+// letters.
+pub fn SavedPage.rejoin(edit self, ticked: Set<Int>) {
+  text = breaks.rejoined(@text, ticked)
+  shift = Shift.between(Sheet(passage.read(@text)), Sheet(passage.read(text)))
+    else panic("rejoining takes only hyphens off the page")
+  @drafts.carry(shift)
+  @text = text
 }
 
 // The page with this sheet's marks and gaps in its open draft.

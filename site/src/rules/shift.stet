@@ -1,20 +1,24 @@
 // Rejoining takes hyphens off the page, so the cells after them get new numbers. A shift carries a
 // sheet's marks and gaps over to those.
 import ./breaks { hyphens }
-import ./passage { Cell }
 import ./sheet { Mark, Seam, Sheet }
 
 // What a seam follows once the hyphen before it has gone, if nothing earlier is kept.
 const no_cell = -1
 
-// `blank` is the rejoined passage. `places` has each old cell's new number, or none if it's gone.
-pub type Shift { pub readonly blank: Sheet, pub readonly places: List<Int?> }
+// `before` and `after` are blank sheets of the passage as it was and as it is. `places` has each
+// old cell's new number, or none if it's gone.
+pub type Shift {
+  pub readonly before: Sheet,
+  pub readonly after: Sheet,
+  pub readonly places: List<Int?>,
+}
 
 // This is none unless the new cells are the old ones less some hyphens. It needs nothing else, so
 // it serves for words that were rejoined in another tab, or at several times.
-pub fn Shift.between(cells: [Cell], rejoined: Sheet) -> Shift? {
+pub fn Shift.between(broken: Sheet, rejoined: Sheet) -> Shift? {
   var places = List<Int?>(), next = 0
-  for cell in cells {
+  for cell in broken.cells {
     if next < rejoined.cells.size and rejoined.cells[next].glyph == cell.glyph {
       places.push(next)
       next += 1
@@ -26,7 +30,7 @@ pub fn Shift.between(cells: [Cell], rejoined: Sheet) -> Shift? {
   }
 
   if next < rejoined.cells.size { return none }
-  Shift { blank: rejoined.blank(), places }
+  Shift { before: broken.blank(), after: rejoined.blank(), places }
 }
 
 // The new number of this cell, or of the first after it that's left. It may be past the end.
@@ -35,13 +39,13 @@ pub fn Shift.place_from(self, cell: Int) -> Int {
     if @places[later] is some(place) { return place }
   }
 
-  @blank.cells.size
+  @after.cells.size
 }
 
 pub fn Shift.carry(self, sheet: Sheet) -> Sheet {
   require sheet.cells.size == @places.size
 
-  var carried = copy @blank
+  var carried = copy @after
   carried.paint(@places_marked(sheet, :kept), :kept)
   carried.paint(@places_marked(sheet, :erased), :erased)
   for to, seam in sheet.seams {

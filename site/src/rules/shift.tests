@@ -1,5 +1,6 @@
 import ./breaks
 import ./helpers { marked }
+import ./passage
 import ./poem
 import ./sheet { Gap }
 
@@ -8,7 +9,7 @@ fn without_brackets(text: Str) -> Text {
 }
 
 fn carried_to(sheet: Sheet, text: Str) -> Sheet {
-  (Shift.between(sheet.cells, Sheet(passage.read(text))) else panic("it's rejoined")).carry(sheet)
+  (Shift.between(sheet, Sheet(passage.read(text))) else panic("it's rejoined")).carry(sheet)
 }
 
 // The poem once every word is rejoined. Each of `gaps` is chosen to go before the cell that it
@@ -32,7 +33,7 @@ test "marks stay on their letters, and a hyphen's goes with it" {
 
 test "there's no shift to a passage that differs by more than lost hyphens" {
   other = Sheet(passage.read(each("wate", "waters", "wa--ter", "wafer", "wa-ter,")))
-  expect Shift.between(passage.read("wa-\nter"), other) is none
+  expect Shift.between(marked("wa-\nter"), other) is none
 }
 
 test "the kept letters of a rejoined word close up" {

@@ -4,6 +4,7 @@ import storage
 import extra/undo
 import widgets/toasts
 
+import ../rules/breaks
 import ../rules/draft { Draft }
 import ../rules/layout { Layout, Width }
 import ../rules/line { Line }
@@ -47,6 +48,10 @@ var history = new_history()
 // The work on drafts that aren't open, by their ids.
 var put_aside = Map<Int, Work>()
 
+// This doesn't change with the marks, so brushing doesn't look for broken words again.
+live prose = @page.text
+pub live broken_words = breaks.broken_words(@prose)
+
 live cells = @sheet.cells
 pub live layout = Layout(@cells, @width)
 pub live can_undo = @history.can_undo()
@@ -89,6 +94,8 @@ pub fn restore_draft(deleted: Draft, from: SavedPage) -> Bool {
 }
 
 pub fn set_width(columns: Int) { amend(it => it.set_width(columns)) }
+
+pub fn rejoin(ticked: Set<Int>) { amend(it => it.rejoin(ticked)) }
 
 // Makes a change to the page that isn't a step to undo.
 pub fn amend<E>(make_change: pure fn(edit SavedPage) fails E) fails E {
@@ -174,7 +181,7 @@ fn catch_up() {
 }
 
 fn take_up(take saved: SavedPage) {
-  if saved.id != @page.id { return load(saved) }
+  if saved.id != @page.id or saved.text != @page.text { return load(saved) }
   (was, now) = (@page.drafts.opened(), saved.drafts.opened())
   if now.id != was.id or not now.has_marks_of(was) { lay_down(now) }
   if now.id != was.id or not saved.drafts.all.any(draft => some(draft.id) == @compared_id) {

@@ -1,5 +1,5 @@
 // Which dialog is open.
-pub type Dialog = new_page | shelf | drafts | export_page | help
+pub type Dialog = new_page | shelf | drafts | rejoin | export_page | help
 
 pub var open: Dialog? = none
 

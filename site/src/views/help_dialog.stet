@@ -16,6 +16,10 @@ pub view HelpDialog() {
         </p>
         <p><b>"Brush. "</b>"Tap or drag to keep or erase. Tap again to take a mark off."</p>
         <p>
+          <b>"Rejoin. "</b>
+          "If a PDF has left you “beauti- ful”, choose “Rejoin broken words” under Page. Untick any word that should keep its hyphen. Your marks stay on their letters."
+        </p>
+        <p>
           <b>"Wish. "</b>
           "Type a phrase to light up ways of finding it. None of them uses an erased letter or breaks up a word that you’ve kept."
         </p>

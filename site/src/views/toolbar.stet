@@ -8,6 +8,7 @@ import ../rules/layout { max_width, min_width }
 import ../rules/sheet { Mark }
 import ../state/brushing
 import ../state/desk
+import ../state/dialogs
 
 pub view Toolbar() {
   <div class="toolbar">
@@ -101,6 +102,15 @@ view PageMenu() {
         }
       >
         "Clear every mark"
+      </button>
+      <button
+        disabled={desk.broken_words.is_empty()}
+        on.click={
+          menus.close_popover()
+          dialogs.show(:rejoin)
+        }
+      >
+        "Rejoin broken words"
       </button>
     </div>
   </menus.Popover>
