@@ -216,6 +216,11 @@ pub fn SavedPage.rejoin(edit self, ticked: Set<Int>) {
   @text = text
 }
 
+// This is none unless the other page's passage is this one's, but for words that are rejoined.
+pub fn SavedPage.shift_to(self, other: SavedPage) -> Shift? {
+  Shift.between(try @sheet(), try other.sheet())
+}
+
 // The page with this sheet's marks and gaps in its open draft.
 pub fn SavedPage.with_marks_of(self, sheet: Sheet) -> SavedPage {
   claim result.drafts.opened().records(sheet)

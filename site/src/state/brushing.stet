@@ -12,7 +12,6 @@ pub var brush = Brush { mark: :kept, reach: :word }
 
 var latest_stroke: Stroke? = none
 var hover: Spot? = none
-var last_cursor = 0
 var is_using_keys = false
 
 // A stroke lapses if the page changes under it, as when Undo is pressed in the middle of one.
@@ -31,7 +30,7 @@ live hovered_cell = if @hover is some(spot) { @brush.cell_under(desk.layout, spo
 
 // The cell that the keyboard is on, while it's in use.
 pub live cursor = if @is_using_keys {
-  some(min(@last_cursor, desk.sheet.cells.size - 1))
+  some(min(desk.brush_cell, desk.sheet.cells.size - 1))
 } else {
   none
 }
@@ -44,7 +43,7 @@ pub fn press(pointer: Int, spot: Spot) {
   // A second finger means a pinch, and not painting.
   if @stroke is some(stroke) and stroke.pointer != pointer { return cancel() }
   use_keys(false)
-  @last_cursor = desk.layout.first_from(spot)
+  desk.move_brush(desk.layout.first_from(spot))
   cells = @brush.sweeps(desk.sheet, desk.layout, spot, spot)
   @latest_stroke = Stroke {
     pointer,
@@ -88,9 +87,9 @@ pub fn use_keys(is_using: Bool) { @is_using_keys = is_using }
 // With `is_painting`, the brush is dragged from the cell that it leaves to the one that it reaches.
 pub fn move_cursor(direction: Direction, is_painting: Bool) {
   from = @cursor else return use_keys(true)
-  @last_cursor = @brush.step(desk.sheet, desk.layout, from, direction)
+  desk.move_brush(@brush.step(desk.sheet, desk.layout, from, direction))
   if is_painting {
-    desk.paint(covered_at(from) + covered_at(@last_cursor), @brush.mark)
+    desk.paint(covered_at(from) + covered_at(desk.brush_cell), @brush.mark)
   }
 }
 

@@ -12,12 +12,10 @@ import ../rules/passage
 import ../rules/sheet { Gap, Mark, Sheet }
 import ../rules/shelf { SavedPage, Shelf }
 import ../rules/way { Way }
+import ../rules/work { Work }
 import ../samples/samples
 
 const undo_steps = 300
-
-// A draft's undo and redo, and the sheet that they lead away from.
-data Work { sheet: Sheet, history: undo.History<Sheet> }
 
 live shelf = storage.slot("shelf", Shelf {}, on.outside_change: catch_up())
 
@@ -39,6 +37,9 @@ pub var revision = 0
 // The cell where the poet is working. It follows what she keeps, so that the list of words moves on
 // as a line is built from left to right.
 pub var place = Int.max_value()
+
+// The cell that the brush was last on, which is where the keyboard takes it up.
+pub var brush_cell = 0
 
 // The draft that the open one is being compared with.
 pub var compared_id: Int? = none
@@ -122,6 +123,8 @@ pub fn take_line(taken: Line, from: Sheet) {
 
 pub fn move_to(cell: Int) { @place = cell }
 
+pub fn move_brush(cell: Int) { @brush_cell = cell }
+
 pub fn set_gap(from: Int, to: Int, gap: Gap) { change(it => it.set_gap(from, to, gap)) }
 
 pub fn black_out() { change(it => it.black_out()) }
@@ -169,21 +172,30 @@ fn shelve<E>(own_id: Str, put: pure fn(edit Shelf, Str) -> SavedPage fails E) ->
 fn catch_up() {
   // After a failed save, what's on the shelf is older than what's here.
   if @shelf.has_failed { return }
-  theirs = @shelf.value.find(@page.id) else return
-  if theirs.text != @page.text {
+  var theirs = copy (@shelf.value.find(@page.id) else return)
+  if theirs.text != @page.text and @page.shift_to(theirs) is none {
     if theirs.sheet() is not none { load(theirs) }
     return
   }
 
-  (newest, draft) = (@shelf.value.newest(@page), copy @page.drafts.opened())
-  if newest.drafts.open_id != draft.id { toasts.show("“{draft.name}” was deleted in another tab.") }
-  take_up(newest)
+  draft = copy @page.drafts.opened()
+  theirs.drafts.open(draft.id)
+  if theirs.drafts.open_id != draft.id { toasts.show("“{draft.name}” was deleted in another tab.") }
+  take_up(theirs)
 }
 
 fn take_up(take saved: SavedPage) {
-  if saved.id != @page.id or saved.text != @page.text { return load(saved) }
+  if saved.id != @page.id { return load(saved) }
   (was, now) = (@page.drafts.opened(), saved.drafts.opened())
-  if now.id != was.id or not now.has_marks_of(was) { lay_down(now) }
+  if saved.text != @page.text {
+    shift = @page.shift_to(saved) else return load(saved)
+    @place = shift.place_from(@place)
+    @brush_cell = shift.place_from(@brush_cell)
+    lay_down(now, shift.after)
+  } else if now.id != was.id or not now.has_marks_of(was) {
+    lay_down(now, copy @sheet)
+  }
+
   if now.id != was.id or not saved.drafts.all.any(draft => some(draft.id) == @compared_id) {
     @compared_id = none
   }
@@ -194,10 +206,10 @@ fn take_up(take saved: SavedPage) {
 
 // A draft gets its history back only if it's still as it was put aside. Otherwise another tab has
 // changed it, and undoing would erase that work.
-fn lay_down(draft: Draft) {
+fn lay_down(draft: Draft, like: Sheet) {
   @put_aside[@page.drafts.open_id] = Work { sheet: @sheet, history: @history }
-  @sheet = draft.sheet_like(@sheet)
-  @history = match @put_aside.swap_remove(draft.id) {
+  @sheet = draft.sheet_like(like)
+  @history = match @put_aside.swap_remove(draft.id)?.carried_to(like) {
     some(work) if work.sheet == @sheet => work.history
     else => new_history()
   }

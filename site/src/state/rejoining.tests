@@ -1,0 +1,133 @@
+import test_tabs { BrowserTab, css, open_tab, wait }
+
+import ../helpers {
+  ask_to_rejoin, compare_with, dab, draft_open, entries, letters, morning, open_draft, page_shown,
+  rejoin_except, start_page, verse_shown, verses,
+}
+
+with test_tabs
+
+fn open_morning() -> BrowserTab {
+  tab = open_tab("/")
+  start_page(tab, morning)
+  tab
+}
+
+fn keep(tab: BrowserTab, phrase: Str) {
+  tab.paste("Phrase to find", phrase)
+  tab.press("enter")
+}
+
+test "the steps from before rejoining can be undone and redone in each draft, and no hyphen comes back" {
+  tab = open_morning()
+  for word in ["light", "lay", "on"] { keep(tab, word) }
+  tab.click("Undo")
+  tab.click("Blank draft")
+  for word in ["morning", "known"] { keep(tab, word) }
+  rejoin_except(tab, ["water"])
+  tab.click("Undo")
+  expect verse_shown(tab) == "morning"
+  rejoin_except(tab, [])
+  tab.click("Redo")
+  expect verse_shown(tab) == "morning known"
+  open_draft(tab, "Draft 1")
+  tab.click("Redo")
+  expect verse_shown(tab) == "light lay on"
+  for _ in 0..2 { tab.click("Undo") }
+  tab.reload()
+  expect verses(tab) == ["light", "morning known"]
+  expect page_shown(tab) == "It was a beautiful morning, and the wellknown light lay on the water."
+}
+
+test "comparing goes on, and the brush and the list of words stay where she was working" {
+  tab = open_tab("/")
+  start_page(tab, "a-\nb-\nc-\nd e f g h i")
+  keep(tab, "i")
+  tab.click("Blank draft")
+  compare_with(tab, "Draft 1")
+  dab(tab, 0, 15)
+  tab.click("Look earlier")
+  dab(tab, 0, 11)
+  expect verse_shown(tab) == "e g" and tab.texts(css(".word")) == ["f"]
+  rejoin_except(tab, [])
+  expect letters(tab, "outlined") == "i" and tab.texts(css(".word")) == ["f"]
+  tab.press_in(css("#page"), "space")
+  tab.press("space")
+  expect verse_shown(tab) == "g"
+}
+
+test "another tab follows in its own draft, with its own undo" {
+  first = open_morning()
+  first.click("Blank draft")
+  second = open_tab("/")
+  open_draft(first, "Draft 1")
+  keep(second, "light")
+  wait(1s)
+  rejoin_except(first, [])
+  wait(1s)
+  expect page_shown(second) == page_shown(first) and draft_open(second) == "Draft 2"
+  keep(second, "water")
+  wait(1s)
+  expect verse_shown(second) == "light water" and verse_shown(first) == ""
+  for _ in 0..2 { second.click("Undo") }
+  expect verse_shown(second) == "" and entries(second).size == 1
+}
+
+test "her ticks stay with their words when another tab rejoins one as she's choosing" {
+  first = open_morning()
+  second = open_tab("/")
+  ask_to_rejoin(first)
+  first.click("wellknown")
+  rejoin_except(second, ["wellknown", "water"])
+  wait(1s)
+  expect first.texts(css("dialog li")) == ["wellknown", "water"]
+  expect not first.is_checked("wellknown") and first.is_checked("water")
+  if each(true, false) {
+    first.click("Rejoin")
+  } else {
+    rejoin_except(second, ["wellknown"])
+    wait(1s)
+    expect first.is_disabled("Rejoin")
+  }
+
+  expect page_shown(first)
+    == "It was a beautiful morning, and the well- known light lay on the water."
+}
+
+// Replaces some of what's saved as another tab would, without this tab's hearing of it.
+fn miss_save(tab: BrowserTab, was: Str, now: Str) {
+  saved = tab.stored(:local, "shelf") else panic("it was saved")
+  expect saved.contains(was)
+  tab.store(:local, "shelf", saved.replace(was, now), is_heard: false)
+}
+
+test "rejoining carries the marks of a save that this tab had missed" {
+  tab = open_tab("/")
+  start_page(tab, "wa-\nter is")
+  tab.click("Blank draft")
+  name = each("Draft 1", "Draft 2")
+  miss_save(tab, "{name}\",\"marks\":\"", "{name}\",\"marks\":\"......kk")
+  rejoin_except(tab, [])
+  expect page_shown(tab) == "water is" and entries(tab).size == 1
+  expect verses(tab) == if name == "Draft 1" { ["is", ""] } else { ["", "is"] }
+}
+
+test "a tab that missed a rejoining keeps both versions, each with its marks on its own letters" {
+  tab = open_tab("/")
+  start_page(tab, "wa-\nter is")
+  miss_save(tab, `wa-\nter`, "water")
+  keep(tab, "is")
+  expect entries(tab) == ["is wa- ter is (open)", "Nothing kept yet water is"]
+}
+
+test "a rejoining that couldn't be saved is still there, and is saved once there's room" {
+  tab = open_morning()
+  tab.set_storage_full(true)
+  rejoin_except(tab, [])
+  keep(tab, "water")
+  tab.set_storage_full(false)
+  tab.click("Blank draft")
+  tab.reload()
+  expect verses(tab) == ["water", ""] and entries(tab).size == 1
+  expect page_shown(tab).ends_with("the water.")
+}
