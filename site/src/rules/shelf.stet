@@ -156,6 +156,15 @@ pub fn Shelf.delete_draft(
   (deleted, @put(page, @stored(seen), spare_id))
 }
 
+// A deleted draft and its page, once they've followed any words that have been rejoined since.
+pub fn Shelf.follow(self, deleted: Draft, from: SavedPage) -> (Draft, SavedPage) {
+  if @find(from.id) is some(now) and now.text != from.text and from.shift_to(now) is some(shift) {
+    return (deleted.carried(shift), now)
+  }
+
+  (deleted, from)
+}
+
 // Returns a deleted draft to its page, or else saves it as a page of its own, which takes
 // `spare_id`. Either way it returns the page that the draft is now in.
 pub fn Shelf.bring_back(edit self, deleted: Draft, from: SavedPage, spare_id: Str) -> SavedPage {

@@ -89,7 +89,11 @@ pub fn delete_draft(gone: Int) -> Draft {
 // Returns false if it had to become a page of its own.
 pub fn restore_draft(deleted: Draft, from: SavedPage) -> Bool {
   spare_id = web_page.uuid()
-  saved = @shelf.change(it => it.bring_back(deleted, from, spare_id))
+  saved = @shelf.change(it => {
+    (draft, its_page) = it.follow(deleted, from)
+    it.bring_back(draft, its_page, spare_id)
+  })
+
   if saved.id == @page.id { take_up(@shelf.value.newest(@page)) }
   saved.id == from.id
 }

@@ -26,11 +26,11 @@ pub fn rename(id: Int, name: Str) -> Text? {
 pub action delete(id: Int) {
   overlap if running
 
-  from = copy desk.page
   deleted = desk.delete_draft(id) catch refusal {
     return toasts.show(explain(refusal), kind: :warning)
   }
 
+  from = copy desk.page
   if not await toasts.show_with_button("“{deleted.name}” is deleted.", "Bring it back") { return }
   if not desk.restore_draft(deleted, from) {
     toasts.show(

@@ -1,8 +1,8 @@
 import test_tabs { BrowserTab, css, open_tab, wait }
 
 import ../helpers {
-  ask_to_rejoin, compare_with, dab, draft_open, entries, letters, morning, open_draft, page_shown,
-  rejoin_except, start_page, verse_shown, verses,
+  ask_to_rejoin, compare_with, dab, delete_draft, draft_open, entries, letters, morning, open_draft,
+  page_shown, rejoin_except, start_page, verse_shown, verses,
 }
 
 with test_tabs
@@ -130,4 +130,50 @@ test "a rejoining that couldn't be saved is still there, and is saved once there
   tab.reload()
   expect verses(tab) == ["water", ""] and entries(tab).size == 1
   expect page_shown(tab).ends_with("the water.")
+}
+
+// It has deleted Draft 1, whose poem is "is / it".
+fn open_after_deleting() -> BrowserTab {
+  tab = open_tab("/")
+  start_page(tab, "wa-\nter is it")
+  keep(tab, "is it")
+  tab.click("Gap after is: space")
+  tab.click("Blank draft")
+  delete_draft(tab, "Draft 1")
+  tab
+}
+
+test "a draft that was deleted before rejoining comes back to its place, with its marks on their letters" {
+  tab = open_after_deleting()
+  match each("here", "in another tab", "unheard") {
+    "here" => rejoin_except(tab, [])
+    "in another tab" => rejoin_except(open_tab("/"), [])
+    else => miss_save(tab, `wa-\nter`, "water")
+  }
+
+  wait(1s)
+  tab.click("Bring it back")
+  expect verses(tab) == ["is / it", ""] and page_shown(tab) == "water is it"
+  expect entries(tab).size == 1
+}
+
+test "a deleted draft whose page was rejoined and has gone becomes a page of its own" {
+  tab = open_after_deleting()
+  other = open_tab("/")
+  rejoin_except(other, [])
+  other.click("My pages")
+  other.click("Delete water is it")
+  wait(1s)
+  tab.click("Bring it back")
+  expect entries(tab) == ["is / it wa- ter is it"]
+}
+
+test "a draft that's deleted by a tab that missed a rejoining comes back to that tab's version" {
+  tab = open_tab("/")
+  start_page(tab, "wa-\nter is")
+  tab.click("Blank draft")
+  miss_save(tab, `wa-\nter`, "water")
+  delete_draft(tab, "Draft 1")
+  tab.click("Bring it back")
+  expect verses(tab) == ["", ""] and entries(tab).size == 2
 }
