@@ -108,7 +108,12 @@ pub fn rows_shown(tab: BrowserTab) -> List<Text> {
     letter = css("#page .letters text:nth-child({i + 1})")
     x = tab.attribute(letter, "x")?.to_int() else panic("it's a number")
     y = tab.attribute(letter, "y")?.to_int() else panic("it's a number")
-    if y != last_y { rows.push("") } else { rows[rows.size - 1].add(" ".repeat((x - last_x) / 12 - 1)) }
+    if y != last_y {
+      rows.push("")
+    } else {
+      rows[rows.size - 1].add(" ".repeat((x - last_x) / 12 - 1))
+    }
+
     rows[rows.size - 1].add(glyph)
     last_x = x
     last_y = y

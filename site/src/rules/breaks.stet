@@ -34,16 +34,43 @@ pub fn broken_words(text: Str) -> List<BrokenWord> {
   words
 }
 
+spec fn is_in_ticked_break(words: [BrokenWord], ticked: Set<Int>, at: Int) -> Bool {
+  any word in words {
+    ticked.has(word.id) and any span in word.breaks { span.has(at) }
+  }
+}
+
 // The passage without the breaks of the words whose ids are ticked.
 pub fn rejoined(text: Str, ticked: Set<Int>) -> Text {
+  claim result.bytes
+    == range_list(0, text.size)
+      .filter(at => not is_in_ticked_break(broken_words(text), ticked, at))
+      .map(at => text[at])
+
+  words = broken_words(text)
   var is_cut = List.filled(text.size, false)
-  for word in broken_words(text) {
+  for i, word in words {
+    invariant every at in 0..text.size { is_cut[at] == is_in_ticked_break(words[..i], ticked, at) }
+
     if not ticked.has(word.id) { continue }
-    for span in word.breaks { is_cut[span.start..span.end].fill(true) }
+    for j, span in word.breaks {
+      invariant every at in 0..text.size {
+        is_cut[at]
+          == (is_in_ticked_break(words[..i], ticked, at)
+            or any done in word.breaks[..j] { done.has(at) })
+      }
+
+      is_cut[span.start..span.end].fill(true)
+    }
   }
 
   var left = List<u8>()
   for at in 0..text.size {
+    invariant left
+      == range_list(0, at)
+        .filter(done => not is_in_ticked_break(words, ticked, done))
+        .map(done => text[done])
+
     if not is_cut[at] { left.push(text[at]) }
   }
 

@@ -86,6 +86,11 @@ pub fn Draft.sheet_like(self, other: Sheet) -> Sheet {
 
 // This draft on the rejoined passage.
 pub fn Draft.carried(self, shift: Shift) -> Draft {
+  claim result.id == @id and result.name == @name
+  claim if result.sheet_like(shift.after) returns opened {
+    opened == shift.carry(@sheet_like(shift.before))
+  }
+
   @with_marks_of(shift.carry(@sheet_like(shift.before)))
 }
 

@@ -71,6 +71,9 @@ pub fn Drafts.mark_like(edit self, marked: Draft) {
 
 // Carries every draft over to the rejoined passage.
 pub fn Drafts.carry(edit self, shift: Shift) {
+  claim @open_id == old @open_id and @all.size == (old @all).size
+  claim every i, was in old @all { @all[i] == was.carried(shift) }
+
   @all = @all.map(draft => draft.carried(shift))
 }
 

@@ -158,6 +158,13 @@ pub fn Shelf.delete_draft(
 
 // A deleted draft and its page, once they've followed any words that have been rejoined since.
 pub fn Shelf.follow(self, deleted: Draft, from: SavedPage) -> (Draft, SavedPage) {
+  claim result.1.id == from.id
+  claim if result.1.text == from.text {
+    result.0 == deleted
+  } else {
+    from.shift_to(result.1) is some(shift) and result.0 == deleted.carried(shift)
+  }
+
   if @find(from.id) is some(now) and now.text != from.text and from.shift_to(now) is some(shift) {
     return (deleted.carried(shift), now)
   }
@@ -218,6 +225,14 @@ pub fn SavedPage.set_width(edit self, columns: Int) {
 // Takes out the breaks of the words whose ids are ticked, and keeps every draft's marks on their
 // letters.
 pub fn SavedPage.rejoin(edit self, ticked: Set<Int>) {
+  claim self == SavedPage { ..old self, text: breaks.rejoined(old @text, ticked), drafts: @drafts }
+  claim @drafts.open_id == (old @drafts).open_id and @drafts.all.size == (old @drafts).all.size
+  claim any shift: Shift {
+    shift.before.cells == passage.read(old @text)
+      and shift.after.cells == passage.read(@text)
+      and every i, was in (old @drafts).all { @drafts.all[i] == was.carried(shift) }
+  }
+
   text = breaks.rejoined(@text, ticked)
   shift = Shift.between(Sheet(passage.read(@text)), Sheet(passage.read(text)))
     else panic("rejoining takes only hyphens off the page")
@@ -227,6 +242,10 @@ pub fn SavedPage.rejoin(edit self, ticked: Set<Int>) {
 
 // This is none unless the other page's passage is this one's, but for words that are rejoined.
 pub fn SavedPage.shift_to(self, other: SavedPage) -> Shift? {
+  claim if result is some(shift) {
+    shift.before.cells == passage.read(@text) and shift.after.cells == passage.read(other.text)
+  }
+
   Shift.between(try @sheet(), try other.sheet())
 }
 
