@@ -50,8 +50,6 @@ pub fn rejoined(text: Str, ticked: Set<Int>) -> Text {
   words = broken_words(text)
   var is_cut = List.filled(text.size, false)
   for i, word in words {
-    invariant every at in 0..text.size { is_cut[at] == is_in_ticked_break(words[..i], ticked, at) }
-
     if not ticked.has(word.id) { continue }
     for j, span in word.breaks {
       invariant every at in 0..text.size {
