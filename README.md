@@ -91,7 +91,8 @@ For wishes and listed words alike:
   gives two of them the same name.
 - Proved: saving a draft's marks replaces only the marks that it's told you were working from, on
   any page, and what's been done to the other drafts is no clash. Bringing a draft back saves its
-  marks and gaps with its own passage, and loses no other draft.
+  marks and gaps with its own passage, and loses no other draft. Catching that passage up with any
+  rejoined words first is only tested.
 - Only tested, against a slow model: which "Draft N" is given, which draft opens after a deletion,
   and the place that one comes back to. Page tests check each draft's undo, and that the other
   changes spare what another tab has saved.
@@ -106,8 +107,17 @@ For wishes and listed words alike:
   check after every event, and that the letters, the ink and the pointer follow those spots.
 
 **Rejoining takes out only the breaks of words that you ticked, and only when you ask.**
+- Proved: the passage loses just the breaks that were found in the ticked words, and the rest of it
+  stays in its order. It's the same page, with the same source, width, drafts and open draft.
+- Checked on every call, by a check that's proved: the page loses no cell but hyphens, and gains none.
+- Only tested, against a slow model: finding the breaks, and the words that are listed. Page tests
+  check that the ticks are heeded, and that nothing is saved until you accept.
 
 **Rejoining keeps every mark on its own letter, in every draft.**
+- Proved: each cell that's left has the mark that it had, and any gap that you chose before it, unless
+  that's a join to a hyphen that has gone. No gap is chosen for you.
+- Only tested: how the poem reads where a kept hyphen was, and that undo, another tab and a deleted
+  draft follow the rejoining.
 
 **An export shows what was kept, and a saved page comes back as it was.**
 - Proved: the picture has every kept letter once, at its own spot and inside its edges, and no erased
@@ -199,7 +209,8 @@ In site/src, `rules/` has plain functions and their claims, with the longer proo
 `rules/proofs/`. `state/` has the vars, `views/` draws them, and `export/` makes the pictures.
 
 It uses Stet's look, icons, dialogs, menus, tabs, toasts, tooltips, shortcuts and undo. It leaves out:
-- combobox, since pressing a way has to light it for a look, and not pick it.
+- combobox, since pressing a way has to light it for a look, and not pick it. Its MultiSelect keeps
+  the choices in a popup, and the broken words have to be in view before she accepts them.
 - tabs for the drafts, since twelve long names fit a phone only in a plain `<select>`.
 - extra/zoomable, since a drag on the page has to paint, and not pan.
 - extra/panes, since the page's width is set in letters, and the panels become tabs in a small window.
