@@ -114,10 +114,10 @@ For wishes and listed words alike:
   check that the ticks are heeded, and that nothing is saved until you accept.
 
 **Rejoining keeps every mark on its own letter, in every draft.**
-- Proved: each cell that's left has the mark that it had, and any gap that you chose before it, unless
-  that's a join to a hyphen that has gone. No gap is chosen for you.
-- Only tested: how the poem reads where a kept hyphen was, and that undo, another tab and a deleted
-  draft follow the rejoining.
+- Proved: each cell that's left has the mark that it had, and any gap that you chose before it,
+  unless that's a join to a hyphen that has gone. No gap is chosen for you.
+- Only tested: which gaps the poem then shows, and that undo, another tab and a deleted draft follow
+  the rejoining.
 
 **An export shows what was kept, and a saved page comes back as it was.**
 - Proved: the picture has every kept letter once, at its own spot and inside its edges, and no erased
@@ -168,8 +168,9 @@ For wishes and listed words alike:
 - The page can't tell that "well-" and "known" should keep their hyphen, and doesn't guess. It offers
   "wellknown", which you can untick. A hyphen ends a word, so "son-in-" and "law" offer "inlaw".
 - A rejoined word is an ordinary one, so its kept letters close up in the poem unless you chose a gap
-  between them. Its hyphen goes even if it was kept, with any gap that you chose before it. A gap that
-  you chose after the hyphen stays, though a join does only if the hyphen was joined on both sides.
+  between them. One that you chose while another word came before doesn't split it.
+- A hyphen goes even if it was kept, with any gap that you chose before it. A gap that you chose
+  after the hyphen stays, though a join does only if the hyphen was joined on both sides.
 - Rejoining isn't a step of undo, and the steps before it can still be undone, on the rejoined page.
   Other tabs follow it, each in its own draft, and a draft that was deleted before it comes back
   rejoined. If a tab saves the page without having heard of it, both versions stay in My pages.
@@ -209,8 +210,8 @@ In site/src, `rules/` has plain functions and their claims, with the longer proo
 `rules/proofs/`. `state/` has the vars, `views/` draws them, and `export/` makes the pictures.
 
 It uses Stet's look, icons, dialogs, menus, tabs, toasts, tooltips, shortcuts and undo. It leaves out:
-- combobox, since pressing a way has to light it for a look, and not pick it. Its MultiSelect keeps
-  the choices in a popup, and the broken words have to be in view before she accepts them.
+- combobox, since pressing a way has to light it for a look, and not pick it. Its MultiSelect
+  shows only what's picked, and a broken word has to stay in the list when it's unticked.
 - tabs for the drafts, since twelve long names fit a phone only in a plain `<select>`.
 - extra/zoomable, since a drag on the page has to paint, and not pan.
 - extra/panes, since the page's width is set in letters, and the panels become tabs in a small window.

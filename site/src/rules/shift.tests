@@ -50,6 +50,13 @@ test "a gap that was chosen stays before its letter" {
   expect poem_after("wa[-\nter]", [(3, :line_break)]) == "ter"
 }
 
+test "a gap that was chosen while another word came before doesn't split a rejoined one" {
+  var sheet = marked("[so] wa-\n[ter]")
+  sheet.set_gap(1, 5, :line_break)
+  sheet.paint([2, 3], :kept)
+  expect poem.text(sheet) == "so wa\nter" and poem.text(carried_to(sheet, "so water")) == "so water"
+}
+
 test "a join through a hyphen stays, but a join to a hyphen alone runs no words together" {
   expect poem_after("[sun-]\nny [light]", [(6, :joined)]) == "sunlight"
   expect poem_after("[a] sun[-]\nny [light]", [(7, :joined)]) == "a light"
