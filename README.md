@@ -31,16 +31,22 @@ tried only in Chromium.
 
 ## The rules
 
-A proof here covers every input, but not a call that panics or never ends. No proof says what a view
-draws, or that a handler passes it the right values, so page tests read those back.
+A *cell* is one letter, digit or sign of the passage. A *gap* is the space, new line or join between
+two kept cells in the poem. A *way* is the cells that a wish or a listed word would keep.
+
+A proof here covers every input, but not a call that panics or never ends. These are only tested, for
+all the rules below:
+- that the screen shows what was worked out, and that a press acts on what was pressed;
+- that the cells spell the pasted passage, which of them are letters, and where its words end;
+- that a save reaches the browser's storage. The proofs cover what's handed to it. A tab whose save
+  has failed may be unable to save again (bug 1 in REVIEWS.md).
 
 **The poem is the kept letters in their order, with nothing added.**
 - Proved: apart from spaces and line breaks, the text that's copied or saved is exactly the kept
-  cells, in order. The fragments that the screen is given spell that same text, gaps and all.
-- Proved: a dab of the brush covers just its letter, word or line, less a line's kept cells when
-  it's erasing. Painting changes just the cells that it's given.
-- Only tested: that the cells spell the pasted passage, which of them count as letters, which cells
-  a drag passes over, which gap goes between two cells, and that the screen draws its fragments.
+  cells, in order. The screen is given that same text, gaps and all.
+- Proved: the brush covers just the letter, word or line that it's on, less a line's kept cells when
+  it's erasing. Painting changes no other mark.
+- Only tested: which cells a tap or a drag puts the brush on, and which gap goes between two cells.
 
 **No visible character of a passage is left off the page without a warning first.**
 - Only tested, on generated passages and on every character of Unicode: whatever is meant to show is
@@ -57,27 +63,29 @@ For wishes and listed words alike:
 - Proved: keeping a way changes no kept or erased mark, and no gap that you chose. No word of the
   poem is split, gains a letter or runs into another, and each word of the way becomes a word of the
   poem. A way that isn't fair, or is no longer, changes nothing.
-- Proved: each way that's listed for a wish is fair, and spells the wish's letters. If there's any
-  fair way, at least one is listed, unless the phrase is already in the poem.
-- Proved: in a wish's list, no way of whole words comes after one with pieces, or after one with more
-  wrong accents. Counting those, and finding the way that has the fewest, are only tested.
-- Proved: each letter that a new word could use is in exactly one stretch, and a stretch ends only at
-  a kept cell or an end of the passage. Its list has every whole word that's left in it, as a whole
-  word. Two that are spelled alike count as one.
+- Proved: each way that's listed for a wish is fair, and its letters match the wish's. If there's any
+  such way, at least one is listed, unless the phrase is already in the poem.
+- Only tested: which letters match. Some that should don't, such as "ﬆ" and "st", so a wish can miss
+  a word that's on the page (bug 2 in REVIEWS.md).
+- Proved: among the ways that are listed, whole words come before pieces, and among whole words,
+  fewer wrong accents come first. Counting those, and that the best way is listed at all, are only
+  tested, against a slow model.
+- Proved: words are listed a *stretch* at a time, from one kept cell or end of the passage to the
+  next. Each letter that a new word could use is in just one stretch, and each whole word that could
+  still be kept is on its stretch's list. Two that are spelled alike count as one.
 - Checked on every call, by a check that's proved: each listed word is fair, and is in its stretch.
-- Only tested: where the passage's words end, which all of these take for granted, and that spelling
-  alike ignores case and "ﬁ" but not accents. So is lighting the way that you last turned to.
-- Only tested, on generated pages: that the best way is as good as a slow model's and comes first,
-  that a wish's letters are what was typed, the reason that's given when there's no way, and that
-  hidden and stitched words are found. Examples check that no word is listed twice.
+- Only tested: that a wish's letters are what was typed, the reason that's given when there's no way,
+  which way is lit, that hidden and stitched words are found, that no word is listed twice, and that
+  "spelled alike" ignores case and "ﬁ" but not accents.
 
 **Taking a line never uses an erased cell or disturbs a kept one.**
 - Proved: a line is taken if and only if it's fair, jumps no kept cell at all, and isn't all kept
-  already. Otherwise nothing changes. The verdict that the screen is given for it says the same.
+  already. Otherwise nothing changes. The screen is told correctly whether it can be taken.
 - Proved: taking it keeps just its own cells, and changes no kept or erased mark, and no gap that you
   chose and can see. No word of the poem is split, gains a letter or runs into another.
-- Proved: the line has its own joins and spaces, and a new line at the nearest break on each side,
-  except where you chose the gap or the poem had a join. Every other gap stays as it was.
+- Proved: the line comes with its own joins and spaces, and a new line on each side. But a gap that
+  you chose stays, and so does a join that the poem had, which moves that new line to its far side.
+  Every other gap stays as it was.
 - Proved: each line that's offered runs from one new line of the compared poem to the next, and every
   kept cell of that poem is in one.
 - Only tested: a line's text, the reason that's given, the outlines and the light, when comparing
@@ -89,22 +97,21 @@ For wishes and listed words alike:
 - Proved: a copy has its original's marks and gaps, and a blank draft has none. A name is accepted
   just if, once trimmed, it has 1 to 40 characters and isn't another draft's. No change to the drafts
   gives two of them the same name.
-- Proved: saving a draft's marks replaces only the marks that it's told you were working from, on
-  any page, and what's been done to the other drafts is no clash. Bringing a draft back saves its
-  marks and gaps with its own passage, and loses no other draft. Catching that passage up with any
-  rejoined words first is only tested.
-- Only tested, against a slow model: which "Draft N" is given, which draft opens after a deletion,
-  and the place that one comes back to. Page tests check each draft's undo, and that the other
-  changes spare what another tab has saved.
+- Proved: saving a draft's marks loses no other draft, on any page, nor marks that another tab has
+  saved in this one. Another tab's work on a different draft doesn't make a second copy of the page.
+- Proved: bringing a draft back saves its marks and gaps with its own passage, and loses no other
+  draft.
+- Only tested: that opening, adding, renaming or deleting a draft spares what another tab has saved,
+  each draft's undo, which "Draft N" is given, which draft opens after a deletion, and the place that
+  one comes back to.
 
 **Changing the width keeps every mark on its own letter.**
 - Marks belong to a letter's place in the passage, and the layout is never given them.
 - Proved: setting a page's width leaves its text, and every draft's marks and gaps, alone. At any
   width, every cell has a spot of its own on the page, in reading order, and looking up that spot
-  gives back that cell. The runs that the ink and the highlights are drawn from lie over their own
-  cells and no others.
-- Only tested: that the sheet on the screen is the one that its page records, which the page tests
-  check after every event, and that the letters, the ink and the pointer follow those spots.
+  gives back that cell. The strips that are worked out for ink and highlights cover their own cells
+  and no others.
+- Only tested: that the pointer, and what's drawn, follow those spots and strips.
 
 **Rejoining takes out only the breaks of words that you ticked, and only when you ask.**
 - Proved: the passage loses just the breaks that were found in the ticked words, and the rest of it
@@ -114,20 +121,23 @@ For wishes and listed words alike:
   check that the ticks are heeded, and that nothing is saved until you accept.
 
 **Rejoining keeps every mark on its own letter, in every draft.**
-- Proved: each cell that's left has the mark that it had, and any gap that you chose before it,
-  unless that's a join to a hyphen that has gone. No gap is chosen for you.
-- Only tested: which gaps the poem then shows, and that undo, another tab and a deleted draft follow
-  the rejoining.
+- Proved: each cell that's left has the mark that it had. Any gap that you chose before it is still
+  recorded, unless that's a join to a hyphen that has gone, and no new one is.
+- Only tested: which gaps the poem then shows. It may read differently, since a rejoined word's kept
+  letters close up, sometimes over a gap that you chose (see the limits).
+- Only tested: that undo, another tab and a deleted draft follow the rejoining.
 
 **An export shows what was kept, and a saved page comes back as it was.**
 - Proved: the picture has every kept letter once, at its own spot and inside its edges, and no erased
   one. It has the undecided ones only if you ask for them.
-- Proved: a sheet that's saved in any draft opens with each mark and chosen gap on its own letter,
-  and the list of pages reads back from JSON unchanged. Saving a page leaves the others alone, and
-  replaces only the version that it's told you were working from. Any other version stays beside it.
+- Proved: a saved draft opens with each mark and chosen gap on its own letter, and the list of pages
+  reads back as it was written. Saving a page leaves the others alone, and replaces only the version
+  that you were working from. Any other version stays beside it.
+- Only tested: keeping track of which version you were working from, which the proofs about saving
+  pages and drafts rely on, and that the marks that are saved are those on the screen.
 - Only tested: that a page from before there were drafts opens as "Draft 1", with its marks and gaps.
-- Only tested: the ink, writing the picture as SVG or PNG, storage itself, two tabs at once, undo, and
-  that you're asked before losing unsaved marks or a passage that isn't laid out yet.
+- Only tested: the ink, writing the picture as SVG or PNG, two tabs at once, undo, and that you're
+  asked before losing unsaved marks or a passage that isn't laid out yet.
 - Marks are saved by a cell's number, so a later version has to cut a passage into the same cells.
   One saved page, with ligatures, accents and emoji, is kept in a test to notice if it doesn't, and
   another test fails if Stet's Unicode tables change.
