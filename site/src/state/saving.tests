@@ -1,7 +1,10 @@
 import json
 import test_tabs { BrowserTab, css, open_blank_tab, open_tab, wait }
 
-import ../helpers { entries, verse_shown }
+import ../helpers {
+  draft_names, draft_open, entries, open_draft, rejoin_except, slide_width, verse_shown,
+}
+import ../rules/poem
 import ../rules/drafts { Drafts }
 import ../rules/shelf { SavedPage, Shelf }
 
@@ -71,4 +74,82 @@ test "if the other tab marked the same draft meanwhile, both versions stay" {
   first.reload()
   expect first.browser_messages().is_empty()
   expect entries(first) == ["one two Count (open)", "three Count"]
+}
+
+const animals = ["ant", "bee", "cat", "dog", "eel", "fox", "gnu", "hen"]
+
+type Deed = keep_word | delete_old_page | switch_draft | add_draft | resize | rejoin
+data Turn { is_second_tab: Bool, has_room: Bool, deed: Deed }
+type Turns = List<Turn> where it.size <= 5
+
+// What one tab has done, and so has to be saved.
+data Done { words: List<Text> = [], deleted: List<Text> = [], drafts_marked: List<Text> = [] }
+
+// Every deed is a change, so one that can't be done gives way to keeping the turn's own word.
+fn perform(tab: BrowserTab, deed: Deed, turn: Int, edit done: Done) {
+  match deed {
+    :delete_old_page if done.deleted.size < 2 => {
+      title = ["Old", "Older"][done.deleted.size]
+      if entries(tab).has("Nothing kept yet {title}") {
+        delete_page(tab, title)
+        return done.deleted.push(title)
+      }
+    }
+    :switch_draft => {
+      other = draft_names(tab).first_where(name => name != draft_open(tab))
+      return open_draft(tab, other else panic("it has two drafts or more"))
+    }
+    :add_draft => return tab.press_in("Blank draft", "enter")
+    :resize => return slide_width(tab, 21 + turn)
+    :rejoin if tab.count(css("#page text", text: "-")) > 0 => return rejoin_except(tab, [])
+    else => {}
+  }
+
+  keep(tab, animals[turn])
+  done.words.push(animals[turn])
+  done.drafts_marked.push(draft_open(tab))
+}
+
+fn shelf_stored(tab: BrowserTab) -> Shelf {
+  json.decode<Shelf>(tab.stored(:local, "shelf") else panic("it was saved"))
+}
+
+fn expect_saved(done: Done, stored: Shelf) {
+  poems = stored.pages.flat_map(saved => {
+    like = saved.sheet() else panic("it has letters")
+    saved.drafts.all.map(draft => poem.text(draft.sheet_like(like)))
+  })
+
+  for word in done.words { expect poems.any(verse => verse.contains(word)) }
+  for title in done.deleted { expect stored.pages.all(saved => saved.source != title) }
+}
+
+test "however two tabs' saves fail, a change with room saves all of its tab's work, and undoes none" (
+  turns: Turns,
+) {
+  set_time_limit(120s)
+  first = open_pages([("Zoo", "{animals.join(" ")} wa-\nter"), ("Old", "a"), ("Older", "b")])
+  first.click("Blank draft")
+  tabs = [first, open_tab("/")]
+  open_draft(first, "Draft 1")
+  var done = [Done {}, Done {}], saved = [Done {}, Done {}]
+  endings =
+    [false, true].map(is_second_tab => Turn { is_second_tab, has_room: true, deed: :resize })
+  for number, turn in turns + endings {
+    who = if turn.is_second_tab { 1 } else { 0 }
+    first.set_storage_full(not turn.has_room)
+    perform(tabs[who], turn.deed, number, edit done[who])
+    wait(1s)
+    if turn.has_room { saved[who] = copy done[who] }
+    for work in saved { expect_saved(work, shelf_stored(first)) }
+  }
+
+  // A page is copied only if the two tabs' work may have clashed.
+  may_clash = done[0].drafts_marked.any(name => done[1].drafts_marked.has(name))
+    or turns.any(turn => turn.deed is :add_draft | :rejoin)
+  expect may_clash or shelf_stored(first).pages.count(it => it.source == "Zoo") == 1
+  for tab in tabs {
+    tab.reload()
+    expect tab.browser_messages().is_empty()
+  }
 }
