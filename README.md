@@ -38,8 +38,7 @@ A proof here covers every input, but not a call that panics or never ends. These
 all the rules below:
 - that the screen shows what was worked out, and that a press acts on what was pressed;
 - that the cells spell the pasted passage, which of them are letters, and where its words end;
-- that a save reaches the browser's storage. The proofs cover what's handed to it. A tab whose save
-  has failed may be unable to save again (bug 1 in REVIEWS.md).
+- that a save reaches the browser's storage. The proofs cover what's handed to it.
 
 **The poem is the kept letters in their order, with nothing added.**
 - Proved: apart from spaces and line breaks, the text that's copied or saved is exactly the kept
@@ -142,6 +141,14 @@ For wishes and listed words alike:
   One saved page, with ligatures, accents and emoji, is kept in a test to notice if it doesn't, and
   another test fails if Stet's Unicode tables change.
 
+**Once there's room, no work stays unsaved past your next change, whatever other tabs have done.**
+- Proved: when a tab's unsaved work is put together with what's in storage, each draft that either
+  side has added or marked is there afterward, with its marks and gaps, on its own passage.
+- Only tested, against a slow model: that names, widths and deletions are kept too, and that a page
+  is copied only when the two sides clash.
+- Only tested, with two tabs whose saves fail at random: that every change tries to save it all, and
+  keeping track of what the tab last saw in storage, which the proof relies on.
+
 ## Choices and limits
 
 - Spaces and line breaks don't count as added letters. A new sentence or clause starts a new line of
@@ -197,6 +204,11 @@ For wishes and listed words alike:
   or it was deleted elsewhere, both versions of the page stay in My pages. So they do if a page is
   brought back after it was changed. A tab whose open draft is deleted elsewhere says so, and opens
   the one before it.
+- A tab that couldn't save sees other tabs' work at its next change. Both versions of a page then
+  stay if both sides marked one draft, renamed one or added one, or if one side deleted a draft that
+  the other changed, or rejoined words while the other changed any draft. So they do if the drafts
+  together would be none, more than twelve, or share a name. A page that one side deleted stays if
+  the other has worked on it, and if both set its width, the later save's is kept.
 - Comparing ends when you stop it, open another draft or page, or delete either draft.
 - A line is taken whole, on its own cells, with its own joins and spaces and a new line on each side.
   It's refused unless it's as fair as a way, and it may not jump even punctuation.

@@ -165,6 +165,45 @@ pub fn Drafts.restore(edit self, deleted: Draft) -> Bool {
   true
 }
 
+// The drafts with the changes that two tabs have made to `base`. This is none if they changed one
+// draft in ways that clash, or would leave too few drafts, too many, or two of one name.
+pub fn Drafts.merged(base: Drafts, mine: Drafts, theirs: Drafts) -> Drafts? {
+  claim if result is some(both) {
+    has_distinct_names(both.all) and every draft in mine.all + theirs.all {
+      has_marks(base.all, draft) or has_marks(both.all, draft)
+    }
+  }
+
+  var all = List<Draft>()
+  drafts = (mine.all + theirs.all).sorted_by(draft => draft.id)
+  for at, next in drafts {
+    invariant has_distinct_names(all)
+    invariant every done in all { at > 0 and done.id <= drafts[at - 1].id }
+    invariant every done in all {
+      Draft.merged(base.find(done.id), mine.find(done.id), theirs.find(done.id)) == :agreed(done)
+    }
+
+    invariant every done in drafts[..at] { has_marks(base.all, done) or has_marks(all, done) }
+
+    id = next.id
+    if all.last()?.id == some(id) { continue }
+    :agreed(outcome) = Draft.merged(base.find(id), mine.find(id), theirs.find(id)) else return none
+    agreed = outcome else continue
+    if has_name(all, agreed.name) { return none }
+    all.push(agreed)
+  }
+
+  if not (1 <= all.size <= max_drafts) { return none }
+  Drafts { all, open_id: all[0].id, last_id: max(mine.last_id, theirs.last_id) }
+}
+
+// Whether the draft that has this one's id has its marks and gaps.
+pub spec fn has_marks(all: [Draft], draft: Draft) -> Bool {
+  any other in all { other.id == draft.id and other.has_marks_of(draft) }
+}
+
+fn Drafts.find(self, id: Int) -> read Draft? { @all.first_where(draft => draft.id == id) }
+
 fn Drafts.new_name(self) -> Text {
   claim not has_name(@all, result)
 

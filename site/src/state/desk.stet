@@ -1,6 +1,5 @@
 // The page that's being worked on. It's saved after every change.
 import page as web_page
-import storage
 import extra/undo
 import widgets/toasts
 
@@ -14,18 +13,16 @@ import ../rules/shelf { SavedPage, Shelf }
 import ../rules/way { Way }
 import ../rules/work { Work }
 import ../samples/samples
+import ./saving
 
 const undo_steps = 300
-
-live shelf = storage.slot("shelf", Shelf {}, on.outside_change: catch_up())
 
 // The open page as it was last saved.
 pub var page = latest_page()
 
 // Its open draft.
 pub var sheet = sheet_of(@page)
-pub live saved_pages = @shelf.value.pages
-pub live is_unsaved = @shelf.has_failed
+pub live saved_pages = saving.shelf.pages
 pub live id = @page.id
 pub live source = @page.source
 pub live width = @page.width
@@ -64,11 +61,13 @@ tested claim @page.sheet() == @sheet
 pub fn open(other: SavedPage) {
   load(shelve(other.id, (it, spare_id) => it.amend(other, spare_id, _ => {})))
   @place = Int.max_value()
+  save_backlog()
 }
 
 pub fn remove(gone: Text) {
-  @shelf.change(it => it.remove(gone))
+  saving.change(it => it.remove(gone))
   if gone == @page.id { load(latest_page()) }
+  save_backlog()
 }
 
 pub fn restore(other: SavedPage) {
@@ -76,25 +75,28 @@ pub fn restore(other: SavedPage) {
 
   // The first page's stand-in has the same id, and gives way if it hasn't been touched.
   if saved.id == @page.id and saved != @page and saved.sheet() is not none { load(saved) }
+  save_backlog()
 }
 
 // Returns the draft as it was last saved, by any tab.
 pub fn delete_draft(gone: Int) -> Draft {
   (seen, spare_id) = (copy @page, web_page.uuid())
-  (deleted, saved) = @shelf.change(it => it.delete_draft(seen, gone, spare_id))
+  (deleted, saved) = saving.change(it => it.delete_draft(seen, gone, spare_id))
   take_up(saved)
+  save_backlog()
   deleted
 }
 
 // Returns false if it had to become a page of its own.
 pub fn restore_draft(deleted: Draft, from: SavedPage) -> Bool {
   spare_id = web_page.uuid()
-  saved = @shelf.change(it => {
+  saved = saving.change(it => {
     (draft, its_page) = it.follow(deleted, from)
     it.bring_back(draft, its_page, spare_id)
   })
 
-  if saved.id == @page.id { take_up(@shelf.value.newest(@page)) }
+  if saved.id == @page.id { take_up(saving.shelf.newest(@page)) }
+  save_backlog()
   saved.id == from.id
 }
 
@@ -106,6 +108,7 @@ pub fn rejoin(ticked: Set<Int>) { amend(it => it.rejoin(ticked)) }
 pub fn amend<E>(make_change: pure fn(edit SavedPage) fails E) fails E {
   seen = copy @page
   take_up(shelve(seen.id, (it, spare_id) => it.amend(seen, spare_id, make_change)))
+  save_backlog()
 }
 
 pub fn compare_with(other: Int?) { @compared_id = other }
@@ -156,27 +159,36 @@ fn note_change() {
   saved = shelve(seen.id, (it, spare_id) => it.put_marks(seen, marked, spare_id))
 
   // If it clashed with another tab's version, catch_up may have just put that one on the desk.
-  if saved.id != seen.id { return load(saved) }
-  @page = saved
+  if saved.id != seen.id { load(saved) } else { @page = saved }
   @revision += 1
+  save_backlog()
 }
 
 // `put` is given a spare id, which the page takes if it clashes with the one that has its own.
 fn shelve<E>(own_id: Str, put: pure fn(edit Shelf, Str) -> SavedPage fails E) -> SavedPage fails E {
   spare_id = web_page.uuid()
-  saved = @shelf.change(it => put(edit it, spare_id))
-  if saved.id != own_id {
-    toasts.show("That page had been changed meanwhile, so both versions are in My pages.")
-  }
-
+  saved = saving.change(it => put(edit it, spare_id))
+  if saved.id != own_id { tell_of_clash() }
   saved
 }
 
+// Every change ends with this, since it may bring other tabs' work onto the desk.
+fn save_backlog() {
+  if saving.backlog is none { return }
+  spare_prefix = web_page.uuid()
+  saving.save_backlog(spare_prefix)
+  if @saved_pages.any(saved => saved.id.starts_with(spare_prefix)) { tell_of_clash() }
+  if saving.shelf.find(spare_prefix + @page.id) is some(mine) { @page.id = copy mine.id }
+  catch_up()
+}
+
+fn tell_of_clash() {
+  toasts.show("That page had been changed meanwhile, so both versions are in My pages.")
+}
+
 // Takes up a version of this page that was saved elsewhere.
-fn catch_up() {
-  // After a failed save, what's on the shelf is older than what's here.
-  if @shelf.has_failed { return }
-  var theirs = copy (@shelf.value.find(@page.id) else return)
+pub fn catch_up() {
+  var theirs = copy (saving.shelf.find(@page.id) else return)
   if theirs.text != @page.text and @page.shift_to(theirs) is none {
     if theirs.sheet() is not none { load(theirs) }
     return
@@ -233,7 +245,7 @@ fn load(take other: SavedPage) {
 fn new_history() -> undo.History<Sheet> { undo.History<Sheet>.new(max_steps: undo_steps) }
 
 fn latest_page() -> SavedPage {
-  @shelf.value.pages.first_where(saved => saved.sheet() is not none)
+  saving.shelf.pages.first_where(saved => saved.sheet() is not none)
     else samples.begun(fitting_width())
 }
 

@@ -64,7 +64,7 @@ test "a tab that missed a save of some other page goes on with its own, and can 
   expect tab.texts(css(".entry")) == ["two one two (open)", "Nothing kept yet new"]
 }
 
-test "a tab that can't save doesn't take another's version, or make copies of its own" {
+test "a tab that couldn't save doesn't take another's version, or make copies of its own" {
   first = open_tab("/")
   start_page(first, "one two three")
   first.set_storage_full(true)
@@ -77,7 +77,7 @@ test "a tab that can't save doesn't take another's version, or make copies of it
   wait(1s)
   expect poem_shown(first) == "one two" and poem_shown(second) == "three"
   first.click("My pages")
-  expect first.texts(css(".verse")) == ["one two"]
+  expect first.texts(css(".verse")) == ["one two", "three"]
 }
 
 test "the page opens even if what was saved is damaged" {

@@ -10,6 +10,7 @@ import ../rules/shelf { Refusal, SavedPage }
 import ../samples/samples { Sample }
 import ./desk
 import ./dialogs
+import ./saving
 import ./wishing
 
 // A new passage outlasts its dialog, so that a stray click outside doesn't lose what was pasted.
@@ -25,7 +26,7 @@ live is_passage_her_own =
   not @new_text.is_blank() and not Sample.all.any(sample => sample.unwrapped() == @new_text)
 
 task guard_unsaved_work {
-  run while desk.is_unsaved or @is_passage_her_own
+  run while saving.is_unsaved or @is_passage_her_own
 
   await router.ask_before_leaving("Leave without saving?")
 }
@@ -99,7 +100,7 @@ fn open(saved: SavedPage) {
 }
 
 fn may_leave() -> Bool {
-  if not desk.is_unsaved { return true }
+  if not saving.is_unsaved { return true }
   await dialog.confirm(
     "Leave this page?",
     detail: "This browser couldn’t save your latest marks, so they’ll be lost.",

@@ -2,7 +2,8 @@ import json
 import test_tabs { BrowserTab, css, open_blank_tab, open_tab, wait }
 
 import ../helpers {
-  draft_names, draft_open, entries, open_draft, rejoin_except, slide_width, verse_shown,
+  delete_draft, draft_names, draft_open, entries, open_draft, rejoin_except, slide_width,
+  verse_shown,
 }
 import ../rules/poem
 import ../rules/drafts { Drafts }
@@ -74,6 +75,56 @@ test "if the other tab marked the same draft meanwhile, both versions stay" {
   first.reload()
   expect first.browser_messages().is_empty()
   expect entries(first) == ["one two Count (open)", "three Count"]
+}
+
+test "while there's still no room, a clash makes just one copy, and she can still undo" {
+  first = open_after_failing()
+  keep(open_tab("/"), "three")
+  first.set_storage_full(true)
+  keep(first, "two")
+  first.click("Undo")
+  first.click("Undo")
+  first.set_storage_full(false)
+  first.click("Redo")
+  first.reload()
+  expect entries(first)[..3] == ["one Count (open)", "three Count", "Nothing kept yet Alpha"]
+}
+
+test "any kind of change saves what had failed" {
+  first = open_pages([("Count", "one two three"), ("Alpha", "a"), ("Beta", "b"), ("Gamma", "c")])
+  for _ in 0..2 { first.press_in("Blank draft", "enter") }
+  kind = each("delete a page", "open a page", "delete a draft", "a page back", "a draft back")
+  if kind == "a page back" { delete_page(first, "Beta") }
+  if kind == "a draft back" { delete_draft(first, "Draft 1") }
+  first.set_storage_full(true)
+  keep(first, "one")
+  first.set_storage_full(false)
+  delete_page(open_tab("/"), "Alpha")
+  match kind {
+    "delete a page" => delete_page(first, "Beta")
+    "open a page" => {
+      first.click("My pages")
+      first.click(css(".entry", showing: "Gamma"))
+      first.click("Leave it")
+    }
+    "delete a draft" => delete_draft(first, "Draft 1")
+    else => first.click("Bring it back")
+  }
+
+  expect_saved(Done { words: ["one"], deleted: ["Alpha"] }, shelf_stored(first))
+  if kind == "open a page" { expect shelf_stored(first).pages[0].source == "Gamma" }
+}
+
+test "a poem that couldn't be saved isn't changed by another tab's rejoining" {
+  first = open_pages([("Sea", "sea-\nson")])
+  second = open_tab("/")
+  first.set_storage_full(true)
+  keep(first, "sea son")
+  first.set_storage_full(false)
+  rejoin_except(second, [])
+  slide_width(first, 30)
+  expect entries(first) == ["sea son Sea (open)", "Nothing kept yet Sea"]
+  expect shelf_stored(first).pages.map(saved => saved.text) == ["sea-\nson", "season"]
 }
 
 const animals = ["ant", "bee", "cat", "dog", "eel", "fox", "gnu", "hen"]
