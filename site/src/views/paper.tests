@@ -1,6 +1,6 @@
-import test_tabs { BrowserTab, css, open_tab }
+import test_tabs { BrowserTab, css, open_blank_tab, open_tab, wait }
 
-import ../helpers { dab, letters, poem_shown, point, slide_width, x_of, y_of }
+import ../helpers { dab, letters, poem_shown, point, slide_width, start_page, x_of, y_of }
 
 with test_tabs
 
@@ -144,4 +144,38 @@ test "the thread runs from one kept word to the next, and the brush shows what i
   expect tab.attribute(css(".thread:not(.lit)"), "d") == "M64 66C64 69 430 67 430 70"
   point(tab, 0, 9)
   expect ["x", "width"].map(name => tab.attribute(css("#aim rect"), name) else "") == ["135", "86"]
+}
+
+fn open_long_page() -> BrowserTab {
+  tab = open_blank_tab()
+  tab.add_touch_screen()
+  tab.resize(390, 800)
+  tab.visit("/")
+  start_page(tab, "one two three four five six seven eight nine ten ".repeat(150))
+  tab.tap("Erase")
+  tab.tap("Line")
+  tab
+}
+
+const blotter = css("#blotter")
+
+// A test's finger can't fling the page, so the wheel moves it as a fling would.
+fn glide(tab: BrowserTab, steps: Int) {
+  for _ in 0..steps {
+    tab.scroll_by(blotter, 0.0, 40.0)
+    wait(50ms)
+  }
+}
+
+test "a touch that stops the page gliding paints nothing, and a tap a second later does" {
+  set_time_limit(120s)
+  tab = open_long_page()
+  glide(tab, 8)
+  tab.finger_down(blotter, 150.0, 150.0)
+  tab.finger_up()
+  expect letters(tab, "erased") == "" and tab.is_disabled("Undo")
+  wait(1s)
+  tab.finger_down(blotter, 150.0, 150.0)
+  tab.finger_up()
+  expect letters(tab, "erased").size > 20 and tab.is_enabled("Undo")
 }
