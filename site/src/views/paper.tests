@@ -146,12 +146,12 @@ test "the thread runs from one kept word to the next, and the brush shows what i
   expect ["x", "width"].map(name => tab.attribute(css("#aim rect"), name) else "") == ["135", "86"]
 }
 
-fn open_long_page() -> BrowserTab {
+fn open_long_page(repeats: Int) -> BrowserTab {
   tab = open_blank_tab()
   tab.add_touch_screen()
   tab.resize(390, 800)
   tab.visit("/")
-  start_page(tab, "one two three four five six seven eight nine ten ".repeat(150))
+  start_page(tab, "one two three four five six seven eight nine ten ".repeat(repeats))
   tab.tap("Erase")
   tab.tap("Line")
   tab
@@ -160,17 +160,17 @@ fn open_long_page() -> BrowserTab {
 const blotter = css("#blotter")
 
 // A test's finger can't fling the page, so the wheel moves it as a fling would.
-fn glide(tab: BrowserTab, steps: Int) {
-  for _ in 0..steps {
-    tab.scroll_by(blotter, 0.0, 40.0)
+fn glide(tab: BrowserTab, step: F64) {
+  for _ in 0..8 {
+    tab.scroll_by(blotter, 0.0, step)
     wait(50ms)
   }
 }
 
 test "a touch that stops the page gliding paints nothing, and a tap a second later does" {
   set_time_limit(120s)
-  tab = open_long_page()
-  glide(tab, 8)
+  tab = open_long_page(150)
+  glide(tab, 40.0)
   tab.finger_down(blotter, 150.0, 150.0)
   tab.finger_up()
   expect letters(tab, "erased") == "" and tab.is_disabled("Undo")
@@ -178,4 +178,50 @@ test "a touch that stops the page gliding paints nothing, and a tap a second lat
   tab.finger_down(blotter, 150.0, 150.0)
   tab.finger_up()
   expect letters(tab, "erased").size > 20 and tab.is_enabled("Undo")
+}
+
+type Gesture = tap | hold | sweep | hold_then_sweep
+
+fn touch(tab: BrowserTab, gesture: Gesture) {
+  tab.finger_down(blotter, 60.0, 150.0)
+  if gesture is :hold | :hold_then_sweep { wait(2s) }
+  if gesture is :sweep | :hold_then_sweep { tab.finger_move(blotter, 250.0, 150.0) }
+  tab.finger_up()
+}
+
+test "no touch that begins on a moving page changes it, and any does once it's been still" {
+  set_time_limit(120s)
+  tab = open_long_page(30)
+  for tool in each(["Keep", "Word"], ["Erase", "Line"]) { tab.tap(tool) }
+  gesture = each(Gesture.all)
+  saved = tab.stored(:local, "shelf")
+  for step in [40.0, -20.0, 1.0] {
+    glide(tab, step)
+    touch(tab, gesture)
+    expect tab.stored(:local, "shelf") == saved and tab.is_disabled("Undo")
+    expect letters(tab, "kept") == "" and letters(tab, "erased") == ""
+  }
+
+  glide(tab, 10.0)
+  wait(450ms)
+  touch(tab, gesture)
+  expect tab.stored(:local, "shelf") != saved and tab.is_enabled("Undo")
+}
+
+test "a mouse paints straight after the wheel has turned" {
+  tab = open_long_page(30)
+  glide(tab, 40.0)
+  tab.point_at(blotter, 150.0, 150.0)
+  tab.pointer_down()
+  tab.scroll_by(blotter, 0.0, 1.0)
+  tab.pointer_up()
+  expect tab.is_enabled("Undo")
+}
+
+test "a touch paints nothing if it was heard just before the page's move was" {
+  tab = open_long_page(30)
+  tab.finger_down(blotter, 150.0, 150.0)
+  tab.fire_event(blotter, "scroll")
+  tab.finger_up()
+  expect tab.is_disabled("Undo")
 }
