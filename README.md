@@ -169,6 +169,9 @@ For wishes and listed words alike:
   the page, but the poem has a space between them.
 - A ligature such as "ﬁ", "æ" or "ß" is one cell, which spells all of its letters or none. So "ﬁre"
   has "fire" in it, but not "ire". An apostrophe inside a word is a letter, so "don't" needs one.
+- A finger or a pen that lands within 0.3 seconds of the page's last moving only stops or scrolls it.
+  That's tested with the wheel standing in for a flick. A real flick, and one on a page that's
+  pinched larger, were only tried by hand, in Chromium's emulation of a phone.
 - The line brush erases round kept letters. The other brushes paint over anything.
 - An export blacks out undecided letters unless you say not to, and changes no mark. Erased letters
   aren't in the file at all.

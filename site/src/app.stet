@@ -3,6 +3,7 @@ import widgets/dialog
 import widgets/toasts
 import widgets/tooltips
 
+import ./state/brushing
 import ./state/commands
 import ./state/dialogs
 import ./state/pages
@@ -21,7 +22,7 @@ view Page() {
     <Masthead/>
     <main class="desk">
       <Toolbar/>
-      <div id="blotter" class="blotter"><Paper/></div>
+      <div id="blotter" class="blotter" on.scroll={brushing.hear_scroll()}><Paper/></div>
     </main>
     <Panels/>
     match dialogs.open {

@@ -5,14 +5,26 @@ import ../rules/layout { Spot }
 import ../rules/sheet { Mark, Sheet }
 import ./desk
 
+// A page that's gliding moves far more often than this, even as it comes to rest.
+const settling_time = 300ms
+
 // It counts as a tap until it has spread beyond the cells that it landed on.
-data Stroke { pointer: Int, revision: Int, brush: Brush, tip: Spot, cells: List<Int>, is_tap: Bool }
+data Stroke {
+  pointer: Int,
+  is_touch: Bool,
+  revision: Int,
+  brush: Brush,
+  tip: Spot,
+  cells: List<Int>,
+  is_tap: Bool,
+}
 
 pub var brush = Brush { mark: :kept, reach: :word }
 
 var latest_stroke: Stroke? = none
 var hover: Spot? = none
 var is_using_keys = false
+var scrolled_at: MonotonicTime? = none
 
 // A stroke lapses if the page changes under it, as when Undo is pressed in the middle of one.
 live stroke = if @latest_stroke?.revision == some(desk.revision) { @latest_stroke } else { none }
@@ -39,14 +51,19 @@ pub fn choose_mark(mark: Mark) { @brush.mark = mark }
 
 pub fn choose_reach(reach: Reach) { @brush.reach = reach }
 
-pub fn press(pointer: Int, spot: Spot) {
+// A touch is a finger's or a pen's, either of which can fling the page.
+pub fn press(pointer: Int, spot: Spot, is_touch: Bool) {
   // A second finger means a pinch, and not painting.
   if @stroke is some(stroke) and stroke.pointer != pointer { return cancel() }
+
+  // She's only stopping the page, or flinging it on.
+  if is_touch and @scrolled_at is some(then) and Clock.monotonic() - then < settling_time { return }
   use_keys(false)
   desk.move_brush(desk.layout.first_from(spot))
   cells = @brush.sweeps(desk.sheet, desk.layout, spot, spot)
   @latest_stroke = Stroke {
     pointer,
+    is_touch,
     revision: desk.revision,
     brush: @brush,
     tip: spot,
@@ -79,6 +96,13 @@ pub fn release(pointer: Int) {
 }
 
 pub fn cancel() { @latest_stroke = none }
+
+pub fn hear_scroll() {
+  @scrolled_at = Clock.monotonic()
+
+  // A busy browser may tell of a touch before the move that it interrupted.
+  if @stroke?.is_touch == true { cancel() }
+}
 
 pub fn hover_over(spot: Spot?) { @hover = spot }
 

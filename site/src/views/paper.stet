@@ -1,4 +1,6 @@
 // The page of letters, and the marks on it.
+import browser
+
 import ../rules/drawing { Run }
 import ../rules/layout { Layout, Spot }
 import ../rules/sheet { Sheet }
@@ -23,6 +25,16 @@ pub view Paper() {
     if not @lit.is_empty() { Window.scroll_into_view("lit") }
   }
 
+  // Once she has pinched to zoom in, a fling may move the whole window and not the blotter.
+  task hear_window_pan {
+    if not Window.matches_media("(any-pointer: coarse)") { return }
+    viewport = window.visual_viewport else return
+    loop {
+      _ = await viewport.next_scroll()
+      brushing.hear_scroll()
+    }
+  }
+
   <figure class="paper" style.max-width="{@width}px">
     <svg
       id="page"
@@ -33,7 +45,7 @@ pub view Paper() {
       on.keydown={steer(event)}
       on.blur={brushing.use_keys(false)}
       class="brush-{brushing.brush.mark.name}"
-      on.pointerdown={if event.button == 0 { brushing.press(event.id, spot_under(event)) }}
+      on.pointerdown={press(event)}
       on.pointermove={follow(event)}
       on.pointerup={brushing.release(event.id)}
       on.pointercancel={brushing.cancel()}
@@ -97,6 +109,12 @@ fn steer(event: KeyEvent) {
 fn spot_under(event: PointerEvent) -> Spot {
   scale = F64(drawing.page_width(desk.layout)) / event.width
   drawing.spot_at(event.x * scale, event.y * scale)
+}
+
+fn press(event: PointerEvent) {
+  if event.button == 0 {
+    brushing.press(event.id, spot_under(event), event.touch or event.pen)
+  }
 }
 
 fn follow(event: PointerEvent) {
