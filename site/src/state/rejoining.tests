@@ -112,6 +112,20 @@ test "rejoining carries the marks of a save that this tab had missed" {
   expect verses(tab) == if name == "Draft 1" { ["is", ""] } else { ["", "is"] }
 }
 
+test "if a save that was missed has a poem that would change, she's asked again" {
+  tab = open_tab("/")
+  start_page(tab, "wa-\nter is")
+  ask_to_rejoin(tab)
+  miss_save(tab, `"marks":"`, `"marks":"kk.kkk`)
+  tab.click("Rejoin")
+  expect page_shown(tab) == "wa- ter is" and verse_shown(tab) == "wa ter"
+  expect tab.texts(css("dialog li small")) == ["Changes “Draft 1”"]
+  expect tab.is_visible("Another tab has changed a poem, so look over the list again.")
+  wait(1s)
+  tab.click("Rejoin")
+  expect page_shown(tab) == "water is" and verse_shown(tab) == "water"
+}
+
 test "a tab that missed a rejoining keeps both versions, each with its marks on its own letters" {
   tab = open_tab("/")
   start_page(tab, "wa-\nter is")
@@ -155,6 +169,17 @@ test "a draft that was deleted before rejoining comes back to its place, with it
   tab.click("Bring it back")
   expect verses(tab) == ["is / it", ""] and page_shown(tab) == "water is it"
   expect entries(tab).size == 1
+}
+
+test "a deleted draft whose poem the rejoining would have changed becomes a page of its own" {
+  tab = open_tab("/")
+  start_page(tab, "wa-\nter is")
+  for part in ["wa", "ter"] { keep(tab, part) }
+  tab.click("Blank draft")
+  delete_draft(tab, "Draft 1")
+  rejoin_except(tab, [])
+  tab.click("Bring it back")
+  expect entries(tab) == ["wa ter wa- ter is", "Nothing kept yet water is (open) “Draft 2”"]
 }
 
 test "a deleted draft whose page was rejoined and has gone becomes a page of its own" {

@@ -16,7 +16,15 @@ fn open_page(text: Str) -> BrowserTab {
   tab
 }
 
-fn listed(tab: BrowserTab) -> List<Text> { tab.texts(css("dialog li")) }
+fn listed(tab: BrowserTab) -> List<Text> { tab.texts(css("dialog li label")) }
+
+// What's said beside each listed word.
+fn warnings(tab: BrowserTab) -> List<Text> {
+  List.filled_by(
+    listed(tab).size,
+    i => tab.texts(css("dialog li:nth-child({i + 1}) small")).join(""),
+  )
+}
 
 fn tick(number: Int) -> Text { css("dialog li:nth-child({number}) input") }
 
@@ -104,6 +112,29 @@ test "a word with several breaks is listed once, and one that comes twice has tw
   dab(tab, 0, 17)
   dab(tab, 0, 26)
   expect verse_shown(tab) == "morning / Déjà"
+}
+
+test "each word names the drafts whose poems it would change, and no others" {
+  tab = open_page("the sea-\nson ends in wa-\nter")
+  for column in [0, 9] { dab(tab, 0, column) }
+  tab.click("Gap after the: space")
+  for column in [4, 21] { dab(tab, 0, column) }
+  expect verse_shown(tab) == "the sea / son wa"
+  tab.click("Blank draft")
+  ask_to_rejoin(tab)
+  expect listed(tab) == ["season", "water"] and warnings(tab) == ["Changes “Draft 1”", ""]
+  expect tab.is_checked("season") and tab.is_checked("water")
+  tab.click("season")
+  tab.click("Rejoin")
+  expect verses(tab) == ["the sea / son wa", ""]
+  rejoin_except(tab, [])
+  expect verses(tab) == ["the season wa", ""]
+}
+
+test "a word is shown with the hyphenated parts that touch it" {
+  tab = open_page("my son-in-\nlaw and her mother-\nin-law")
+  ask_to_rejoin(tab)
+  expect listed(tab) == ["son-inlaw", "motherin-law"]
 }
 
 // The version before rejoining saved this.
