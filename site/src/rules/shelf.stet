@@ -6,6 +6,7 @@ import ./draft { Draft, SavedSeam }
 import ./drafts { Drafts }
 import ./layout { Width, max_width, min_width }
 import ./passage { Cell, max_cells }
+import ./poem
 import ./sheet { Sheet }
 import ./shift { Shift }
 
@@ -159,6 +160,9 @@ pub fn Shelf.delete_draft(
 // A deleted draft and its page, once they've followed any words that have been rejoined since.
 pub fn Shelf.follow(self, deleted: Draft, from: SavedPage) -> (Draft, SavedPage) {
   claim result.1.id == from.id
+
+  // The question before rejoining can't have named a draft that wasn't there.
+  claim result.1.poem_of(result.0) == from.poem_of(deleted)
   claim if result.1.text == from.text {
     result.0 == deleted
   } else {
@@ -223,8 +227,12 @@ pub fn SavedPage.set_width(edit self, columns: Int) {
 }
 
 // Takes out the breaks of the words whose ids are ticked, and keeps every draft's marks on their
-// letters.
-pub fn SavedPage.rejoin(edit self, ticked: Set<Int>) {
+// letters. `named` has the ids of the drafts whose poems the poet was told would change.
+pub fn SavedPage.rejoin(edit self, ticked: Set<Int>, named: Set<Int>) {
+  claim every i, was in (old @drafts).all {
+    named.has(was.id) or @poem_of(@drafts.all[i]) == (old self).poem_of(was)
+  }
+
   claim self == SavedPage { ..old self, text: breaks.rejoined(old @text, ticked), drafts: @drafts }
   claim @drafts.open_id == (old @drafts).open_id and @drafts.all.size == (old @drafts).all.size
   claim any shift: Shift {
@@ -238,6 +246,10 @@ pub fn SavedPage.rejoin(edit self, ticked: Set<Int>) {
     else panic("rejoining takes only hyphens off the page")
   @drafts.carry(shift)
   @text = text
+}
+
+fn SavedPage.poem_of(self, draft: Draft) -> Text {
+  poem.text(draft.sheet_like(Sheet(passage.read(@text))))
 }
 
 // This is none unless the other page's passage is this one's, but for words that are rejoined.

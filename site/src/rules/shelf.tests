@@ -91,7 +91,7 @@ test "however odd the passage, rejoining leaves no broken word, and moves no mar
   var page = page_of("a" + pieces.map(piece => piece.text).join(""), marks: "kx.".repeat(40))
   page.drafts.add(Draft { id: 0, name: "", marks: ".kkx".repeat(30) })
   var rejoined = copy page
-  rejoined.rejoin(Set.of(breaks.broken_words(page.text).map(word => word.id)))
+  rejoined.rejoin(Set.of(breaks.broken_words(page.text).map(word => word.id)), Set.of([1, 2]))
   expect breaks.broken_words(rejoined.text).is_empty()
   for id in [1, 2] {
     page.drafts.open(id)

@@ -102,7 +102,7 @@ pub fn restore_draft(deleted: Draft, from: SavedPage) -> Bool {
 
 pub fn set_width(columns: Int) { amend(it => it.set_width(columns)) }
 
-pub fn rejoin(ticked: Set<Int>) { amend(it => it.rejoin(ticked)) }
+pub fn rejoin(ticked: Set<Int>, named: Set<Int>) { amend(it => it.rejoin(ticked, named)) }
 
 // Makes a change to the page that isn't a step to undo.
 pub fn amend<E>(make_change: pure fn(edit SavedPage) fails E) fails E {

@@ -36,7 +36,7 @@ pub view RejoinDialog() {
         class="primary"
         disabled={@count == 0}
         on.click={
-          desk.rejoin(@ticked)
+          desk.rejoin(@ticked, Set())
           dialogs.close()
         }
       >
