@@ -15,7 +15,8 @@ tried only in Chromium.
 - **Brush** letters, words or lines as kept, erased or undecided, by mouse, finger or keyboard. A
   second tap takes a mark off. The Page button sets the width.
 - **Rejoin** words that a printer broke at a line's end, such as "beauti- ful", from the Page button.
-  It lists them, and you untick any that should stay as they are. It can't be undone.
+  It lists them, each with the drafts whose poems it would change, and you untick any that should
+  stay as they are. It can't be undone.
 - **Wish** for a phrase, and up to six ways to find it light up. Whole words come first, then the
   accents that you typed, and then short jumps. If there's no way, the page says which word it got
   stuck on.
@@ -126,6 +127,12 @@ For wishes and listed words alike:
   letters close up, sometimes over a gap that you chose (see the limits).
 - Only tested: that undo, another tab and a deleted draft follow the rejoining.
 
+**Rejoining changes no poem that its question didn't name.**
+- Checked on every call, by a check that's proved: a draft that wasn't named reads as it did, gaps
+  included, or else nothing is rejoined. So does a deleted draft that follows a rejoining.
+- Only tested, against really rejoining each word: that a word names every draft that it would change
+  and no other, and that the check then passes. Page tests check that those names are shown.
+
 **An export shows what was kept, and a saved page comes back as it was.**
 - Proved: the picture has every kept letter once, at its own spot and inside its edges, and no erased
   one. It has the undecided ones only if you ask for them.
@@ -186,14 +193,18 @@ For wishes and listed words alike:
 - A break is a letter, a hyphen, one line break and a lower-case letter. The hyphen is "-", U+2010 or
   a soft one, and the line break is LF or CR LF, with any tabs or spaces round it, no-break ones too.
 - The page can't tell that "well-" and "known" should keep their hyphen, and doesn't guess. It offers
-  "wellknown", which you can untick. A hyphen ends a word, so "son-in-" and "law" offer "inlaw".
+  "wellknown", which you can untick. A word is shown with the hyphenated parts that touch it, so
+  "son-in-" and "law" offer "son-inlaw". Those parts stop at another word's break.
+- If a save that this tab hadn't heard of has a poem that would change, Rejoin does nothing but bring
+  the question up to date.
 - A rejoined word is an ordinary one, so its kept letters close up in the poem unless you chose a gap
   between them. One that you chose while another word came before doesn't split it.
 - A hyphen goes even if it was kept, with any gap that you chose before it. A gap that you chose
   after the hyphen stays, though a join does only if the hyphen was joined on both sides.
 - Rejoining isn't a step of undo, and the steps before it can still be undone, on the rejoined page.
   Other tabs follow it, each in its own draft, and a draft that was deleted before it comes back
-  rejoined. If a tab saves the page without having heard of it, both versions stay in My pages.
+  rejoined, unless that would change its poem. It then becomes a page of its own, as it was. If a tab
+  saves the page without having heard of a rejoining, both versions stay in My pages.
 - Thai, Arabic and Hebrew aren't supported. Each run of Thai counts as one word, and the grid runs
   left to right.
 - A wish has at most 120 characters.

@@ -8,7 +8,7 @@ pub const hyphens = ["-", "\u{2010}", soft_hyphen]
 
 // `id` counts the letters that come before it, so it stays the same as other words are rejoined.
 // `text` is how it will read, and each of `breaks` has the bytes of a hyphen and its white space.
-pub data BrokenWord { key id: Int, text: Text, breaks: List<Span> }
+pub data BrokenWord { key id: Int, text: Text, cells: Span, breaks: List<Span> }
 
 // `before` and `after` are the cells of the letters on either side.
 data Break { bytes: Span, before: Int, after: Int }
@@ -22,12 +22,13 @@ pub fn broken_words(text: Str) -> List<BrokenWord> {
       first = passage.word_around(cells, found.before)
       letters += cells[counted..first.start].count(cell => cell.is_letter())
       counted = first.start
-      words.push(BrokenWord { id: letters, text: spelling(cells, first), breaks: [] })
+      words.push(BrokenWord { id: letters, text: spelling(cells, first), cells: first, breaks: [] })
     }
 
     last = passage.word_around(cells, found.after)
     edit word = words[words.size - 1]
     word.text.add(spelling(cells, last))
+    word.cells.end = last.end
     word.breaks.push(found.bytes)
   }
 

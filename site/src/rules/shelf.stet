@@ -15,6 +15,9 @@ const most_bytes = 40 * max_cells
 
 pub type Refusal = empty | too_long
 
+// Rejoining would have changed a poem that its question didn't name.
+pub data Unwarned {}
+
 pub data SavedPage { key id: Text, source: Text, text: Text, width: Width, drafts: Drafts }
 
 pub SavedPage is Json {
@@ -158,6 +161,7 @@ pub fn Shelf.delete_draft(
 }
 
 // A deleted draft and its page, once they've followed any words that have been rejoined since.
+// They stay as they were if that would change its poem.
 pub fn Shelf.follow(self, deleted: Draft, from: SavedPage) -> (Draft, SavedPage) {
   claim result.1.id == from.id
 
@@ -170,7 +174,8 @@ pub fn Shelf.follow(self, deleted: Draft, from: SavedPage) -> (Draft, SavedPage)
   }
 
   if @find(from.id) is some(now) and now.text != from.text and from.shift_to(now) is some(shift) {
-    return (deleted.carried(shift), now)
+    carried = deleted.carried(shift)
+    if now.poem_of(carried) == from.poem_of(deleted) { return (carried, now) }
   }
 
   (deleted, from)
@@ -233,19 +238,27 @@ pub fn SavedPage.rejoin(edit self, ticked: Set<Int>, named: Set<Int>) {
     named.has(was.id) or @poem_of(@drafts.all[i]) == (old self).poem_of(was)
   }
 
-  claim self == SavedPage { ..old self, text: breaks.rejoined(old @text, ticked), drafts: @drafts }
+  claim if fails { identical(self, old self) }
+  claim if succeeds {
+    self == SavedPage { ..old self, text: breaks.rejoined(old @text, ticked), drafts: @drafts }
+  }
+
   claim @drafts.open_id == (old @drafts).open_id and @drafts.all.size == (old @drafts).all.size
-  claim any shift: Shift {
+  claim fails or any shift: Shift {
     shift.before.cells == passage.read(old @text)
       and shift.after.cells == passage.read(@text)
       and every i, was in (old @drafts).all { @drafts.all[i] == was.carried(shift) }
   }
 
-  text = breaks.rejoined(@text, ticked)
-  shift = Shift.between(Sheet(passage.read(@text)), Sheet(passage.read(text)))
-    else panic("rejoining takes only hyphens off the page")
-  @drafts.carry(shift)
-  @text = text
+  var rejoined = SavedPage { ..self, text: breaks.rejoined(@text, ticked) }
+  rejoined.drafts.carry(Shift.of_rejoining(@text, rejoined.text))
+  for i, was in @drafts.all {
+    if not named.has(was.id) and rejoined.poem_of(rejoined.drafts.all[i]) != @poem_of(was) {
+      fail Unwarned {}
+    }
+  }
+
+  self = rejoined
 }
 
 fn SavedPage.poem_of(self, draft: Draft) -> Text {

@@ -1,6 +1,7 @@
 // Rejoining takes hyphens off the page, so the cells after them get new numbers. A shift carries a
 // sheet's marks and gaps over to those.
 import ./breaks { hyphens }
+import ./passage
 import ./sheet { Mark, Seam, Sheet }
 
 // What a seam follows once the hyphen before it has gone, if nothing earlier is kept.
@@ -55,6 +56,13 @@ pub fn Shift.between(broken: Sheet, rejoined: Sheet) -> Shift? {
 
   if next < rejoined.cells.size { return none }
   Shift { before: broken.blank(), after: rejoined.blank(), places }
+}
+
+pub fn Shift.of_rejoining(broken: Str, rejoined: Str) -> Shift {
+  claim result.before.cells == passage.read(broken) and result.after.cells == passage.read(rejoined)
+
+  Shift.between(Sheet(passage.read(broken)), Sheet(passage.read(rejoined)))
+    else panic("rejoining takes only hyphens off the page")
 }
 
 // The new number of this cell, or of the first after it that's left. It may be past the end.

@@ -102,7 +102,11 @@ pub fn restore_draft(deleted: Draft, from: SavedPage) -> Bool {
 
 pub fn set_width(columns: Int) { amend(it => it.set_width(columns)) }
 
-pub fn rejoin(ticked: Set<Int>, named: Set<Int>) { amend(it => it.rejoin(ticked, named)) }
+// Returns false if that would change a poem that isn't named, as another tab may have just saved.
+pub fn rejoin(ticked: Set<Int>, named: Set<Int>) -> Bool {
+  amend(it => it.rejoin(ticked, named)) catch _ { return false }
+  true
+}
 
 // Makes a change to the page that isn't a step to undo.
 pub fn amend<E>(make_change: pure fn(edit SavedPage) fails E) fails E {

@@ -34,7 +34,7 @@ pub action delete(id: Int) {
   if not await toasts.show_with_button("“{deleted.name}” is deleted.", "Bring it back") { return }
   if not desk.restore_draft(deleted, from) {
     toasts.show(
-      "Its page is full or gone, so “{deleted.name}” is now a page of its own in My pages."
+      "Its page is full, gone or rejoined, so “{deleted.name}” is now a page of its own in My pages."
     )
   }
 }

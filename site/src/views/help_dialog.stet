@@ -17,7 +17,7 @@ pub view HelpDialog() {
         <p><b>"Brush. "</b>"Tap or drag to keep or erase. Tap again to take a mark off."</p>
         <p>
           <b>"Rejoin. "</b>
-          "If a PDF has left you “beauti- ful”, choose “Rejoin broken words” under Page. Untick any word that should keep its hyphen. Your marks stay on their letters."
+          "If a PDF has left you “beauti- ful”, choose “Rejoin broken words” under Page. Untick any word that should keep its hyphen. Your marks stay on their letters, and each word names any draft whose poem it would change."
         </p>
         <p>
           <b>"Wish. "</b>

@@ -17,3 +17,12 @@ label {
   font: 1.1rem var(--font-heading);
   overflow-wrap: anywhere;
 }
+
+/* It lines up under its word, clear of the tick. */
+small {
+  display: block;
+  margin: -0.55rem 0 0.4rem;
+  padding-inline-start: 1.9rem;
+  color: var(--muted-foreground);
+  overflow-wrap: anywhere;
+}

@@ -1,9 +1,12 @@
-import test_tabs { BrowserTab, css, open_blank_tab, open_tab }
+import json
+import test_tabs { BrowserTab, css, open_blank_tab, open_tab, wait }
 
 import ../helpers {
   ask_to_rejoin, dab, draft_open, entries, letters, morning, open_draft, page_shown, rejoin_except,
   rows_shown, slide_width, start_page, verse_shown, verses,
 }
+import ../rules/drafts { Drafts }
+import ../rules/shelf { SavedPage, Shelf }
 
 with test_tabs
 
@@ -175,6 +178,16 @@ test "every draft's marks and gaps stay on their letters, and come back after a 
   expect letters(tab, "erased") == "ful-on"
 }
 
+fn expect_buttons_on_phone(tab: BrowserTab) {
+  for button in ["Cancel", "Rejoin"] {
+    box = tab.bounding_box(button)
+    expect 0.0 <= box.x
+      and box.x + box.width <= 390.0
+      and 0.0 <= box.y
+      and box.y + box.height <= 800.0
+  }
+}
+
 test "a thousand broken words can all be reached on a phone, and rejoined" {
   set_time_limit(120s)
   tab = open_blank_tab()
@@ -186,13 +199,7 @@ test "a thousand broken words can all be reached on a phone, and rejoined" {
   tab.tap("Rejoin broken words")
   expect listed(tab) == List.filled(1000, Text("water"))
   expect not tab.overflows_horizontally(css("html, dialog, dialog ul"))
-  for button in ["Cancel", "Rejoin"] {
-    box = tab.bounding_box(button)
-    expect 0.0 <= box.x
-      and box.x + box.width <= 390.0
-      and 0.0 <= box.y
-      and box.y + box.height <= 800.0
-  }
+  expect_buttons_on_phone(tab)
 
   // A finger unticks each of these, and the keyboard ticks it again.
   for number in [1, 500, 1000] {
@@ -210,4 +217,41 @@ test "a thousand broken words can all be reached on a phone, and rejoined" {
   if each(true, false) { tab.press("enter") } else { tab.tap("Rejoin") }
   expect letters(tab, "undecided") == "water".repeat(1000)
   expect tab.stored(:local, "shelf")?.contains("\"{"water ".repeat(1000)}\"") == true
+}
+
+test "a thousand words can each name twelve drafts on a phone" {
+  set_time_limit(120s)
+  var twelve = Drafts(marks: "k".repeat(6000))
+  for _ in 1..12 { twelve.add(copy twelve.opened()) }
+  twelve.rename(12, "W".repeat(40))
+  saved = SavedPage {
+    id: "a",
+    source: "",
+    text: "wa-\nter ".repeat(1000),
+    width: 32,
+    drafts: twelve,
+  }
+
+  tab = open_blank_tab()
+  tab.add_touch_screen()
+  tab.resize(390, 800)
+  tab.store(:local, "shelf", json.encode(Shelf { pages: [saved] }))
+  tab.visit("/")
+  tab.tap("Page")
+  tab.tap("Rejoin broken words")
+  names = List.filled_by(11, i => "“Draft {i + 1}”, ").join("") + "“{"W".repeat(40)}”"
+  expect listed(tab) == List.filled(1000, Text("water"))
+  expect tab.texts(css("dialog li small")) == List.filled(1000, "Changes {names}")
+  expect not tab.overflows_horizontally(css("html, dialog, dialog ul"))
+  expect_buttons_on_phone(tab)
+  for number in [1, 500, 1000] {
+    tab.tap(tick(number))
+    expect not tab.is_checked(tick(number))
+
+    // The next tick is scrolled to the same place, where a press at once would be a double one.
+    wait(1s)
+  }
+
+  tab.tap("Rejoin")
+  expect letters(tab, "kept").size == 5003
 }
