@@ -1,6 +1,6 @@
 import test_tabs { BrowserTab, css, open_tab, wait }
 
-import ../helpers { dab, poem_shown, slide_width, start_page }
+import ../helpers { dab, poem_shown, slide_width, start_page, verse_shown }
 
 with test_tabs
 
@@ -55,4 +55,42 @@ test "a gap between letters that touch on the page can be joined and opened agai
   expect poem_shown(tab) == "nowhere" and tab.count(css(".gap")) == 1
   tab.press("enter")
   expect poem_shown(tab) == "now here"
+}
+
+fn open_all_kept(text: Str) -> BrowserTab {
+  tab = open_tab("/")
+  start_page(tab, text)
+  tab.click("Line")
+  dab(tab, 0, 0)
+  tab
+}
+
+test "a kept 。 starts a new line, which can be pressed away for good" {
+  tab = open_all_kept("月が出た。海が光る。")
+  expect verse_shown(tab) == "月が出た。 / 海が光る。"
+  tab.click("Export")
+  tab.click("Save text")
+  expect tab.downloads().map(file => file.text()) == ["月が出た。\n海が光る。"]
+  tab.click("Close")
+  tab.click("Gap after 月が出た。: new line")
+  tab.reload()
+  expect verse_shown(tab) == "月が出た。海が光る。"
+}
+
+test "the new line comes after more stops and closing brackets, and other signs get no gap" {
+  tab = open_all_kept("「月だ！？」海が光る。「見て。」")
+  expect verse_shown(tab) == "「月だ！？」 / 海が光る。 / 「見て。」"
+    and tab.count(css(".gap")) == 2
+  other = open_all_kept("pi is 3.14, a well-known sum")
+  expect verse_shown(other) == "pi is 3.14, a well-known sum" and other.count(css(".gap")) == 4
+}
+
+test "a kept dash or 、 that touches the next letter has a join to press" {
+  (before, after) = each(("the sea—", "the sky"), ("月が出た、", "海が光る。"), ("月亮，", "海"))
+  tab = open_all_kept(before + after)
+  expect verse_shown(tab) == before + after
+  tab.press_in(css(".gap.joined"), "enter")
+  expect verse_shown(tab) == "{before} {after}"
+  tab.press("enter")
+  expect verse_shown(tab) == "{before} / {after}"
 }
