@@ -1,4 +1,5 @@
 import ./helpers { Sketch, marked, sketched }
+import ./passage
 
 test "the poem is the kept letters, spaced as their words are" {
   expect text(marked("[The] <old> h[ear]t [s]t[ill] beats")) == "The ear sill"
@@ -66,5 +67,79 @@ test "the words and the fragments spell the same poem as the text" (sketches: Li
   sheet = sketched(sketches)
   for parts in [words(sheet), fragments(sheet)] {
     expect parts.map(part => "{part.gap.text}{part.text}").join("") == text(sheet)
+  }
+}
+
+// What follows is a slow model of the gaps round signs, for a poet who hasn't chosen any.
+type Kind = letter | stop | closer | pause | other
+
+table Part    | text: Str | kind: Kind {
+  latin       | "a"       | :letter
+  ideograph   | "月"      | :letter
+  full_stop   | "。"      | :stop
+  exclamation | "！"      | :stop
+  question    | "？"      | :stop
+  bracket     | "」"      | :closer
+  quote       | "”"       | :closer
+  parenthesis | ")"       | :closer
+  dash        | "—"       | :pause
+  comma       | "，"      | :pause
+  list_comma  | "、"      | :pause
+  opener      | "「"      | :other
+  open_quote  | "“"       | :other
+  hyphen      | "-"       | :other
+  period      | "."       | :other
+}
+
+// A cell is kept unless both of `is_skipped` are true, and likewise for a space before it.
+data Placed { part: Part, is_spaced: [Bool; 2], is_skipped: [Bool; 2] }
+
+// The gap that can be pressed before each kept cell, if there is one.
+fn model_gaps(page: [Placed], cells: [passage.Cell]) -> List<(Int, Gap)> {
+  var gaps = List<(Int, Gap)>(), is_line_due = false
+  var last: Int? = none
+  for to, placed in page {
+    if not placed.is_skipped.has(false) { continue }
+    kind = placed.part.kind
+    touches = last == some(to - 1) and placed.is_spaced.has(false)
+    trails = is_line_due and touches and kind is :stop | :closer
+    if last is some(from) and not trails {
+      if is_line_due {
+        gaps.push((to, :line_break))
+      } else if touches {
+        if page[from].part.kind is :pause and kind is :letter { gaps.push((to, :joined)) }
+      } else if cells[from].word == cells[to].word {
+        gaps.push((to, :joined))
+      } else {
+        gaps.push((to, if cells[from].clause == cells[to].clause { :space } else { :line_break }))
+      }
+    }
+
+    is_line_due = kind is :stop or trails
+    last = to
+  }
+
+  gaps
+}
+
+test "whatever signs are kept, the gaps to press are a slow model's, and a chosen one wins" (
+  page: List<Placed>,
+  chosen: Gap,
+) {
+  prose =
+    page.map(it => if it.is_spaced.has(false) { Text(it.part.text) } else { " {it.part.text}" })
+  var sheet = Sheet(passage.read(prose.join("")))
+  for cell, placed in page {
+    if placed.is_skipped.has(false) { sheet.paint([cell], :kept) }
+  }
+
+  parts = fragments(sheet)
+  wanted = model_gaps(page, sheet.cells)
+  expect parts[min(1, parts.size)..].map(part => (part.first, part.gap)) == wanted
+  for i in 1..parts.size {
+    var changed = copy sheet
+    changed.set_gap(parts[i - 1].last, parts[i].first, chosen)
+    expect fragments(changed)[1..].map(part => (part.first, part.gap))
+      == wanted.map(((to, gap)) => (to, if to == parts[i].first { chosen } else { gap }))
   }
 }
