@@ -47,6 +47,7 @@ all the rules below:
 - Proved: the brush covers just the letter, word or line that it's on, less a line's kept cells when
   it's erasing. Painting changes no other mark.
 - Only tested: which cells a tap or a drag puts the brush on, and which gap goes between two cells.
+  The gaps round kept signs are checked against a slow model.
 
 **No visible character of a passage is left off the page without a warning first.**
 - Only tested, on generated passages and on every character of Unicode: whatever is meant to show is
@@ -160,6 +161,13 @@ For wishes and listed words alike:
 
 - Spaces and line breaks don't count as added letters. A new sentence or clause starts a new line of
   the poem unless you change it. Letters keep their case and accents.
+- The page can't tell "Mr." from a sentence's end, and doesn't guess. So "Mr. Smith" gets a new line,
+  which you can press away.
+- A kept "。", "！" or "？" is followed by a new line, after any more of them and any closing brackets
+  or quotation marks that are kept and touch it. A straight quotation mark counts as closing if it
+  pairs with an earlier one in its paragraph, or has no character straight after it.
+- A kept "—", "，" or "、" that touches the next kept letter is followed by a join that you can press.
+  A gap that you chose before that letter while the sign wasn't kept doesn't part them.
 - A wish ignores case, and finds letters whatever their accents. Among ways of whole words, the one
   with the fewest letters whose accents differ from yours comes first, before short jumps or kept
   words count. Among ways with pieces, accents don't count. A ligature isn't an accent, but the

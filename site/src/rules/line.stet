@@ -229,10 +229,15 @@ fn apply(edit sheet: Sheet, line: Line, source: Sheet) {
     }
 
     (from, to) = (kept[i - 1], kept[i])
-    if to < start or from > end { continue }
     is_inside = line.spans(from) and line.spans(to)
-    gap = standing_gap(before, from, to)
-      else if is_inside { source.gap_between(from, to) } else { Gap.line_break }
+
+    // Even a gap that's apart from the line may have to be set, if the line's stop would break it.
+    gap = if to < start or from > end {
+      before.gap_between(from, to)
+    } else {
+      standing_gap(before, from, to)
+        else if is_inside { source.gap_between(from, to) } else { Gap.line_break }
+    }
 
     // A gap that's right already isn't recorded, so that it won't count as one that she chose.
     if sheet.gap_between(from, to) != gap { sheet.set_gap(from, to, gap) }

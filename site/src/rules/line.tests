@@ -88,6 +88,12 @@ test "a join that no longer shows doesn't stand in the way of the new line" {
   expect keep(edit sheet, lines(source)[0], source) and poem.text(sheet) == "lo a\nb\nve"
 }
 
+test "a line's stop doesn't break a join beyond the bracket that follows it" {
+  source = marked("[月。]」海")
+  var sheet = marked("月。[」海]")
+  expect keep(edit sheet, lines(source)[0], source) and poem.text(sheet) == "月。\n」海"
+}
+
 // One cell of a generated passage, with its mark and any chosen gap in each of two drafts.
 table Glyph | text: Str {
   letter    | "a"
@@ -96,6 +102,8 @@ table Glyph | text: Str {
   stop      | "."
   quote     | " “"
   wide      | "月"
+  wide_stop | "。"
+  bracket   | "」"
 }
 
 type Chance = undecided | kept | kept_after(Gap) | erased | also_undecided

@@ -9,14 +9,19 @@ pub const max_cells = 6000
 
 const apostrophes = ["'", "’", "ʼ"]
 const clause_endings = [".", "!", "?", ";", ":", "…", "。", "！", "？"]
+const straight_quotes = ["\"", "'", "\u{ff02}", "＇"]
 
 // The white space that comes before a cell.
 pub type Lead = nothing | space | paragraph
 
+// What a sign does to the poem's gaps. Stops and pauses are those that are written with no space
+// after them, and a closer is a closing bracket or quotation mark.
+pub type Role = plain | stop | pause | closer
+
 // `key` is what a search compares, with no case or accents. It's empty for punctuation.
 // Cells have the same `word` if they're letters of one word, and each piece of punctuation has a
 // number to itself. `clause` goes up after each full stop or the like.
-pub data Cell { glyph: Text, key: Text, lead: Lead, word: Int, clause: Int }
+pub data Cell { glyph: Text, key: Text, lead: Lead, word: Int, clause: Int, role: Role }
 
 pub fn Cell.is_letter(self) -> Bool { not @key.is_empty() }
 
@@ -81,11 +86,12 @@ pub fn read(text: Str) -> List<Cell> {
   claim has_numbered_words(result)
 
   glyphs = split_glyphs(text)
+  roles = roles_of(glyphs)
   var cells = List<Cell>(), word = 0, clause = 0, is_clause_over = false
   for i, (glyph, lead) in glyphs {
     invariant cells.is_empty() or cells[cells.size - 1].word == word
 
-    var cell = Cell { glyph, key: key_at(glyphs, i), lead, word, clause }
+    var cell = Cell { glyph, key: key_at(glyphs, i), lead, word, clause, role: roles[i] }
     if cells.last() is some(previous) and not continues_word(previous, cell) { word += 1 }
     if lead is :paragraph or (is_clause_over and (lead is :space or cell.is_wide())) {
       clause += 1
@@ -209,6 +215,37 @@ fn key_at(glyphs: [(Text, Lead)], i: Int) -> Text {
   (after, next_lead) = glyphs.get(i + 1) else return ""
   is_inside = i > 0 and lead is :nothing and next_lead is :nothing
   if is_inside and is_alphanumeric(glyphs[i - 1].0) and is_alphanumeric(after) { "'" } else { "" }
+}
+
+fn roles_of(glyphs: [(Text, Lead)]) -> List<Role> {
+  claim result.size == glyphs.size
+
+  var roles = List<Role>(), open_quotes = Set<Text>()
+  for i, (glyph, lead) in glyphs {
+    if lead is :paragraph { open_quotes.clear() }
+    if not straight_quotes.has(glyph) or not key_at(glyphs, i).is_empty() {
+      roles.push(role_of(glyph))
+    } else if open_quotes.has(glyph) or glyphs.get(i + 1)?.1 != some(Lead.nothing) {
+      // A straight quotation mark closes one like it, and can't open what it doesn't touch.
+      open_quotes.swap_remove(glyph)
+      roles.push(:closer)
+    } else {
+      open_quotes.add(glyph)
+      roles.push(:plain)
+    }
+  }
+
+  roles
+}
+
+fn role_of(glyph: Str) -> Role {
+  if glyph is "。" | "！" | "？" { return :stop }
+  if glyph is "—" | "，" | "、" { return :pause }
+  for char in glyph.chars {
+    if unicode.category(char) is :close_punctuation | :final_punctuation { return :closer }
+  }
+
+  :plain
 }
 
 fn continues_word(previous: Cell, cell: Cell) -> Bool {

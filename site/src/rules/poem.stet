@@ -36,14 +36,15 @@ pub fn words(sheet: Sheet) -> List<Word> {
   group(sheet, (_, _) => true)
 }
 
-// The words, cut wherever their letters didn't touch in the passage, and at any join that the poet
-// chose, so that she can change it again. The screen draws these.
+// The words, cut wherever their letters didn't touch in the passage, between a pause and a letter,
+// and at any join that the poet chose, so that she can change it again. The screen draws these.
 pub fn fragments(sheet: Sheet) -> List<Word> {
   claim if text(sheet) returns poem { spelling(result) == poem }
   claim has_true_gaps(result, sheet)
 
   group(sheet, (word, piece) => {
     sheet.are_touching(word.last, piece.cell)
+      and not (sheet.cells[word.last].role is :pause and sheet.cells[piece.cell].is_letter())
       and sheet.seams.get(piece.cell)?.from != some(word.last)
   })
 }

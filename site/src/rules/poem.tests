@@ -14,6 +14,19 @@ test "a new sentence or paragraph starts a new line" {
   expect text(marked("[one] two. [three] [four]\n\n[five]")) == "one\nthree four\nfive"
 }
 
+test "a straight quotation mark stays with a 。 only if it closes something" {
+  expect text(marked(`[他说："走。"她笑了。"好。"完]`)) == "他说：\"走。\"\n她笑了。\n\"好。\"\n完"
+  expect text(marked(`[走。" 她]`)) == "走。\"\n她"
+}
+
+test "a gap that was chosen before a 。 was kept still wins, and Mr. is taken for a sentence's end" {
+  var sheet = marked("[月]。[海]")
+  sheet.set_gap(0, 2, :space)
+  sheet.paint([1], :kept)
+  expect text(sheet) == "月。 海"
+  expect text(marked("[Ask Mr. Smith]")) == "Ask Mr.\nSmith"
+}
+
 test "a join holds until something is kept inside it, and is forgotten with its letters" {
   var sheet = marked("[lo]ng a ne[ve]r")
   sheet.set_gap(1, 7, :joined)

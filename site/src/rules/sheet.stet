@@ -159,10 +159,40 @@ pub fn Sheet.gap_between(self, from: Int, to: Int) -> Gap {
 }
 
 // Letters of one word stay together, and so does punctuation with the letter that it touches.
+// But a stop ends its line, once the stops and closers that touch it have come.
 fn Sheet.usual_gap(self, from: Int, to: Int) -> Gap {
   (before, after) = (@cells[from], @cells[to])
-  if before.word == after.word or @are_touching(from, to) { return :joined }
+  is_touching = @are_touching(from, to)
+  if before.word == after.word or (is_touching and after.role is :stop | :closer) { return :joined }
+  if not before.is_letter() and ends_sentence(@cells, @marks, from) { return :line_break }
+  if is_touching { return :joined }
   if before.clause == after.clause { :space } else { :line_break }
+}
+
+// Whether it's a stop, or a closer that kept closers tie to a kept stop, with no space between.
+fn ends_sentence(cells: [Cell], marks: [Mark], cell: Int) -> Bool {
+  require 0 <= cell < cells.size and marks.size == cells.size
+  claim result == any stop in 0..cell + 1 {
+    cells[stop].role is :stop and every tie in stop..cell { is_tie(cells, marks, tie) }
+  }
+
+  var at = cell
+  while at > 0 and is_tie(cells, marks, at - 1) {
+    invariant 0 <= at <= cell and every tie in at..cell { is_tie(cells, marks, tie) }
+
+    at -= 1
+  }
+
+  cells[at].role is :stop
+}
+
+// Whether it's a kept sign that a closer touches.
+fn is_tie(cells: [Cell], marks: [Mark], cell: Int) -> Bool {
+  next = cells[cell + 1]
+  next.role is :closer
+    and next.lead is :nothing
+    and marks[cell] is :kept
+    and not cells[cell].is_letter()
 }
 
 // A seam needs the cell after it to be kept, and a join needs the one before it too.

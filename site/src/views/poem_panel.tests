@@ -82,7 +82,7 @@ test "the new line comes after more stops and closing brackets, and other signs 
   expect verse_shown(tab) == "「月だ！？」 / 海が光る。 / 「見て。」"
     and tab.count(css(".gap")) == 2
   other = open_all_kept("pi is 3.14, a well-known sum")
-  expect verse_shown(other) == "pi is 3.14, a well-known sum" and other.count(css(".gap")) == 4
+  expect verse_shown(other) == "pi is 3.14, a well-known sum" and other.count(css(".gap")) == 5
 }
 
 test "a kept dash or 、 that touches the next letter has a join to press" {
