@@ -89,6 +89,34 @@ test "case, a ligature and the shape of an apostrophe aren't accents" {
   expect listed("{typed} {printed}", printed)[0] == "{typed} at 0, whole"
 }
 
+test "an st ligature spells both of its letters or neither, and stays as it is in the poem" {
+  tied = each("ﬆ", "ﬅ")
+  var sheet = marked("the la{tied} {tied}ar")
+  best = ways(sheet, Wish("last star")).first() else panic("it's standing there")
+  expect best.cut(sheet) is :whole and way.keep(edit sheet, best)
+  expect poem.text(sheet) == "la{tied} {tied}ar"
+  expect listed("{tied}ar", "tar").is_empty() and listed("star", "{tied}ar") == ["star at 0, whole"]
+}
+
+test "a word is found whether the passage or the wish has it decomposed" {
+  forms = each(
+    ["風がふく", "風か\u{3099}ふく"],
+    ["바다", "\u{1107}\u{1161}\u{1103}\u{1161}"],
+    ["\u{95b}रा", "\u{91c}\u{93c}रा"],
+  )
+  printed = each(0, 1)
+  expect listed(forms[printed], forms[1 - printed]) == ["{forms[printed]} at 0, whole"]
+}
+
+test "in either form, か isn't が, and a Korean syllable matches only whole" {
+  (text, phrase) = each(("風がふく", "か"), ("風かふく", "が"), ("바람", "바라"), ("바라", "바람"))
+  for printed in [unicode.nfc(text), unicode.nfd(text)] {
+    for typed in [unicode.nfc(phrase), unicode.nfd(phrase)] {
+      expect listed(printed, typed).is_empty()
+    }
+  }
+}
+
 // This is none if the wish isn't found at all.
 fn wrong_accents_in(text: Str, phrase: Str) -> Int? {
   sheet = marked(text)
