@@ -138,6 +138,36 @@ test "any letter has the same accents in lower case or in parts, and one more is
   }
 }
 
+fn expect_found_whole(printed: Str, typed: Str) {
+  expect listed(printed, typed) == ["{printed} at 0, whole"]
+    and wrong_accents_in(printed, typed) == 0
+}
+
+test "every letter is found as each of its forms, whichever of them the passage has" {
+  set_time_limit(120s)
+  for code in 0..0x30000 {
+    char = Char.of(code) else continue
+    if not unicode.is_letter(char) or unicode.nfd("{char}") == "{char}" { continue }
+
+    // The second word has two accents, which its other forms put in the other order.
+    for word in ["{char}{char}", "{char}\u{301}\u{323}"] {
+      for other in [unicode.nfd(word), unicode.nfc(word)] {
+        expect_found_whole(word, other)
+        expect_found_whole(other, word)
+      }
+    }
+  }
+}
+
+test "every Latin or Armenian ligature spells its letters, in the passage or in the wish" {
+  for char in "ﬀﬁﬂﬃﬄﬅﬆĳĲǆǉǌǳևﬓﬔﬕﬖﬗ".chars {
+    for word in ["{char}", "a{char}\u{301}a"] {
+      expect_found_whole(word, unicode.nfkc(word))
+      expect_found_whole(unicode.nfkc(word), word)
+    }
+  }
+}
+
 test "the start of a phrase that can't be found has the right accents too" {
   expect setback(marked("ou où la"), Wish("où mer")) is :stuck(1, some(Way { cells: [2, 3], .. }))
 }
