@@ -66,8 +66,8 @@ For wishes and listed words alike:
   poem. A way that isn't fair, or is no longer, changes nothing.
 - Proved: each way that's listed for a wish is fair, and its letters match the wish's. If there's any
   such way, at least one is listed, unless the phrase is already in the poem.
-- Only tested: which letters match. Some that should don't, such as "ﬆ" and "st", so a wish can miss
-  a word that's on the page (bug 2 in REVIEWS.md).
+- Only tested: which letters match. Each letter that Unicode can write in another way is tried in its
+  composed and decomposed forms, both ways round, and so is each Latin or Armenian ligature.
 - Proved: among the ways that are listed, whole words come before pieces, and among whole words,
   fewer wrong accents come first. Counting those, and that the best way is listed at all, are only
   tested, against a slow model.
@@ -172,6 +172,9 @@ For wishes and listed words alike:
   with the fewest letters whose accents differ from yours comes first, before short jumps or kept
   words count. Among ways with pieces, accents don't count. A ligature isn't an accent, but the
   stroke of "ø" or "ł" is. An accent is the same as one character or two.
+- Forms that Unicode counts as the same letter (canonically equivalent ones) match, and the poem keeps
+  the passage's. "か" isn't "が", and a Korean syllable matches only whole. Most mere variants of a
+  letter, such as a half-width "ｶ", are found only as themselves.
 - If a phrase is in the poem already, its other ways are looked for away from those words, so the
   best of them may be missed if it shares one. A wish for "où" may count a kept "ou" as already in
   the poem.
@@ -182,7 +185,7 @@ For wishes and listed words alike:
   and "月 光" may become "月の光".
 - A phrase can take two words from one, as "now here" from "nowhere". They may look like one word on
   the page, but the poem has a space between them.
-- A ligature such as "ﬁ", "æ" or "ß" is one cell, which spells all of its letters or none. So "ﬁre"
+- A ligature such as "ﬁ", "ﬆ", "æ" or "ß" is one cell, which spells all of its letters or none. So "ﬁre"
   has "fire" in it, but not "ire". An apostrophe inside a word is a letter, so "don't" needs one.
 - A finger or a pen that lands within 0.3 seconds of the page's last moving only stops or scrolls it.
   That's tested with the wheel standing in for a flick. A real flick, and one on a page that's

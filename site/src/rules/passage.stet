@@ -209,12 +209,23 @@ fn is_alphanumeric(glyph: Str) -> Bool {
 fn key_at(glyphs: [(Text, Lead)], i: Int) -> Text {
   (glyph, lead) = glyphs[i]
   if not apostrophes.has(glyph) {
-    return if is_alphanumeric(glyph) { text_search.fold(glyph) } else { "" }
+    return if is_alphanumeric(glyph) { letter_key(glyph) } else { "" }
   }
 
   (after, next_lead) = glyphs.get(i + 1) else return ""
   is_inside = i > 0 and lead is :nothing and next_lead is :nothing
   if is_inside and is_alphanumeric(glyphs[i - 1].0) and is_alphanumeric(after) { "'" } else { "" }
+}
+
+// Every form of a letter has the same key. `fold` sees to neither that nor the rarer ligatures.
+fn letter_key(glyph: Str) -> Text {
+  var letters = ""
+  for char in glyph.chars {
+    is_ligature = char is 'և' | 'ﬀ'..='ﬗ'
+    if is_ligature { letters.add(unicode.nfkc("{char}")) } else { letters.push_char(char) }
+  }
+
+  unicode.nfc(text_search.fold(unicode.nfd(letters)))
 }
 
 fn roles_of(glyphs: [(Text, Lead)]) -> List<Role> {

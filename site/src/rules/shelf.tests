@@ -31,6 +31,15 @@ test "a page that an earlier version saved opens with each mark on its own lette
   expect sheet.cells_marked(:erased).map(cell => sheet.cells[cell].glyph).join("") == "The3"
 }
 
+test "a saved page that has decomposed letters, an st ligature and 。 keeps its marks and gaps" {
+  text = "ﬆar か\u{3099}。\u{1107}\u{1161}\u{1103}\u{1161} \u{95b}—sky"
+  seams: List<SavedSeam> = [SavedSeam { from: 6, to: 7, gap: :line_break }]
+  sheet = page_of(text, marks: "kx.kk.kkkk.x", seams: seams).sheet() else panic("it has letters")
+  expect sheet.cells.size == 12
+  expect poem.text(sheet) == "ﬆ か\u{3099}。\n\u{1103}\u{1161}\n\u{95b}—s"
+  expect sheet.cells_marked(:erased).map(cell => sheet.cells[cell].glyph).join("") == "ay"
+}
+
 test "a saved page whose text has lost characters keeps each mark on its own letter" {
   saved = page_of("a \u{f001}re di\u{e000}e\u{1}r \u{378}x", marks: "xkk..kk.")
   sheet = saved.sheet() else panic("it has letters")

@@ -30,6 +30,19 @@ test "the arrows choose another way, and Enter keeps that one just once" {
   expect poem_shown(tab) == "Call me the watery part of November this"
 }
 
+test "a wish finds other forms of its letters, and the poem keeps the passage's" {
+  (text, phrase, kept) = each(
+    ("the laﬆ ﬆar", "last star", "laﬆ ﬆar"),
+    ("風か\u{3099}ふく", "風がふく", "風か\u{3099}ふく"),
+  )
+  tab = open_tab("/")
+  start_page(tab, text)
+  tab.paste("Phrase to find", phrase)
+  expect tab.has_text(css(".ways li:first-child"), "whole words")
+  tab.press("enter")
+  expect poem_shown(tab) == kept
+}
+
 test "a stitched word reads as one word" {
   tab = open_tab("/")
   tab.type("Phrase to find", "swordship")
