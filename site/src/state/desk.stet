@@ -66,8 +66,10 @@ pub fn open(other: SavedPage) {
 
 pub fn remove(gone: Text) {
   saving.change(it => it.remove(gone))
-  if gone == @page.id { load(latest_page()) }
+
+  // This comes first, or the page that's opened could be one that another tab has deleted.
   save_backlog()
+  if gone == @page.id { load(latest_page()) }
 }
 
 pub fn restore(other: SavedPage) {
@@ -176,7 +178,7 @@ fn shelve<E>(own_id: Str, put: pure fn(edit Shelf, Str) -> SavedPage fails E) ->
   saved
 }
 
-// Every change ends with this, since it may bring other tabs' work onto the desk.
+// Every change calls this once the desk has taken it up, since it may bring in other tabs' work.
 fn save_backlog() {
   if saving.backlog is none { return }
   spare_prefix = web_page.uuid()

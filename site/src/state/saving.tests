@@ -3,7 +3,7 @@ import test_tabs { BrowserTab, css, open_blank_tab, open_tab, wait }
 
 import ../helpers {
   delete_draft, draft_names, draft_open, entries, open_draft, rejoin_except, slide_width,
-  verse_shown,
+  verse_shown, verses,
 }
 import ../rules/poem
 import ../rules/drafts { Drafts }
@@ -113,6 +113,25 @@ test "any kind of change saves what had failed" {
 
   expect_saved(Done { words: ["one"], deleted: ["Alpha"] }, shelf_stored(first))
   if kind == "open a page" { expect shelf_stored(first).pages[0].source == "Gamma" }
+}
+
+test "a draft that couldn't be saved joins the other tab's marks, in the one page" {
+  first = open_pages([("Count", "one two three")])
+  second = open_tab("/")
+  first.set_storage_full(true)
+  first.click("Blank draft")
+  first.set_storage_full(false)
+  keep(second, "three")
+  keep(first, "one")
+  first.reload()
+  expect entries(first).size == 1 and verses(first) == ["three", "one"]
+}
+
+test "deleting a page that couldn't be saved doesn't open one that another tab has deleted" {
+  first = open_after_failing()
+  delete_page(open_tab("/"), "Alpha")
+  delete_page(first, "Count")
+  expect entries(first) == ["Nothing kept yet Beta (open)"]
 }
 
 test "a poem that couldn't be saved isn't changed by another tab's rejoining" {
