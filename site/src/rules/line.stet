@@ -182,6 +182,7 @@ pub fn keep(edit sheet: Sheet, line: Line, source: Sheet) -> Bool {
   spec before = sheet
   apply(edit sheet, line, source)
   proof words_stay_whole(line, source, before, sheet)
+  proof chosen_gaps_stay(line, source, before, sheet)
   true
 }
 

@@ -177,12 +177,7 @@ fn ends_sentence(cells: [Cell], marks: [Mark], cell: Int) -> Bool {
   }
 
   var at = cell
-  while at > 0 and is_tie(cells, marks, at - 1) {
-    invariant 0 <= at <= cell and every tie in at..cell { is_tie(cells, marks, tie) }
-
-    at -= 1
-  }
-
+  while at > 0 and is_tie(cells, marks, at - 1) { at -= 1 }
   cells[at].role is :stop
 }
 

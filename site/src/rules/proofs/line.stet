@@ -1,4 +1,4 @@
-// Why taking a fair line leaves the poem's words whole.
+// Why taking a fair line leaves the poem's words whole, and its chosen gaps as they were.
 part of line
 
 // `after` is `before` with a fair line taken.
@@ -67,5 +67,43 @@ proof fn words_stay_whole(line: Line, source: Sheet, before: Sheet, after: Sheet
     }
   } by {
     one_word_is_old(line, source, before, after, from, to)
+  }
+}
+
+// A gap that she chose and can see is either apart from the line, or one of those that stand.
+proof fn chosen_gap_stays(
+  line: Line,
+  source: Sheet,
+  before: Sheet,
+  after: Sheet,
+  was: Int,
+  now: Int,
+  to: Int,
+) {
+  require is_outcome(line, source, before, after), kept_words.run_end(before, line.last) returns _
+  require before.are_neighbors(was, to), after.are_neighbors(now, to)
+  require before.seams.get(to)?.gap == some(before.gap_between(was, to))
+  claim after.gap_between(now, to) == before.gap_between(was, to)
+
+  prove before.kept_before(to) == some(was)
+  prove standing_gap(before, now, to) == some(before.gap_between(was, to))
+  prove now == was or line.spans(now)
+  prove after.gap_between(now, to) == taken_gap(line, source, before, now, to)
+  prove taken_gap(line, source, before, now, to) == before.gap_between(was, to)
+}
+
+proof fn chosen_gaps_stay(line: Line, source: Sheet, before: Sheet, after: Sheet) {
+  require is_outcome(line, source, before, after), kept_words.run_end(before, line.last) returns _
+  claim keeps_chosen_gaps(before, after)
+
+  prove every to, seam in before.seams {
+    every was in 0..to {
+      every now in 0..to {
+        is_shown = before.are_neighbors(was, to) and before.gap_between(was, to) == seam.gap
+        if is_shown and after.are_neighbors(now, to) { after.gap_between(now, to) == seam.gap }
+      }
+    }
+  } by {
+    chosen_gap_stays(line, source, before, after, was, now, to)
   }
 }
