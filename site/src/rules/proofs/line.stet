@@ -71,27 +71,6 @@ proof fn words_stay_whole(line: Line, source: Sheet, before: Sheet, after: Sheet
 }
 
 // A gap that she chose and can see is either apart from the line, or one of those that stand.
-proof fn chosen_gap_stays(
-  line: Line,
-  source: Sheet,
-  before: Sheet,
-  after: Sheet,
-  was: Int,
-  now: Int,
-  to: Int,
-) {
-  require is_outcome(line, source, before, after), kept_words.run_end(before, line.last) returns _
-  require before.are_neighbors(was, to), after.are_neighbors(now, to)
-  require before.seams.get(to)?.gap == some(before.gap_between(was, to))
-  claim after.gap_between(now, to) == before.gap_between(was, to)
-
-  prove before.kept_before(to) == some(was)
-  prove standing_gap(before, now, to) == some(before.gap_between(was, to))
-  prove now == was or line.spans(now)
-  prove after.gap_between(now, to) == taken_gap(line, source, before, now, to)
-  prove taken_gap(line, source, before, now, to) == before.gap_between(was, to)
-}
-
 proof fn chosen_gaps_stay(line: Line, source: Sheet, before: Sheet, after: Sheet) {
   require is_outcome(line, source, before, after), kept_words.run_end(before, line.last) returns _
   claim keeps_chosen_gaps(before, after)
@@ -103,7 +82,5 @@ proof fn chosen_gaps_stay(line: Line, source: Sheet, before: Sheet, after: Sheet
         if is_shown and after.are_neighbors(now, to) { after.gap_between(now, to) == seam.gap }
       }
     }
-  } by {
-    chosen_gap_stays(line, source, before, after, was, now, to)
   }
 }
