@@ -67,7 +67,7 @@ For wishes and listed words alike:
 - Proved: each way that's listed for a wish is fair, and its letters match the wish's. If there's any
   such way, at least one is listed, unless the phrase is already in the poem.
 - Only tested: which letters match. Each letter that Unicode can write in another way is tried in its
-  composed and decomposed forms, both ways round, and so is each Latin or Armenian ligature.
+  composed and decomposed forms, both ways round, as are ligatures such as "ﬆ", "ĳ" and "ﬓ".
 - Proved: among the ways that are listed, whole words come before pieces, and among whole words,
   fewer wrong accents come first. Counting those, and that the best way is listed at all, are only
   tested, against a slow model.
@@ -130,7 +130,8 @@ For wishes and listed words alike:
 
 **Rejoining changes no poem that its question didn't name.**
 - Checked on every call, by a check that's proved: a draft that wasn't named reads as it did, gaps
-  included, or else nothing is rejoined. So does a deleted draft that follows a rejoining.
+  included, or else nothing is rejoined. A deleted draft follows a rejoining only if it reads as it
+  did.
 - Only tested, against really rejoining each word: that a word names every draft that it would change
   and no other, and that the check then passes. Page tests check that those names are shown.
 
@@ -167,7 +168,8 @@ For wishes and listed words alike:
   or quotation marks that are kept and touch it. A straight quotation mark counts as closing if it
   pairs with an earlier one in its paragraph, or has no character straight after it.
 - A kept "—", "，" or "、" that touches the next kept letter is followed by a join that you can press.
-  A gap that you chose before that letter while the sign wasn't kept doesn't part them.
+  A new line that you chose there before you kept the sign still wins. A space doesn't, since a wish
+  sets one between all its words.
 - A wish ignores case, and finds letters whatever their accents. Among ways of whole words, the one
   with the fewest letters whose accents differ from yours comes first, before short jumps or kept
   words count. Among ways with pieces, accents don't count. A ligature isn't an accent, but the
@@ -185,8 +187,8 @@ For wishes and listed words alike:
   and "月 光" may become "月の光".
 - A phrase can take two words from one, as "now here" from "nowhere". They may look like one word on
   the page, but the poem has a space between them.
-- A ligature such as "ﬁ", "ﬆ", "æ" or "ß" is one cell, which spells all of its letters or none. So "ﬁre"
-  has "fire" in it, but not "ire". An apostrophe inside a word is a letter, so "don't" needs one.
+- A ligature such as "ﬁ", "ﬆ", "æ" or "ß" is one cell, which spells all of its letters or none. So
+  "ﬁre" has "fire" in it, but not "ire". An apostrophe inside a word is a letter, so "don't" needs one.
 - A finger or a pen that lands within 0.3 seconds of the page's last moving only stops or scrolls it.
   That's tested with the wheel standing in for a flick. A real flick, and one on a page that's
   pinched larger, were only tried by hand, in Chromium's emulation of a phone.

@@ -104,6 +104,7 @@ table Glyph | text: Str {
   wide      | "月"
   wide_stop | "。"
   bracket   | "」"
+  dash      | "—"
 }
 
 type Chance = undecided | kept | kept_after(Gap) | erased | also_undecided

@@ -44,7 +44,7 @@ pub fn fragments(sheet: Sheet) -> List<Word> {
 
   group(sheet, (word, piece) => {
     sheet.are_touching(word.last, piece.cell)
-      and not (sheet.cells[word.last].role is :pause and sheet.cells[piece.cell].is_letter())
+      and not sheet.is_pause(word.last, piece.cell)
       and sheet.seams.get(piece.cell)?.from != some(word.last)
   })
 }

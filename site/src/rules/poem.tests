@@ -27,6 +27,14 @@ test "a gap that was chosen before a 。 was kept still wins, and Mr. is taken f
   expect text(marked("[Ask Mr. Smith]")) == "Ask Mr.\nSmith"
 }
 
+test "a new line that was chosen before a dash was kept still wins, but a space doesn't" {
+  (gap, wanted) = each((Gap.line_break, "sea—\nsky"), (Gap.space, "sea—sky"))
+  var sheet = marked("[sea]—[sky]")
+  sheet.set_gap(2, 4, gap)
+  sheet.paint([3], :kept)
+  expect text(sheet) == wanted
+}
+
 test "a join holds until something is kept inside it, and is forgotten with its letters" {
   var sheet = marked("[lo]ng a ne[ve]r")
   sheet.set_gap(1, 7, :joined)

@@ -81,6 +81,11 @@ pub fn Sheet.are_touching(self, from: Int, to: Int) -> Bool {
   to == from + 1 and @cells[to].lead is :nothing
 }
 
+// Whether the first cell is a pause, such as a dash, and the second is a letter that touches it.
+pub fn Sheet.is_pause(self, from: Int, to: Int) -> Bool {
+  @are_touching(from, to) and @cells[from].role is :pause and @cells[to].is_letter()
+}
+
 pub fn Sheet.cells_marked(self, mark: Mark) -> List<Int> {
   claim result == range_list(0, @marks.size).filter(cell => @marks[cell] == mark)
   claim every cell in result { 0 <= cell < @marks.size and @marks[cell] == mark }
@@ -154,7 +159,10 @@ pub fn Sheet.gap_between(self, from: Int, to: Int) -> Gap {
   // poet chose that for another pair.
   (before, after) = (@cells[from], @cells[to])
   follows_word = before.is_letter() and before.word != after.word
-  can_part = usual is not :joined or follows_word
+
+  // A new line outlasts keeping a pause. A space doesn't, since every wish sets one.
+  ends_at_pause = seam.gap is :line_break and @is_pause(from, to)
+  can_part = usual is not :joined or follows_word or ends_at_pause
   if seam.from == from or (seam.gap is not :joined and can_part) { seam.gap } else { usual }
 }
 
