@@ -205,6 +205,9 @@ test "a thousand broken words can all be reached on a phone, and rejoined" {
   for number in [1, 500, 1000] {
     tab.tap(tick(number))
     expect not tab.is_checked(tick(number))
+
+    // Chromium lets go of what was tapped a moment later, which would also let go of a held Space.
+    while tab.count(css("dialog li:active")) > 0 { wait(10ms) }
     tab.press("shift+tab")
     tab.press("tab")
     tab.press("space")
