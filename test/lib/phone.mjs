@@ -213,6 +213,23 @@ class Phone {
     await this.settle();
   }
 
+  // The same for a "mouse" or a "pen".
+  async drag(pointerType, points, isBusy) {
+    if (isBusy) await this.keepBusy(300);
+    const report = (type, [x, y]) =>
+      this.send("Input.dispatchMouseEvent", { type, x, y, pointerType, button: "left", clickCount: 1 });
+    await Promise.all([
+      report("mousePressed", points[0]),
+      ...points.slice(1).map(point => report("mouseMoved", point)),
+      report("mouseReleased", points.at(-1)),
+    ]);
+    await this.settle();
+  }
+
+  saved() {
+    return this.run(() => localStorage.getItem("shelf"));
+  }
+
   scrollTop() {
     return this.run(() => document.querySelector("#blotter").scrollTop);
   }
