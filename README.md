@@ -7,6 +7,7 @@ tried only in Chromium.
     stet run --watch    # serves it at http://127.0.0.1:8080 (needs Node 22.15 or later)
     stet prove          # proves the claims
     stet test           # runs the tests, some of them in Chromium
+    stet test --scripts # also touches a busy page, with the scripts in test/
     stet release        # writes the site to site/dist
 
 ## Using it
@@ -48,6 +49,19 @@ all the rules below:
   it's erasing. Painting changes no other mark.
 - Only tested: which cells a tap or a drag puts the brush on, and which gap goes between two cells.
   The gaps round kept signs are checked against a slow model.
+
+**A touch that scrolls the page never changes a mark, however busy the page is.**
+
+Which way a finger sets off settles what it does. Within 8 pixels of where it landed, it's a tap.
+From there until it's 16 pixels away, it has to be further sideways than up or down, and then it
+paints wherever it goes. Otherwise it only scrolls, even if the page has no room to. A pen does as a
+finger does, and a mouse paints in any direction.
+- Proved: a touch's path is taken for a tap just if it stays within 8 pixels, and for a scroll only
+  if it breaks that rule. It's taken for a scroll whenever a browser would scroll with it, if the
+  browser goes by its direction as it passes some distance from 8 pixels to just under 16.
+- Only tested, in Chromium's emulation of a phone, busy and not: that the browser does go by that,
+  that the page is given the whole path, that a scroll changes nothing, and that taps and sideways
+  drags paint. No real phone or pen has been tried.
 
 **No visible character of a passage is left off the page without a warning first.**
 - Only tested, on generated passages and on every character of Unicode: whatever is meant to show is
@@ -192,6 +206,11 @@ For wishes and listed words alike:
 - A finger or a pen that lands within 0.3 seconds of the page's last moving only stops or scrolls it.
   That's tested with the wheel standing in for a flick. A real flick, and one on a page that's
   pinched larger, were only tried by hand, in Chromium's emulation of a phone.
+- A touch's pixels are the screen's, however the page is zoomed. A pen can't set off up or down even
+  on a tablet where it doesn't scroll.
+- A busy page hears several moves as one, and paints straight from the first to the last, so it may
+  cut a stroke's corner. It still knows which way the stroke set off, except in an older browser or
+  on a plain http site, where it has to go by that straight line.
 - The line brush erases round kept letters. The other brushes paint over anything.
 - An export blacks out undecided letters unless you say not to, and changes no mark. Erased letters
   aren't in the file at all.

@@ -3,15 +3,22 @@
 import ../rules/brush { Brush, Direction, Reach }
 import ../rules/layout { Spot }
 import ../rules/sheet { Mark, Sheet }
+import ../rules/touch { Intent, Offset }
 import ./desk
 
 // A page that's gliding moves far more often than this, even as it comes to rest.
 const settling_time = 300ms
 
+// A point on the screen, which unlike one on the page stays put while the page scrolls.
+pub data Point { x: F64, y: F64 }
+
+// A finger's or a pen's, either of which can scroll the page.
+data Touch { landing: Point, path: List<Offset> = [] }
+
 // It counts as a tap until it has spread beyond the cells that it landed on.
 data Stroke {
   pointer: Int,
-  is_touch: Bool,
+  touch: Touch?,
   revision: Int,
   brush: Brush,
   tip: Spot,
@@ -51,19 +58,24 @@ pub fn choose_mark(mark: Mark) { @brush.mark = mark }
 
 pub fn choose_reach(reach: Reach) { @brush.reach = reach }
 
-// A touch is a finger's or a pen's, either of which can fling the page.
-pub fn press(pointer: Int, spot: Spot, is_touch: Bool) {
+// Only a touch has a `landing`.
+pub fn press(pointer: Int, spot: Spot, landing: Point?) {
   // A second finger means a pinch, and not painting.
   if @stroke is some(stroke) and stroke.pointer != pointer { return cancel() }
 
   // She's only stopping the page, or flinging it on.
-  if is_touch and @scrolled_at is some(then) and Clock.monotonic() - then < settling_time { return }
+  if landing is not none
+      and @scrolled_at is some(then)
+      and Clock.monotonic() - then < settling_time {
+    return
+  }
+
   use_keys(false)
   desk.move_brush(desk.layout.first_from(spot))
   cells = @brush.sweeps(desk.sheet, desk.layout, spot, spot)
   @latest_stroke = Stroke {
     pointer,
-    is_touch,
+    touch: landing.map(point => Touch { landing: point }),
     revision: desk.revision,
     brush: @brush,
     tip: spot,
@@ -72,19 +84,30 @@ pub fn press(pointer: Int, spot: Spot, is_touch: Bool) {
   }
 }
 
-pub fn drag(pointer: Int, spot: Spot) {
+// `passed` has the points that a touch went through on its way to `spot`.
+pub fn drag(pointer: Int, spot: Spot, passed: [Point]) {
   var moved = copy (@stroke else return)
-  if moved.pointer != pointer or moved.tip == spot { return }
-  covered = Set.of(moved.cells)
-  added = moved.brush.sweeps(desk.sheet, desk.layout, moved.tip, spot)
-    .filter(cell => not covered.has(cell))
-  moved.cells.extend(added)
-  @latest_stroke = Stroke { ..moved, tip: spot, is_tap: moved.is_tap and added.is_empty() }
+  if moved.pointer != pointer { return }
+  if edit moved.touch is some(it) {
+    it.path.extend(passed.map(point => Offset {
+      x: point.x - it.landing.x,
+      y: point.y - it.landing.y,
+    }))
+  }
+
+  match moved.intent() {
+    :tap => {}
+    :drag => moved.sweep_to(spot)
+    :scroll => moved.cells.clear()
+  }
+
+  @latest_stroke = moved
 }
 
 pub fn release(pointer: Int) {
   ended = @stroke else return
   if ended.pointer != pointer { return }
+  if ended.intent() is :scroll { return cancel() }
   mark = if ended.is_tap {
     ended.brush.mark_for_tap(desk.sheet, ended.cells)
   } else {
@@ -101,7 +124,7 @@ pub fn hear_scroll() {
   @scrolled_at = Clock.monotonic()
 
   // A busy browser may tell of a touch before the move that it interrupted.
-  if @stroke?.is_touch == true { cancel() }
+  if @stroke?.touch is not none { cancel() }
 }
 
 pub fn hover_over(spot: Spot?) { @hover = spot }
@@ -123,6 +146,19 @@ pub fn tap_cursor() {
 }
 
 fn covered_at(cell: Int) -> List<Int> { @brush.covers(desk.sheet, desk.layout, cell) }
+
+// A mouse paints in any direction, however little it moves.
+fn Stroke.intent(self) -> Intent {
+  if @touch is some(it) { touch.intent_of(it.path) } else { :drag }
+}
+
+fn Stroke.sweep_to(edit self, spot: Spot) {
+  covered = Set.of(@cells)
+  added = @brush.sweeps(desk.sheet, desk.layout, @tip, spot).filter(cell => not covered.has(cell))
+  @cells.extend(added)
+  @tip = spot
+  @is_tap = @is_tap and added.is_empty()
+}
 
 fn with_stroke(take dry: Sheet, wet: Stroke?) -> Sheet {
   if wet is some(Stroke { cells, brush: used, .. }) { dry.paint(cells, used.mark) }

@@ -14,7 +14,10 @@ pub view HelpDialog() {
         <p>
           "An erasure poem is what’s left when most of a page has been blacked out. Its letters stay in their order, and none is added."
         </p>
-        <p><b>"Brush. "</b>"Tap or drag to keep or erase. Tap again to take a mark off."</p>
+        <p>
+          <b>"Brush. "</b>
+          "Tap or drag to keep or erase. Tap again to take a mark off. A finger or a pen paints if it sets off sideways, and scrolls if it sets off up or down."
+        </p>
         <p>
           <b>"Rejoin. "</b>
           "If a PDF has left you “beauti- ful”, choose “Rejoin broken words” under Page. Untick any word that should keep its hyphen. Your marks stay on their letters, and each word names any draft whose poem it would change."

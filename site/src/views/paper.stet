@@ -5,7 +5,7 @@ import ../rules/drawing { Run }
 import ../rules/layout { Layout, Spot }
 import ../rules/sheet { Sheet }
 import ../state/browsing
-import ../state/brushing
+import ../state/brushing { Point }
 import ../state/comparing
 import ../state/desk
 import ../state/wishing
@@ -111,15 +111,27 @@ fn spot_under(event: PointerEvent) -> Spot {
   drawing.spot_at(event.x * scale, event.y * scale)
 }
 
+// Each point that a finger or a pen has been at since its last event, and none for a mouse. A busy
+// page gets a whole flick as one move, whose end doesn't say which way it set off.
+fn touch_points(event: PointerEvent) -> List<Point> {
+  if not (event.touch or event.pen) { return [] }
+  latest = browser.event_of(event.handle)?.as<browser.PointerEvent>()
+    else panic("a pointer's handler has its event")
+
+  // An older browser doesn't give these, and nor does any on a plain http site.
+  merged = latest.get_coalesced_events() catch _ { [] }
+  (merged + [latest]).map(each_event => Point { x: each_event.screen_x, y: each_event.screen_y })
+}
+
 fn press(event: PointerEvent) {
   if event.button == 0 {
-    brushing.press(event.id, spot_under(event), event.touch or event.pen)
+    brushing.press(event.id, spot_under(event), touch_points(event).last())
   }
 }
 
 fn follow(event: PointerEvent) {
   spot = spot_under(event)
-  brushing.drag(event.id, spot)
+  brushing.drag(event.id, spot, touch_points(event))
   brushing.hover_over(if event.touch { none } else { spot })
 }
 
