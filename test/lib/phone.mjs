@@ -189,8 +189,7 @@ class Phone {
   }
 
   // Like a real finger, this doesn't wait for the page to answer. It gives the answers to wait for.
-  async slide(points) {
-    const start = Date.now();
+  async slide(points, start = Date.now()) {
     const answers = [];
     for (const [i, point] of [...points, null].entries()) {
       const time = start + i * moveInterval;
