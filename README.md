@@ -204,8 +204,10 @@ For wishes and listed words alike:
 - A ligature such as "ﬁ", "ﬆ", "æ" or "ß" is one cell, which spells all of its letters or none. So
   "ﬁre" has "fire" in it, but not "ire". An apostrophe inside a word is a letter, so "don't" needs one.
 - A finger or a pen that lands within 0.3 seconds of the page's last moving only stops or scrolls it.
-  That's tested with the wheel standing in for a flick. A real flick, and one on a page that's
-  pinched larger, were only tried by hand, in Chromium's emulation of a phone.
+  That goes by when it landed, and not when a busy page heard of it. A busy page scrolls late, so
+  where there's room to scroll, a touch on the paper that set off up or down counts as a move as soon
+  as it's heard to lift. That's tested with the wheel, and with flicks in Chromium's emulation of a
+  phone. A glide on a page that's pinched larger was only tried there by hand.
 - A touch's pixels are the screen's, however the page is zoomed. A pen can't set off up or down even
   on a tablet where it doesn't scroll.
 - A busy page hears several moves as one, and paints straight from the first to the last, so it may

@@ -1,5 +1,7 @@
 // The brush in the poet's hand. A stroke is only a preview until it ends, so one that's interrupted
 // leaves nothing behind, and one that's finished is a single step to undo.
+import browser
+
 import ../rules/brush { Brush, Direction, Reach }
 import ../rules/layout { Spot }
 import ../rules/sheet { Mark, Sheet }
@@ -7,13 +9,14 @@ import ../rules/touch { Intent, Offset }
 import ./desk
 
 // A page that's gliding moves far more often than this, even as it comes to rest.
-const settling_time = 300ms
+const settling_ms = 300.0
 
 // A point on the screen, which unlike one on the page stays put while the page scrolls.
 pub data Point { x: F64, y: F64 }
 
-// A finger's or a pen's, either of which can scroll the page.
-data Touch { landing: Point, path: List<Offset> = [] }
+// A finger's or a pen's, either of which can scroll the page. A busy page hears of it well after
+// `landed_at`, which is in milliseconds on the clock that stamps events.
+pub data Touch { landing: Point, landed_at: F64, path: List<Offset> = [] }
 
 // It counts as a tap until it has spread beyond the cells that it landed on.
 data Stroke {
@@ -31,7 +34,7 @@ pub var brush = Brush { mark: :kept, reach: :word }
 var latest_stroke: Stroke? = none
 var hover: Spot? = none
 var is_using_keys = false
-var scrolled_at: MonotonicTime? = none
+var scrolled_at: F64? = none
 
 // A stroke lapses if the page changes under it, as when Undo is pressed in the middle of one.
 live stroke = if @latest_stroke?.revision == some(desk.revision) { @latest_stroke } else { none }
@@ -58,15 +61,13 @@ pub fn choose_mark(mark: Mark) { @brush.mark = mark }
 
 pub fn choose_reach(reach: Reach) { @brush.reach = reach }
 
-// Only a touch has a `landing`.
-pub fn press(pointer: Int, spot: Spot, landing: Point?) {
+// `touched` is none for a mouse.
+pub fn press(pointer: Int, spot: Spot, touched: Touch?) {
   // A second finger means a pinch, and not painting.
   if @stroke is some(stroke) and stroke.pointer != pointer { return cancel() }
 
   // She's only stopping the page, or flinging it on.
-  if landing is not none
-      and @scrolled_at is some(then)
-      and Clock.monotonic() - then < settling_time {
+  if (touched, @scrolled_at) is (some(it), some(then)) and it.landed_at - then < settling_ms {
     return
   }
 
@@ -75,7 +76,7 @@ pub fn press(pointer: Int, spot: Spot, landing: Point?) {
   cells = @brush.sweeps(desk.sheet, desk.layout, spot, spot)
   @latest_stroke = Stroke {
     pointer,
-    touch: landing.map(point => Touch { landing: point }),
+    touch: touched,
     revision: desk.revision,
     brush: @brush,
     tip: spot,
@@ -104,10 +105,15 @@ pub fn drag(pointer: Int, spot: Spot, passed: [Point]) {
   @latest_stroke = moved
 }
 
-pub fn release(pointer: Int) {
+pub fn release(pointer: Int, can_scroll: Bool) {
   ended = @stroke else return
   if ended.pointer != pointer { return }
-  if ended.intent() is :scroll { return cancel() }
+  if ended.intent() is :scroll {
+    // A busy page may hear the touch that stops this flick before it hears the flick scroll.
+    if can_scroll { hear_scroll() }
+    return cancel()
+  }
+
   mark = if ended.is_tap {
     ended.brush.mark_for_tap(desk.sheet, ended.cells)
   } else {
@@ -121,7 +127,7 @@ pub fn release(pointer: Int) {
 pub fn cancel() { @latest_stroke = none }
 
 pub fn hear_scroll() {
-  @scrolled_at = Clock.monotonic()
+  @scrolled_at = window.performance.now()
 
   // A busy browser may tell of a touch before the move that it interrupted.
   if @stroke?.touch is not none { cancel() }

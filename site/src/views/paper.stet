@@ -5,7 +5,7 @@ import ../rules/drawing { Run }
 import ../rules/layout { Layout, Spot }
 import ../rules/sheet { Sheet }
 import ../state/browsing
-import ../state/brushing { Point }
+import ../state/brushing { Point, Touch }
 import ../state/comparing
 import ../state/desk
 import ../state/wishing
@@ -47,7 +47,7 @@ pub view Paper() {
       class="brush-{brushing.brush.mark.name}"
       on.pointerdown={press(event)}
       on.pointermove={follow(event)}
-      on.pointerup={brushing.release(event.id)}
+      on.pointerup={brushing.release(event.id, can_scroll())}
       on.pointercancel={brushing.cancel()}
       on.contextmenu={brushing.cancel()}
       on.pointerleave={brushing.hover_over(none)}
@@ -124,9 +124,14 @@ fn touch_points(event: PointerEvent) -> List<Point> {
 }
 
 fn press(event: PointerEvent) {
-  if event.button == 0 {
-    brushing.press(event.id, spot_under(event), touch_points(event).last())
-  }
+  if event.button != 0 { return }
+  touch = touch_points(event).last().map(landing => Touch { landing, landed_at: event.time_stamp })
+  brushing.press(event.id, spot_under(event), touch)
+}
+
+fn can_scroll() -> Bool {
+  blotter = document.get_element_by_id("blotter") else panic("the paper lies on it")
+  blotter.scroll_height > blotter.client_height or (window.visual_viewport?.scale else 1.0) > 1.0
 }
 
 fn follow(event: PointerEvent) {
