@@ -59,6 +59,7 @@ finger does, and a mouse paints in any direction.
 - Proved: a touch's path is taken for a tap just if it stays within 8 pixels, and for a scroll only
   if it breaks that rule. It's taken for a scroll whenever a browser would scroll with it, if the
   browser goes by its direction as it passes some distance from 8 pixels to just under 16.
+- Only tested: measuring a point's distance, and whether it's more sideways. An exact diagonal isn't.
 - Only tested, in Chromium's emulation of a phone, busy and not: that the browser does go by that,
   that the page is given the whole path, that a scroll changes nothing, and that taps and sideways
   drags paint. No real phone or pen has been tried.
