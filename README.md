@@ -274,6 +274,17 @@ For wishes and listed words alike:
   don't depend on it.
 - Undo goes back 300 steps in each draft. It starts afresh on a reload, on another page, or when
   another tab changes that draft's marks or gaps.
+- A press on a join before a narrow letter may change the next gap.
+- In a small window that's wider than it's tall, such as 412 by 380, the page is too narrow to use.
+- In a dark high-contrast theme, the passage can hardly be read.
+- A wish drops the signs inside a word or a number, and "〇" isn't a digit.
+- Damaged storage opens as a first visit, without a word.
+- "Bring it back" lasts ten seconds.
+- Any edit to a borrowed sample clears its credit. A credit has at most 80 characters.
+- A very tall page's PNG is too small to read.
+- "« Quoi ? » Rien." gets its new line before the "»".
+- If a flick begins off the paper while the page is busy, the touch that stops it might paint. That
+  hasn't been tried.
 
 ## The code
 
