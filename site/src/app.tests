@@ -1,12 +1,11 @@
-import json
-import test_tabs { BrowserTab, css, open_blank_tab, open_tab, role }
+import test_tabs { css, open_tab, role }
 
 import ./helpers {
-  compare_with, draft_names, draft_open, entries, open_draft, point, poem_shown, rename_draft,
-  slide_width, start_page,
+  compare_with, draft_names, draft_open, entries, open_draft, open_page, open_phone, poem_shown,
+  point, rename_draft, shelf_of, slide_width,
 }
 import ./rules/drafts { Drafts }
-import ./rules/shelf { SavedPage, Shelf }
+import ./rules/shelf { SavedPage }
 import ./samples/samples { Sample }
 
 with test_tabs
@@ -19,16 +18,8 @@ test "a first visit shows a poem that's under way" {
   expect tab.texts(css("#page .undecided")).join("").starts_with("inmysoul;")
 }
 
-fn open_on_phone() -> BrowserTab {
-  tab = open_blank_tab()
-  tab.add_touch_screen()
-  tab.resize(360, 740)
-  tab.visit("/")
-  tab
-}
-
 test "a phone gets a narrower page, and the panels as tabs" {
-  tab = open_on_phone()
+  tab = open_phone(width: 360, height: 740)
   expect tab.attribute(css("#page"), "viewBox")?.starts_with("0 0 464 ") == true
   tab.tap(role(:tab, "Wish"))
   tab.type("Phrase to find", "in my soul")
@@ -64,8 +55,7 @@ test "nothing that a person does at random breaks the page" {
 
 test "a passage of nearly the greatest length can be brushed, searched and laid out again" {
   set_time_limit(120s)
-  tab = open_tab("/")
-  start_page(tab, Sample.all.map(sample => sample.text).join("\n").repeat(2))
+  tab = open_page(Sample.all.map(sample => sample.text).join("\n").repeat(2))
   point(tab, 0, 0)
   tab.pointer_down()
   for column in 1..7 { point(tab, 0, column) }
@@ -94,11 +84,7 @@ test "twelve drafts of the longest passage fit a phone, and one with no room lef
     drafts: made,
   }
 
-  tab = open_blank_tab()
-  tab.add_touch_screen()
-  tab.resize(390, 800)
-  tab.store(:local, "shelf", json.encode(Shelf { pages: [saved] }))
-  tab.visit("/")
+  tab = open_phone(stored: shelf_of([saved]))
   tab.tap("Copy this draft")
   rename_draft(tab, "Draft 1", long_name(12))
   tab.press("escape")

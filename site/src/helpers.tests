@@ -1,4 +1,39 @@
-import test_tabs { BrowserTab, css }
+import json
+import test_tabs { BrowserTab, css, open_blank_tab, open_tab }
+
+import ./rules/shelf { SavedPage, Shelf }
+
+// A first visit, on which this passage is then laid out.
+pub fn open_page(text: Str) -> BrowserTab {
+  tab = open_tab("/")
+  start_page(tab, text)
+  tab
+}
+
+// A visit that finds this text in the browser's storage.
+pub fn open_stored(stored: Str) -> BrowserTab {
+  tab = open_blank_tab()
+  tab.store(:local, "shelf", stored)
+  tab.visit("/")
+  tab
+}
+
+pub fn open_phone(stored: Str? = none, width: Int = 390, height: Int = 800) -> BrowserTab {
+  tab = open_blank_tab()
+  tab.add_touch_screen()
+  tab.resize(width, height)
+  if stored is not none { tab.store(:local, "shelf", stored) }
+  tab.visit("/")
+  tab
+}
+
+// The text that these pages are stored as.
+pub fn shelf_of(pages: [SavedPage]) -> Text { json.encode(Shelf { pages }) }
+
+// The same for one page that has no marks, in the form from before there were drafts.
+pub fn shelf_of_passage(text: Str) -> Text {
+  `{"pages":[{"id":"a","source":"","text":` + json.encode(text) + `,"width":40}]}`
+}
 
 // These work out where a letter is from the grid's own sizes: a margin of 40, and cells of 12
 // by 28.

@@ -1,7 +1,9 @@
-import json
-import test_tabs { BrowserTab, css, open_blank_tab, open_tab, wait }
+import test_tabs { BrowserTab, css, open_tab, wait }
 
-import ../helpers { dab, letters, poem_shown, slide_width, start_page, verse_shown }
+import ../helpers {
+  dab, letters, open_page, open_stored, poem_shown, shelf_of, shelf_of_passage, slide_width,
+  start_page, verse_shown,
+}
 import ../rules/drafts { Drafts }
 import ../rules/helpers as sketching { Sketch }
 import ../rules/poem
@@ -41,8 +43,7 @@ test "two tabs on one page take turns, and Undo can't take back the other's work
 }
 
 test "a tab that missed another's save doesn't save over it" {
-  tab = open_tab("/")
-  start_page(tab, "one two")
+  tab = open_page("one two")
   saved = tab.stored(:local, "shelf") else panic("it was saved")
   tab.store(:local, "shelf", saved.replace(`"marks":""`, `"marks":"kkk..."`), is_heard: false)
   dab(tab, 0, 4)
@@ -53,8 +54,7 @@ test "a tab that missed another's save doesn't save over it" {
 }
 
 test "a tab that missed a save of some other page goes on with its own, and can still undo" {
-  tab = open_tab("/")
-  start_page(tab, "old")
+  tab = open_page("old")
   start_page(tab, "one two")
   saved = tab.stored(:local, "shelf") else panic("it was saved")
   tab.store(:local, "shelf", saved.replace(`"old"`, `"new"`), is_heard: false)
@@ -65,8 +65,7 @@ test "a tab that missed a save of some other page goes on with its own, and can 
 }
 
 test "a tab that couldn't save doesn't take another's version, or make copies of its own" {
-  first = open_tab("/")
-  start_page(first, "one two three")
+  first = open_page("one two three")
   first.set_storage_full(true)
   dab(first, 0, 0)
   first.set_storage_full(false)
@@ -81,13 +80,7 @@ test "a tab that couldn't save doesn't take another's version, or make copies of
 }
 
 test "the page opens even if what was saved is damaged" {
-  tab = open_blank_tab()
-  tab.store(
-    :local,
-    "shelf",
-    each("\{oops", `{"pages":[{"id":"a","source":"","text":"","width":40}]}`),
-  )
-  tab.visit("/")
+  tab = open_stored(each("\{oops", shelf_of_passage("")))
   expect poem_shown(tab) == begun
 }
 
@@ -128,9 +121,7 @@ test "any saved page is drawn with its marks and gaps, at each new width and aft
   if not wanted.cells.any(cell => cell.is_letter()) { return }
   text = all.map(sketch => sketch.sign.text).join("")
   saved = SavedPage { id: "a", source: "", text, width: 20, drafts: Drafts() }.with_marks_of(wanted)
-  tab = open_blank_tab()
-  tab.store(:local, "shelf", json.encode(Shelf { pages: [saved] }))
-  tab.visit("/")
+  tab = open_stored(shelf_of([saved]))
   expect_drawn(tab, wanted, 20)
   for columns in widths {
     slide_width(tab, columns)

@@ -1,28 +1,24 @@
-import json
-import test_tabs { BrowserTab, css, open_blank_tab, open_tab, wait }
+import test_tabs { BrowserTab, css, open_tab, wait }
 
 import ../helpers {
-  compare_with, dab, dab_night, delete_draft, entries, verses, draft_names, draft_open, letters,
-  night, open_draft, point, rename_draft, slide_width, start_night, start_page, verse_shown,
+  compare_with, dab, dab_night, delete_draft, draft_names, draft_open, entries, letters, night,
+  open_draft, open_page, open_stored, point, rename_draft, shelf_of, slide_width, start_night,
+  start_page, verse_shown, verses,
 }
 import ../rules/drafts { Drafts }
-import ../rules/shelf { SavedPage, Shelf }
+import ../rules/shelf { SavedPage }
 
 with test_tabs
 
 test "a page from before there were drafts can be copied, and both drafts come back at a new width" {
   marks = "...kkkkk......................kkkkkkk....................."
-  tab = open_blank_tab()
-  tab.store(
-    :local,
-    "shelf",
+  tab = open_stored(
     `{"pages":[{"id":"a","source":"Log","text":"`
       + night
       + `","width":90,"marks":"`
       + marks
-      + `","seams":[]}]}`,
+      + `","seams":[]}]}`
   )
-  tab.visit("/")
   expect draft_names(tab) == ["Draft 1"] and verse_shown(tab) == "night / cold sea"
   tab.click("Copy this draft")
   dab_night(tab, ["home"])
@@ -103,8 +99,7 @@ test "the first page comes back at its last draft, in place of the fresh one tha
 }
 
 test "the keyboard can switch drafts and then undo, and a stroke that's under way lands in neither" {
-  tab = open_tab("/")
-  start_page(tab, "one two")
+  tab = open_page("one two")
   tab.press_in(css("#page"), "right")
   tab.press("space")
   tab.click("Blank draft")
@@ -176,8 +171,7 @@ fn miss_save(tab: BrowserTab, name: Str) {
 }
 
 test "a tab that missed a save of another draft saves beside it, in the one page" {
-  tab = open_tab("/")
-  start_page(tab, "one two")
+  tab = open_page("one two")
   tab.click("Blank draft")
   miss_save(tab, "Draft 1")
   dab(tab, 0, 4)
@@ -186,8 +180,7 @@ test "a tab that missed a save of another draft saves beside it, in the one page
 }
 
 test "a tab that missed a save of its own draft keeps both versions" {
-  tab = open_tab("/")
-  start_page(tab, "one two")
+  tab = open_page("one two")
   tab.click("Blank draft")
   miss_save(tab, "Draft 2")
   dab(tab, 0, 4)
@@ -197,8 +190,7 @@ test "a tab that missed a save of its own draft keeps both versions" {
 }
 
 test "switching or adding a draft doesn't undo a save that was missed" {
-  tab = open_tab("/")
-  start_page(tab, "one two")
+  tab = open_page("one two")
   tab.click("Blank draft")
   miss_save(tab, each("Draft 1", "Draft 2"))
   if each(true, false) { open_draft(tab, "Draft 1") } else { tab.click("Blank draft") }
@@ -222,8 +214,7 @@ test "a tab whose open draft is deleted in another says so, and opens the one be
 }
 
 test "marks on a draft whose deletion was missed are kept, and don't land in another draft" {
-  tab = open_tab("/")
-  start_page(tab, "one two")
+  tab = open_page("one two")
   before = tab.stored(:local, "shelf") else panic("it was saved")
   tab.click("Blank draft")
   tab.store(:local, "shelf", before, is_heard: false)
@@ -232,8 +223,7 @@ test "marks on a draft whose deletion was missed are kept, and don't land in ano
 }
 
 test "a deleted draft comes back with a save that this tab had missed" {
-  tab = open_tab("/")
-  start_page(tab, "one two")
+  tab = open_page("one two")
   tab.click("Blank draft")
   miss_save(tab, "Draft 2")
   delete_draft(tab, "Draft 2")
@@ -243,8 +233,7 @@ test "a deleted draft comes back with a save that this tab had missed" {
 }
 
 test "drafts that couldn't be saved are all still there, and are saved once there's room" {
-  tab = open_tab("/")
-  start_page(tab, "one two")
+  tab = open_page("one two")
   tab.set_storage_full(true)
   dab(tab, 0, 0)
   tab.click("Blank draft")
@@ -301,9 +290,7 @@ test "whatever two tabs do, each draft stays as it was last left, and comes back
     drafts: made,
   }
 
-  first = open_blank_tab()
-  first.store(:local, "shelf", json.encode(Shelf { pages: [saved] }))
-  first.visit("/")
+  first = open_stored(shelf_of([saved]))
   second = open_tab("/")
   open_draft(first, "Draft 1")
   var left = Map.of([("Draft 1", "a c"), ("Draft 2", "b")], pair => (Text(pair.0), Text(pair.1)))

@@ -1,6 +1,6 @@
-import test_tabs { BrowserTab, css, open_blank_tab, open_tab, wait }
+import test_tabs { BrowserTab, css, open_tab, wait }
 
-import ../helpers { dab, letters, poem_shown, start_page }
+import ../helpers { dab, letters, open_page, open_stored, poem_shown, shelf_of_passage, start_page }
 
 with test_tabs
 
@@ -57,8 +57,7 @@ test "a sample brings its credit, which goes if the text is replaced" {
 }
 
 test "deleting the open page opens another, and can be taken back" {
-  tab = open_tab("/")
-  start_page(tab, "one")
+  tab = open_page("one")
   start_page(tab, "two")
   tab.click("My pages")
   tab.click("Delete two")
@@ -90,8 +89,7 @@ test "marks that couldn't be saved aren't left behind without a question" {
 }
 
 test "bringing a page back doesn't wipe what another tab has done to it since" {
-  first = open_tab("/")
-  start_page(first, "one two")
+  first = open_page("one two")
   dab(first, 0, 0)
   second = open_tab("/")
   first.click("My pages")
@@ -197,9 +195,7 @@ fn work_in(tab: BrowserTab) -> (List<Text>, Text?) {
 
 test "whatever the poet has done, none of her work goes without a question" (deeds: Deeds) {
   set_time_limit(120s)
-  tab = open_blank_tab()
-  tab.store(:local, "shelf", `{"pages":[{"id":"a","source":"","text":"o o","width":40}]}`)
-  tab.visit("/")
+  tab = open_stored(shelf_of_passage("o o"))
   for deed in deeds {
     typed = work_in(tab).1
     perform(tab, deed)

@@ -2,16 +2,10 @@ import test_tabs { BrowserTab, css, open_tab, wait }
 
 import ../helpers {
   ask_to_rejoin, compare_with, dab, delete_draft, draft_open, entries, letters, morning, open_draft,
-  page_shown, rejoin_except, start_page, verse_shown, verses,
+  open_page, page_shown, rejoin_except, verse_shown, verses,
 }
 
 with test_tabs
-
-fn open_morning() -> BrowserTab {
-  tab = open_tab("/")
-  start_page(tab, morning)
-  tab
-}
 
 fn keep(tab: BrowserTab, phrase: Str) {
   tab.paste("Phrase to find", phrase)
@@ -19,7 +13,7 @@ fn keep(tab: BrowserTab, phrase: Str) {
 }
 
 test "the steps from before rejoining can be undone and redone in each draft, and no hyphen comes back" {
-  tab = open_morning()
+  tab = open_page(morning)
   for word in ["light", "lay", "on"] { keep(tab, word) }
   tab.click("Undo")
   tab.click("Blank draft")
@@ -40,8 +34,7 @@ test "the steps from before rejoining can be undone and redone in each draft, an
 }
 
 test "comparing goes on, and the brush and the list of words stay where she was working" {
-  tab = open_tab("/")
-  start_page(tab, "a-\nb-\nc-\nd e f g h i")
+  tab = open_page("a-\nb-\nc-\nd e f g h i")
   keep(tab, "i")
   tab.click("Blank draft")
   compare_with(tab, "Draft 1")
@@ -57,7 +50,7 @@ test "comparing goes on, and the brush and the list of words stay where she was 
 }
 
 test "another tab follows in its own draft, with its own undo" {
-  first = open_morning()
+  first = open_page(morning)
   first.click("Blank draft")
   second = open_tab("/")
   open_draft(first, "Draft 1")
@@ -74,7 +67,7 @@ test "another tab follows in its own draft, with its own undo" {
 }
 
 test "her ticks stay with their words when another tab rejoins one as she's choosing" {
-  first = open_morning()
+  first = open_page(morning)
   second = open_tab("/")
   ask_to_rejoin(first)
   first.click("wellknown")
@@ -102,8 +95,7 @@ fn miss_save(tab: BrowserTab, was: Str, now: Str) {
 }
 
 test "rejoining carries the marks of a save that this tab had missed" {
-  tab = open_tab("/")
-  start_page(tab, "wa-\nter is")
+  tab = open_page("wa-\nter is")
   tab.click("Blank draft")
   name = each("Draft 1", "Draft 2")
   miss_save(tab, "{name}\",\"marks\":\"", "{name}\",\"marks\":\"......kk")
@@ -113,8 +105,7 @@ test "rejoining carries the marks of a save that this tab had missed" {
 }
 
 test "if a save that was missed has a poem that would change, she's asked again" {
-  tab = open_tab("/")
-  start_page(tab, "wa-\nter is")
+  tab = open_page("wa-\nter is")
   ask_to_rejoin(tab)
   miss_save(tab, `"marks":"`, `"marks":"kk.kkk`)
   tab.click("Rejoin")
@@ -127,15 +118,14 @@ test "if a save that was missed has a poem that would change, she's asked again"
 }
 
 test "a tab that missed a rejoining keeps both versions, each with its marks on its own letters" {
-  tab = open_tab("/")
-  start_page(tab, "wa-\nter is")
+  tab = open_page("wa-\nter is")
   miss_save(tab, `wa-\nter`, "water")
   keep(tab, "is")
   expect entries(tab) == ["is wa- ter is (open)", "Nothing kept yet water is"]
 }
 
 test "a rejoining that couldn't be saved is still there, and is saved once there's room" {
-  tab = open_morning()
+  tab = open_page(morning)
   tab.set_storage_full(true)
   rejoin_except(tab, [])
   keep(tab, "water")
@@ -148,8 +138,7 @@ test "a rejoining that couldn't be saved is still there, and is saved once there
 
 // It has deleted Draft 1, whose poem is "is / it".
 fn open_after_deleting() -> BrowserTab {
-  tab = open_tab("/")
-  start_page(tab, "wa-\nter is it")
+  tab = open_page("wa-\nter is it")
   keep(tab, "is it")
   tab.click("Gap after is: space")
   tab.click("Blank draft")
@@ -172,8 +161,7 @@ test "a draft that was deleted before rejoining comes back to its place, with it
 }
 
 test "a deleted draft whose poem the rejoining would have changed becomes a page of its own" {
-  tab = open_tab("/")
-  start_page(tab, "wa-\nter is")
+  tab = open_page("wa-\nter is")
   for part in ["wa", "ter"] { keep(tab, part) }
   tab.click("Blank draft")
   delete_draft(tab, "Draft 1")
@@ -194,8 +182,7 @@ test "a deleted draft whose page was rejoined and has gone becomes a page of its
 }
 
 test "a draft that's deleted by a tab that missed a rejoining comes back to that tab's version" {
-  tab = open_tab("/")
-  start_page(tab, "wa-\nter is")
+  tab = open_page("wa-\nter is")
   tab.click("Blank draft")
   miss_save(tab, `wa-\nter`, "water")
   delete_draft(tab, "Draft 1")

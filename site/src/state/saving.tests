@@ -1,9 +1,9 @@
 import json
-import test_tabs { BrowserTab, css, open_blank_tab, open_tab, wait }
+import test_tabs { BrowserTab, css, open_tab, wait }
 
 import ../helpers {
-  delete_draft, draft_names, draft_open, entries, open_draft, rejoin_except, slide_width,
-  verse_shown, verses,
+  delete_draft, draft_names, draft_open, entries, open_draft, open_stored, rejoin_except, shelf_of,
+  slide_width, verse_shown, verses,
 }
 import ../rules/poem
 import ../rules/drafts { Drafts }
@@ -17,10 +17,7 @@ fn open_pages(pages: [(Str, Str)]) -> BrowserTab {
     SavedPage { id: source, source, text, width: 40, drafts: Drafts() }
   })
 
-  tab = open_blank_tab()
-  tab.store(:local, "shelf", json.encode(Shelf { pages: saved }))
-  tab.visit("/")
-  tab
+  open_stored(shelf_of(saved))
 }
 
 fn keep(tab: BrowserTab, phrase: Str) {

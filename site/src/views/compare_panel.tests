@@ -1,8 +1,8 @@
 import test_tabs { BrowserTab, css, open_tab, wait }
 
 import ../helpers {
-  compare_with, dab, dab_night, delete_draft, letters, open_draft, rename_draft, start_night,
-  start_page, verse_shown, verses,
+  compare_with, dab, dab_night, delete_draft, letters, open_draft, open_page, rename_draft,
+  start_night, start_page, verse_shown, verses,
 }
 import ../rules/helpers as sketching { marked }
 
@@ -182,8 +182,7 @@ test "comparing ends when it's stopped, or either draft is left or deleted, and 
 }
 
 test "comparing outlasts other changes, and follows what another tab does to that draft" {
-  first = open_tab("/")
-  start_page(first, "one two")
+  first = open_page("one two")
   first.click("Blank draft")
   first.click("Blank draft")
   compare_with(first, "Draft 1")

@@ -1,8 +1,8 @@
 import test_tabs { BrowserTab, css, open_tab }
 
 import ../helpers {
-  delete_draft, draft_names, draft_open, entries, open_draft, rename_draft, start_page, verse_shown,
-  verses,
+  delete_draft, draft_names, draft_open, entries, open_draft, open_page, rename_draft, start_page,
+  verse_shown, verses,
 }
 
 with test_tabs
@@ -99,8 +99,7 @@ test "a draft comes back to its own page, though another is open" {
 }
 
 test "a draft whose page is gone comes back as a page of its own" {
-  tab = open_tab("/")
-  start_page(tab, "one two")
+  tab = open_page("one two")
   wish_for(tab, "two")
   rename_draft(tab, "Draft 1", "Tide")
   tab.click("Close")

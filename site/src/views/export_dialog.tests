@@ -1,6 +1,6 @@
 import test_tabs { BrowserTab, TestColor, becomes_true, css, open_tab, wait }
 
-import ../helpers { dab, slide_width, start_page }
+import ../helpers { dab, open_page, slide_width }
 
 with test_tabs
 
@@ -9,8 +9,7 @@ const paper = TestColor { r: 250, g: 244, b: 230, a: 255 }
 
 // At a width of 20, "Salt" and "<sea>" are kept, "wind" is erased and "and" is undecided.
 fn open_export() -> BrowserTab {
-  tab = open_tab("/")
-  start_page(tab, "Salt wind and\n\n<sea>")
+  tab = open_page("Salt wind and\n\n<sea>")
   slide_width(tab, 20)
   for (row, column) in [(0, 0), (2, 0), (2, 1), (2, 4)] { dab(tab, row, column) }
   tab.click("Erase")

@@ -1,7 +1,7 @@
-import test_tabs { BrowserTab, css, open_blank_tab, open_tab }
+import test_tabs { BrowserTab, css, open_tab }
 import unicode
 
-import ../helpers { letters }
+import ../helpers { letters, open_stored, shelf_of_passage }
 import ../samples/samples { Sample }
 
 with test_tabs
@@ -90,9 +90,7 @@ test "each character that's meant to show is on the page, or was counted in a wa
 ) {
   set_time_limit(120s)
   text = "a" + pieces.map(piece => piece.text).join("")
-  tab = open_blank_tab()
-  tab.store(:local, "shelf", `{"pages":[{"id":"a","source":"","text":"o","width":40}]}`)
-  tab.visit("/")
+  tab = open_stored(shelf_of_passage("o"))
   tab.paste(css("h1"), text)
   warned_of = status(tab).cut(' ').0.to_int() else 0
   tab.click("Lay it out")

@@ -1,6 +1,8 @@
-import test_tabs { BrowserTab, css, open_blank_tab, open_tab, wait }
+import test_tabs { BrowserTab, css, open_tab, wait }
 
-import ../helpers { dab, letters, poem_shown, point, slide_width, start_page, x_of, y_of }
+import ../helpers {
+  dab, letters, open_phone, poem_shown, point, slide_width, start_page, x_of, y_of,
+}
 
 with test_tabs
 
@@ -147,10 +149,7 @@ test "the thread runs from one kept word to the next, and the brush shows what i
 }
 
 fn open_long_page(repeats: Int) -> BrowserTab {
-  tab = open_blank_tab()
-  tab.add_touch_screen()
-  tab.resize(390, 800)
-  tab.visit("/")
+  tab = open_phone()
   start_page(tab, "one two three four five six seven eight nine ten ".repeat(repeats))
   tab.tap("Erase")
   tab.tap("Line")

@@ -1,6 +1,6 @@
 import test_tabs { BrowserTab, css, open_tab, wait }
 
-import ../helpers { dab, poem_shown, slide_width, start_page, verse_shown }
+import ../helpers { dab, open_page, poem_shown, slide_width, verse_shown }
 
 with test_tabs
 
@@ -46,8 +46,7 @@ test "an empty poem says what to do, and has nothing to copy" {
 }
 
 test "a gap between letters that touch on the page can be joined and opened again" {
-  tab = open_tab("/")
-  start_page(tab, "nowhere")
+  tab = open_page("nowhere")
   tab.type("Phrase to find", "now here")
   tab.press("enter")
   tab.press_in("Gap after now: space", "enter")
@@ -58,8 +57,7 @@ test "a gap between letters that touch on the page can be joined and opened agai
 }
 
 fn open_all_kept(text: Str) -> BrowserTab {
-  tab = open_tab("/")
-  start_page(tab, text)
+  tab = open_page(text)
   tab.click("Line")
   dab(tab, 0, 0)
   tab

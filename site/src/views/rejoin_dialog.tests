@@ -1,23 +1,17 @@
-import json
-import test_tabs { BrowserTab, css, open_blank_tab, open_tab, wait }
+import test_tabs { BrowserTab, css, wait }
 
 import ../helpers {
-  ask_to_rejoin, dab, draft_open, entries, letters, morning, open_draft, page_shown, rejoin_except,
-  rows_shown, slide_width, start_page, verse_shown, verses,
+  ask_to_rejoin, dab, draft_open, entries, letters, morning, open_draft, open_page, open_phone,
+  open_stored, page_shown, rejoin_except, rows_shown, shelf_of, slide_width, start_page,
+  verse_shown, verses,
 }
 import ../rules/drafts { Drafts }
-import ../rules/shelf { SavedPage, Shelf }
+import ../rules/shelf { SavedPage }
 
 with test_tabs
 
 const broken = "It was a beauti- ful morning, and the well- known light lay on the wa- ter."
 const mended = "It was a beautiful morning, and the well- known light lay on the water."
-
-fn open_page(text: Str) -> BrowserTab {
-  tab = open_tab("/")
-  start_page(tab, text)
-  tab
-}
 
 fn listed(tab: BrowserTab) -> List<Text> { tab.texts(css("dialog li label")) }
 
@@ -149,9 +143,7 @@ const saved_log = """
   """
 
 test "a page that was saved earlier is rejoined in every draft, and is still the same page" {
-  tab = open_blank_tab()
-  tab.store(:local, "shelf", saved_log)
-  tab.visit("/")
+  tab = open_stored(saved_log)
   expect rows_shown(tab)[0] == "It was a beauti- ful"
   rejoin_except(tab, [])
   expect draft_open(tab) == "Draft 2" and rows_shown(tab)[0] == "It was a beautiful"
@@ -190,10 +182,7 @@ fn expect_buttons_on_phone(tab: BrowserTab) {
 
 test "a thousand broken words can all be reached on a phone, and rejoined" {
   set_time_limit(120s)
-  tab = open_blank_tab()
-  tab.add_touch_screen()
-  tab.resize(390, 800)
-  tab.visit("/")
+  tab = open_phone()
   start_page(tab, "wa-\nter ".repeat(1000))
   tab.tap("Page")
   tab.tap("Rejoin broken words")
@@ -235,11 +224,7 @@ test "a thousand words can each name twelve drafts on a phone" {
     drafts: twelve,
   }
 
-  tab = open_blank_tab()
-  tab.add_touch_screen()
-  tab.resize(390, 800)
-  tab.store(:local, "shelf", json.encode(Shelf { pages: [saved] }))
-  tab.visit("/")
+  tab = open_phone(stored: shelf_of([saved]))
   tab.tap("Page")
   tab.tap("Rejoin broken words")
   names = List.filled_by(11, i => "“Draft {i + 1}”, ").join("") + "“{"W".repeat(40)}”"

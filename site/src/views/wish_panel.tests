@@ -1,6 +1,6 @@
-import test_tabs { BrowserTab, css, open_blank_tab, open_tab }
+import test_tabs { BrowserTab, css, open_tab }
 
-import ../helpers { dab, letters, poem_shown, start_page }
+import ../helpers { dab, letters, open_page, open_stored, poem_shown, shelf_of_passage }
 
 with test_tabs
 
@@ -35,8 +35,7 @@ test "a wish finds other forms of its letters, and the poem keeps the passage's"
     ("the laﬆ ﬆar", "last star", "laﬆ ﬆar"),
     ("風か\u{3099}ふく", "風がふく", "風か\u{3099}ふく"),
   )
-  tab = open_tab("/")
-  start_page(tab, text)
+  tab = open_page(text)
   tab.paste("Phrase to find", phrase)
   expect tab.has_text(css(".ways li:first-child"), "whole words")
   tab.press("enter")
@@ -52,8 +51,7 @@ test "a stitched word reads as one word" {
 }
 
 test "two words that are cut from one read as two" {
-  tab = open_tab("/")
-  start_page(tab, "nowhere is it")
+  tab = open_page("nowhere is it")
   tab.type("Phrase to find", "now here")
   expect tab.texts(css(".way")) == ["now here from “nowhere”, line 1"]
   tab.press("enter")
@@ -61,8 +59,7 @@ test "two words that are cut from one read as two" {
 }
 
 test "a word with a ligature is found by its plain spelling, and keeps its ligature" {
-  tab = open_tab("/")
-  start_page(tab, "The ﬁre")
+  tab = open_page("The ﬁre")
   tab.type("Phrase to find", "fire")
   expect tab.texts(css(".way")) == ["ﬁre whole words, line 1"]
   tab.press("enter")
@@ -107,8 +104,7 @@ test "Undo's key takes back a phrase that was just kept, but not while another i
 }
 
 test "the chosen way is outlined and the others are tinted, until another is chosen" {
-  tab = open_tab("/")
-  start_page(tab, "so so")
+  tab = open_page("so so")
   tab.type("Phrase to find", "so")
   expect status(tab) == "2 ways lit on the page."
   lefts = [css("#lit rect"), css(".other-way rect")]
@@ -148,9 +144,7 @@ test "what's lit is what the poet turned to last, a listed word or her wish" (
   is_wide: Bool,
 ) {
   set_time_limit(120s)
-  tab = open_blank_tab()
-  tab.store(:local, "shelf", `{"pages":[{"id":"a","source":"","text":"ox ax ex ex","width":40}]}`)
-  tab.visit("/")
+  tab = open_stored(shelf_of_passage("ox ax ex ex"))
   tab.type("Phrase to find", "ex")
   if not is_wide { tab.resize(900, 700) }
   for move in moves {
@@ -177,8 +171,7 @@ test "what's lit is what the poet turned to last, a listed word or her wish" (
 }
 
 test "a wish keeps the word that has its accents, though another comes before it" {
-  tab = open_tab("/")
-  start_page(tab, "Le pain ou le vin, mais où est la mer ?")
+  tab = open_page("Le pain ou le vin, mais où est la mer ?")
   tab.type("Phrase to find", "où")
   expect tab.texts(css(".spelling"))[..2] == ["où", "ou"] and letters(tab, "lit") == "où"
   tab.press("enter")
@@ -186,8 +179,7 @@ test "a wish keeps the word that has its accents, though another comes before it
 }
 
 test "a wish keeps the word that has its accents, though another is nearer" {
-  tab = open_tab("/")
-  start_page(tab, "où va le vent du soir ou la mer")
+  tab = open_page("où va le vent du soir ou la mer")
   tab.type("Phrase to find", "où mer")
   tab.press("enter")
   expect poem_shown(tab) == "où mer"

@@ -1,6 +1,6 @@
 import test_tabs { css, open_tab }
 
-import ../helpers { dab, letters, poem_shown, start_page }
+import ../helpers { dab, letters, open_page, poem_shown }
 
 with test_tabs
 
@@ -51,8 +51,7 @@ test "hidden and stitched words can be kept too" {
 }
 
 test "each tab counts its own words" {
-  tab = open_tab("/")
-  start_page(tab, "hearth")
+  tab = open_page("hearth")
   expect tab.texts(css("#cuts [role=tab]")) == ["Whole 1", "Hidden 5", "Stitched 3"]
   tab.click("Stitched 3")
   expect tab.texts(css(".word")) == ["heat", "her", "eat"]
