@@ -1,8 +1,8 @@
 import test_tabs { css, open_tab, role }
 
 import ./helpers {
-  compare_with, draft_names, draft_open, entries, open_draft, open_page, open_phone, poem_shown,
-  point, rename_draft, shelf_of, slide_width,
+  begun, compare_with, draft_names, draft_open, entries, open_draft, open_page, open_phone,
+  poem_shown, point, rename_draft, shelf_of, slide_width,
 }
 import ./rules/drafts { Drafts }
 import ./rules/shelf { SavedPage }
@@ -12,7 +12,7 @@ with test_tabs
 
 test "a first visit shows a poem that's under way" {
   tab = open_tab("/")
-  expect tab.texts(css(".poem")) == ["Call me the watery part of November"]
+  expect tab.texts(css(".poem")) == [begun]
   expect tab.texts(css("#page .kept")).join("") == "CallmethewaterypartofNovember"
   expect tab.texts(css("#page .erased")).join("").starts_with("Ishmael.Someyearsago")
   expect tab.texts(css("#page .undecided")).join("").starts_with("inmysoul;")
@@ -26,7 +26,7 @@ test "a phone gets a narrower page, and the panels as tabs" {
   tab.tap("Keep this way")
   expect not tab.overflows_horizontally(css("html, .masthead, .toolbar, .side"))
   tab.tap(role(:tab, "Poem"))
-  expect poem_shown(tab) == "Call me the watery part of November in my soul"
+  expect poem_shown(tab) == "{begun} in my soul"
 }
 
 test "a phrase that's half typed outlasts a change of window, and / goes back to it" {

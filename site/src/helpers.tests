@@ -35,6 +35,25 @@ pub fn shelf_of_passage(text: Str) -> Text {
   `{"pages":[{"id":"a","source":"","text":` + json.encode(text) + `,"width":40}]}`
 }
 
+pub fn stored_text(tab: BrowserTab) -> Text {
+  tab.stored(:local, "shelf") else panic("it was saved")
+}
+
+// Replaces some of what's saved as another tab would, without this tab's hearing of it.
+pub fn miss_save(tab: BrowserTab, was: Str, now: Str) {
+  saved = stored_text(tab)
+  expect saved.contains(was)
+  tab.store(:local, "shelf", saved.replace(was, now), is_heard: false)
+}
+
+// Such a save gives these marks to the draft of this name, which had none.
+pub fn miss_marks(tab: BrowserTab, name: Str, marks: Str) {
+  miss_save(tab, "{name}\",\"marks\":\"\"", "{name}\",\"marks\":\"{marks}\"")
+}
+
+// The poem that a first visit opens on.
+pub const begun = "Call me the watery part of November"
+
 // These work out where a letter is from the grid's own sizes: a margin of 40, and cells of 12
 // by 28.
 pub fn x_of(column: Int) -> F64 { F64(46 + 12 * column) }
@@ -56,6 +75,12 @@ pub fn letters(tab: BrowserTab, mark: Str) -> Text {
 }
 
 pub fn poem_shown(tab: BrowserTab) -> Text { tab.texts(css(".poem")).join("") }
+
+// Wishes for the phrase, and keeps its best way.
+pub fn keep_phrase(tab: BrowserTab, phrase: Str) {
+  tab.paste("Phrase to find", phrase)
+  tab.press("enter")
+}
 
 pub fn slide_width(tab: BrowserTab, width: Int) {
   tab.click("Page")
@@ -114,6 +139,12 @@ pub fn rename_draft(tab: BrowserTab, old_name: Str, name: Str) {
 pub fn delete_draft(tab: BrowserTab, name: Str) {
   tab.click("Rename or delete drafts")
   tab.click("Delete {name}")
+  tab.press("escape")
+}
+
+pub fn delete_page(tab: BrowserTab, title: Str) {
+  tab.click("My pages")
+  tab.click("Delete {title}")
   tab.press("escape")
 }
 

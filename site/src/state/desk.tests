@@ -1,8 +1,8 @@
 import test_tabs { BrowserTab, css, open_tab, wait }
 
 import ../helpers {
-  dab, letters, open_page, open_stored, poem_shown, shelf_of, shelf_of_passage, slide_width,
-  start_page, verse_shown,
+  begun, dab, keep_phrase, letters, miss_marks, miss_save, open_page, open_stored, poem_shown,
+  shelf_of, shelf_of_passage, slide_width, start_page, verse_shown,
 }
 import ../rules/drafts { Drafts }
 import ../rules/helpers as sketching { Sketch }
@@ -10,12 +10,9 @@ import ../rules/poem
 
 with test_tabs
 
-const begun = "Call me the watery part of November"
-
 test "marks, gaps and the width are all there after a reload" {
   tab = open_tab("/")
-  tab.type("Phrase to find", "swordship")
-  tab.press("enter")
+  keep_phrase(tab, "swordship")
   slide_width(tab, 30)
   erased = letters(tab, "erased")
   tab.reload()
@@ -44,8 +41,7 @@ test "two tabs on one page take turns, and Undo can't take back the other's work
 
 test "a tab that missed another's save doesn't save over it" {
   tab = open_page("one two")
-  saved = tab.stored(:local, "shelf") else panic("it was saved")
-  tab.store(:local, "shelf", saved.replace(`"marks":""`, `"marks":"kkk..."`), is_heard: false)
+  miss_marks(tab, "Draft 1", "kkk...")
   dab(tab, 0, 4)
   expect poem_shown(tab) == "two"
   tab.reload()
@@ -56,8 +52,7 @@ test "a tab that missed another's save doesn't save over it" {
 test "a tab that missed a save of some other page goes on with its own, and can still undo" {
   tab = open_page("old")
   start_page(tab, "one two")
-  saved = tab.stored(:local, "shelf") else panic("it was saved")
-  tab.store(:local, "shelf", saved.replace(`"old"`, `"new"`), is_heard: false)
+  miss_save(tab, `"old"`, `"new"`)
   dab(tab, 0, 4)
   expect poem_shown(tab) == "two" and tab.is_enabled("Undo")
   tab.click("My pages")

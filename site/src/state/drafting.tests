@@ -1,9 +1,9 @@
 import test_tabs { BrowserTab, css, open_tab, wait }
 
 import ../helpers {
-  compare_with, dab, dab_night, delete_draft, draft_names, draft_open, entries, letters, night,
-  open_draft, open_page, open_stored, point, rename_draft, shelf_of, slide_width, start_night,
-  start_page, verse_shown, verses,
+  compare_with, dab, dab_night, delete_draft, delete_page, draft_names, draft_open, entries,
+  letters, miss_marks, miss_save, night, open_draft, open_page, open_stored, point, rename_draft,
+  shelf_of, slide_width, start_night, start_page, stored_text, verse_shown, verses,
 }
 import ../rules/drafts { Drafts }
 import ../rules/shelf { SavedPage }
@@ -90,9 +90,7 @@ test "a page reopens at the draft that was last open, without another page's und
 test "the first page comes back at its last draft, in place of the fresh one that stood in for it" {
   tab = open_tab("/")
   tab.click("Blank draft")
-  tab.click("My pages")
-  tab.click("Delete Herman Melville, Moby-Dick")
-  tab.press("escape")
+  delete_page(tab, "Herman Melville, Moby-Dick")
   expect draft_names(tab) == ["Draft 1"]
   tab.click("Bring it back")
   expect draft_open(tab) == "Draft 2" and entries(tab).size == 1
@@ -163,17 +161,10 @@ test "a draft that another tab has changed can't be undone, though it wasn't ope
   expect verse_shown(first) == "night long" and first.is_disabled("Undo")
 }
 
-// Has another tab keep "one" in the draft of this name, without this tab's hearing of it.
-fn miss_save(tab: BrowserTab, name: Str) {
-  saved = tab.stored(:local, "shelf") else panic("it was saved")
-  changed = saved.replace("{name}\",\"marks\":\"\"", "{name}\",\"marks\":\"kkk...\"")
-  tab.store(:local, "shelf", changed, is_heard: false)
-}
-
 test "a tab that missed a save of another draft saves beside it, in the one page" {
   tab = open_page("one two")
   tab.click("Blank draft")
-  miss_save(tab, "Draft 1")
+  miss_marks(tab, "Draft 1", "kkk...")
   dab(tab, 0, 4)
   expect draft_open(tab) == "Draft 2" and tab.is_enabled("Undo")
   expect entries(tab).size == 1 and verses(tab) == ["one", "two"]
@@ -182,7 +173,7 @@ test "a tab that missed a save of another draft saves beside it, in the one page
 test "a tab that missed a save of its own draft keeps both versions" {
   tab = open_page("one two")
   tab.click("Blank draft")
-  miss_save(tab, "Draft 2")
+  miss_marks(tab, "Draft 2", "kkk...")
   dab(tab, 0, 4)
   expect tab.is_visible("That page had been changed meanwhile, so both versions are in My pages.")
   expect entries(tab)
@@ -192,7 +183,7 @@ test "a tab that missed a save of its own draft keeps both versions" {
 test "switching or adding a draft doesn't undo a save that was missed" {
   tab = open_page("one two")
   tab.click("Blank draft")
-  miss_save(tab, each("Draft 1", "Draft 2"))
+  miss_marks(tab, each("Draft 1", "Draft 2"), "kkk...")
   if each(true, false) { open_draft(tab, "Draft 1") } else { tab.click("Blank draft") }
   expect entries(tab).size == 1 and verses(tab).join("") == "one"
 }
@@ -215,9 +206,9 @@ test "a tab whose open draft is deleted in another says so, and opens the one be
 
 test "marks on a draft whose deletion was missed are kept, and don't land in another draft" {
   tab = open_page("one two")
-  before = tab.stored(:local, "shelf") else panic("it was saved")
+  before = stored_text(tab)
   tab.click("Blank draft")
-  tab.store(:local, "shelf", before, is_heard: false)
+  miss_save(tab, stored_text(tab), before)
   dab(tab, 0, 4)
   expect entries(tab) == ["two one two (open) 2 drafts, at “Draft 2”", "Nothing kept yet one two"]
 }
@@ -225,7 +216,7 @@ test "marks on a draft whose deletion was missed are kept, and don't land in ano
 test "a deleted draft comes back with a save that this tab had missed" {
   tab = open_page("one two")
   tab.click("Blank draft")
-  miss_save(tab, "Draft 2")
+  miss_marks(tab, "Draft 2", "kkk...")
   delete_draft(tab, "Draft 2")
   expect not tab.is_visible("“Draft 2” was deleted in another tab.")
   tab.click("Bring it back")

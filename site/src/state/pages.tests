@@ -1,10 +1,11 @@
 import test_tabs { BrowserTab, css, open_tab, wait }
 
-import ../helpers { dab, letters, open_page, open_stored, poem_shown, shelf_of_passage, start_page }
+import ../helpers {
+  begun, dab, delete_page, keep_phrase, letters, open_page, open_stored, poem_shown,
+  shelf_of_passage, start_page,
+}
 
 with test_tabs
-
-const begun = "Call me the watery part of November"
 
 test "a pasted passage becomes a clean page, and the old one can be opened again" {
   tab = open_tab("/")
@@ -106,9 +107,7 @@ test "bringing a page back doesn't wipe what another tab has done to it since" {
 test "bringing the first page back doesn't wipe the fresh one that took its place" {
   tab = open_tab("/")
   dab(tab, 7, 24)
-  tab.click("My pages")
-  tab.click("Delete Herman Melville, Moby-Dick")
-  tab.press("escape")
+  delete_page(tab, "Herman Melville, Moby-Dick")
   dab(tab, 20, 22)
   tab.click("Bring it back")
   expect poem_shown(tab) == "{begun} ocean"
@@ -165,10 +164,7 @@ type Deeds = List<Deed> where it.size <= 5
 // She says no to any question.
 fn perform(tab: BrowserTab, deed: Deed) {
   match deed {
-    :keep_word => {
-      tab.paste("Phrase to find", "o")
-      tab.press("enter")
-    }
+    :keep_word => keep_phrase(tab, "o")
     :undo => if tab.is_enabled("Undo") { tab.click("Undo") }
     :fill_storage => tab.set_storage_full(true)
     :free_storage => tab.set_storage_full(false)

@@ -1,23 +1,19 @@
 import test_tabs { BrowserTab, css, open_tab, wait }
 
 import ../helpers {
-  ask_to_rejoin, compare_with, dab, delete_draft, draft_open, entries, letters, morning, open_draft,
-  open_page, page_shown, rejoin_except, verse_shown, verses,
+  ask_to_rejoin, compare_with, dab, delete_draft, draft_open, entries, keep_phrase, letters,
+  miss_marks, miss_save, morning, open_draft, open_page, page_shown, rejoin_except, verse_shown,
+  verses,
 }
 
 with test_tabs
 
-fn keep(tab: BrowserTab, phrase: Str) {
-  tab.paste("Phrase to find", phrase)
-  tab.press("enter")
-}
-
 test "the steps from before rejoining can be undone and redone in each draft, and no hyphen comes back" {
   tab = open_page(morning)
-  for word in ["light", "lay", "on"] { keep(tab, word) }
+  for word in ["light", "lay", "on"] { keep_phrase(tab, word) }
   tab.click("Undo")
   tab.click("Blank draft")
-  for word in ["morning", "known"] { keep(tab, word) }
+  for word in ["morning", "known"] { keep_phrase(tab, word) }
   rejoin_except(tab, ["water"])
   tab.click("Undo")
   expect verse_shown(tab) == "morning"
@@ -35,7 +31,7 @@ test "the steps from before rejoining can be undone and redone in each draft, an
 
 test "comparing goes on, and the brush and the list of words stay where she was working" {
   tab = open_page("a-\nb-\nc-\nd e f g h i")
-  keep(tab, "i")
+  keep_phrase(tab, "i")
   tab.click("Blank draft")
   compare_with(tab, "Draft 1")
   dab(tab, 0, 15)
@@ -54,12 +50,12 @@ test "another tab follows in its own draft, with its own undo" {
   first.click("Blank draft")
   second = open_tab("/")
   open_draft(first, "Draft 1")
-  keep(second, "light")
+  keep_phrase(second, "light")
   wait(1s)
   rejoin_except(first, [])
   wait(1s)
   expect page_shown(second) == page_shown(first) and draft_open(second) == "Draft 2"
-  keep(second, "water")
+  keep_phrase(second, "water")
   wait(1s)
   expect verse_shown(second) == "light water" and verse_shown(first) == ""
   for _ in 0..2 { second.click("Undo") }
@@ -87,18 +83,11 @@ test "her ticks stay with their words when another tab rejoins one as she's choo
     == "It was a beautiful morning, and the well- known light lay on the water."
 }
 
-// Replaces some of what's saved as another tab would, without this tab's hearing of it.
-fn miss_save(tab: BrowserTab, was: Str, now: Str) {
-  saved = tab.stored(:local, "shelf") else panic("it was saved")
-  expect saved.contains(was)
-  tab.store(:local, "shelf", saved.replace(was, now), is_heard: false)
-}
-
 test "rejoining carries the marks of a save that this tab had missed" {
   tab = open_page("wa-\nter is")
   tab.click("Blank draft")
   name = each("Draft 1", "Draft 2")
-  miss_save(tab, "{name}\",\"marks\":\"", "{name}\",\"marks\":\"......kk")
+  miss_marks(tab, name, "......kk")
   rejoin_except(tab, [])
   expect page_shown(tab) == "water is" and entries(tab).size == 1
   expect verses(tab) == if name == "Draft 1" { ["is", ""] } else { ["", "is"] }
@@ -107,7 +96,7 @@ test "rejoining carries the marks of a save that this tab had missed" {
 test "if a save that was missed has a poem that would change, she's asked again" {
   tab = open_page("wa-\nter is")
   ask_to_rejoin(tab)
-  miss_save(tab, `"marks":"`, `"marks":"kk.kkk`)
+  miss_marks(tab, "Draft 1", "kk.kkk")
   tab.click("Rejoin")
   expect page_shown(tab) == "wa- ter is" and verse_shown(tab) == "wa ter"
   expect tab.texts(css("dialog li small")) == ["Changes “Draft 1”"]
@@ -120,7 +109,7 @@ test "if a save that was missed has a poem that would change, she's asked again"
 test "a tab that missed a rejoining keeps both versions, each with its marks on its own letters" {
   tab = open_page("wa-\nter is")
   miss_save(tab, `wa-\nter`, "water")
-  keep(tab, "is")
+  keep_phrase(tab, "is")
   expect entries(tab) == ["is wa- ter is (open)", "Nothing kept yet water is"]
 }
 
@@ -128,7 +117,7 @@ test "a rejoining that couldn't be saved is still there, and is saved once there
   tab = open_page(morning)
   tab.set_storage_full(true)
   rejoin_except(tab, [])
-  keep(tab, "water")
+  keep_phrase(tab, "water")
   tab.set_storage_full(false)
   tab.click("Blank draft")
   tab.reload()
@@ -139,7 +128,7 @@ test "a rejoining that couldn't be saved is still there, and is saved once there
 // It has deleted Draft 1, whose poem is "is / it".
 fn open_after_deleting() -> BrowserTab {
   tab = open_page("wa-\nter is it")
-  keep(tab, "is it")
+  keep_phrase(tab, "is it")
   tab.click("Gap after is: space")
   tab.click("Blank draft")
   delete_draft(tab, "Draft 1")
@@ -162,7 +151,7 @@ test "a draft that was deleted before rejoining comes back to its place, with it
 
 test "a deleted draft whose poem the rejoining would have changed becomes a page of its own" {
   tab = open_page("wa-\nter is")
-  for part in ["wa", "ter"] { keep(tab, part) }
+  for part in ["wa", "ter"] { keep_phrase(tab, part) }
   tab.click("Blank draft")
   delete_draft(tab, "Draft 1")
   rejoin_except(tab, [])

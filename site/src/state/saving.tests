@@ -2,8 +2,8 @@ import json
 import test_tabs { BrowserTab, css, open_tab, wait }
 
 import ../helpers {
-  delete_draft, draft_names, draft_open, entries, open_draft, open_stored, rejoin_except, shelf_of,
-  slide_width, verse_shown, verses,
+  delete_draft, delete_page, draft_names, draft_open, entries, keep_phrase, open_draft, open_stored,
+  rejoin_except, shelf_of, slide_width, stored_text, verse_shown, verses,
 }
 import ../rules/poem
 import ../rules/drafts { Drafts }
@@ -20,17 +20,6 @@ fn open_pages(pages: [(Str, Str)]) -> BrowserTab {
   open_stored(shelf_of(saved))
 }
 
-fn keep(tab: BrowserTab, phrase: Str) {
-  tab.paste("Phrase to find", phrase)
-  tab.press("enter")
-}
-
-fn delete_page(tab: BrowserTab, title: Str) {
-  tab.click("My pages")
-  tab.click("Delete {title}")
-  tab.press("escape")
-}
-
 const failure_notice = "Your changes couldn't be saved on this device."
 
 // It has kept "one", and failed to save that.
@@ -38,7 +27,7 @@ fn open_after_failing() -> BrowserTab {
   (alpha, beta) = ("alpha ".repeat(200), "beta ".repeat(200))
   tab = open_pages([("Count", "one two three"), ("Alpha", alpha), ("Beta", beta)])
   tab.set_storage_full(true)
-  keep(tab, "one")
+  keep_phrase(tab, "one")
   expect tab.screen().contains(failure_notice)
   tab.set_storage_full(false)
   tab
@@ -51,7 +40,7 @@ test "once there's room a failed save is made good, though another tab has saved
   wait(1s)
   second.close()
   delete_page(first, "Beta")
-  keep(first, "two")
+  keep_phrase(first, "two")
   expect not first.screen().contains(failure_notice)
   first.reload()
   expect first.browser_messages().is_empty() and verse_shown(first) == "one two"
@@ -63,12 +52,12 @@ test "if the other tab marked the same draft meanwhile, both versions stay" {
   second = open_tab("/")
   delete_page(second, "Alpha")
   wait(1s)
-  keep(second, "three")
+  keep_phrase(second, "three")
   wait(1s)
   second.close()
   delete_page(first, "Beta")
   expect first.is_visible("That page had been changed meanwhile, so both versions are in My pages.")
-  keep(first, "two")
+  keep_phrase(first, "two")
   first.reload()
   expect first.browser_messages().is_empty()
   expect entries(first) == ["one two Count (open)", "three Count"]
@@ -76,9 +65,9 @@ test "if the other tab marked the same draft meanwhile, both versions stay" {
 
 test "while there's still no room, a clash makes just one copy, and she can still undo" {
   first = open_after_failing()
-  keep(open_tab("/"), "three")
+  keep_phrase(open_tab("/"), "three")
   first.set_storage_full(true)
-  keep(first, "two")
+  keep_phrase(first, "two")
   first.click("Undo")
   first.click("Undo")
   first.set_storage_full(false)
@@ -94,7 +83,7 @@ test "any kind of change saves what had failed" {
   if kind == "a page back" { delete_page(first, "Beta") }
   if kind == "a draft back" { delete_draft(first, "Draft 1") }
   first.set_storage_full(true)
-  keep(first, "one")
+  keep_phrase(first, "one")
   first.set_storage_full(false)
   delete_page(open_tab("/"), "Alpha")
   match kind {
@@ -118,8 +107,8 @@ test "a draft that couldn't be saved joins the other tab's marks, in the one pag
   first.set_storage_full(true)
   first.click("Blank draft")
   first.set_storage_full(false)
-  keep(second, "three")
-  keep(first, "one")
+  keep_phrase(second, "three")
+  keep_phrase(first, "one")
   first.reload()
   expect entries(first).size == 1 and verses(first) == ["three", "one"]
 }
@@ -135,7 +124,7 @@ test "a poem that couldn't be saved isn't changed by another tab's rejoining" {
   first = open_pages([("Sea", "sea-\nson")])
   second = open_tab("/")
   first.set_storage_full(true)
-  keep(first, "sea son")
+  keep_phrase(first, "sea son")
   first.set_storage_full(false)
   rejoin_except(second, [])
   slide_width(first, 30)
@@ -172,14 +161,12 @@ fn perform(tab: BrowserTab, deed: Deed, turn: Int, edit done: Done) {
     else => {}
   }
 
-  keep(tab, animals[turn])
+  keep_phrase(tab, animals[turn])
   done.words.push(animals[turn])
   done.drafts_marked.push(draft_open(tab))
 }
 
-fn shelf_stored(tab: BrowserTab) -> Shelf {
-  json.decode<Shelf>(tab.stored(:local, "shelf") else panic("it was saved"))
-}
+fn shelf_stored(tab: BrowserTab) -> Shelf { json.decode<Shelf>(stored_text(tab)) }
 
 fn expect_saved(done: Done, stored: Shelf) {
   poems = stored.pages.flat_map(saved => {

@@ -1,8 +1,8 @@
 import test_tabs { BrowserTab, css, open_tab }
 
 import ../helpers {
-  delete_draft, draft_names, draft_open, entries, open_draft, open_page, rename_draft, start_page,
-  verse_shown, verses,
+  delete_draft, draft_names, draft_open, entries, keep_phrase, open_draft, open_page, rename_draft,
+  start_page, verse_shown, verses,
 }
 
 with test_tabs
@@ -41,8 +41,7 @@ test "a name that's taken, blank or too long is refused, with the reason" {
 test "the list has each draft's own poem, and renaming leaves undo alone" {
   tab = open_tab("/")
   tab.click("Blank draft")
-  tab.type("Phrase to find", "sea")
-  tab.press("enter")
+  keep_phrase(tab, "sea")
   tab.click("Blank draft")
   tab.type("Open draft", "Draft 2")
   rename_draft(tab, "Draft 2", "Tide")
@@ -55,14 +54,9 @@ test "the list has each draft's own poem, and renaming leaves undo alone" {
   expect tab.is_enabled("Undo")
 }
 
-fn wish_for(tab: BrowserTab, phrase: Str) {
-  tab.type("Phrase to find", phrase)
-  tab.press("enter")
-}
-
 test "a deleted draft comes back to its place, under a new name if its own has been taken" {
   tab = open_three_drafts()
-  wish_for(tab, "sea")
+  keep_phrase(tab, "sea")
   tab.click("Blank draft")
   open_draft(tab, "Draft 3")
   delete_draft(tab, "Draft 3")
@@ -100,7 +94,7 @@ test "a draft comes back to its own page, though another is open" {
 
 test "a draft whose page is gone comes back as a page of its own" {
   tab = open_page("one two")
-  wish_for(tab, "two")
+  keep_phrase(tab, "two")
   rename_draft(tab, "Draft 1", "Tide")
   tab.click("Close")
   tab.click("Blank draft")

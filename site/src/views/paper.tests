@@ -1,7 +1,7 @@
 import test_tabs { BrowserTab, css, open_tab, wait }
 
 import ../helpers {
-  dab, letters, open_phone, poem_shown, point, slide_width, start_page, x_of, y_of,
+  begun, dab, letters, open_phone, poem_shown, point, slide_width, start_page, x_of, y_of,
 }
 
 with test_tabs
@@ -115,7 +115,7 @@ test "erasing all that's undecided spares the poem" {
   tab.click("Page")
   tab.click("Erase all that’s undecided")
   expect letters(tab, "undecided") == ""
-  expect poem_shown(tab) == "Call me the watery part of November"
+  expect poem_shown(tab) == begun
 }
 
 test "the keyboard can move the brush and paint with it" {

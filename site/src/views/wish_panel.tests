@@ -1,6 +1,6 @@
 import test_tabs { BrowserTab, css, open_tab }
 
-import ../helpers { dab, letters, open_page, open_stored, poem_shown, shelf_of_passage }
+import ../helpers { begun, dab, letters, open_page, open_stored, poem_shown, shelf_of_passage }
 
 with test_tabs
 
@@ -12,12 +12,12 @@ test "the example lights up, and joins the poem when it's kept" {
   expect letters(tab, "lit") == "Iquietlycherishtheocean"
   expect tab.count(css("#lit rect")) == 5
   expect tab.texts(css(".way"))[0] == "I quietly cherish the ocean whole words, lines 17–21"
-  expect poem_shown(tab) == "Call me the watery part of November"
+  expect poem_shown(tab) == begun
   tab.click("Keep this way")
-  expect poem_shown(tab) == "Call me the watery part of November I quietly cherish the ocean"
+  expect poem_shown(tab) == "{begun} I quietly cherish the ocean"
   expect tab.value("Phrase to find") == "" and letters(tab, "lit") == ""
   tab.click("Undo")
-  expect poem_shown(tab) == "Call me the watery part of November"
+  expect poem_shown(tab) == begun
 }
 
 test "the arrows choose another way, and Enter keeps that one just once" {
@@ -27,7 +27,7 @@ test "the arrows choose another way, and Enter keeps that one just once" {
   tab.press("down")
   tab.press("enter")
   tab.press("enter")
-  expect poem_shown(tab) == "Call me the watery part of November this"
+  expect poem_shown(tab) == "{begun} this"
 }
 
 test "a wish finds other forms of its letters, and the poem keeps the passage's" {
@@ -47,7 +47,7 @@ test "a stitched word reads as one word" {
   tab.type("Phrase to find", "swordship")
   expect tab.texts(css(".way"))[0] == "sword·ship from “sword ship”, lines 17–18"
   tab.press("enter")
-  expect poem_shown(tab) == "Call me the watery part of November swordship"
+  expect poem_shown(tab) == "{begun} swordship"
 }
 
 test "two words that are cut from one read as two" {
@@ -84,7 +84,7 @@ test "a phrase that can't be kept says why" {
   expect status(tab).starts_with("“the ocean” is there, but “breeze” can’t follow it")
   expect letters(tab, "lit") == "theocean"
   tab.press("enter")
-  expect poem_shown(tab) == "Call me the watery part of November"
+  expect poem_shown(tab) == begun
   tab.type("Phrase to find", "watery part of november")
   expect status(tab) == "That’s already in your poem."
   tab.type("Phrase to find", "?!")
@@ -97,10 +97,10 @@ test "Undo's key takes back a phrase that was just kept, but not while another i
   tab.press("enter")
   tab.type("Phrase to find", "oce")
   tab.press("ctrl+z")
-  expect poem_shown(tab) == "Call me the watery part of November soul"
+  expect poem_shown(tab) == "{begun} soul"
   tab.press("escape")
   tab.press("ctrl+z")
-  expect poem_shown(tab) == "Call me the watery part of November"
+  expect poem_shown(tab) == begun
 }
 
 test "the chosen way is outlined and the others are tinted, until another is chosen" {

@@ -1,6 +1,6 @@
 import test_tabs { css, open_tab }
 
-import ../helpers { dab, letters, open_page, poem_shown }
+import ../helpers { begun, dab, letters, open_page, poem_shown }
 
 with test_tabs
 
@@ -12,7 +12,7 @@ test "pointing at a word lights it, and keeping it moves the list on past it" {
   tab.hover(word("towards"))
   expect letters(tab, "lit") == "towards"
   tab.click(word("towards"))
-  expect poem_shown(tab) == "Call me the watery part of November towards"
+  expect poem_shown(tab) == "{begun} towards"
   expect tab.texts(css(".word")) == ["the", "ocean", "with", "me"]
   expect tab.texts(css("#cuts [aria-selected=true]")) == ["Whole 4"]
 
@@ -26,7 +26,7 @@ test "the list can go back to the words between two kept ones" {
   tab.click("Look earlier")
   expect tab.texts(css(".word")) == ["in", "my", "soul"] and tab.is_disabled("Look earlier")
   tab.click(word("soul"))
-  expect poem_shown(tab) == "Call me the watery part of November soul whenever"
+  expect poem_shown(tab) == "{begun} soul whenever"
   tab.type("Where to look", "Between “November” and “soul”")
   expect tab.texts(css(".word")) == ["in", "my"]
   tab.click("Look later")
@@ -47,7 +47,7 @@ test "hidden and stitched words can be kept too" {
   tab.hover(word("hear"))
   expect letters(tab, "lit") == "hear" and tab.count(css("#lit rect")) == 2
   tab.click(word("hear"))
-  expect poem_shown(tab) == "Call me the watery part of November house hear"
+  expect poem_shown(tab) == "{begun} house hear"
 }
 
 test "each tab counts its own words" {
@@ -60,7 +60,7 @@ test "each tab counts its own words" {
 test "a double click keeps one word" {
   tab = open_tab("/")
   tab.double_click(word("in"))
-  expect poem_shown(tab) == "Call me the watery part of November in"
+  expect poem_shown(tab) == "{begun} in"
 }
 
 test "a page with nothing left says so" {
