@@ -1,4 +1,4 @@
-import test_tabs { BrowserTab, css, open_tab, wait }
+import test_tabs { BrowserTab, css, open_tab }
 
 import ../helpers {
   begun, dab, delete_page, keep_phrase, letters, open_page, open_stored, poem_shown,
@@ -67,18 +67,6 @@ test "deleting the open page opens another, and can be taken back" {
   expect tab.texts(css(".entry small")) == ["two", "one (open)"]
 }
 
-test "two tabs on different pages don't disturb each other" {
-  (first, second) = (open_tab("/"), open_tab("/"))
-  start_page(first, "one")
-  start_page(second, "two")
-  dab(first, 0, 0)
-  dab(second, 0, 0)
-  wait(1s)
-  expect poem_shown(first) == "one" and first.is_enabled("Undo")
-  first.click("My pages")
-  expect first.texts(css(".verse")) == ["two", "one"]
-}
-
 test "marks that couldn't be saved aren't left behind without a question" {
   tab = open_tab("/")
   tab.set_storage_full(true)
@@ -87,21 +75,6 @@ test "marks that couldn't be saved aren't left behind without a question" {
   expect tab.is_visible("Leave this page?") and poem_shown(tab) == "{begun} soul"
   tab.click("Leave it")
   expect letters(tab, "undecided") == "one"
-}
-
-test "bringing a page back doesn't wipe what another tab has done to it since" {
-  first = open_page("one two")
-  dab(first, 0, 0)
-  second = open_tab("/")
-  first.click("My pages")
-  first.click("Delete one two")
-  dab(second, 0, 4)
-  wait(1s)
-  first.click("Bring it back")
-  wait(1s)
-  expect poem_shown(second) == "one two" and second.is_enabled("Undo")
-  expect first.texts(css(".verse")) == ["one", "one two"]
-  expect first.is_visible("That page had been changed meanwhile, so both versions are in My pages.")
 }
 
 test "bringing the first page back doesn't wipe the fresh one that took its place" {

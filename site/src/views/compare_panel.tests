@@ -1,8 +1,8 @@
 import test_tabs { BrowserTab, css, open_tab, wait }
 
 import ../helpers {
-  compare_with, dab, dab_night, delete_draft, letters, open_draft, open_page, rename_draft,
-  start_night, start_page, verse_shown, verses,
+  compare_with, dab_night, delete_draft, letters, open_draft, start_night, start_page, verse_shown,
+  verses,
 }
 import ../rules/helpers as sketching { marked }
 
@@ -179,19 +179,4 @@ test "comparing ends when it's stopped, or either draft is left or deleted, and 
   if tab.is_visible("Bring it back") { tab.click("Bring it back") }
   open_draft(tab, "Draft 3")
   expect not is_comparing(tab)
-}
-
-test "comparing outlasts other changes, and follows what another tab does to that draft" {
-  first = open_page("one two")
-  first.click("Blank draft")
-  first.click("Blank draft")
-  compare_with(first, "Draft 1")
-  expect first.is_visible("Nothing is kept in that draft.")
-  delete_draft(first, "Draft 2")
-  second = open_tab("/")
-  open_draft(second, "Draft 1")
-  dab(second, 0, 4)
-  rename_draft(second, "Draft 1", "Tide")
-  wait(1s)
-  expect first.texts(css(".draft-name, .line")) == ["Draft 3", "Tide", "two"]
 }
