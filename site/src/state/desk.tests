@@ -1,7 +1,8 @@
 import test_tabs { BrowserTab, css, open_tab }
 
 import ../helpers {
-  begun, dab, keep_phrase, letters, open_stored, poem_shown, shelf_of, slide_width, verse_shown,
+  begun, dab, keep_phrase, letters, open_page, open_stored, poem_shown, point, shelf_of,
+  slide_width, verse_shown,
 }
 import ../rules/drafts { Drafts }
 import ../rules/helpers as sketching { Sketch }
@@ -26,6 +27,21 @@ test "an undo is saved too" {
   tab.click("Undo")
   tab.reload()
   expect poem_shown(tab) == begun
+}
+
+test "undo goes back 300 steps, and no further" {
+  set_time_limit(5m)
+  tab = open_page("one two")
+  point(tab, 0, 0)
+  for _ in 0..301 {
+    tab.pointer_down()
+    tab.pointer_up()
+  }
+
+  for _ in 0..299 { tab.click("Undo") }
+  expect tab.is_enabled("Undo") and poem_shown(tab) == ""
+  tab.click("Undo")
+  expect tab.is_disabled("Undo") and poem_shown(tab) == "one"
 }
 
 fn expect_drawn(tab: BrowserTab, wanted: Sheet, columns: Width) {

@@ -1,8 +1,9 @@
 import test_tabs { css, open_tab }
 
 import ../helpers {
-  dab_night, delete_page, draft_names, draft_open, entries, letters, night, open_draft, open_page,
-  open_stored, point, rename_draft, slide_width, start_night, start_page, verse_shown,
+  dab, dab_night, delete_page, draft_names, draft_open, entries, keep_phrase, letters, night,
+  open_draft, open_page, open_stored, point, rename_draft, slide_width, start_night, start_page,
+  verse_shown, verses,
 }
 
 with test_tabs
@@ -69,6 +70,22 @@ test "a copy has its original's gaps, and nothing to undo" {
   tab.click("Gap after watery: new line")
   open_draft(tab, "Draft 1")
   expect verse_shown(tab) == "Call me / the watery / part of / November"
+}
+
+test "clearing every mark is one step of undo, and leaves the other drafts alone" {
+  tab = open_page("the cold sea at night")
+  keep_phrase(tab, "cold sea")
+  tab.click("Gap after cold: space")
+  tab.click("Erase")
+  dab(tab, 0, 0)
+  tab.click("Copy this draft")
+  tab.click("Page")
+  tab.click("Clear every mark")
+  expect draft_open(tab) == "Draft 2" and letters(tab, "undecided") == "thecoldseaatnight"
+  expect verses(tab) == ["cold / sea", ""]
+  tab.click("Undo")
+  expect draft_open(tab) == "Draft 2" and verse_shown(tab) == "cold / sea"
+  expect letters(tab, "erased") == "the" and tab.is_disabled("Undo")
 }
 
 test "a page reopens at the draft that was last open, without another page's undo" {

@@ -1,8 +1,8 @@
-import test_tabs { BrowserTab, css, open_tab }
+import test_tabs { BrowserTab, css, open_tab, wait }
 
 import ../helpers {
-  delete_draft, draft_names, draft_open, entries, keep_phrase, open_draft, open_page, rename_draft,
-  start_page, verse_shown, verses,
+  delete_draft, draft_names, draft_open, entries, keep_phrase, open_draft, open_page, open_phone,
+  rename_draft, start_page, verse_shown, verses,
 }
 
 with test_tabs
@@ -103,4 +103,24 @@ test "a draft whose page is gone comes back as a page of its own" {
   tab.click("Delete one two")
   tab.click(css(".toast:last-child button", text: "Bring it back"))
   expect tab.texts(css(".entry")) == ["two one two “Tide”"]
+}
+
+fn foot_of(tab: BrowserTab, selector: Str) -> F64 {
+  box = tab.bounding_box(css(selector))
+  box.y + box.height
+}
+
+test "on a phone, the offer to bring a draft back covers neither the dialog nor the panels" {
+  tab = open_phone()
+  start_page(tab, "one two")
+  tab.tap("Blank draft")
+  tab.tap("Rename or delete drafts")
+  tab.tap("Delete Draft 1")
+  wait(1s)
+  expect tab.has_text(css(".toast"), "Bring it back")
+  expect tab.bounding_box(css(".toast")).y >= foot_of(tab, "dialog")
+  expect 0.0 <= 800.0 - foot_of(tab, ".toast") <= 24.0
+  tab.tap("Close")
+  wait(1s)
+  expect 0.0 <= tab.bounding_box(css(".dock")).y - foot_of(tab, ".toast") <= 16.0
 }

@@ -1,6 +1,6 @@
 import test_tabs { BrowserTab, TestColor, becomes_true, css, open_tab, wait }
 
-import ../helpers { dab, open_page, slide_width }
+import ../helpers { dab, keep_phrase, open_page, slide_width }
 
 with test_tabs
 
@@ -37,6 +37,17 @@ test "the text file has the poem and nothing else" {
   tab = open_export()
   tab.click("Save text")
   expect tab.downloads().map(file => (file.name, file.text())) == [("salt-sea.txt", "Salt\n<sea>")]
+}
+
+test "a file is named after the poem's first five words, or else erasure" {
+  tab = open_page("One two three four five six seven")
+  tab.click("Export")
+  tab.click("Save SVG")
+  tab.click("Close")
+  keep_phrase(tab, "One two three four five six seven")
+  tab.click("Export")
+  tab.click("Save text")
+  expect tab.downloads().map(file => file.name) == ["erasure.svg", "one-two-three-four-five.txt"]
 }
 
 test "the SVG has only the letters that show" {

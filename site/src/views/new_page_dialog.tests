@@ -58,6 +58,12 @@ test "the warning goes with the last lost character, and gives way to a refusal"
   expect status(tab) == "That’s too long. A page holds 6,000 characters, not counting spaces."
 }
 
+test "a source takes no more than 80 letters" {
+  tab = pasted("one two")
+  tab.type("Source, to credit on the page", "x".repeat(81))
+  expect tab.value("Source, to credit on the page") == "x".repeat(80)
+}
+
 // There's one of each kind of character, with those that cling to a neighbor.
 table Piece    | text: Str {
   letter       | "a"

@@ -1,6 +1,9 @@
 import test_tabs { BrowserTab, css, open_tab }
 
-import ../helpers { begun, dab, letters, open_page, open_stored, poem_shown, shelf_of_passage }
+import ../helpers {
+  begun, dab, keep_phrase, letters, open_page, open_stored, poem_shown, shelf_of_passage,
+  verse_shown,
+}
 
 with test_tabs
 
@@ -64,6 +67,25 @@ test "a word with a ligature is found by its plain spelling, and keeps its ligat
   expect tab.texts(css(".way")) == ["ﬁre whole words, line 1"]
   tab.press("enter")
   expect poem_shown(tab) == "ﬁre"
+}
+
+test "a wish drops the signs inside a word or a number" {
+  tab = open_page("pi is 3.14, a well-known sum")
+  for phrase in ["3.14", "well-known"] { keep_phrase(tab, phrase) }
+  expect verse_shown(tab) == "3 14 well known"
+}
+
+test "a kept word counts as a wish that has other accents" {
+  tab = open_page("ou bien")
+  dab(tab, 0, 0)
+  tab.type("Phrase to find", "où")
+  expect status(tab) == "That’s already in your poem."
+}
+
+test "a wish takes no more than 120 letters" {
+  tab = open_page("one two")
+  tab.type("Phrase to find", "x".repeat(121))
+  expect tab.value("Phrase to find") == "x".repeat(120)
 }
 
 test "erasing a lit word takes its way off the list" {
