@@ -1,6 +1,5 @@
 // The page that's being worked on. It's saved after every change.
 import page as web_page
-import extra/undo
 import widgets/toasts
 
 import ../rules/breaks
@@ -11,11 +10,9 @@ import ../rules/passage
 import ../rules/sheet { Gap, Mark, Sheet }
 import ../rules/shelf { SavedPage, Shelf }
 import ../rules/way { Way }
-import ../rules/work { Work }
 import ../samples/samples
 import ./saving
-
-const undo_steps = 300
+import ./undoing
 
 // The open page as it was last saved.
 pub var page = latest_page()
@@ -41,19 +38,12 @@ pub var brush_cell = 0
 // The draft that the open one is being compared with.
 pub var compared_id: Int? = none
 
-var history = new_history()
-
-// The work on drafts that aren't open, by their ids.
-var put_aside = Map<Int, Work>()
-
 // This doesn't change with the marks, so brushing doesn't look for broken words again.
 live prose = @page.text
 pub live broken_words = breaks.broken_words(@prose)
 
 live cells = @sheet.cells
 pub live layout = Layout(@cells, @width)
-pub live can_undo = @history.can_undo()
-pub live can_redo = @history.can_redo()
 
 // After every event, what would be saved is just what's on the desk.
 tested claim @page.sheet() == @sheet
@@ -147,16 +137,16 @@ pub fn clear_marks() {
 }
 
 pub fn take_back() {
-  if @history.undo(edit @sheet) { note_change() }
+  if undoing.take_back(edit @sheet) { note_change() }
 }
 
 pub fn do_again() {
-  if @history.redo(edit @sheet) { note_change() }
+  if undoing.do_again(edit @sheet) { note_change() }
 }
 
 fn change(make_change: fn(edit Sheet)) {
   before = @sheet
-  @history.change(edit @sheet, make_change)
+  undoing.change(edit @sheet, make_change)
   if @sheet != before { note_change() }
 }
 
@@ -226,29 +216,21 @@ fn take_up(take saved: SavedPage) {
   @page = saved
 }
 
-// A draft gets its history back only if it's still as it was put aside. Otherwise another tab has
-// changed it, and undoing would erase that work.
+// Puts a draft of the open page on the desk, with the cells of `like`.
 fn lay_down(draft: Draft, like: Sheet) {
-  @put_aside[@page.drafts.open_id] = Work { sheet: @sheet, history: @history }
+  undoing.leave_draft(@page.drafts.open_id, @sheet)
   @sheet = draft.sheet_like(like)
-  @history = match @put_aside.swap_remove(draft.id)?.carried_to(like) {
-    some(work) if work.sheet == @sheet => work.history
-    else => new_history()
-  }
-
+  undoing.enter_draft(draft.id, @sheet)
   @revision += 1
 }
 
 fn load(take other: SavedPage) {
   @sheet = sheet_of(other)
   @page = other
-  @history.clear()
-  @put_aside.clear()
+  undoing.forget_all()
   @compared_id = none
   @revision += 1
 }
-
-fn new_history() -> undo.History<Sheet> { undo.History<Sheet>.new(max_steps: undo_steps) }
 
 fn latest_page() -> SavedPage {
   saving.shelf.pages.first_where(saved => saved.sheet() is not none)

@@ -9,6 +9,7 @@ import ../rules/sheet { Mark }
 import ../state/brushing
 import ../state/desk
 import ../state/dialogs
+import ../state/undoing
 
 pub view Toolbar() {
   <div class="toolbar">
@@ -32,7 +33,7 @@ pub view Toolbar() {
         class="ghost icon"
         aria-label="Undo"
         data-tip="Undo"
-        disabled={not desk.can_undo}
+        disabled={not undoing.can_undo}
         on.click={desk.take_back()}
       >
         <Icon name={icons.undo_2}/>
@@ -41,7 +42,7 @@ pub view Toolbar() {
         class="ghost icon"
         aria-label="Redo"
         data-tip="Redo"
-        disabled={not desk.can_redo}
+        disabled={not undoing.can_redo}
         on.click={desk.do_again()}
       >
         <Icon name={icons.redo_2}/>
