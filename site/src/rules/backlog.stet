@@ -1,17 +1,17 @@
 // The work that a tab couldn't save, and how it's put together with what other tabs have saved.
 import ./draft { Draft }
 import ./drafts { Drafts }
-import ./shelf { SavedPage, Shelf }
+import ./shelf { SavedPage, Shelf, Spare }
 
 // `base` is what was in storage when this tab last looked, and `mine` is that with its own changes.
 pub data Backlog { base: Shelf, mine: Shelf }
 
 // The shelf with both sides' changes, where `theirs` is what's in storage now. If they clash on a
-// page, both versions stay, and this tab's has `spare_prefix` before its id.
-pub fn Backlog.merged(self, theirs: Shelf, spare_prefix: Str) -> Shelf {
+// page, both versions stay, and this tab's gets a spare id.
+pub fn Backlog.merged(self, theirs: Shelf, spare: Spare) -> Shelf {
   claim keeps_new_marks(@mine, @base, result) and keeps_new_marks(theirs, @base, result)
 
-  changed = @mine.pages.filter_map(page => @to_save(page, theirs, spare_prefix))
+  changed = @mine.pages.filter_map(page => @to_save(page, theirs, spare))
   Shelf { pages: changed + theirs.pages.filter(other => not @does_away_with(other, theirs)) }
 }
 
@@ -30,10 +30,10 @@ spec fn has_draft(page: SavedPage, text: Str, draft: Draft) -> Bool {
 }
 
 // What's saved for one of this tab's pages, or none if it has nothing to add to theirs.
-fn Backlog.to_save(self, page: SavedPage, theirs: Shelf, spare_prefix: Str) -> SavedPage? {
+fn Backlog.to_save(self, page: SavedPage, theirs: Shelf, spare: Spare) -> SavedPage? {
   if not @has_touched(page) { return none }
   other = theirs.find(page.id) else return if @is_unworked(page) { none } else { page }
-  @combined(page, other) else SavedPage { ..page, id: spare_prefix + page.id }
+  @combined(page, other) else SavedPage { ..page, id: spare.id_for(page) }
 }
 
 // Whether this tab has deleted their page as it stands, or saves it with more changes.

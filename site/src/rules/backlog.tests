@@ -1,3 +1,5 @@
+const spare = Spare { prefix: "spare " }
+
 // One side's changes to a page that has three drafts. Nothing is marked or named alike by both.
 type Fate = left | marked | renamed | deleted
 data Changes { fates: [Fate; 3], adds_draft: Bool, sets_width: Bool, deletes_page: Bool }
@@ -65,7 +67,7 @@ test "two sides' changes come to what a slow model says" (mine: Changes, theirs:
   var stored = Shelf { pages: [their_page, page_of("their new"), page_of("c")] }
   if mine.deletes_page { unsaved.mine.remove("a") }
   if theirs.deletes_page { stored.remove("a") }
-  pages = unsaved.merged(stored, "spare ").pages
+  pages = unsaved.merged(stored, spare).pages
   expect pages.map(page => page.id).filter(id => not id.ends_with("a")) == ["my new", "their new"]
   versions = pages.filter(page => page.id.ends_with("a"))
   if mine.deletes_page or theirs.deletes_page {
@@ -95,6 +97,6 @@ test "drafts that would be too many together, or share a name, stay as two versi
   }
 
   unsaved = Backlog { base: Shelf { pages: [was] }, mine: Shelf { pages: [mine] } }
-  expect unsaved.merged(Shelf { pages: [theirs] }, "spare ").pages
+  expect unsaved.merged(Shelf { pages: [theirs] }, spare).pages
     == [SavedPage { ..mine, id: "spare a" }, theirs]
 }

@@ -50,11 +50,19 @@ pub data Shelf { pages: List<SavedPage> = [] }
 
 pub Shelf is Json { is_saved = true }
 
+// When two versions of a page clash, both stay, and this tab's gets a spare id. `prefix` is new for
+// each save, so such an id is never taken, and shows which save made it.
+pub data Spare { prefix: Text }
+
+pub fn Spare.id_for(self, page: SavedPage) -> Text { @prefix + page.id }
+
+pub fn Spare.is_id_of(self, page: SavedPage) -> Bool { page.id.starts_with(@prefix) }
+
 pub fn Shelf.find(self, id: Str) -> read SavedPage? { @pages.first_where(page => page.id == id) }
 
 // Saves a page in place of `seen`, the version that the poet was working from, and returns it as
-// it's saved. If the shelf has some other version, that stays, and this one takes `spare_id`.
-pub fn Shelf.put(edit self, page: SavedPage, seen: SavedPage?, spare_id: Str) -> SavedPage {
+// it's saved. If the shelf has some other version, that stays, and this one gets a spare id.
+pub fn Shelf.put(edit self, page: SavedPage, seen: SavedPage?, spare: Spare) -> SavedPage {
   // No work is lost. The only version that may go is the one that the poet saw and changed.
   claim every other in old @pages { some(other) == seen or @pages.has(other) }
 
@@ -64,7 +72,7 @@ pub fn Shelf.put(edit self, page: SavedPage, seen: SavedPage?, spare_id: Str) ->
   }
 
   claim result == SavedPage { ..page, id: result.id }
-  claim if clashes { result.id == spare_id } else { result.id == page.id }
+  claim if clashes { result.id == spare.id_for(page) } else { result.id == page.id }
   claim if clashes {
     @pages == [result] + old @pages
   } else {
@@ -73,7 +81,7 @@ pub fn Shelf.put(edit self, page: SavedPage, seen: SavedPage?, spare_id: Str) ->
 
   var saved = copy page
   if @pages.any(other => other.id == page.id and other != page and some(other) != seen) {
-    saved.id = spare_id
+    saved.id = spare.id_for(page)
   } else {
     @remove(page.id)
   }
@@ -99,18 +107,18 @@ pub fn Shelf.newest(self, seen: SavedPage) -> SavedPage {
 pub fn Shelf.amend<E>(
   edit self,
   seen: SavedPage,
-  spare_id: Str,
+  spare: Spare,
   make_change: pure fn(edit SavedPage) fails E,
 ) -> SavedPage fails E {
   var page = @newest(seen)
   make_change(edit page)
-  @put(page, @stored(seen), spare_id)
+  @put(page, @stored(seen), spare)
 }
 
 // Gives the draft that's open in `seen` the marks and gaps of `marked`, and returns the page as
 // it's saved. If that draft has been changed or deleted since it was seen, both versions of the
 // page stay.
-pub fn Shelf.put_marks(edit self, seen: SavedPage, marked: Draft, spare_id: Str) -> SavedPage {
+pub fn Shelf.put_marks(edit self, seen: SavedPage, marked: Draft, spare: Spare) -> SavedPage {
   claim @pages.has(result) and result.text == seen.text
   claim result.drafts.open_id == seen.drafts.open_id and result.drafts.opened().has_marks_of(marked)
 
@@ -135,12 +143,12 @@ pub fn Shelf.put_marks(edit self, seen: SavedPage, marked: Draft, spare_id: Str)
   theirs = @newest(seen).drafts.opened()
   agrees = theirs.has_marks_of(seen.drafts.opened()) or theirs.has_marks_of(marked)
   if theirs.id == seen.drafts.open_id and agrees {
-    return @amend(seen, spare_id, newest => newest.drafts.mark_like(marked))
+    return @amend(seen, spare, newest => newest.drafts.mark_like(marked))
   }
 
   var mine = copy seen
   mine.drafts.mark_like(marked)
-  @put(mine, copy seen, spare_id)
+  @put(mine, copy seen, spare)
 }
 
 // Whether no other page has this one's id, which only tampering could bring about.
@@ -149,15 +157,10 @@ spec fn Shelf.has_only(self, seen: SavedPage) -> Bool {
 }
 
 // Returns the newest version of the draft, and its page as it's saved without it.
-pub fn Shelf.delete_draft(
-  edit self,
-  seen: SavedPage,
-  id: Int,
-  spare_id: Str,
-) -> (Draft, SavedPage) {
+pub fn Shelf.delete_draft(edit self, seen: SavedPage, id: Int, spare: Spare) -> (Draft, SavedPage) {
   var page = @newest(seen)
   deleted = page.drafts.delete(id)
-  (deleted, @put(page, @stored(seen), spare_id))
+  (deleted, @put(page, @stored(seen), spare))
 }
 
 // A deleted draft and its page, once they've followed any words that have been rejoined since.
@@ -181,9 +184,9 @@ pub fn Shelf.follow(self, deleted: Draft, from: SavedPage) -> (Draft, SavedPage)
   (deleted, from)
 }
 
-// Returns a deleted draft to its page, or else saves it as a page of its own, which takes
-// `spare_id`. Either way it returns the page that the draft is now in.
-pub fn Shelf.bring_back(edit self, deleted: Draft, from: SavedPage, spare_id: Str) -> SavedPage {
+// Returns a deleted draft to its page, or else saves it as a page of its own, with a spare
+// id. Either way it returns the page that the draft is now in.
+pub fn Shelf.bring_back(edit self, deleted: Draft, from: SavedPage, spare: Spare) -> SavedPage {
   claim @pages.has(result) and any draft in result.drafts.all { draft.has_marks_of(deleted) }
   claim result.text == from.text
 
@@ -196,8 +199,8 @@ pub fn Shelf.bring_back(edit self, deleted: Draft, from: SavedPage, spare_id: St
 
   stored = @stored(from)
   var page = copy stored
-  if @pages.has(stored) and page.drafts.restore(deleted) { return @put(page, stored, spare_id) }
-  alone = SavedPage { ..stored, id: spare_id, drafts: Drafts.only(deleted) }
+  if @pages.has(stored) and page.drafts.restore(deleted) { return @put(page, stored, spare) }
+  alone = SavedPage { ..stored, id: spare.id_for(stored), drafts: Drafts.only(deleted) }
   @pages.insert(0, alone)
   alone
 }

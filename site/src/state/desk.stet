@@ -8,7 +8,7 @@ import ../rules/layout { Layout, Width }
 import ../rules/line { Line }
 import ../rules/passage
 import ../rules/sheet { Gap, Mark, Sheet }
-import ../rules/shelf { SavedPage, Shelf }
+import ../rules/shelf { SavedPage, Shelf, Spare }
 import ../rules/way { Way }
 import ../samples/samples
 import ./saving
@@ -49,7 +49,7 @@ pub live layout = Layout(@cells, @width)
 tested claim @page.sheet() == @sheet
 
 pub fn open(other: SavedPage) {
-  load(shelve(other.id, (it, spare_id) => it.amend(other, spare_id, _ => {})))
+  load(shelve((it, spare) => it.amend(other, spare, _ => {})))
   @place = Int.max_value()
   save_backlog()
 }
@@ -63,7 +63,7 @@ pub fn remove(gone: Text) {
 }
 
 pub fn restore(other: SavedPage) {
-  saved = shelve(other.id, (it, spare_id) => it.put(other, none, spare_id))
+  saved = shelve((it, spare) => it.put(other, none, spare))
 
   // The first page's stand-in has the same id, and gives way if it hasn't been touched.
   if saved.id == @page.id and saved != @page and saved.sheet() is not none { load(saved) }
@@ -72,8 +72,8 @@ pub fn restore(other: SavedPage) {
 
 // Returns the draft as it was last saved, by any tab.
 pub fn delete_draft(gone: Int) -> Draft {
-  (seen, spare_id) = (copy @page, web_page.uuid())
-  (deleted, saved) = saving.change(it => it.delete_draft(seen, gone, spare_id))
+  (seen, spare) = (copy @page, new_spare())
+  (deleted, saved) = saving.change(it => it.delete_draft(seen, gone, spare))
   take_up(saved)
   save_backlog()
   deleted
@@ -81,10 +81,10 @@ pub fn delete_draft(gone: Int) -> Draft {
 
 // Returns false if it had to become a page of its own.
 pub fn restore_draft(deleted: Draft, from: SavedPage) -> Bool {
-  spare_id = web_page.uuid()
+  spare = new_spare()
   saved = saving.change(it => {
     (draft, its_page) = it.follow(deleted, from)
-    it.bring_back(draft, its_page, spare_id)
+    it.bring_back(draft, its_page, spare)
   })
 
   if saved.id == @page.id { take_up(saving.shelf.newest(@page)) }
@@ -103,7 +103,7 @@ pub fn rejoin(ticked: Set<Int>, named: Set<Int>) -> Bool {
 // Makes a change to the page that isn't a step to undo.
 pub fn amend<E>(make_change: pure fn(edit SavedPage) fails E) fails E {
   seen = copy @page
-  take_up(shelve(seen.id, (it, spare_id) => it.amend(seen, spare_id, make_change)))
+  take_up(shelve((it, spare) => it.amend(seen, spare, make_change)))
   save_backlog()
 }
 
@@ -152,7 +152,7 @@ fn change(make_change: fn(edit Sheet)) {
 
 fn note_change() {
   (seen, marked) = (copy @page, @page.drafts.opened().with_marks_of(@sheet))
-  saved = shelve(seen.id, (it, spare_id) => it.put_marks(seen, marked, spare_id))
+  saved = shelve((it, spare) => it.put_marks(seen, marked, spare))
 
   // If it clashed with another tab's version, catch_up may have just put that one on the desk.
   if saved.id != seen.id { load(saved) } else { @page = saved }
@@ -160,26 +160,29 @@ fn note_change() {
   save_backlog()
 }
 
-// `put` is given a spare id, which the page takes if it clashes with the one that has its own.
-fn shelve<E>(own_id: Str, put: pure fn(edit Shelf, Str) -> SavedPage fails E) -> SavedPage fails E {
-  spare_id = web_page.uuid()
-  saved = saving.change(it => put(edit it, spare_id))
-  if saved.id != own_id { tell_of_clash() }
+fn shelve<E>(put: pure fn(edit Shelf, Spare) -> SavedPage fails E) -> SavedPage fails E {
+  spare = new_spare()
+  saved = saving.change(it => put(edit it, spare))
+  tell_of_clash([saved], spare)
   saved
 }
 
 // Every change calls this once the desk has taken it up, since it may bring in other tabs' work.
 fn save_backlog() {
   if saving.backlog is none { return }
-  spare_prefix = web_page.uuid()
-  saving.save_backlog(spare_prefix)
-  if @saved_pages.any(saved => saved.id.starts_with(spare_prefix)) { tell_of_clash() }
-  if saving.shelf.find(spare_prefix + @page.id) is some(mine) { @page.id = copy mine.id }
+  spare = new_spare()
+  saving.save_backlog(spare)
+  tell_of_clash(@saved_pages, spare)
+  if saving.shelf.find(spare.id_for(@page)) is some(mine) { @page.id = copy mine.id }
   catch_up()
 }
 
-fn tell_of_clash() {
-  toasts.show("That page had been changed meanwhile, so both versions are in My pages.")
+fn new_spare() -> Spare { Spare { prefix: web_page.uuid() } }
+
+fn tell_of_clash(saved: [SavedPage], spare: Spare) {
+  if saved.any(it => spare.is_id_of(it)) {
+    toasts.show("That page had been changed meanwhile, so both versions are in My pages.")
+  }
 }
 
 // Takes up a version of this page that was saved elsewhere.

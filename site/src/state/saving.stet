@@ -3,7 +3,7 @@ import json
 import storage
 
 import ../rules/backlog { Backlog }
-import ../rules/shelf { Shelf }
+import ../rules/shelf { Shelf, Spare }
 import ./desk
 
 const storage_key = "shelf"
@@ -28,10 +28,10 @@ pub fn change<R: Owned, E>(make_change: pure fn(edit Shelf) -> R fails E) -> R f
 }
 
 // Tries to save the backlog together with what other tabs have saved.
-pub fn save_backlog(spare_prefix: Str) {
+pub fn save_backlog(spare: Spare) {
   unsaved = copy (@backlog else return)
   theirs = stored() else unsaved.base
-  mine = unsaved.merged(theirs, spare_prefix)
+  mine = unsaved.merged(theirs, spare)
   @slot.set(mine)
   @backlog = if @slot.has_failed { Backlog { base: theirs, mine } } else { none }
 }
