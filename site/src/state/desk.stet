@@ -1,14 +1,11 @@
 // The page that's being worked on. It's saved after every change.
-import page as web_page
-import widgets/toasts
-
 import ../rules/breaks
 import ../rules/draft { Draft }
 import ../rules/layout { Layout, Width }
 import ../rules/line { Line }
 import ../rules/passage
 import ../rules/sheet { Gap, Mark, Sheet }
-import ../rules/shelf { SavedPage, Shelf, Spare }
+import ../rules/shelf { SavedPage }
 import ../rules/way { Way }
 import ../samples/samples
 import ./saving
@@ -19,7 +16,6 @@ pub var page = latest_page()
 
 // Its open draft.
 pub var sheet = sheet_of(@page)
-pub live saved_pages = saving.shelf.pages
 pub live id = @page.id
 pub live source = @page.source
 pub live width = @page.width
@@ -48,50 +44,6 @@ pub live layout = Layout(@cells, @width)
 // After every event, what would be saved is just what's on the desk.
 tested claim @page.sheet() == @sheet
 
-pub fn open(other: SavedPage) {
-  load(shelve((it, spare) => it.amend(other, spare, _ => {})))
-  @place = Int.max_value()
-  save_backlog()
-}
-
-pub fn remove(gone: Text) {
-  saving.change(it => it.remove(gone))
-
-  // This comes first, or the page that's opened could be one that another tab has deleted.
-  save_backlog()
-  if gone == @page.id { load(latest_page()) }
-}
-
-pub fn restore(other: SavedPage) {
-  saved = shelve((it, spare) => it.put(other, none, spare))
-
-  // The first page's stand-in has the same id, and gives way if it hasn't been touched.
-  if saved.id == @page.id and saved != @page and saved.sheet() is not none { load(saved) }
-  save_backlog()
-}
-
-// Returns the draft as it was last saved, by any tab.
-pub fn delete_draft(gone: Int) -> Draft {
-  (seen, spare) = (copy @page, new_spare())
-  (deleted, saved) = saving.change(it => it.delete_draft(seen, gone, spare))
-  take_up(saved)
-  save_backlog()
-  deleted
-}
-
-// Returns false if it had to become a page of its own.
-pub fn restore_draft(deleted: Draft, from: SavedPage) -> Bool {
-  spare = new_spare()
-  saved = saving.change(it => {
-    (draft, its_page) = it.follow(deleted, from)
-    it.bring_back(draft, its_page, spare)
-  })
-
-  if saved.id == @page.id { take_up(saving.shelf.newest(@page)) }
-  save_backlog()
-  saved.id == from.id
-}
-
 pub fn set_width(columns: Int) { amend(it => it.set_width(columns)) }
 
 // Returns false if that would change a poem that isn't named, as another tab may have just saved.
@@ -103,8 +55,7 @@ pub fn rejoin(ticked: Set<Int>, named: Set<Int>) -> Bool {
 // Makes a change to the page that isn't a step to undo.
 pub fn amend<E>(make_change: pure fn(edit SavedPage) fails E) fails E {
   seen = copy @page
-  take_up(shelve((it, spare) => it.amend(seen, spare, make_change)))
-  save_backlog()
+  saving.put((it, spare) => it.amend(seen, spare, make_change), saved => take_up(saved))
 }
 
 pub fn compare_with(other: Int?) { @compared_id = other }
@@ -137,69 +88,43 @@ pub fn clear_marks() {
 }
 
 pub fn take_back() {
-  if undoing.take_back(edit @sheet) { note_change() }
+  if undoing.take_back(edit @sheet) { save_marks() }
 }
 
 pub fn do_again() {
-  if undoing.do_again(edit @sheet) { note_change() }
+  if undoing.do_again(edit @sheet) { save_marks() }
 }
 
 fn change(make_change: fn(edit Sheet)) {
   before = @sheet
   undoing.change(edit @sheet, make_change)
-  if @sheet != before { note_change() }
+  if @sheet != before { save_marks() }
 }
 
-fn note_change() {
+fn save_marks() {
   (seen, marked) = (copy @page, @page.drafts.opened().with_marks_of(@sheet))
-  saved = shelve((it, spare) => it.put_marks(seen, marked, spare))
-
-  // If it clashed with another tab's version, catch_up may have just put that one on the desk.
-  if saved.id != seen.id { load(saved) } else { @page = saved }
-  @revision += 1
-  save_backlog()
+  saving.put(
+    (it, spare) => it.put_marks(seen, marked, spare),
+    saved => {
+      // If it clashed with another tab's version, that one may have just been put on the desk.
+      if saved.id != seen.id { load(saved) } else { @page = saved }
+      @revision += 1
+    },
+  )
 }
 
-fn shelve<E>(put: pure fn(edit Shelf, Spare) -> SavedPage fails E) -> SavedPage fails E {
-  spare = new_spare()
-  saved = saving.change(it => put(edit it, spare))
-  tell_of_clash([saved], spare)
-  saved
+// The functions from here on only show what has been saved, and save nothing themselves.
+
+pub fn open(other: SavedPage) {
+  load(other)
+  @place = Int.max_value()
 }
 
-// Every change calls this once the desk has taken it up, since it may bring in other tabs' work.
-fn save_backlog() {
-  if saving.backlog is none { return }
-  spare = new_spare()
-  saving.save_backlog(spare)
-  tell_of_clash(@saved_pages, spare)
-  if saving.shelf.find(spare.id_for(@page)) is some(mine) { @page.id = copy mine.id }
-  catch_up()
-}
+// The open page has been saved as a copy, which she goes on with.
+pub fn follow_copy(spare_id: Str) { @page.id = spare_id }
 
-fn new_spare() -> Spare { Spare { prefix: web_page.uuid() } }
-
-fn tell_of_clash(saved: [SavedPage], spare: Spare) {
-  if saved.any(it => spare.is_id_of(it)) {
-    toasts.show("That page had been changed meanwhile, so both versions are in My pages.")
-  }
-}
-
-// Takes up a version of this page that was saved elsewhere.
-pub fn catch_up() {
-  var theirs = copy (saving.shelf.find(@page.id) else return)
-  if theirs.text != @page.text and @page.shift_to(theirs) is none {
-    if theirs.sheet() is not none { load(theirs) }
-    return
-  }
-
-  draft = copy @page.drafts.opened()
-  theirs.drafts.open(draft.id)
-  if theirs.drafts.open_id != draft.id { toasts.show("“{draft.name}” was deleted in another tab.") }
-  take_up(theirs)
-}
-
-fn take_up(take saved: SavedPage) {
+// Shows a newer version of the open page, and keeps her undo and her place wherever it can.
+pub fn take_up(take saved: SavedPage) {
   if saved.id != @page.id { return load(saved) }
   (was, now) = (@page.drafts.opened(), saved.drafts.opened())
   if saved.text != @page.text {
@@ -227,7 +152,8 @@ fn lay_down(draft: Draft, like: Sheet) {
   @revision += 1
 }
 
-fn load(take other: SavedPage) {
+// Shows a page with nothing to undo.
+pub fn load(take other: SavedPage) {
   @sheet = sheet_of(other)
   @page = other
   undoing.forget_all()
@@ -235,7 +161,7 @@ fn load(take other: SavedPage) {
   @revision += 1
 }
 
-fn latest_page() -> SavedPage {
+pub fn latest_page() -> SavedPage {
   saving.shelf.pages.first_where(saved => saved.sheet() is not none)
     else samples.begun(fitting_width())
 }

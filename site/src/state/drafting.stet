@@ -3,7 +3,9 @@ import widgets/toasts
 
 import ../rules/draft { Draft }
 import ../rules/drafts { Refusal, longest_name, max_drafts }
+import ../rules/shelf { SavedPage }
 import ./desk
+import ./saving
 
 pub fn open(id: Int) { desk.amend(page => page.drafts.open(id)) }
 
@@ -26,17 +28,35 @@ pub fn rename(id: Int, name: Str) -> Text? {
 pub action delete(id: Int) {
   overlap if running
 
-  deleted = desk.delete_draft(id) catch refusal {
-    return toasts.show(explain(refusal), kind: :warning)
-  }
+  deleted = remove(id) catch refusal { return toasts.show(explain(refusal), kind: :warning) }
 
   from = copy desk.page
   if not await toasts.show_with_button("“{deleted.name}” is deleted.", "Bring it back") { return }
-  if not desk.restore_draft(deleted, from) {
+  if not bring_back(deleted, from) {
     toasts.show(
       "Its page is full, gone or rejoined, so “{deleted.name}” is now a page of its own in My pages."
     )
   }
+}
+
+// Returns the draft as it was last saved, by any tab.
+fn remove(id: Int) -> Draft {
+  (seen, spare) = (copy desk.page, saving.new_spare())
+  saving.change(it => it.delete_draft(seen, id, spare), ((_, saved)) => desk.take_up(saved)).0
+}
+
+// Returns false if it had to become a page of its own.
+fn bring_back(deleted: Draft, from: SavedPage) -> Bool {
+  spare = saving.new_spare()
+  home = saving.change(
+    it => {
+      (draft, its_page) = it.follow(deleted, from)
+      it.bring_back(draft, its_page, spare)
+    },
+    saved => if saved.id == desk.id { desk.take_up(saving.shelf.newest(desk.page)) },
+  )
+
+  home.id == from.id
 }
 
 fn explain(refusal: Refusal) -> Text {

@@ -88,12 +88,27 @@ pub action reopen(saved: SavedPage) {
 pub action delete(saved: SavedPage) {
   overlap if running
 
-  desk.remove(saved.id)
-  if await toasts.show_with_button("The page is deleted.", "Bring it back") { desk.restore(saved) }
+  saving.change(it => it.remove(saved.id), _ => {})
+
+  // This waits for the backlog's save, or it could open a page that another tab has deleted.
+  if saved.id == desk.id { desk.load(desk.latest_page()) }
+  if await toasts.show_with_button("The page is deleted.", "Bring it back") { bring_back(saved) }
+}
+
+fn bring_back(deleted: SavedPage) {
+  saving.put(
+    (it, spare) => it.put(deleted, none, spare),
+    saved => {
+      // The first page's stand-in has the same id, and gives way if it hasn't been touched.
+      if saved.id == desk.id and saved != desk.page and saved.sheet() is not none {
+        desk.load(saved)
+      }
+    },
+  )
 }
 
 fn open(saved: SavedPage) {
-  desk.open(saved)
+  saving.put((it, spare) => it.amend(saved, spare, _ => {}), newest => desk.open(newest))
   wishing.set_phrase("")
   dialogs.close()
   Window.scroll("blotter", 0, 0)

@@ -8,19 +8,20 @@ import ../rules/shelf { SavedPage }
 import ../state/desk
 import ../state/dialogs
 import ../state/pages
+import ../state/saving
 
 pub view ShelfDialog() {
   <dialog.Dialog class="roomy" aria-labelledby="shelf-heading" on.close={dialogs.close()}>
     <h2 id="shelf-heading">"My pages"</h2>
     <p class="hint">
-      if desk.saved_pages.is_empty() {
+      if saving.shelf.pages.is_empty() {
         "Nothing is saved yet. A page appears here once you’ve marked it or pasted it."
       } else {
         "These are saved in this browser, and nowhere else."
       }
     </p>
     <ul tabindex="-1">
-      for saved in desk.saved_pages { <Entry saved={saved}/> }
+      for saved in saving.shelf.pages { <Entry saved={saved}/> }
     </ul>
     <footer><button on.click={dialogs.close()}>"Close"</button></footer>
   </dialog.Dialog>
