@@ -5,7 +5,7 @@ import ./helpers {
   poem_shown, point, rename_draft, shelf_of, slide_width,
 }
 import ./rules/drafts { Drafts }
-import ./rules/shelf { SavedPage }
+import ./rules/saved_page { SavedPage }
 import ./samples/samples { Sample }
 
 with test_tabs

@@ -1,7 +1,8 @@
 import json
 import test_tabs { BrowserTab, css, open_blank_tab, open_tab }
 
-import ./rules/shelf { SavedPage, Shelf }
+import ./rules/saved_page { SavedPage }
+import ./rules/shelf { Shelf }
 
 // A first visit, on which this passage is then laid out.
 pub fn open_page(text: Str) -> BrowserTab {

@@ -1,7 +1,8 @@
 // The work that a tab couldn't save, and how it's put together with what other tabs have saved.
 import ./draft { Draft }
 import ./drafts { Drafts }
-import ./shelf { SavedPage, Shelf, Spare }
+import ./saved_page { SavedPage }
+import ./shelf { Shelf, Spare }
 
 // `base` is what was in storage when this tab last looked, and `mine` is that with its own changes.
 pub data Backlog { base: Shelf, mine: Shelf }

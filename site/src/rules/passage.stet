@@ -7,6 +7,9 @@ import unicode
 // This is about three printed pages, and is small enough to search at every keystroke.
 pub const max_cells = 6000
 
+// No passage that fits is anywhere near this long, so a pasted novel is refused without being read.
+const most_bytes = 40 * max_cells
+
 const apostrophes = ["'", "’", "ʼ"]
 const clause_endings = [".", "!", "?", ";", ":", "…", "。", "！", "？"]
 const straight_quotes = ["\"", "'", "\u{ff02}", "＇"]
@@ -103,6 +106,17 @@ pub fn read(text: Str) -> List<Cell> {
     cells.push(Cell { ..cell, word, clause })
   }
 
+  cells
+}
+
+pub type Refusal = empty | too_long
+
+// The cells of a passage that can be laid out as a page. Any other is refused.
+pub fn checked_cells(text: Str) -> List<Cell> {
+  if text.size > most_bytes { fail Refusal.too_long }
+  cells = read(text)
+  if cells.size > max_cells { fail Refusal.too_long }
+  if not cells.any(cell => cell.is_letter()) { fail Refusal.empty }
   cells
 }
 

@@ -98,3 +98,9 @@ test "a character is counted as lost just when it's meant to show and isn't on t
       }
   }
 }
+
+test "a passage needs a letter, and has a limit that leaves out white space" {
+  expect checked_cells("… !") fails Refusal.empty
+  expect checked_cells("a ".repeat(6000)).size == 6000
+  expect checked_cells("a ".repeat(6001)) fails Refusal.too_long
+}

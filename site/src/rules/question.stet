@@ -2,8 +2,8 @@
 import ./breaks
 import ./draft { Draft }
 import ./passage { Cell, Span }
+import ./saved_page { SavedPage }
 import ./sheet { Sheet }
-import ./shelf { SavedPage }
 import ./shift { Shift }
 
 // A no-break hyphen ties two parts together, though no line ever ends with one.

@@ -2,9 +2,9 @@
 import ../rules/drafts { Drafts }
 import ../rules/layout { Width }
 import ../rules/passage { Span }
+import ../rules/saved_page { SavedPage }
 import ../rules/search
 import ../rules/sheet { Sheet }
-import ../rules/shelf { SavedPage }
 import ../rules/way
 import ../rules/wish { Wish }
 

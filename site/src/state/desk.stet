@@ -4,8 +4,8 @@ import ../rules/draft { Draft }
 import ../rules/layout { Layout, Width }
 import ../rules/line { Line }
 import ../rules/passage
+import ../rules/saved_page { SavedPage }
 import ../rules/sheet { Gap, Mark, Sheet }
-import ../rules/shelf { SavedPage }
 import ../rules/way { Way }
 import ../samples/samples
 import ./saving

@@ -72,6 +72,7 @@ test "any saved page is drawn with its marks and gaps, at each new width and aft
   if not wanted.cells.any(cell => cell.is_letter()) { return }
   text = all.map(sketch => sketch.sign.text).join("")
   saved = SavedPage { id: "a", source: "", text, width: 20, drafts: Drafts() }.with_marks_of(wanted)
+
   tab = open_stored(shelf_of([saved]))
   expect_drawn(tab, wanted, 20)
   for columns in widths {

@@ -3,7 +3,7 @@ import widgets/toasts
 
 import ../rules/draft { Draft }
 import ../rules/drafts { Refusal, longest_name, max_drafts }
-import ../rules/shelf { SavedPage }
+import ../rules/saved_page { SavedPage }
 import ./desk
 import ./saving
 

@@ -5,8 +5,8 @@ import widgets/dialog
 import widgets/toasts
 
 import ../rules/drafts { Drafts }
-import ../rules/passage { Losses }
-import ../rules/shelf { Refusal, SavedPage }
+import ../rules/passage { Losses, Refusal }
+import ../rules/saved_page { SavedPage }
 import ../samples/samples { Sample }
 import ./desk
 import ./dialogs
@@ -135,6 +135,6 @@ fn may_replace_passage() -> Bool {
 }
 
 fn refusal_of(text: Str) -> Refusal? {
-  _ = shelf.checked_cells(text) catch refusal { return refusal }
+  _ = passage.checked_cells(text) catch refusal { return refusal }
   none
 }

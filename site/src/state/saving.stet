@@ -6,7 +6,8 @@ import storage
 import widgets/toasts
 
 import ../rules/backlog { Backlog }
-import ../rules/shelf { SavedPage, Shelf, Spare }
+import ../rules/saved_page { SavedPage }
+import ../rules/shelf { Shelf, Spare }
 import ./desk
 
 const storage_key = "shelf"

@@ -6,7 +6,7 @@ import ../helpers {
   verse_shown, verses,
 }
 import ../rules/drafts { Drafts }
-import ../rules/shelf { SavedPage }
+import ../rules/saved_page { SavedPage }
 
 with test_tabs
 

@@ -4,7 +4,7 @@ import widgets/dialog
 
 import ../rules/drafts
 import ../rules/poem
-import ../rules/shelf { SavedPage }
+import ../rules/saved_page { SavedPage }
 import ../state/desk
 import ../state/dialogs
 import ../state/pages

@@ -9,7 +9,8 @@ import ../../helpers {
 }
 import ../../rules/drafts { Drafts }
 import ../../rules/poem
-import ../../rules/shelf { SavedPage, Shelf }
+import ../../rules/saved_page { SavedPage }
+import ../../rules/shelf { Shelf }
 
 with test_tabs
 

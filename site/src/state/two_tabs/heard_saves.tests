@@ -8,7 +8,7 @@ import ../../helpers {
 }
 import ../../rules/draft { Draft }
 import ../../rules/drafts { Drafts }
-import ../../rules/shelf { SavedPage }
+import ../../rules/saved_page { SavedPage }
 
 with test_tabs
 

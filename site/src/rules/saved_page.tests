@@ -2,6 +2,7 @@ import unicode
 
 import ./helpers { Sketch, sketched }
 import ./poem
+import ./shelf { Shelf }
 
 fn page_of(text: Str, marks: Str = "", seams: List<SavedSeam> = []) -> SavedPage {
   SavedPage { id: "a", source: "", text, width: 40, drafts: Drafts(marks: marks, seams: seams) }
@@ -55,12 +56,6 @@ test "passages are cut by the Unicode tables that saved pages were cut by" {
 test "marks that don't match the text are read as far as they go" {
   expect page_of("abc", marks: "k?xkk").sheet()?.marks == [:kept, :undecided, :erased]
   expect page_of(" ").sheet() is none
-}
-
-test "a passage needs a letter, and has a limit that leaves out white space" {
-  expect checked_cells("… !") fails Refusal.empty
-  expect checked_cells("a ".repeat(6000)).size == 6000
-  expect checked_cells("a ".repeat(6001)) fails Refusal.too_long
 }
 
 test "a saved gap whose letters aren't kept is dropped, so it can't join them later" {
