@@ -1,5 +1,6 @@
 import ./drafts { Drafts }
 import ./poem
+import ./rejoining
 import ./sheet { Gap, Mark }
 
 fn page_of(text: Str) -> SavedPage {
@@ -59,7 +60,7 @@ fn poems(page: SavedPage) -> List<Text> {
 // The ids of the drafts whose poems are changed by really rejoining these words.
 fn changed_by(page: SavedPage, ticked: Set<Int>) -> List<Int> {
   var rejoined = copy page
-  rejoined.rejoin(ticked, Set.of(page.drafts.all.map(draft => draft.id)))
+  rejoining.rejoin(edit rejoined, ticked, Set.of(page.drafts.all.map(draft => draft.id)))
   (before, after) = (poems(page), poems(rejoined))
   [1, 2, 3].filter(id => before[id - 1] != after[id - 1])
 }
@@ -84,5 +85,5 @@ test "each word names just the drafts that it changes, and no choice of words ch
   }
 
   expect named(all, ticked) == Set.of(changed_by(page, ticked))
-  expect page.rejoin(ticked, named(all, ticked)) succeeds
+  expect rejoining.rejoin(edit page, ticked, named(all, ticked)) succeeds
 }

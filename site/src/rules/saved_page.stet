@@ -1,17 +1,11 @@
 // A page as it's saved: a passage, with its source, its width and its drafts.
 import json { Json }
 
-import ./breaks
-import ./draft { Draft, SavedSeam }
+import ./draft { SavedSeam }
 import ./drafts { Drafts }
 import ./layout { Width, max_width, min_width }
 import ./passage { checked_cells }
-import ./poem
 import ./sheet { Sheet }
-import ./shift { Shift }
-
-// Rejoining would have changed a poem that its question didn't name.
-pub data Unwarned {}
 
 pub data SavedPage { key id: Text, source: Text, text: Text, width: Width, drafts: Drafts }
 
@@ -53,49 +47,6 @@ pub fn SavedPage.set_width(edit self, columns: Int) {
   claim if min_width <= columns <= max_width { @width == columns }
 
   @width = columns.clamp(min_width, max_width)
-}
-
-// Takes out the breaks of the words whose ids are ticked, and keeps every draft's marks on their
-// letters. `named` has the ids of the drafts whose poems the poet was told would change.
-pub fn SavedPage.rejoin(edit self, ticked: Set<Int>, named: Set<Int>) {
-  claim every i, was in (old @drafts).all {
-    named.has(was.id) or @poem_of(@drafts.all[i]) == (old self).poem_of(was)
-  }
-
-  claim if fails { identical(self, old self) }
-  claim if succeeds {
-    self == SavedPage { ..old self, text: breaks.rejoined(old @text, ticked), drafts: @drafts }
-  }
-
-  claim @drafts.open_id == (old @drafts).open_id and @drafts.all.size == (old @drafts).all.size
-  claim fails or any shift: Shift {
-    shift.before.cells == passage.read(old @text)
-      and shift.after.cells == passage.read(@text)
-      and every i, was in (old @drafts).all { @drafts.all[i] == was.carried(shift) }
-  }
-
-  var rejoined = SavedPage { ..self, text: breaks.rejoined(@text, ticked) }
-  rejoined.drafts.carry(Shift.of_rejoining(@text, rejoined.text))
-  for i, was in @drafts.all {
-    if not named.has(was.id) and rejoined.poem_of(rejoined.drafts.all[i]) != @poem_of(was) {
-      fail Unwarned {}
-    }
-  }
-
-  self = rejoined
-}
-
-pub fn SavedPage.poem_of(self, draft: Draft) -> Text {
-  poem.text(draft.sheet_like(Sheet(passage.read(@text))))
-}
-
-// This is none unless the other page's passage is this one's, but for words that are rejoined.
-pub fn SavedPage.shift_to(self, other: SavedPage) -> Shift? {
-  claim if result is some(shift) {
-    shift.before.cells == passage.read(@text) and shift.after.cells == passage.read(other.text)
-  }
-
-  Shift.between(try @sheet(), try other.sheet())
 }
 
 // The page with this sheet's marks and gaps in its open draft.

@@ -123,27 +123,6 @@ pub fn Shelf.delete_draft(edit self, seen: SavedPage, id: Int, spare: Spare) -> 
   (deleted, @put(page, @stored(seen), spare))
 }
 
-// A deleted draft and its page, once they've followed any words that have been rejoined since.
-// They stay as they were if that would change its poem.
-pub fn Shelf.follow(self, deleted: Draft, from: SavedPage) -> (Draft, SavedPage) {
-  claim result.1.id == from.id
-
-  // The question before rejoining can't have named a draft that wasn't there.
-  claim result.1.poem_of(result.0) == from.poem_of(deleted)
-  claim if result.1.text == from.text {
-    result.0 == deleted
-  } else {
-    from.shift_to(result.1) is some(shift) and result.0 == deleted.carried(shift)
-  }
-
-  if @find(from.id) is some(now) and now.text != from.text and from.shift_to(now) is some(shift) {
-    carried = deleted.carried(shift)
-    if now.poem_of(carried) == from.poem_of(deleted) { return (carried, now) }
-  }
-
-  (deleted, from)
-}
-
 // Returns a deleted draft to its page, or else saves it as a page of its own, with a spare
 // id. Either way it returns the page that the draft is now in.
 pub fn Shelf.bring_back(edit self, deleted: Draft, from: SavedPage, spare: Spare) -> SavedPage {

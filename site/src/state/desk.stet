@@ -4,6 +4,7 @@ import ../rules/draft { Draft }
 import ../rules/layout { Layout, Width }
 import ../rules/line { Line }
 import ../rules/passage
+import ../rules/rejoining
 import ../rules/saved_page { SavedPage }
 import ../rules/sheet { Gap, Mark, Sheet }
 import ../rules/way { Way }
@@ -48,7 +49,7 @@ pub fn set_width(columns: Int) { amend(it => it.set_width(columns)) }
 
 // Returns false if that would change a poem that isn't named, as another tab may have just saved.
 pub fn rejoin(ticked: Set<Int>, named: Set<Int>) -> Bool {
-  amend(it => it.rejoin(ticked, named)) catch _ { return false }
+  amend(it => rejoining.rejoin(edit it, ticked, named)) catch _ { return false }
   true
 }
 
@@ -128,7 +129,7 @@ pub fn take_up(take saved: SavedPage) {
   if saved.id != @page.id { return load(saved) }
   (was, now) = (@page.drafts.opened(), saved.drafts.opened())
   if saved.text != @page.text {
-    shift = @page.shift_to(saved) else return load(saved)
+    shift = rejoining.shift_between(@page, saved) else return load(saved)
     @place = shift.place_from(@place)
     @brush_cell = shift.place_from(@brush_cell)
     lay_down(now, shift.after)

@@ -3,6 +3,7 @@ import widgets/toasts
 
 import ../rules/draft { Draft }
 import ../rules/drafts { Refusal, longest_name, max_drafts }
+import ../rules/rejoining
 import ../rules/saved_page { SavedPage }
 import ./desk
 import ./saving
@@ -50,7 +51,7 @@ fn bring_back(deleted: Draft, from: SavedPage) -> Bool {
   spare = saving.new_spare()
   home = saving.change(
     it => {
-      (draft, its_page) = it.follow(deleted, from)
+      (draft, its_page) = rejoining.follow(deleted, from, it)
       it.bring_back(draft, its_page, spare)
     },
     saved => if saved.id == desk.id { desk.take_up(saving.shelf.newest(desk.page)) },

@@ -6,6 +6,7 @@ import storage
 import widgets/toasts
 
 import ../rules/backlog { Backlog }
+import ../rules/rejoining
 import ../rules/saved_page { SavedPage }
 import ../rules/shelf { Shelf, Spare }
 import ./desk
@@ -82,7 +83,7 @@ fn tell_of_clash(saved: [SavedPage], spare: Spare) {
 // Has the desk take up a version of its page that was saved elsewhere.
 fn catch_up() {
   var theirs = copy (@shelf.find(desk.id) else return)
-  if theirs.text != desk.page.text and desk.page.shift_to(theirs) is none {
+  if theirs.text != desk.page.text and rejoining.shift_between(desk.page, theirs) is none {
     if theirs.sheet() is not none { desk.load(theirs) }
     return
   }
