@@ -62,17 +62,19 @@ pub fn Shelf.newest(self, seen: SavedPage) -> SavedPage {
   page
 }
 
-// Makes a change to the newest version of a page, so that it spares what other tabs have done, and
-// returns the page as it's saved.
-pub fn Shelf.amend<E>(
+// A page as it's saved after a change, and what that change returned.
+pub data Amended<R> { page: SavedPage, outcome: R }
+
+// Makes a change to the newest version of a page, so that it spares what other tabs have done.
+pub fn Shelf.amend<R, E>(
   edit self,
   seen: SavedPage,
   spare: Spare,
-  make_change: pure fn(edit SavedPage) fails E,
-) -> SavedPage fails E {
+  make_change: pure fn(edit SavedPage) -> R fails E,
+) -> Amended<R> fails E {
   var page = @newest(seen)
-  make_change(edit page)
-  @put(page, @stored(seen), spare)
+  outcome = make_change(edit page)
+  Amended { page: @put(page, @stored(seen), spare), outcome }
 }
 
 // Gives the draft that's open in `seen` the marks and gaps of `marked`, and returns the page as
@@ -103,7 +105,7 @@ pub fn Shelf.put_marks(edit self, seen: SavedPage, marked: Draft, spare: Spare) 
   theirs = @newest(seen).drafts.opened()
   agrees = theirs.has_marks_of(seen.drafts.opened()) or theirs.has_marks_of(marked)
   if theirs.id == seen.drafts.open_id and agrees {
-    return @amend(seen, spare, newest => newest.drafts.mark_like(marked))
+    return @amend(seen, spare, newest => newest.drafts.mark_like(marked)).page
   }
 
   var mine = copy seen
@@ -114,13 +116,6 @@ pub fn Shelf.put_marks(edit self, seen: SavedPage, marked: Draft, spare: Spare) 
 // Whether no other page has this one's id, which only tampering could bring about.
 spec fn Shelf.has_only(self, seen: SavedPage) -> Bool {
   every other in @pages { other.id != seen.id or other == @stored(seen) }
-}
-
-// Returns the newest version of the draft, and its page as it's saved without it.
-pub fn Shelf.delete_draft(edit self, seen: SavedPage, id: Int, spare: Spare) -> (Draft, SavedPage) {
-  var page = @newest(seen)
-  deleted = page.drafts.delete(id)
-  (deleted, @put(page, @stored(seen), spare))
 }
 
 // Returns a deleted draft to its page, or else saves it as a page of its own, with a spare

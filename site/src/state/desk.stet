@@ -56,7 +56,7 @@ pub fn rejoin(ticked: Set<Int>, named: Set<Int>) -> Bool {
 // Makes a change to the page that isn't a step to undo.
 pub fn amend<E>(make_change: pure fn(edit SavedPage) fails E) fails E {
   seen = copy @page
-  saving.put((it, spare) => it.amend(seen, spare, make_change), saved => take_up(saved))
+  saving.put((it, spare) => it.amend(seen, spare, make_change).page, saved => take_up(saved))
 }
 
 pub fn compare_with(other: Int?) { @compared_id = other }

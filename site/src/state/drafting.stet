@@ -43,7 +43,10 @@ pub action delete(id: Int) {
 // Returns the draft as it was last saved, by any tab.
 fn remove(id: Int) -> Draft {
   (seen, spare) = (copy desk.page, saving.new_spare())
-  saving.change(it => it.delete_draft(seen, id, spare), ((_, saved)) => desk.take_up(saved)).0
+  saving.change(
+    it => it.amend(seen, spare, page => page.drafts.delete(id)),
+    amended => desk.take_up(amended.page),
+  ).outcome
 }
 
 // Returns false if it had to become a page of its own.

@@ -108,7 +108,7 @@ fn bring_back(deleted: SavedPage) {
 }
 
 fn open(saved: SavedPage) {
-  saving.put((it, spare) => it.amend(saved, spare, _ => {}), newest => desk.open(newest))
+  saving.put((it, spare) => it.amend(saved, spare, _ => {}).page, newest => desk.open(newest))
   wishing.set_phrase("")
   dialogs.close()
   Window.scroll("blotter", 0, 0)
