@@ -10,23 +10,9 @@ pub data SavedSeam is Json { from: Int, to: Int, gap: Gap }
 // `marks` has one character for each cell, which is much smaller than a list of names.
 pub data Draft is Json { key id: Int, name: Text, marks: Text = "", seams: List<SavedSeam> = [] }
 
-pub fn Draft.has_marks_of(self, other: Draft) -> Bool {
+// Whether the two have the same marks and gaps, whatever their ids and names.
+pub fn Draft.is_marked_like(self, other: Draft) -> Bool {
   @marks == other.marks and @seams == other.seams
-}
-
-// What two tabs' changes to a draft come to. It's none where the draft isn't there.
-pub type Merge = agreed(Draft?) | clash
-
-// One tab may rename a draft while the other marks it. Any other two changes clash.
-pub fn Draft.merged(base: Draft?, mine: Draft?, theirs: Draft?) -> Merge {
-  if mine == base { return :agreed(theirs) }
-  if theirs == base or theirs == mine { return :agreed(mine) }
-  (some(was), some(first), some(second)) = (base, mine, theirs) else return :clash
-  marks_agree = first.has_marks_of(was) or second.has_marks_of(was) or first.has_marks_of(second)
-  names_agree = first.name == was.name or second.name == was.name or first.name == second.name
-  if not (marks_agree and names_agree) { return :clash }
-  marked = if first.has_marks_of(was) { second } else { first }
-  :agreed(Draft { ..marked, name: if first.name == was.name { second.name } else { first.name } })
 }
 
 table sign_of(mark: Mark) -> u8 {

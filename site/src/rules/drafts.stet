@@ -12,7 +12,11 @@ pub const first_name = "Draft 1"
 pub type Refusal = full | only_one | gone | blank_name | long_name | taken_name
 
 // Ids count up and are never used again, so an id also says where a deleted draft belongs.
-pub type Drafts { pub readonly all: List<Draft>, pub readonly open_id: Int, last_id: Int }
+pub type Drafts {
+  pub readonly all: List<Draft>,
+  pub readonly open_id: Int,
+  pub readonly last_id: Int,
+}
   claim 1 <= @all.size <= max_drafts
   claim any draft in @all { draft.id == @open_id }
   claim every draft in @all { draft.id <= @last_id }
@@ -46,11 +50,25 @@ pub fn Drafts.only(draft: Draft) -> Drafts {
   Drafts { all: [draft], open_id: draft.id, last_id: draft.id }
 }
 
+// The first of them is open. This is none if they're too few or too many.
+pub fn Drafts.of(take all: List<Draft>, last_id: Int) -> Drafts? {
+  proved require every later in 0..all.size {
+    all[later].id <= last_id and every earlier in 0..later { all[earlier].id < all[later].id }
+  }
+
+  claim if result is some(made) { made.all == old all }
+
+  if not (1 <= all.size <= max_drafts) { return none }
+  Drafts { open_id: all[0].id, all, last_id }
+}
+
 pub fn Drafts.opened(self) -> read Draft {
   claim @all.has(result) and result.id == @open_id
 
   @all[@open_place()]
 }
+
+pub fn Drafts.find(self, id: Int) -> read Draft? { @all.first_where(draft => draft.id == id) }
 
 fn Drafts.place_of(self, id: Int) -> Int? { @all.find_where(draft => draft.id == id) }
 
@@ -58,7 +76,7 @@ fn Drafts.open_place(self) -> Int { @place_of(@open_id) else panic("one draft is
 
 // Gives the open draft the marks and gaps that `marked` has.
 pub fn Drafts.mark_like(edit self, marked: Draft) {
-  claim @open_id == old @open_id and @opened().has_marks_of(marked)
+  claim @open_id == old @open_id and @opened().is_marked_like(marked)
 
   // Nothing that's done in one draft changes another.
   claim @all.size == (old @all).size and every i, was in old @all {
@@ -152,7 +170,7 @@ pub fn Drafts.restore(edit self, deleted: Draft) -> Bool {
   claim if result {
     @all.size == (old @all).size + 1 and any draft in @all {
       draft.id == deleted.id
-        and draft.has_marks_of(deleted)
+        and draft.is_marked_like(deleted)
         and (draft.name == deleted.name or has_name(old @all, deleted.name))
     }
   }
@@ -165,45 +183,6 @@ pub fn Drafts.restore(edit self, deleted: Draft) -> Bool {
   true
 }
 
-// The drafts with the changes that two tabs have made to `base`. This is none if they changed one
-// draft in ways that clash, or would leave too few drafts, too many, or two of one name.
-pub fn Drafts.merged(base: Drafts, mine: Drafts, theirs: Drafts) -> Drafts? {
-  claim if result is some(both) {
-    has_distinct_names(both.all) and every draft in mine.all + theirs.all {
-      has_marks(base.all, draft) or has_marks(both.all, draft)
-    }
-  }
-
-  var all = List<Draft>()
-  drafts = (mine.all + theirs.all).sorted_by(draft => draft.id)
-  for at, next in drafts {
-    invariant has_distinct_names(all)
-    invariant every done in all { at > 0 and done.id <= drafts[at - 1].id }
-    invariant every done in all {
-      Draft.merged(base.find(done.id), mine.find(done.id), theirs.find(done.id)) == :agreed(done)
-    }
-
-    invariant every done in drafts[..at] { has_marks(base.all, done) or has_marks(all, done) }
-
-    id = next.id
-    if all.last()?.id == some(id) { continue }
-    :agreed(outcome) = Draft.merged(base.find(id), mine.find(id), theirs.find(id)) else return none
-    agreed = outcome else continue
-    if has_name(all, agreed.name) { return none }
-    all.push(agreed)
-  }
-
-  if not (1 <= all.size <= max_drafts) { return none }
-  Drafts { all, open_id: all[0].id, last_id: max(mine.last_id, theirs.last_id) }
-}
-
-// Whether the draft that has this one's id has its marks and gaps.
-pub spec fn has_marks(all: [Draft], draft: Draft) -> Bool {
-  any other in all { other.id == draft.id and other.has_marks_of(draft) }
-}
-
-fn Drafts.find(self, id: Int) -> read Draft? { @all.first_where(draft => draft.id == id) }
-
 fn Drafts.new_name(self) -> Text {
   claim not has_name(@all, result)
 
@@ -212,6 +191,6 @@ fn Drafts.new_name(self) -> Text {
   "Draft {number}"
 }
 
-fn has_name(all: [Draft], name: Str) -> Bool {
+pub fn has_name(all: [Draft], name: Str) -> Bool {
   all.any(draft => unicode.name_key(draft.name) == unicode.name_key(name))
 }

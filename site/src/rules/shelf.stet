@@ -82,14 +82,15 @@ pub fn Shelf.amend<R, E>(
 // page stay.
 pub fn Shelf.put_marks(edit self, seen: SavedPage, marked: Draft, spare: Spare) -> SavedPage {
   claim @pages.has(result) and result.text == seen.text
-  claim result.drafts.open_id == seen.drafts.open_id and result.drafts.opened().has_marks_of(marked)
+  claim result.drafts.open_id == seen.drafts.open_id
+    and result.drafts.opened().is_marked_like(marked)
 
   // No work is lost. The only marks that may go are those that the poet saw and changed.
   claim every other in old @pages {
     every draft in other.drafts.all {
       was_seen = other.id == seen.id
         and draft.id == seen.drafts.open_id
-        and draft.has_marks_of(seen.drafts.opened())
+        and draft.is_marked_like(seen.drafts.opened())
       was_seen or any now in @pages { now.id == other.id and now.drafts.all.has(draft) }
     }
   }
@@ -97,13 +98,13 @@ pub fn Shelf.put_marks(edit self, seen: SavedPage, marked: Draft, spare: Spare) 
   // What's been done to the other drafts, to a name or to the width is no clash.
   claim if (old self).has_only(seen)
       and (any draft in (old self).stored(seen).drafts.all {
-        draft.id == seen.drafts.open_id and draft.has_marks_of(seen.drafts.opened())
+        draft.id == seen.drafts.open_id and draft.is_marked_like(seen.drafts.opened())
       }) {
     result.id == seen.id
   }
 
   theirs = @newest(seen).drafts.opened()
-  agrees = theirs.has_marks_of(seen.drafts.opened()) or theirs.has_marks_of(marked)
+  agrees = theirs.is_marked_like(seen.drafts.opened()) or theirs.is_marked_like(marked)
   if theirs.id == seen.drafts.open_id and agrees {
     return @amend(seen, spare, newest => newest.drafts.mark_like(marked)).page
   }
@@ -121,7 +122,7 @@ spec fn Shelf.has_only(self, seen: SavedPage) -> Bool {
 // Returns a deleted draft to its page, or else saves it as a page of its own, with a spare
 // id. Either way it returns the page that the draft is now in.
 pub fn Shelf.bring_back(edit self, deleted: Draft, from: SavedPage, spare: Spare) -> SavedPage {
-  claim @pages.has(result) and any draft in result.drafts.all { draft.has_marks_of(deleted) }
+  claim @pages.has(result) and any draft in result.drafts.all { draft.is_marked_like(deleted) }
   claim result.text == from.text
 
   // No other draft is lost or changed.

@@ -133,7 +133,7 @@ pub fn take_up(take saved: SavedPage) {
     @place = shift.place_from(@place)
     @brush_cell = shift.place_from(@brush_cell)
     lay_down(now, shift.after)
-  } else if now.id != was.id or not now.has_marks_of(was) {
+  } else if now.id != was.id or not now.is_marked_like(was) {
     lay_down(now, copy @sheet)
   }
 
