@@ -24,6 +24,10 @@ const new_word = 300
 // Among whole words, a letter with the wrong accents costs more than all the jumps and new words.
 pub const wrong_accent = max_cells * (1 + new_word)
 
+// What a route may be made of. Where pieces of words will do, accents don't count. Among whole
+// words a wrong accent steers the route as a toll does, so that needs each cell's accented key.
+pub type Scope = any_pieces | whole_words(accented_keys: List<Text>)
+
 pub data Route { way: Way, cost: Int }
 
 // Its cell spells the letters from `start` on, which is one letter unless the cell is a ligature.
@@ -31,20 +35,19 @@ pub data Route { way: Way, cost: Int }
 data Step { slot: Slot, cost: Int, start: Int, from: Int }
 
 // `tolls` makes some cells dearer, to steer the route away from them. A route that would cost more
-// than `budget` is given up. If `printed` gives each cell's accented key, the route has only whole
-// words, and a wrong accent steers it as a toll does.
+// than `budget` is given up.
 pub fn cheapest(
   remains: Remains,
   letters: [Letter],
   tolls: Map<Int, Int> = Map(),
   budget: Int = Int.max_value(),
-  printed: [Text]? = none,
+  scope: Scope = :any_pieces,
 ) -> Route? {
   claim if result is some(best) { finds(best.way, letters, remains.sheet) }
 
   claim if wish.is_phrase(letters)
       and budget == Int.max_value()
-      and printed is none
+      and scope is :any_pieces
       and result is none {
     every way: Way {
       not (finds(way, letters, remains.sheet) and way.cells.all(cell => remains.span.has(cell)))
@@ -58,11 +61,11 @@ pub fn cheapest(
   for end in 1..letters.size + 1 {
     invariant layers.size == end and are_sound(layers, letters, remains)
     invariant budget < Int.max_value()
-      or printed is not none
+      or scope is not :any_pieces
       or are_complete(layers, letters, remains)
 
-    var steps = layer(remains, letters, end, layers, printed is not none)
-    if printed is some(keys) {
+    var steps = layer(remains, letters, end, layers, scope)
+    if scope is :whole_words(keys) {
       steps = whole_steps(steps, layers, letters, end, keys, remains)
     }
 
@@ -71,7 +74,7 @@ pub fn cheapest(
 
   prove every way: Way {
     if budget == Int.max_value()
-        and printed is none
+        and scope is :any_pieces
         and finds(way, letters, remains.sheet)
         and way.cells.all(cell => remains.span.has(cell)) {
       layers[letters.size].size > 0
@@ -83,7 +86,7 @@ pub fn cheapest(
   last = try layers[letters.size].min_by(step => step.cost)
   way = trace_back(layers, letters, letters.size, last, remains)
   var cost = last.cost - way.cells.sum(cell => tolls.get(cell) else 0)
-  if printed is some(keys) {
+  if scope is :whole_words(keys) {
     for i, cell in way.cells { cost -= accent_toll(way.letters[i..i + 1], keys[cell]) }
   }
 
@@ -96,7 +99,7 @@ fn whole_steps(
   layers: [List<Step>],
   letters: [Letter],
   end: Int,
-  printed: [Text],
+  accented_keys: [Text],
   remains: Remains,
 ) -> List<Step> {
   proved require is_in_order(steps, remains.span)
@@ -106,7 +109,7 @@ fn whole_steps(
 
   var whole = steps.filter(step => is_whole_step(step, layers, letters, end))
   for edit step in whole {
-    step.cost += accent_toll(letters[step.start..end], printed[step.slot.cell])
+    step.cost += accent_toll(letters[step.start..end], accented_keys[step.slot.cell])
   }
 
   whole
@@ -135,14 +138,13 @@ fn with_tolls(take steps: List<Step>, tolls: Map<Int, Int>, budget: Int) -> List
   steps
 }
 
-// The steps that have spelled the letters up to `end`, in reading order. With `shuns_stitches`, a
-// letter runs on from the one before it wherever it can, even if a stitch would be cheaper.
+// The steps that have spelled the letters up to `end`, in reading order.
 fn layer(
   remains: Remains,
   letters: [Letter],
   end: Int,
   layers: [List<Step>],
-  shuns_stitches: Bool,
+  scope: Scope,
 ) -> List<Step> {
   proved require wish.is_phrase(letters) and 0 < end <= letters.size and layers.size == end
   proved require every steps in layers { is_in_order(steps, remains.span) }
@@ -159,7 +161,7 @@ fn layer(
       covers_from(steps, layers[done], letters, done, end, remains)
     }
 
-    steps = merged(steps, steps_from(remains, letters, start, end, layers, shuns_stitches), remains)
+    steps = merged(steps, steps_from(remains, letters, start, end, layers, scope), remains)
   }
 
   prove every start in 0..min(earliest, end) {
@@ -191,7 +193,7 @@ fn steps_from(
   start: Int,
   end: Int,
   layers: [List<Step>],
-  shuns_stitches: Bool,
+  scope: Scope,
 ) -> List<Step> {
   proved require 0 <= start < end <= letters.size
     and start < layers.size
@@ -206,7 +208,7 @@ fn steps_from(
   if start == 0 {
     first_steps(remains, letter)
   } else {
-    next_steps(layers[start], remains, letter, start, shuns_stitches)
+    next_steps(layers[start], remains, letter, start, scope)
   }
 }
 
@@ -231,7 +233,7 @@ fn next_steps(
   remains: Remains,
   letter: Letter,
   start: Int,
-  shuns_stitches: Bool,
+  scope: Scope,
 ) -> List<Step> {
   proved require start > 0 and is_in_order(previous, remains.span)
   claim is_in_order(result, remains.span)
@@ -279,9 +281,11 @@ fn next_steps(
     leader = best else continue
     jump = cost_of_jump(previous[leader], slot, letter)
     nearest = previous[passed - 1]
+
+    // A whole word runs on wherever it can, even if a stitch would be cheaper.
     is_free = not letter.starts_word
       and runs_into(nearest.slot, slot)
-      and (shuns_stitches or nearest.cost <= jump)
+      and (scope is :whole_words(_) or nearest.cost <= jump)
     (from, cost) = if is_free { (passed - 1, nearest.cost) } else { (leader, jump) }
     steps.push(Step { slot, cost: cost + landing_cost(slot, letter), start, from })
   }

@@ -1,10 +1,11 @@
 // Turns a wished-for phrase into a few different ways of finding it, the best first.
 import ./kept_words
+import ./passage { Span }
 import ./remains { Remains }
-import ./route { Route }
+import ./route { Route, Scope }
 import ./sheet { Sheet }
 import ./way { Way, finds, is_fair, is_uncut }
-import ./wish { Wish }
+import ./wish { Letter, Wish }
 
 const most_ways = 6
 const most_rounds = 12
@@ -36,7 +37,7 @@ pub fn ways(sheet: Sheet, wish: Wish) -> List<Way> {
 
   open = kept_words.open_cells(sheet)
   var found = List<Way>(), ceiling = Int.max_value()
-  proposals = propose(sheet, wish)
+  proposals = propose(sheet, Remains(sheet), wish.letters, most_rounds)
   for at, proposal in proposals {
     invariant at > 0 or (found.is_empty() and ceiling == Int.max_value())
     invariant at == 0 or found.size > 0 or proposals[0].way.is_already_kept(sheet)
@@ -67,39 +68,35 @@ pub fn setback(sheet: Sheet, wish: Wish) -> Setback {
   claim if result is :stuck(_, some(start)) { is_fair(start, sheet) }
 
   remains = Remains(sheet)
-  for count in reverse 1..=wish.words.size {
-    letters = wish.first_words(count).letters
-    best = route.cheapest(remains, letters) else continue
-    if count == wish.words.size { return :already_kept }
-    start = if has_wrong_word(best.way, sheet) {
-      route.cheapest(remains, letters, printed: accented_keys(sheet))?.way
-        else panic("it has a way of whole words")
-    } else {
-      best.way
-    }
-
-    if start.fits(sheet) { return :stuck(count, start) }
+  if route.cheapest(remains, wish.letters) is not none { return :already_kept }
+  for count in reverse 1..wish.words.size {
+    best = propose(sheet, remains, wish.first_words(count).letters, 1).first() else continue
+    if best.way.fits(sheet) { return :stuck(count, best.way) }
   }
 
   :stuck(0, none)
 }
 
-fn propose(sheet: Sheet, wish: Wish) -> List<Route> {
-  claim every found in result { finds(found.way, wish.letters, sheet) }
+// The routes that so many rounds of searching find, the best first.
+fn propose(sheet: Sheet, remains: Remains, letters: [Letter], rounds: Int) -> List<Route> {
+  proved require identical(remains.sheet, sheet)
+    and remains.span == Span { start: 0, end: sheet.marks.size }
+  proved require rounds > 0
+  claim every found in result { finds(found.way, letters, sheet) }
   claim every later in 0..result.size {
     every earlier in 0..later { may_precede(result[earlier].way, result[later].way, sheet) }
   }
 
-  claim if result.is_empty() {
-    every way: Way { not finds(way, wish.letters, sheet) }
+  claim if wish.is_phrase(letters) and result.is_empty() {
+    every way: Way { not finds(way, letters, sheet) }
   }
 
-  remains = Remains(sheet)
-  var routes = explore(remains, wish, none)
+  var routes = explore(remains, letters, :any_pieces, rounds)
 
   // That search ignores accents, as the order of pieces does. Among whole words they come first.
   if routes.any(found => has_wrong_word(found.way, sheet)) {
-    for found in explore(remains, wish, accented_keys(sheet)) {
+    accented_keys = sheet.cells.map(cell => cell.accented_key())
+    for found in explore(remains, letters, :whole_words(accented_keys), rounds) {
       if not routes.has(found) { routes.push(found) }
     }
   }
@@ -116,24 +113,27 @@ fn has_wrong_word(way: Way, sheet: Sheet) -> Bool {
   way.cut(sheet) is :whole and way.wrong_accents(sheet) > 0
 }
 
-fn accented_keys(sheet: Sheet) -> List<Text> { sheet.cells.map(cell => cell.accented_key()) }
-
-fn explore(remains: Remains, wish: Wish, printed: [Text]?) -> List<Route> {
-  claim every found in result { finds(found.way, wish.letters, remains.sheet) }
-  claim if printed is none and result.is_empty() {
+fn explore(remains: Remains, letters: [Letter], scope: Scope, rounds: Int) -> List<Route> {
+  proved require rounds > 0
+  claim every found in result { finds(found.way, letters, remains.sheet) }
+  claim if wish.is_phrase(letters) and scope is :any_pieces and result.is_empty() {
     every way: Way {
-      not (finds(way, wish.letters, remains.sheet)
-        and way.cells.all(cell => remains.span.has(cell)))
+      not (finds(way, letters, remains.sheet) and way.cells.all(cell => remains.span.has(cell)))
     }
   }
 
-  // Unless a toll outweighs a wrong accent on every letter, no other spelling is ever found.
-  round_toll = if printed is none { toll } else { route.wrong_accent * (wish.letters.size + 1) }
+  round_toll = match scope {
+    :any_pieces => toll
+
+    // Unless a toll outweighs a wrong accent on every letter, no other spelling is ever found.
+    :whole_words(_) => route.wrong_accent * (letters.size + 1)
+  }
+
   var routes = List<Route>(), tolls = Map<Int, Int>()
-  for round in 0..most_rounds {
+  for round in 0..rounds {
     invariant round == 0 or routes.size > 0
 
-    best = route.cheapest(remains, wish.letters, tolls: tolls, printed: printed) else break
+    best = route.cheapest(remains, letters, tolls: tolls, scope: scope) else break
     for cell in best.way.cells { tolls.get_or_insert(cell, 0) += round_toll }
     if not routes.has(best) { routes.push(best) }
   }

@@ -1,7 +1,6 @@
 import unicode
 
 import ./helpers { Sign, Sketch, marked, sketched }
-import ./passage { Span }
 import ./poem
 import ./sheet { Mark }
 
@@ -212,7 +211,8 @@ test "the best way comes first, and a phrase with none is given the true reason"
   if ways(sheet, wish).first() is some(found) {
     best = route.cheapest(Remains(sheet), wish.letters) else panic("there is a way")
     expect best.way.is_already_kept(sheet)
-      or propose(sheet, wish).has(Route { way: found, cost: best.cost })
+      or propose(sheet, Remains(sheet), wish.letters, most_rounds)
+        .has(Route { way: found, cost: best.cost })
     return
   }
 
