@@ -149,48 +149,71 @@ pub fn Sheet.set_gap(edit self, from: Int, to: Int, gap: Gap) {
   if is_anchored(@marks, to, seam) { @seams[to] = seam }
 }
 
-// The gap between two kept cells that have no other kept cell between them.
+// How two neighbors in the poem stand in the passage, and the gap that they get unless the poet has
+// chosen one. With "|" for the gap, these are "wo|rd", "word|,", "—|word", "“|word", "one |two" and
+// "one. |Two".
+table Junction | usual: Gap {
+  inside_word  | :joined
+  touches_word | :joined
+  after_pause  | :joined
+  touches_sign | :joined
+  apart        | :space
+  new_clause   | :line_break
+}
+
+// The gap between two kept cells that have no other kept cell between them. One that the poet chose
+// for this very pair always wins.
 pub fn Sheet.gap_between(self, from: Int, to: Int) -> Gap {
-  usual = @usual_gap(from, to)
-  seam = @seams.get(to) else return usual
-
-  // Once the word before it has changed, a seam still chooses between a space and a new line. It
-  // no longer joins or splits a word, or parts one from the punctuation that opens it, since the
-  // poet chose that for another pair.
-  (before, after) = (@cells[from], @cells[to])
-  follows_word = before.is_letter() and before.word != after.word
-
-  // A new line outlasts keeping a pause. A space doesn't, since every wish sets one.
-  ends_at_pause = seam.gap is :line_break and @is_pause(from, to)
-  can_part = usual is not :joined or follows_word or ends_at_pause
-  if seam.from == from or (seam.gap is not :joined and can_part) { seam.gap } else { usual }
+  junction = @junction(from, to)
+  seam = @seams.get(to) else return junction.usual
+  if seam.from == from or still_wins(seam.gap, junction) { seam.gap } else { junction.usual }
 }
 
-// Letters of one word stay together, and so does punctuation with the letter that it touches.
-// But a stop ends its line, once the stops and closers that touch it have come.
-fn Sheet.usual_gap(self, from: Int, to: Int) -> Gap {
+// Whether a gap that she chose still wins, now that another cell comes before it. She chose it for
+// another pair, so it no longer joins or splits a word, or parts one from the sign that opens it.
+// A new line outlasts keeping a pause. A space doesn't, since every wish sets one.
+table still_wins(chosen: Gap, junction: Junction) -> Bool {
+  :joined     | _                                      => false
+  _           | :touches_word or :apart or :new_clause => true
+  :line_break | :after_pause                           => true
+  _           | _                                      => false
+}
+
+fn Sheet.junction(self, from: Int, to: Int) -> Junction {
   (before, after) = (@cells[from], @cells[to])
+  if before.word == after.word { return :inside_word }
+
+  // A stop ends its line, once the stops and closers that touch it have come.
   is_touching = @are_touching(from, to)
-  if before.word == after.word or (is_touching and after.role is :stop | :closer) { return :joined }
-  if not before.is_letter() and ends_sentence(@cells, @marks, from) { return :line_break }
-  if is_touching { return :joined }
-  if before.clause == after.clause { :space } else { :line_break }
+  trails = is_touching and after.role is :stop | :closer
+  if not trails and not before.is_letter() and ends_sentence(@cells, @marks, from) {
+    return :new_clause
+  }
+
+  if not is_touching {
+    return if before.clause == after.clause { :apart } else { :new_clause }
+  }
+
+  if before.is_letter() { return :touches_word }
+  if @is_pause(from, to) { :after_pause } else { :touches_sign }
 }
 
-// Whether it's a stop, or a closer that kept closers tie to a kept stop, with no space between.
+// Whether it's a stop, or a closer that follows a kept stop with only kept closers between, and no
+// space.
 fn ends_sentence(cells: [Cell], marks: [Mark], cell: Int) -> Bool {
   require 0 <= cell < cells.size and marks.size == cells.size
   claim result == any stop in 0..cell + 1 {
-    cells[stop].role is :stop and every tie in stop..cell { is_tie(cells, marks, tie) }
+    cells[stop].role is :stop
+      and every sign in stop..cell { is_sign_before_closer(cells, marks, sign) }
   }
 
   var at = cell
-  while at > 0 and is_tie(cells, marks, at - 1) { at -= 1 }
+  while at > 0 and is_sign_before_closer(cells, marks, at - 1) { at -= 1 }
   cells[at].role is :stop
 }
 
 // Whether it's a kept sign that a closer touches.
-fn is_tie(cells: [Cell], marks: [Mark], cell: Int) -> Bool {
+fn is_sign_before_closer(cells: [Cell], marks: [Mark], cell: Int) -> Bool {
   next = cells[cell + 1]
   next.role is :closer
     and next.lead is :nothing
