@@ -47,8 +47,8 @@ pub fn Brush.sweeps(self, sheet: Sheet, layout: Layout, from: Spot, to: Spot) ->
   cells
 }
 
-// A tap on cells that already have the brush's mark takes it off again.
-pub fn Brush.mark_for_tap(self, sheet: Sheet, cells: [Int]) -> Mark {
+// The mark that a single press gives. On cells that have the brush's mark, it takes that off again.
+pub fn Brush.toggled_mark(self, sheet: Sheet, cells: [Int]) -> Mark {
   if cells.all(cell => sheet.marks[cell] == @mark) { :undecided } else { @mark }
 }
 

@@ -6,8 +6,8 @@ import ./saved_page { SavedPage }
 import ./sheet { Sheet }
 import ./shift { Shift }
 
-// A no-break hyphen ties two parts together, though no line ever ends with one.
-const ties = ["-", "\u{2010}", "\u{2011}"]
+// These can stand between a word's parts. That includes the no-break one, which never ends a line.
+const inner_hyphens = ["-", "\u{2010}", "\u{2011}"]
 
 // `id` is the broken word's. `text` is how it will read, with any hyphenated parts that touch it,
 // and `changes` has the drafts whose poems will read differently.
@@ -62,21 +62,21 @@ fn reads_differently(word: Span, before: Sheet, after: Sheet, shift: Shift) -> B
 
 fn parts_before(cells: [Cell], start: Int) -> Text {
   var first = start
-  while is_tie(cells, first - 1) { first = passage.word_around(cells, first - 2).start }
+  while is_inner_hyphen(cells, first - 1) { first = passage.word_around(cells, first - 2).start }
   passage.spelling(cells[first..start])
 }
 
 fn parts_after(cells: [Cell], end: Int) -> Text {
   var past = end
-  while is_tie(cells, past) { past = passage.word_around(cells, past + 1).end }
+  while is_inner_hyphen(cells, past) { past = passage.word_around(cells, past + 1).end }
   passage.spelling(cells[end..past])
 }
 
 // Whether it's a hyphen that touches a letter on each side.
-fn is_tie(cells: [Cell], cell: Int) -> Bool {
+fn is_inner_hyphen(cells: [Cell], cell: Int) -> Bool {
   if not (0 < cell < cells.size - 1) { return false }
   (before, hyphen, after) = (cells[cell - 1], cells[cell], cells[cell + 1])
-  ties.has(hyphen.glyph)
+  inner_hyphens.has(hyphen.glyph)
     and before.is_letter()
     and after.is_letter()
     and hyphen.lead is :nothing

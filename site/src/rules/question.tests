@@ -9,14 +9,14 @@ fn page_of(text: Str) -> SavedPage {
 
 fn shown(text: Str) -> List<Text> { entries(page_of(text)).map(entry => entry.text) }
 
-test "a word is shown with every part that a single hyphen ties to it" {
+test "a word is shown with every part that a single hyphen links to it" {
   expect shown("(my step-son\u{2010}in-\nlaw’s-B\u{2011}52.)")
     == ["step-son\u{2010}inlaw’s-B\u{2011}52"]
   expect shown("-wa-\nter- a--wa-\nter--a a -wa-\nter -a a- wa-\nter—a ,-wa-\nter-")
     == ["water", "water", "water", "water", "water"]
 }
 
-test "two broken words that are tied together are each shown as far as the other's break" {
+test "two broken words that a hyphen links are each shown as far as the other's break" {
   expect shown("mother-\nin-law-\nto-be") == ["motherin-law", "in-lawto-be"]
 }
 
@@ -26,7 +26,7 @@ table Sign    | text: Str {
   spaced      | " b"
   broken      | "-\nc"
   soft_broken | "\u{ad}\nd"
-  tied        | "-e"
+  hyphenated  | "-e"
   wide_broken | "-\nａ"
   stop        | "。"
 }

@@ -54,7 +54,7 @@ pub fn cheapest(
     }
   }
 
-  if not wish.has_whole_words(letters) { return none }
+  if not wish.makes_phrase(letters) { return none }
 
   // The steps in `layers[count]` have spelled that many letters.
   var layers: List<List<Step>> = [[]]

@@ -89,12 +89,12 @@ test "case, a ligature and the shape of an apostrophe aren't accents" {
 }
 
 test "an st ligature spells both of its letters or neither, and stays as it is in the poem" {
-  tied = each("ﬆ", "ﬅ")
-  var sheet = marked("the la{tied} {tied}ar")
+  st = each("ﬆ", "ﬅ")
+  var sheet = marked("the la{st} {st}ar")
   best = ways(sheet, Wish("last star")).first() else panic("it's standing there")
   expect best.cut(sheet) is :whole and way.keep(edit sheet, best)
-  expect poem.text(sheet) == "la{tied} {tied}ar"
-  expect listed("{tied}ar", "tar").is_empty() and listed("star", "{tied}ar") == ["star at 0, whole"]
+  expect poem.text(sheet) == "la{st} {st}ar"
+  expect listed("{st}ar", "tar").is_empty() and listed("star", "{st}ar") == ["star at 0, whole"]
 }
 
 test "a word is found whether the passage or the wish has it decomposed" {
@@ -243,7 +243,7 @@ table Word    | text: Str   | plain: Str | letters: Str {
   ou_parted   | "ou\u{300}" | "ou"       | "oU"
   ou_both     | "øù"        | "ou"       | "OU"
   oeuf        | "Œuf"       | "oeuf"     | "oeuf"
-  oeuf_untied | "oeuf"      | "oeuf"     | "oeuf"
+  oeuf_parted | "oeuf"      | "oeuf"     | "oeuf"
   oeuf_grave  | "œùf"       | "oeuf"     | "oeUf"
   oeuf_both   | "øéuf"      | "oeuf"     | "OEuf"
 }

@@ -52,7 +52,7 @@ pub fn Way.fits_among(self, sheet: Sheet, open: [Bool]) -> Bool {
   proved require lists_open_cells(open, sheet)
   claim result == is_fair(self, sheet)
 
-  if @cells.size != @letters.size or not wish.has_whole_words(@letters) { return false }
+  if @cells.size != @letters.size or not wish.makes_phrase(@letters) { return false }
   for i, cell in @cells {
     invariant every done in 0..i { may_land(sheet, @letters[done], @cells[done]) }
 

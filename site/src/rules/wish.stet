@@ -42,7 +42,8 @@ spec fn is_phrase_so_far(letters: [Letter]) -> Bool {
     and every i in 1..letters.size { letters[i].starts_word == letters[i - 1].ends_word }
 }
 
-pub fn has_whole_words(letters: [Letter]) -> Bool {
+// The check that code runs for `is_phrase`.
+pub fn makes_phrase(letters: [Letter]) -> Bool {
   claim result == is_phrase(letters)
 
   if letters.is_empty() or not letters[0].starts_word { return false }
@@ -115,13 +116,13 @@ pub spec fn is_one_word(letters: [Letter]) -> Bool {
     and every i in 1..letters.size { not letters[i - 1].ends_word and not letters[i].starts_word }
 }
 
-// Whether `tied` stands for these letters. Any letter stands for itself.
-pub spec fn is_ligature(tied: Letter, letters: [Letter]) -> Bool {
+// Whether `fused` stands for these letters. Any letter stands for itself.
+pub spec fn is_ligature(fused: Letter, letters: [Letter]) -> Bool {
   is_one_word(letters)
-    and tied.key.bytes == keys_of(letters)
-    and tied.starts_word == letters[0].starts_word
-    and tied.is_attached == letters[0].is_attached
-    and tied.ends_word == letters[letters.size - 1].ends_word
+    and fused.key.bytes == keys_of(letters)
+    and fused.starts_word == letters[0].starts_word
+    and fused.is_attached == letters[0].is_attached
+    and fused.ends_word == letters[letters.size - 1].ends_word
 }
 
 // Whether `found` is the first `count` of these letters, apart from ligatures.
@@ -143,18 +144,18 @@ pub proof fn letters_spell_themselves(letters: [Letter], count: Int) {
 
 // These letters as one cell would have them, as "ﬁ" has "f" and "i". They must be in one word.
 pub fn ligature(letters: [Letter]) -> Letter? {
-  claim if result is some(tied) { is_ligature(tied, letters) } else { not is_one_word(letters) }
+  claim if result is some(fused) { is_ligature(fused, letters) } else { not is_one_word(letters) }
 
-  var tied = try letters.first()
+  var fused = try letters.first()
   for i in 1..letters.size {
     next = letters[i]
-    if tied.ends_word or next.starts_word { return none }
-    tied.key.add(next.key)
-    tied.accented_key.add(next.accented_key)
-    tied.ends_word = next.ends_word
+    if fused.ends_word or next.starts_word { return none }
+    fused.key.add(next.key)
+    fused.accented_key.add(next.accented_key)
+    fused.ends_word = next.ends_word
   }
 
-  tied
+  fused
 }
 
 pub fn Wish.first_words(self, count: Int) -> Wish {

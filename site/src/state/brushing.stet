@@ -18,7 +18,7 @@ pub data Point { x: F64, y: F64 }
 // `landed_at`, which is in milliseconds on the clock that stamps events.
 pub data Touch { landing: Point, landed_at: F64, path: List<Offset> = [] }
 
-// It counts as a tap until it has spread beyond the cells that it landed on.
+// Until it has spread beyond the cells that it landed on, it toggles their mark.
 data Stroke {
   pointer: Int,
   touch: Touch?,
@@ -26,7 +26,7 @@ data Stroke {
   brush: Brush,
   tip: Spot,
   cells: List<Int>,
-  is_tap: Bool,
+  has_spread: Bool = false,
 }
 
 pub var brush = Brush { mark: :kept, reach: :word }
@@ -34,7 +34,7 @@ pub var brush = Brush { mark: :kept, reach: :word }
 var latest_stroke: Stroke? = none
 var hover: Spot? = none
 var is_using_keys = false
-var scrolled_at: F64? = none
+var moved_at: F64? = none
 
 // A stroke lapses if the page changes under it, as when Undo is pressed in the middle of one.
 live stroke = if @latest_stroke?.revision == some(desk.revision) { @latest_stroke } else { none }
@@ -67,9 +67,7 @@ pub fn press(pointer: Int, spot: Spot, touched: Touch?) {
   if @stroke is some(stroke) and stroke.pointer != pointer { return cancel() }
 
   // She's only stopping the page, or flinging it on.
-  if (touched, @scrolled_at) is (some(it), some(then)) and it.landed_at - then < settling_ms {
-    return
-  }
+  if (touched, @moved_at) is (some(it), some(then)) and it.landed_at - then < settling_ms { return }
 
   use_keys(false)
   desk.move_brush(desk.layout.first_from(spot))
@@ -81,7 +79,6 @@ pub fn press(pointer: Int, spot: Spot, touched: Touch?) {
     brush: @brush,
     tip: spot,
     cells,
-    is_tap: true,
   }
 }
 
@@ -110,14 +107,14 @@ pub fn release(pointer: Int, can_scroll: Bool) {
   if ended.pointer != pointer { return }
   if ended.intent() is :scroll {
     // A busy page may hear the touch that stops this flick before it hears the flick scroll.
-    if can_scroll { hear_scroll() }
+    if can_scroll { count_as_moving() }
     return cancel()
   }
 
-  mark = if ended.is_tap {
-    ended.brush.mark_for_tap(desk.sheet, ended.cells)
-  } else {
+  mark = if ended.has_spread {
     ended.brush.mark
+  } else {
+    ended.brush.toggled_mark(desk.sheet, ended.cells)
   }
 
   desk.paint(ended.cells, mark)
@@ -127,11 +124,14 @@ pub fn release(pointer: Int, can_scroll: Bool) {
 pub fn cancel() { @latest_stroke = none }
 
 pub fn hear_scroll() {
-  @scrolled_at = window.performance.now()
+  count_as_moving()
 
   // A busy browser may tell of a touch before the move that it interrupted.
   if @stroke?.touch is not none { cancel() }
 }
+
+// A touch that lands soon after this only stops the page.
+fn count_as_moving() { @moved_at = window.performance.now() }
 
 pub fn hover_over(spot: Spot?) { @hover = spot }
 
@@ -148,7 +148,7 @@ pub fn move_cursor(direction: Direction, is_painting: Bool) {
 
 pub fn tap_cursor() {
   cells = covered_at(@cursor else return use_keys(true))
-  desk.paint(cells, @brush.mark_for_tap(desk.sheet, cells))
+  desk.paint(cells, @brush.toggled_mark(desk.sheet, cells))
 }
 
 fn covered_at(cell: Int) -> List<Int> { @brush.covers(desk.sheet, desk.layout, cell) }
@@ -163,7 +163,7 @@ fn Stroke.sweep_to(edit self, spot: Spot) {
   added = @brush.sweeps(desk.sheet, desk.layout, @tip, spot).filter(cell => not covered.has(cell))
   @cells.extend(added)
   @tip = spot
-  @is_tap = @is_tap and added.is_empty()
+  if not added.is_empty() { @has_spread = true }
 }
 
 fn with_stroke(take dry: Sheet, wet: Stroke?) -> Sheet {
