@@ -22,12 +22,12 @@ pub fn broken_words(text: Str) -> List<BrokenWord> {
       first = passage.word_around(cells, found.before)
       letters += cells[counted..first.start].count(cell => cell.is_letter())
       counted = first.start
-      words.push(BrokenWord { id: letters, text: spelling(cells, first), cells: first, breaks: [] })
+      words.push(BrokenWord { id: letters, text: first.spelling(cells), cells: first, breaks: [] })
     }
 
     last = passage.word_around(cells, found.after)
     edit word = words[words.size - 1]
-    word.text.add(spelling(cells, last))
+    word.text.add(last.spelling(cells))
     word.cells.end = last.end
     word.breaks.push(found.bytes)
   }
@@ -75,8 +75,6 @@ pub fn rejoined(text: Str, ticked: Set<Int>) -> Text {
 
   left.utf8() else panic("a break is made of whole characters")
 }
-
-fn spelling(cells: [Cell], span: Span) -> Text { passage.spelling(cells[span.start..span.end]) }
 
 fn breaks_in(text: Str, cells: [Cell]) -> List<Break> {
   var found = List<Break>(), at = 0, cell = -1

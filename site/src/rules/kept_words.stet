@@ -139,22 +139,16 @@ pub fn starts_word(sheet: Sheet, cell: Int) -> Bool {
   require sheet.is_kept(cell)
   claim result == is_word_start(sheet, cell)
 
-  for from in reverse 0..cell {
-    if sheet.is_kept(from) { return not runs_into(sheet, from, cell) }
-  }
-
-  true
+  from = sheet.kept_before(cell) else return true
+  not runs_into(sheet, from, cell)
 }
 
 pub fn ends_word(sheet: Sheet, cell: Int) -> Bool {
   require sheet.is_kept(cell)
   claim result == is_word_end(sheet, cell)
 
-  for to in cell + 1..sheet.marks.size {
-    if sheet.is_kept(to) { return not runs_into(sheet, cell, to) }
-  }
-
-  true
+  to = sheet.kept_after(cell) else return true
+  not runs_into(sheet, cell, to)
 }
 
 fn runs_into(sheet: Sheet, from: Int, to: Int) -> Bool {

@@ -73,6 +73,10 @@ pub fn Span.cells(self) -> List<Int> {
   cells
 }
 
+pub fn Span.spelling(self, cells: [Cell]) -> Text {
+  cells[@start..@end].map(cell => cell.glyph).join("")
+}
+
 // Words are numbered in order, and two touching letters have the same number unless one stands
 // alone.
 pub spec fn has_numbered_words(cells: [Cell]) -> Bool {
@@ -148,8 +152,6 @@ pub fn can_share_word(first: Cell, second: Cell) -> Bool {
     and not first.stands_alone()
     and not second.stands_alone()
 }
-
-pub fn spelling(cells: [Cell]) -> Text { cells.map(cell => cell.glyph).join("") }
 
 // The characters that `read` leaves out, though they aren't white space or meant to be invisible.
 // Each of `places` is the text between two spaces that has any, with "□" in place of each.

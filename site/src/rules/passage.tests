@@ -2,11 +2,13 @@ fn words_of(text: Str) -> List<Text> {
   cells = read(text)
   var words = List<Text>()
   for i in 0..cells.size {
-    if starts_word(cells, i) { words.push(spelling(cells[i..word_around(cells, i).end])) }
+    if starts_word(cells, i) { words.push(word_around(cells, i).spelling(cells)) }
   }
 
   words
 }
+
+fn glyphs_read(text: Str) -> Text { read(text).map(cell => cell.glyph).join("") }
 
 test "words are split at spaces and punctuation, but not at an apostrophe inside one" {
   expect words_of("'Don’t go—stay,' she") == ["'", "Don’t", "go", "—", "stay", ",", "'", "she"]
@@ -43,7 +45,7 @@ test "a clause ends after a stop and its quotation mark, but not inside a number
 test "the cells spell the text, in order, without its white space" (picks: List<u8>) {
   pieces = ["a", "É", "'", ".", " ", "\n", "—", "月", "7"]
   text = picks.map(pick => pieces[pick % 9]).join("")
-  expect spelling(read(text)) == text.replace(" ", "").replace("\n", "")
+  expect glyphs_read(text) == text.replace(" ", "").replace("\n", "")
 }
 
 // The claims about whole words all take it from `read` where a word ends, so this checks that
@@ -79,7 +81,7 @@ test "any white space ends a place, and a place that comes twice is given twice"
 }
 
 test "a private-use character that shares its accent's cell isn't lost" {
-  expect spelling(read("a\u{e000}\u{301}")) == "a\u{e000}\u{301}"
+  expect glyphs_read("a\u{e000}\u{301}") == "a\u{e000}\u{301}"
   expect losses("a\u{e000}\u{301}") == Losses {}
 }
 
@@ -88,7 +90,7 @@ test "a character is counted as lost just when it's meant to show and isn't on t
   for code in 0..0x110000 {
     char = Char.of(code) else continue
     text = "a{char}"
-    is_on_page = spelling(read(text)) == text
+    is_on_page = glyphs_read(text) == text
     is_meant_to_show = not char.is_space() and not unicode.is_default_ignorable(char)
     expect losses(text)
       == if is_meant_to_show and not is_on_page {

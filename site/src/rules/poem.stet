@@ -29,6 +29,8 @@ pub fn text(sheet: Sheet) -> Text {
   poem
 }
 
+pub fn on_one_line(sheet: Sheet) -> Text { text(sheet).replace("\n", " / ") }
+
 pub fn words(sheet: Sheet) -> List<Word> {
   claim if text(sheet) returns poem { spelling(result) == poem }
   claim has_true_gaps(result, sheet) and has_true_spans(result, sheet)

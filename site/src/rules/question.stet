@@ -63,13 +63,13 @@ fn reads_differently(word: Span, before: Sheet, after: Sheet, shift: Shift) -> B
 fn parts_before(cells: [Cell], start: Int) -> Text {
   var first = start
   while is_inner_hyphen(cells, first - 1) { first = passage.word_around(cells, first - 2).start }
-  passage.spelling(cells[first..start])
+  Span { start: first, end: start }.spelling(cells)
 }
 
 fn parts_after(cells: [Cell], end: Int) -> Text {
   var past = end
   while is_inner_hyphen(cells, past) { past = passage.word_around(cells, past + 1).end }
-  passage.spelling(cells[end..past])
+  Span { start: end, end: past }.spelling(cells)
 }
 
 // Whether it's a hyphen that touches a letter on each side.

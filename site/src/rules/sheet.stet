@@ -106,6 +106,8 @@ pub fn Sheet.letters_marked(self, mark: Mark) -> Int {
   @cells_marked(mark).count(cell => @cells[cell].is_letter())
 }
 
+pub fn Sheet.spelling(self, cells: [Int]) -> Text { cells.map(cell => @cells[cell].glyph).join("") }
+
 pub fn Sheet.paint(edit self, cells: [Int], mark: Mark) {
   require every cell in cells { 0 <= cell < @marks.size }
   claim identical(@cells, old @cells)

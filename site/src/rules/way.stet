@@ -270,7 +270,7 @@ fn words_touched(sheet: Sheet, cells: [Int]) -> List<Text> {
   for cell in cells {
     if cell < end { continue }
     word = passage.word_around(sheet.cells, cell)
-    words.push(passage.spelling(sheet.cells[word.start..word.end]))
+    words.push(word.spelling(sheet.cells))
     end = word.end
   }
 

@@ -68,9 +68,7 @@ pub fn Wish.new(phrase: Str) -> Wish {
 
     if not cell.is_letter() { continue }
     starts_word = passage.starts_word(cells, i)
-    if starts_word {
-      words.push(passage.spelling(cells[i..passage.word_around(cells, i).end]))
-    }
+    if starts_word { words.push(passage.word_around(cells, i).spelling(cells)) }
 
     letters.append(spelled_out(Letter {
       key: cell.key,

@@ -89,7 +89,7 @@ view LineRow(shown: Line, reason: Text?) {
 // `words` are those of the open draft's poem.
 fn explain(fault: Fault, cell: Int, open: Sheet, source: Sheet, words: [Word]) -> Text {
   around = passage.word_around(open.cells, cell)
-  printed = passage.spelling(open.cells[around.start..around.end])
+  printed = around.spelling(open.cells)
   at = words.partition_point(word => word.last < cell)
   match fault {
     :erased if around.end - around.start == 1 => "It needs the erased “{printed}”."
@@ -97,7 +97,7 @@ fn explain(fault: Fault, cell: Int, open: Sheet, source: Sheet, words: [Word]) -
     :jumps => {
       jumped = passage.Span { start: cell, end: words[at].last + 1 }.cells()
         .filter(other => open.is_kept(other) and not source.is_kept(other))
-      "It jumps “{jumped.map(other => open.cells[other].glyph).join("")}”."
+      "It jumps “{open.spelling(jumped)}”."
     }
     :splits => "It would split “{words[at].text}”."
     :grows => "It would grow “{words[at].text}”."

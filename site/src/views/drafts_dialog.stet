@@ -22,7 +22,7 @@ pub view DraftsDialog() {
 view Row(draft: Draft) {
   var is_renaming = false
 
-  live verse = poem.text(draft.sheet_like(desk.sheet)).replace("\n", " / ")
+  live verse = poem.on_one_line(draft.sheet_like(desk.sheet))
 
   <li>
     if @is_renaming {

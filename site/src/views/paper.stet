@@ -86,8 +86,7 @@ view CursorReading() {
 
   <p class="sr-only" aria-live="polite">
     if brushing.cursor is some(cell) {
-      text = brushing.aim.map(other => desk.sheet.cells[other].glyph).join("")
-      "{text}, {desk.sheet.marks[cell].name}"
+      "{desk.sheet.spelling(brushing.aim)}, {desk.sheet.marks[cell].name}"
     }
   </p>
 }

@@ -29,7 +29,7 @@ pub view ShelfDialog() {
 
 view Entry(saved: SavedPage) {
   live sheet = saved.sheet()
-  live verse = if @sheet is some(sheet) { poem.text(sheet).replace("\n", " / ") } else { "" }
+  live verse = if @sheet is some(sheet) { poem.on_one_line(sheet) } else { "" }
   live name = saved.drafts.opened().name
 
   <li>
