@@ -166,8 +166,9 @@ dialog h2 { font: 1.5rem var(--font-heading); outline: none }
   .dock :is(#wish-heading, #words-heading) { display: none }
   .blotter { padding: 0.25rem 0.6rem 1rem }
 
-  /* Toasts stay clear of the panels, whose buttons may be needed while one offers to undo. */
-  :root:not(:has(:modal)) .toasts { --toasts-inset: auto 1rem calc(36dvh + 0.5rem) auto }
+  /* Toasts stay clear of the panels, whose buttons may be needed while one offers to undo.
+     While a dialog is open, the widget moves them into it, and they stay at the screen's foot. */
+  .toasts:not(:modal *) { --toasts-inset: auto 1rem calc(36dvh + 0.5rem) auto }
 }
 
 @media (width < 640px) {
