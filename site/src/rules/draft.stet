@@ -62,6 +62,7 @@ pub fn Draft.sheet_like(self, other: Sheet) -> Sheet {
   sheet.paint(known.filter(cell => @marks[cell] == sign_of(:kept)), :kept)
   sheet.paint(known.filter(cell => @marks[cell] == sign_of(:erased)), :erased)
 
+  // Each saved mark is now on its cell, which is what the gaps below are anchored to.
   prove every cell in 0..min(@marks.size, sheet.marks.size) {
     (sheet.marks[cell] is :kept) == (@marks[cell] == 'k')
       and (sheet.marks[cell] is :erased) == (@marks[cell] == 'x')

@@ -49,7 +49,6 @@ pub fn open_cells(sheet: Sheet) -> List<Bool> {
 
   kept = sheet.cells_marked(:kept)
   for i, cell in kept {
-    invariant open.size == sheet.marks.size
     invariant every other in 0..open.size { open[other] or not is_open(sheet, other) }
     invariant every other in 0..open.size {
       if open[other] {

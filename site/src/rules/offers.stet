@@ -100,8 +100,6 @@ pub fn within(sheet: Sheet, span: Span) -> List<Offer> {
         is_fair(way, sheet) and way.cells.all(cell => span.has(cell))
       }
     }
-  } by {
-    standing_word_is_fair(way, word, span, sheet)
   }
 
   var offers = List<Offer>()

@@ -69,6 +69,8 @@ pub fn Span.cells(self) -> List<Int> {
   claim every cell: Int { result.has(cell) == @has(cell) }
 
   cells = List.filled_by(@end - @start, i => @start + i)
+
+  // Without this, two claims would be proved only on the assumption that their code returns.
   prove every cell in @start..@end { cells[cell - @start] == cell }
   cells
 }

@@ -39,8 +39,6 @@ pub fn ways(sheet: Sheet, wish: Wish) -> List<Way> {
   var found = List<Way>(), ceiling = Int.max_value()
   proposals = propose(sheet, Remains(sheet), wish.letters, most_rounds)
   for at, proposal in proposals {
-    invariant at > 0 or (found.is_empty() and ceiling == Int.max_value())
-    invariant at == 0 or found.size > 0 or proposals[0].way.is_already_kept(sheet)
     invariant every done in found {
       every later in at..proposals.size { may_precede(done, proposals[later].way, sheet) }
     }

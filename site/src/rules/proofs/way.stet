@@ -61,7 +61,6 @@ proof fn new_then_old(way: Way, before: Sheet, after: Sheet, from: Int, to: Int)
   }
 
   new_cells_are_open(way, before, after, from)
-  prove before.cells[from].word != before.cells[to].word
   prove after.seams.get(to) == before.seams.get(to)
 }
 
@@ -103,6 +102,7 @@ proof fn one_word_has_a_cause(way: Way, before: Sheet, after: Sheet, from: Int, 
   goes_forward(way, before)
   if before.is_kept(to) {
     if before.is_kept(from) {
+      // Both were kept before, so the gap between them hasn't changed.
       old_pair(way, before, after, from, to)
     } else {
       // This case can't happen, since a new letter never runs into a kept one.
