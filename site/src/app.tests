@@ -1,8 +1,8 @@
 import test_tabs { css, open_tab, role }
 
 import ./helpers {
-  begun, compare_with, draft_names, draft_open, entries, open_draft, open_page, open_phone,
-  poem_shown, point, rename_draft, shelf_of, slide_width,
+  begun, compare_with, dab, draft_names, draft_open, entries, letters, open_draft, open_page,
+  open_phone, poem_shown, point, rename_draft, shelf_of, slide_width, verse_shown,
 }
 import ./rules/drafts { Drafts }
 import ./rules/saved_page { SavedPage }
@@ -16,6 +16,22 @@ test "a first visit shows a poem that's under way" {
   expect tab.texts(css("#page .kept")).join("") == "CallmethewaterypartofNovember"
   expect tab.texts(css("#page .erased")).join("").starts_with("Ishmael.Someyearsago")
   expect tab.texts(css("#page .undecided")).join("").starts_with("inmysoul;")
+}
+
+test "README.md's first poem comes out as it shows" {
+  tab = open_page("The night is long. We sat there by the cold sea, and nothing came home.")
+  dab(tab, 0, 4)
+  expect verse_shown(tab) == "night"
+  tab.type("Phrase to find", "cold sea")
+  expect letters(tab, "lit") == "coldsea"
+  tab.press("enter")
+  tab.click(css(".word", text: "home"))
+  expect verse_shown(tab) == "night / cold sea home"
+  tab.click("Gap after sea: space")
+  tab.click("Export")
+  tab.click("Save text")
+  expect tab.downloads().map(file => (file.name, file.text()))
+    == [("night-cold-sea-home.txt", "night\ncold sea\nhome")]
 }
 
 test "a phone gets a narrower page, and the panels as tabs" {
